@@ -34,6 +34,7 @@ fn set_up_users(name: Str) -> Customer {
   (user, signed_out, meg) = (joined(name), joined("old-{name}"), signed_in("meg"))
   expect signed_out.post("/_calls/sign_out", "").status() == 204
   (leaver, leaver_id) = invited("left-{name}", :manager)
+  meg.send(Server.people.invite(Profile { name, kind: :farmer }, "new-{name}@example.com"))
   Customer {
     people: [user],
     staff: [copy meg],

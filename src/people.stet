@@ -1,13 +1,14 @@
-// What managers do to other people's accounts. They can demote or disable each other, but nobody
-// can change their own, so a manager is always left.
+// The roster, which managers keep. They can demote or disable each other, but nobody can change
+// their own account, so a manager is always left.
 //
 // Nothing here sets a password or an address, since whoever can do that can sign in as anyone, and
 // read what's private to them. People choose their own passwords, by a link that's mailed to them.
+import calls { Edit }
 import server/backend { After, Staff, Tx }
 import server/members
 import server/password_reset
 import ./account_mail
-import ./model/person { Person }
+import ./model/person { Kind, Person }
 import ./profile { Profile }
 import ./roles { Role }
 import ./state { database, State }
@@ -49,6 +50,38 @@ fn account_of(member: members.Member) -> Account {
   }
 }
 
+fn find(db: State, id: Str) -> Person {
+  db.people.get(id) else fail calls.not_found("That person is no longer listed.")
+}
+
+export mutation let_in(_: Staff, edit db: State, id: Text, kind: Kind) {
+  saved = find(db, id)
+  if saved.kind is not :newcomer {
+    fail calls.invalid("Another manager has already answered them.")
+  }
+
+  db.people.put(id, Person { ..saved, kind })
+}
+
+export mutation set_cleared(_: Staff, edit db: State, id: Text, is_cleared: Bool) {
+  saved = find(db, id)
+  if saved.kind is not :volunteer { fail calls.invalid("Only a volunteer can be cleared.") }
+  db.people.put(id, Person { ..saved, is_cleared })
+}
+
+export mutation update(_: Staff, edit db: State, id: Text, change: Edit<Profile>) -> Profile {
+  edited = change.over(Profile(find(db, id))).to_person()
+  db.people.put(id, edited)
+  Profile(edited)
+}
+
+// This is for someone who has no email. A manager writes on the sheet for them.
+export mutation add_on_paper(_: Staff, edit db: State, edit tx: Tx, profile: Profile) -> Text {
+  id = tx.new_id()
+  db.people.insert(id, profile.to_person())
+  id
+}
+
 // Adds a member, and mails them a link. Until they've used it, inviting them again sends a new one.
 // Checking the mail settings needs a port, which a transaction can't use. So this returns `After`,
 // and Invitation's `save` is the transaction.
@@ -66,27 +99,34 @@ Invitation is backend.Change {
   }
 }
 
-// Removes someone who hasn't accepted, which ends their link and frees their address.
+// Removes the account of someone who hasn't accepted, which ends their link and frees their
+// address.
 export mutation withdraw(staff: Staff, edit db: State, edit tx: Tx, id: Text) {
   members.withdraw_invitation(edit tx, id, members.as_staff(staff), database)
-  db.people.remove(id)
+  take_off_roster(edit db, id)
 }
 
 export mutation set_role(staff: Staff, edit _db: State, edit tx: Tx, id: Text, role: Role) {
   members.set_role(edit tx, id, role.rank(), members.as_staff(staff), database)
 }
 
-// For someone who has left. They're signed out and can't sign in, and their rows stay.
+// For someone who has left. They're signed out and can't sign in.
 export mutation set_disabled(
   staff: Staff,
-  edit _db: State,
+  edit db: State,
   edit tx: Tx,
   id: Text,
   is_disabled: Bool,
 ) {
   if is_disabled {
     members.disable(edit tx, id, members.as_staff(staff), database)
+    take_off_roster(edit db, id)
   } else {
     members.enable(edit tx, id, members.as_staff(staff), database)
   }
+}
+
+// Their row stays, since their name may be on old sheets.
+fn take_off_roster(edit db: State, id: Str) {
+  db.people.put(id, Person { ..find(db, id), kind: :off_roster, is_cleared: false })
 }

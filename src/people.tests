@@ -1,5 +1,6 @@
-import server/scenarios { TestClient, anonymous, checkpoint }
-import ./account { mailed_code, signed_in }
+import test_tabs { BrowserTab, css }
+import server/scenarios { TestClient, anonymous, becomes_true, checkpoint }
+import ./account { joined, mailed_code, signed_in }
 import ./main { play }
 import ./people
 import ./reset
@@ -43,5 +44,73 @@ test "a manager can disable another, even the first, but not themselves" with sc
     ann.send(Server.people.set_disabled(id_of(first), true))
     expect first.send(Server.people.list()) fails e and e.kind is :signed_out
     expect ann.send(Server.people.set_disabled(ann_id, true)) fails e and e.kind is :forbidden
+  })
+}
+
+test "a second manager can't undo the first one's answer to a newcomer" with scenarios {
+  play(() => {
+    (meg, id) = (signed_in("meg"), id_of(joined("Fay")))
+    meg.send(Server.people.let_in(id, :farmer))
+    expect meg.send(Server.people.let_in(id, :volunteer)) fails e
+      and e.message == "Another manager has already answered them."
+    expect meg.send(Server.people.set_cleared(id, true)) fails e
+      and e.message == "Only a volunteer can be cleared."
+  })
+}
+
+// ## Through the page
+
+fn column(tab: BrowserTab, name: Str) -> List<Text> { tab.texts(css("td .person-{name}")) }
+
+test "a manager lets a newcomer in as a volunteer, and clears them" with scenarios, test_tabs {
+  play(() => {
+    val = joined("Val")
+    (phone, office) = (val.open_tab("/"), signed_in("meg").open_tab("/people"))
+    expect phone.is_visible("You're nearly in")
+    office.click("Let Val in as a volunteer")
+    expect becomes_true(15s, () => not phone.is_visible("You're nearly in"))
+    expect column(office, "kind") == ["Volunteer", "Not on the roster"]
+    expect not office.is_checked("Val handles money")
+    office.click("Val handles money")
+    expect val.send(Server.account.me()).profile.is_cleared
+  })
+}
+
+test "a manager adds someone with no email, and corrects their stall" with scenarios, test_tabs {
+  play(() => {
+    office = signed_in("meg").open_tab("/people")
+    office.click("Add someone")
+    office.type("Name", "Amos")
+    office.type("Stall", "Yoder Pise")
+    office.click("Add")
+    office.click("More for Amos")
+    office.click("Edit")
+    office.type("Stall", "Yoder Pies")
+    office.click("Save")
+    expect column(office, "stall") == ["Yoder Pies"]
+    expect column(office, "email") == ["On paper only", "meg@example.com"]
+  })
+}
+
+test "a manager invites someone, makes them a manager, and disables them"
+    with scenarios, test_tabs {
+  play(() => {
+    (office, since) = (signed_in("meg").open_tab("/people"), checkpoint())
+    office.click("Add someone")
+    office.type("Name", "Ann")
+    office.type("Email, if they have one", "ann@example.com")
+    office.click("Add")
+    anonymous().send(Server.reset.set_password(mailed_code("ann", since), "a-password"))
+
+    ann = signed_in("ann")
+    office.click("More for Ann")
+    office.click("Make a manager")
+    office.click("Make them a manager")
+    expect ann.send(Server.people.list()).size == 2
+    office.click("More for Ann")
+    office.click("Disable account")
+    office.click("Disable")
+    expect ann.send(Server.people.list()) fails e and e.kind is :signed_out
+    expect column(office, "kind") == ["Not on the roster", "Not on the roster"]
   })
 }
