@@ -6,6 +6,7 @@
   --font-heading: "Iowan Old Style", "Palatino Linotype", Georgia, "Liberation Serif", serif;
 }
 
+.pair { display: grid; grid-template-columns: 1fr 1fr; gap: 0.75rem }
 .me { --gap: 0.5rem; color: inherit; text-decoration: none }
 
 /* The visitor's first screen, under a market awning. */

@@ -2,6 +2,7 @@ import server/access_test { Customer }
 import server/scenarios { anonymous }
 import server/two_worlds
 import ./account { joined, signed_in }
+import ./days { add_day }
 import ./main { play }
 import ./people { invited }
 import ./profile { Profile }
@@ -35,10 +36,12 @@ fn set_up_users(name: Str) -> Customer {
   expect signed_out.post("/_calls/sign_out", "").status() == 204
   (leaver, leaver_id) = invited("left-{name}", :manager)
   meg.send(Server.people.invite(Profile { name, kind: :farmer }, "new-{name}@example.com"))
+  date = if name == access_test.names[0] { "2027-03-06" } else { "2027-03-13" }
+  _ = add_day(meg, date, "08:00", "09:00")
   Customer {
     people: [user],
     staff: [copy meg],
-    staff_only: ["/_calls/people/*"],
+    staff_only: ["/_calls/people/*", "/_calls/days/*"],
     refused: [(signed_out, "/_calls/account/me")],
     leavers: [(leaver, meg.new_call(Server.people.set_disabled(leaver_id, true)))],
   }

@@ -3,13 +3,30 @@ import server/members
 import server/saved_state
 import server/store
 import ./model/person { Person }
+import ./model/sheet { Sheet }
 import ./roles { Role }
+
+pub data SheetIndexes { closing: store.Index<Moment> }
+
+pub SheetIndexes is store.Indexes<Text, Sheet> {
+  fn add_keys(edit self, _id: Text, sheet: Sheet) { @closing.add(sheet.closes_at()) }
+}
 
 pub type State {
   pub people: store.Table<Text, Person> = store.Table(),  // by account id, if they have one
+  pub sheets: store.Table<Text, Sheet, store.InMemory, SheetIndexes> = store.Table(),
 }
 
 pub State is store.Tables
+
+// The sheets that haven't closed by `moment`, with their ids, soonest first.
+pub fn State.sheets_after(self, moment: Moment) -> List<(Text, Sheet)> {
+  @sheets.all_by(it => it.closing).after(moment).to_list()
+}
+
+pub fn State.count_open_during(self, from: Moment, until: Moment) -> Int {
+  @sheets_after(from).count(((_, sheet)) => sheet.opens_at() < until)
+}
 
 pub const database = saved_state.Database<State>.new()
 
@@ -30,7 +47,7 @@ pub State is saved_state.Stored {
   // This runs after every change, and if a rule is broken, nothing is saved. A rule that's followed
   // by `proved require` is also proved for every mutation.
   fn rules(before: State, after: State, edit tx: saved_state.Tx) {
-    State { people } = after
+    State { people, sheets } = after
     is_manager = roles.is_manager(tx.role)
 
     is_just_joining = people.all_changes(before.people, (id, was, person) => {
@@ -40,5 +57,13 @@ pub State is saved_state.Stored {
     kept_roster =
       tx.keeps_rule("only a manager lets people in or clears them", is_manager or is_just_joining)
     proved require kept_roster
+
+    // Otherwise a volunteer could be booked on two sheets at once.
+    are_apart = sheets.all_new_values(
+      before.sheets,
+      sheet => (sheet.opens_at(), sheet.closes_at()),
+      ((from, until)) => after.count_open_during(from, until) == 1,
+    )
+    tx.guard_rule("no two market days overlap", are_apart)
   }
 }

@@ -37,6 +37,9 @@ pub view Shell(children: view()) in Layout {
           <a href="/" aria-current={if @section == "sheets" { "page" }}>
             <Icon name={icons.clipboard_list}/>"Sheet"
           </a>
+          <a href="/days" aria-current={if @section == "days" { "page" }}>
+            <Icon name={icons.calendar_days}/>"Market days"
+          </a>
           if @me.is_manager {
             <a href="/people" aria-current={if @section == "people" { "page" }}>
               <Icon name={icons.users}/>"People"

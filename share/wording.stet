@@ -1,0 +1,11 @@
+// How times are written.
+import time { TimeOfDay }
+
+pub fn time_text(clock: TimeOfDay) -> Text {
+  half = if clock.hour < 12 { "am" } else { "pm" }
+  "{(clock.hour + 11) % 12 + 1}:{clock.minute.zero_pad(2)} {half}"
+}
+
+expect TimeOfDay.of(0, 5, 0).map(it => time_text(it)) == "12:05 am"
+expect TimeOfDay.of(12, 0, 0).map(it => time_text(it)) == "12:00 pm"
+expect TimeOfDay.of(13, 40, 0).map(it => time_text(it)) == "1:40 pm"

@@ -1,0 +1,32 @@
+pub fn clock(text: Str) -> TimeOfDay { TimeOfDay.parse(text) else panic("not a time") }
+
+pub fn hours(date: Str, opens: Str, closes: Str, zone_name: Str = "UTC") -> Hours {
+  Hours {
+    date: Date.parse(date) else panic("not a date"),
+    opens: clock(opens),
+    closes: clock(closes),
+    slot_minutes: 20,
+    zone_name,
+  }
+}
+
+test "hours are cut into whole slots, in the market's own time zone" {
+  periods = hours("2027-07-03", "08:00", "09:10", "America/New_York").periods()
+  expect periods.map(period => period.from) == [clock("08:00"), clock("08:20"), clock("08:40")]
+  expect periods[2].until == clock("09:00")
+  expect periods[0].starts_at == time.parse("2027-07-03T12:00:00Z")
+  expect periods[2].ends_at == time.parse("2027-07-03T13:00:00Z")
+}
+
+test "hours that hold no slot are refused" {
+  expect hours("2027-07-03", "08:00", each("07:00", "08:00", "08:19")).periods() fails e
+    and e.message.contains("at least one slot")
+}
+
+test "hours in which the clocks change are refused" {
+  date = each("2027-03-14", "2027-11-07")
+  expect hours(date, "00:30", "06:00", "America/New_York").periods() fails e
+    and e.message == clocks_change
+}
+
+expect hours("2027-07-03", "08:00", "14:00", "Mars/Olympus").periods() fails _
