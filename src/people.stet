@@ -22,6 +22,7 @@ pub fn add_first_manager() {
     database,
     Role.manager.rank(),
     (draft, manager) => {
+      if not roles.is_manager(draft.tx.role) { panic("this change is the new manager's own") }
       draft.state.people.insert(manager.id, Person { name: "Market manager", kind: :off_roster })
     },
   )

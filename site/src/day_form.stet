@@ -22,6 +22,7 @@ pub view AddDayButton(latest: Day?) {
 view DayForm(latest: Day?, on.cancel) {
   var zone_name = locale.zone_name() else "UTC"
 
+  // allow(unchecked-edit): The latest day only suggests values, and isn't replaced.
   <form
     on.submit={
       id = await Server.days.add(form)

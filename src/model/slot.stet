@@ -1,9 +1,133 @@
-// One slot of a sheet.
+// One slot of a sheet: the volunteers on duty, and the line of requests for a break.
 import server/store
 import ./hours { Period }
+import ./refusal { Refusal }
+import ./request { Request, Volunteer }
 
-pub type Slot { pub readonly period: Period }
+// Only this file can change a Slot, and everything in it is proved to keep these claims.
+pub type Slot {
+  pub readonly period: Period,
+  pub readonly crew: Set<Text> = Set(),
+  pub readonly line: List<Request> = [],  // in the order that they were asked for
+}
+  // Nobody is booked at two stalls at once.
+  // allow(slow-guard): A line never outgrows the volunteers whom a manager has let in.
+  claim every i, a in @line {
+    every j, b in @line {
+      i == j or a.volunteer_id is none or a.volunteer_id != b.volunteer_id
+    }
+  }
+  // Whoever is covering is on duty.
+  claim every request in @line {
+    if request.volunteer_id is some(id) { @crew.has(id) }
+  }
+  // If anyone is on duty, someone is left at the information tent.
+  claim @crew.size == 0 or count_covered(@line) < @crew.size
 
 pub Slot is store.Row
 
 pub fn Slot.new(period: Period) -> Slot { Slot { period } }
+
+fn count_covered(line: [Request]) -> Int { line.count(request => request.is_covered()) }
+
+pub fn Slot.places(self) -> Int { max(0, @crew.size - 1) }
+pub fn Slot.free_places(self) -> Int { max(0, @places() - @line.size) }
+
+// These return a position in the line.
+pub fn Slot.find_farmer(self, id: Str) -> Int? { @line.find_where(it => it.farmer_id == id) }
+pub fn Slot.find_volunteer(self, id: Str) -> Int? { @line.find_where(it => it.volunteer_id == id) }
+
+// ## Asking
+
+pub fn Slot.add_refusal(self, farmer_id: Str, now: Moment) -> Refusal? {
+  if @period.has_ended(now) { return :slot_ended }
+  if @find_farmer(farmer_id) is not none { return :already_in_slot }
+  if @free_places() == 0 { return :slot_full }
+  none
+}
+
+pub fn Slot.add(edit self, request: Request, now: Moment) {
+  require not request.is_covered()
+  claim succeeds
+    == (now < @period.ends_at
+      and old @line.size + 1 < @crew.size
+      and every other in old @line { other.farmer_id != request.farmer_id })
+  claim @line == if succeeds { old @line + [request] } else { old @line }
+
+  if @add_refusal(request.farmer_id, now) is some(refusal) { fail refusal }
+  @line.push(request)
+}
+
+// ## Covering
+
+// A line can be longer than its slot's places once volunteers have left. Covered breaks keep their
+// places then, and the rest go to first breaks before second ones, each in the order of asking.
+pub fn Slot.is_on_standby(self, at: Int) -> Bool {
+  require 0 <= at < @line.size
+
+  round = @line[at].round
+  earlier = @line[..at].count(it => not it.is_covered() and it.round == round)
+  firsts = @line.count(it => not it.is_covered() and it.round is :first)
+  ahead = if round is :first { earlier } else { firsts + earlier }
+  not @line[at].is_covered() and count_covered(@line) + ahead >= @places()
+}
+
+pub fn Slot.cover_refusal(self, at: Int, volunteer: Volunteer, now: Moment) -> Refusal? {
+  require 0 <= at < @line.size
+
+  if @period.has_ended(now) { return :slot_ended }
+  if @line[at].is_covered() { return :already_covered }
+  if @line[at].need is :sell and not volunteer.handles_money { return :not_cleared }
+  if not @crew.has(volunteer.id) { return :off_duty }
+  if @find_volunteer(volunteer.id) is not none { return :busy }
+  if @is_on_standby(at) { return :on_standby }
+  none
+}
+
+pub fn Slot.cover(edit self, at: Int, volunteer: Volunteer, now: Moment) {
+  require 0 <= at < @line.size
+  spec asked = old @line[at]
+  claim if asked.is_covered() { fails }
+  claim if asked.need is :sell and not volunteer.handles_money { fails }
+  claim if now >= @period.ends_at { fails }
+  claim if fails { identical(self, old self) } else { @line[at].volunteer_id == volunteer.id }
+
+  if @cover_refusal(at, volunteer, now) is some(refusal) { fail refusal }
+  @line[at].volunteer_id = volunteer.id
+}
+
+pub fn Slot.reopen(edit self, at: Int) {
+  require 0 <= at < @line.size
+
+  // The request is open again, in the same place, and no other is touched.
+  claim @line.size == old @line.size
+  claim @line[at]
+    == Request { ..old @line[at], volunteer_id: none, crossed_out: @line[at].crossed_out }
+  claim every i, request in old @line { i == at or @line[i] == request }
+
+  @line[at].reopen()
+}
+
+// ## Going on and off duty
+
+pub fn Slot.join(edit self, volunteer_id: Str) { @crew.add(volunteer_id) }
+
+pub fn Slot.leave(edit self, volunteer_id: Str) {
+  claim not @crew.has(volunteer_id)
+
+  // No farmer loses her place in line because a volunteer has left.
+  claim @line.size == old @line.size
+  claim every i, request in old @line { @line[i].farmer_id == request.farmer_id }
+
+  if @depends_on(volunteer_id) is some(at) { @reopen(at) }
+  @crew.swap_remove(volunteer_id)
+}
+
+// Returns the position of the break that would reopen if this volunteer left. That's the one
+// they're covering, or if they're alone at the tent, the last in line, whose volunteer takes over.
+pub fn Slot.depends_on(self, volunteer_id: Str) -> Int? {
+  if @find_volunteer(volunteer_id) is some(at) { return at }
+  if not @crew.has(volunteer_id) or count_covered(@line) < @places() { return none }
+  if @line.find_last_where(it => it.is_covered() and it.round is :second) is some(at) { return at }
+  @line.find_last_where(it => it.is_covered())
+}

@@ -1,0 +1,14 @@
+// Why something can't be written on a sheet. A manager may be writing for someone else, so the
+// messages don't say "you".
+pub table Refusal | message: Str {
+  no_such_slot    | "That slot isn't on this sheet."
+  slot_ended      | "That slot has already ended."
+  slot_full       | "That slot has no break left. One volunteer always stays at the tent."
+  already_in_slot | "That stall already has a break in that slot."
+  request_gone    | "That request has been moved or canceled."
+  already_covered | "Someone is already covering that break."
+  off_duty        | "Only a volunteer who is on duty then can cover it."
+  busy            | "Nobody can be at two stalls at once."
+  not_cleared     | "That break needs someone who is cleared to handle money."
+  on_standby      | "That break is on standby until another volunteer comes on duty."
+}

@@ -1,0 +1,110 @@
+import ./hours { hours }
+import ./request { Need, Round }
+
+const early = Moment.epoch()
+
+fn slot_with(crew: [Str]) -> Slot {
+  var slot = Slot(hours("2027-03-06", "08:00", "08:20").periods()[0])
+  for id in crew { slot.join(id) }
+  slot
+}
+
+fn ask(edit slot: Slot, farmer_id: Str, need: Need = :watch, round: Round = :first) {
+  slot.add(Request { farmer_id, need, round }, early)
+}
+
+fn claim_for(edit slot: Slot, at: Int, id: Str, handles_money: Bool = false) {
+  slot.cover(at, Volunteer { id, handles_money }, early)
+}
+
+// Gives the line as in "fay:val gus:open hal:standby".
+fn written(slot: Slot) -> Text {
+  List
+    .filled_by(slot.line.size, at => {
+      state = if slot.is_on_standby(at) { "standby" } else { "open" }
+      "{slot.line[at].farmer_id}:{slot.line[at].volunteer_id else state}"
+    })
+    .join(" ")
+}
+
+test "a slot takes one request fewer than it has volunteers" {
+  var (nobody, alone) = (slot_with([]), slot_with(["val", "val"]))
+  expect ask(edit nobody, "fay") fails Refusal.slot_full
+  expect ask(edit alone, "fay") fails Refusal.slot_full
+
+  var slot = slot_with(["val", "wes", "zoe"])
+  ask(edit slot, "fay")
+  expect ask(edit slot, "fay") fails Refusal.already_in_slot
+  ask(edit slot, "gus")
+  expect ask(edit slot, "hal") fails Refusal.slot_full
+}
+
+test "a claim needs a volunteer who is on duty, free, and cleared if it's to sell" {
+  var slot = slot_with(["val", "wes", "zoe"])
+  ask(edit slot, "fay", need: :sell)
+  ask(edit slot, "gus")
+  expect claim_for(edit slot, 1, "ned") fails Refusal.off_duty
+  expect claim_for(edit slot, 0, "wes") fails Refusal.not_cleared
+  claim_for(edit slot, 0, "val", handles_money: true)
+  expect claim_for(edit slot, 0, "zoe", handles_money: true) fails Refusal.already_covered
+  expect claim_for(edit slot, 1, "val") fails Refusal.busy
+  claim_for(edit slot, 1, "wes")
+  expect written(slot) == "fay:val gus:wes"
+}
+
+test "a slot is open until the instant that it ends" {
+  var slot = slot_with(["val", "wes", "zoe"])
+  ask(edit slot, "fay")
+  (end, val) = (slot.period.ends_at, Volunteer { id: "val", handles_money: false })
+  expect slot.add_refusal("gus", end - 1ms) is none
+    and slot.cover_refusal(0, val, end - 1ms) is none
+  expect slot.add_refusal("gus", end) == :slot_ended
+  expect slot.cover_refusal(0, val, end) == :slot_ended
+}
+
+test "a reopened request keeps its place, and nobody else can take that" {
+  var slot = slot_with(["val", "wes", "zoe"])
+  ask(edit slot, "fay")
+  ask(edit slot, "gus")
+  for _ in 0..2 {
+    claim_for(edit slot, 0, "val")
+    slot.reopen(0)
+  }
+
+  expect written(slot) == "fay:open gus:open" and slot.line[0].crossed_out == ["val"]
+  expect ask(edit slot, "hal") fails Refusal.slot_full
+}
+
+test "when her volunteer goes home, the first in line stays first" {
+  var slot = slot_with(["val", "wes", "zoe"])
+  ask(edit slot, "fay")
+  ask(edit slot, "gus")
+  claim_for(edit slot, 0, "val")
+  slot.leave("val")
+  expect written(slot) == "fay:open gus:standby"
+  expect claim_for(edit slot, 1, "wes") fails Refusal.on_standby
+  slot.join("ned")
+  expect written(slot) == "fay:open gus:open"
+}
+
+test "when the tent's volunteer goes home, the last in line reopens, and a second break is last" {
+  round = each(Round.first, Round.second)
+  var slot = slot_with(["val", "wes", "zoe"])
+  ask(edit slot, "fay", round: round)
+  ask(edit slot, "gus")
+  claim_for(edit slot, 0, "val")
+  claim_for(edit slot, 1, "wes")
+  slot.leave("ned")
+  expect written(slot) == "fay:val gus:wes"
+  slot.leave("zoe")
+  expect written(slot)
+    == if round is :first { "fay:val gus:standby" } else { "fay:standby gus:wes" }
+}
+
+test "a first break gets the last place, though a second one was asked for before it" {
+  var slot = slot_with(["val", "wes", "zoe"])
+  ask(edit slot, "fay", round: :second)
+  ask(edit slot, "gus")
+  slot.leave("zoe")
+  expect written(slot) == "fay:standby gus:open"
+}
