@@ -11,4 +11,8 @@ pub table Refusal | message: Str {
   busy            | "Nobody can be at two stalls at once."
   not_cleared     | "That break needs someone who is cleared to handle money."
   on_standby      | "That break is on standby until another volunteer comes on duty."
+  has_two_breaks  | "A stall gets two breaks at most."
+  seconds_closed  | "Second breaks open once every farmer who asked has a first one covered."
+  empty_shift     | "A shift has to end after it starts, within the market's hours."
+  not_covering    | "That name has already come off the break."
 }

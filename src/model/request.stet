@@ -12,6 +12,8 @@ pub data Request {
 
 pub fn Request.is_covered(self) -> Bool { @volunteer_id is not none }
 
+pub fn Request.holds_up_seconds(self) -> Bool { @round is :first and not @is_covered() }
+
 pub fn Request.reopen(edit self) {
   volunteer_id = @volunteer_id.take() else return
   if not @crossed_out.has(volunteer_id) { @crossed_out.push(volunteer_id) }

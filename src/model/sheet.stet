@@ -1,7 +1,9 @@
-// One market day's sheet.
+// One market day's sheet. Its slots keep their own rules, and this has those that span the day.
 import time { Date }
 import server/store
 import ./hours { Hours }
+import ./refusal { Refusal }
+import ./request { Need, Request, Round, Volunteer }
 import ./slot { Slot }
 
 pub type Title = Text
@@ -22,3 +24,106 @@ pub fn Sheet.new(title: Title, hours: Hours) -> Sheet {
 
 pub fn Sheet.opens_at(self) -> Moment { @slots[0].period.starts_at }
 pub fn Sheet.closes_at(self) -> Moment { @slots[@slots.size - 1].period.ends_at }
+
+// ## Finding a request
+
+// A farmer has at most one request in a slot, so this names one. `slot` counts from 0.
+pub data Spot { slot: Int, farmer_id: Text }
+
+// Returns the request's position in its slot's line.
+fn Sheet.position_of(self, spot: Spot) -> Int {
+  slot = @slots.get(spot.slot) else fail Refusal.no_such_slot
+  slot.find_farmer(spot.farmer_id) else fail Refusal.request_gone
+}
+
+pub fn Sheet.request_at(self, spot: Spot) -> Request {
+  at = @position_of(spot)
+  @slots[spot.slot].line[at]
+}
+
+pub fn Sheet.spots_of(self, farmer_id: Str) -> List<Spot> {
+  var spots = List<Spot>()
+  for index, slot in @slots {
+    if slot.find_farmer(farmer_id) is not none { spots.push(Spot { slot: index, farmer_id }) }
+  }
+
+  spots
+}
+
+// ## Asking
+
+pub fn Sheet.seconds_are_open(self) -> Bool {
+  claim result == every slot in @slots {
+    every request in slot.line {
+      if request.round is :first { request.volunteer_id is not none }
+    }
+  }
+
+  not @slots.any(slot => slot.line.any(request => request.holds_up_seconds()))
+}
+
+fn Sheet.count_asked(self, farmer_id: Str) -> Int {
+  @slots.count(slot => slot.line.any(request => request.farmer_id == farmer_id))
+}
+
+// Returns why this farmer can't ask for another break, whichever slot she picks.
+pub fn Sheet.ask_refusal(self, farmer_id: Str) -> Refusal? {
+  asked = @count_asked(farmer_id)
+  if asked >= 2 { return :has_two_breaks }
+  if asked == 1 and not @seconds_are_open() { return :seconds_closed }
+  none
+}
+
+pub fn Sheet.ask(edit self, spot: Spot, need: Need, now: Moment) {
+  spec has_asked = any slot in old @slots {
+    any request in slot.line { request.farmer_id == spot.farmer_id }
+  }
+
+  claim if has_asked and not old @seconds_are_open() { fails }
+
+  if @ask_refusal(spot.farmer_id) is some(refusal) { fail refusal }
+  round = if @count_asked(spot.farmer_id) == 0 { Round.first } else { Round.second }
+  if not (0 <= spot.slot < @slots.size) { fail Refusal.no_such_slot }
+  @slots[spot.slot].add(Request { farmer_id: spot.farmer_id, need, round }, now)
+}
+
+// ## Covering
+
+// A shift runs from the start of the slot `from` to the start of the slot `until`.
+pub data Shift { from: Int, until: Int }
+
+// Leaves the slots that have ended as they were. With no shift, the volunteer comes off duty.
+pub fn Sheet.set_shift(edit self, volunteer_id: Str, shift: Shift?, now: Moment) {
+  if shift is some(wanted) {
+    if not (0 <= wanted.from < wanted.until <= @slots.size) { fail Refusal.empty_shift }
+    if @slots[wanted.until - 1].period.has_ended(now) { fail Refusal.slot_ended }
+  }
+
+  for index, edit slot in @slots {
+    if slot.period.has_ended(now) { continue }
+    is_on_duty = shift is some(wanted) and wanted.from <= index < wanted.until
+    if is_on_duty { slot.join(volunteer_id) } else { slot.leave(volunteer_id) }
+  }
+}
+
+pub fn Sheet.cover_refusal(self, spot: Spot, volunteer: Volunteer, now: Moment) -> Refusal? {
+  at = @position_of(spot) catch refusal { return refusal }
+  slot = @slots[spot.slot]
+  if slot.cover_refusal(at, volunteer, now) is some(refusal) { return refusal }
+  if slot.line[at].round is :second and not @seconds_are_open() { return :seconds_closed }
+  none
+}
+
+pub fn Sheet.cover(edit self, spot: Spot, volunteer: Volunteer, now: Moment) {
+  if @cover_refusal(spot, volunteer, now) is some(refusal) { fail refusal }
+  at = @position_of(spot)
+  @slots[spot.slot].cover(at, volunteer, now)
+}
+
+// This names the volunteer, so that a screen that's behind can't take off the one who replaced
+// them.
+pub fn Sheet.withdraw(edit self, spot: Spot, volunteer_id: Str) {
+  at = @position_of(spot)
+  if @slots[spot.slot].line[at].volunteer_id != volunteer_id { fail Refusal.not_covering }
+  @slots[spot.slot].reopen(at)
+}

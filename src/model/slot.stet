@@ -67,7 +67,7 @@ pub fn Slot.is_on_standby(self, at: Int) -> Bool {
 
   round = @line[at].round
   earlier = @line[..at].count(it => not it.is_covered() and it.round == round)
-  firsts = @line.count(it => not it.is_covered() and it.round is :first)
+  firsts = @line.count(it => it.holds_up_seconds())
   ahead = if round is :first { earlier } else { firsts + earlier }
   not @line[at].is_covered() and count_covered(@line) + ahead >= @places()
 }
