@@ -15,4 +15,5 @@ pub table Refusal | message: Str {
   seconds_closed  | "Second breaks open once every farmer who asked has a first one covered."
   empty_shift     | "A shift has to end after it starts, within the market's hours."
   not_covering    | "That name has already come off the break."
+  already_begun   | "That break has already begun."
 }

@@ -1,4 +1,6 @@
 // One market day's sheet. Its slots keep their own rules, and this has those that span the day.
+part sheet_changes
+
 import time { Date }
 import server/store
 import ./hours { Hours }

@@ -67,3 +67,100 @@ test "a slot or a shift that isn't on the sheet is refused" {
   expect sheet.set_shift("val", Shift { from: outside, until: 4 }, early) fails Refusal.empty_shift
   expect sheet.set_shift("val", Shift { from: 0, until: 5 }, early) fails Refusal.empty_shift
 }
+
+// ## Changes
+
+test "a first break that was missed holds up second ones until it's moved and covered" {
+  var sheet = staffed_sheet()
+  book(edit sheet, 0, "fay", "val")
+  sheet.ask(spot(0, "gus"), :sell, early)
+  now = sheet.opens_at() + 20m
+  expect sheet.ask(spot(3, "fay"), :watch, now) fails Refusal.seconds_closed
+  sheet.move(spot(0, "gus"), 1, now)
+  expect sheet.spots_of("gus") == [spot(1, "gus")]
+  sheet.cover(spot(1, "gus"), cleared("val"), now)
+  sheet.ask(spot(3, "fay"), :watch, now)
+}
+
+test "a move takes the volunteer off, unless it's refused" {
+  var sheet = staffed_sheet()
+  book(edit sheet, 0, "fay", "val")
+  for id in ["gus", "hal"] { sheet.ask(spot(1, id), :watch, early) }
+  expect sheet.move(spot(0, "fay"), 1, early) fails Refusal.slot_full
+  expect sheet.request_at(spot(0, "fay")).volunteer_id == "val"
+  sheet.move(spot(0, "fay"), 2, early)
+  expect sheet.request_at(spot(2, "fay")).volunteer_id is none
+}
+
+test "a second break can't be moved while they're closed, and is the first if that's canceled" {
+  var sheet = staffed_sheet()
+  book(edit sheet, 0, "fay", "val")
+  sheet.ask(spot(2, "fay"), :watch, early)
+  sheet.ask(spot(0, "gus"), :watch, early)
+  expect sheet.move(spot(2, "fay"), 3, early) fails Refusal.seconds_closed
+  sheet.cancel(spot(0, "fay"), early)
+  expect sheet.request_at(spot(2, "fay")).round is :first
+}
+
+test "a covered break that has begun can't be changed or canceled" {
+  var sheet = staffed_sheet()
+  book(edit sheet, 0, "fay", "val")
+  now = sheet.opens_at() + each(0s, 1h)
+  expect sheet.cancel(spot(0, "fay"), now) fails Refusal.already_begun
+  expect sheet.move(spot(0, "fay"), 3, now) fails Refusal.already_begun
+  expect sheet.set_need(spot(0, "fay"), :sell, true, now) fails Refusal.already_begun
+}
+
+// ## Whole days, generated
+
+type Index = Int where 0 <= it < 4
+type Farmer = fay | gus | hal
+type Helper = val | wes | zoe | ned
+
+type Step =
+  | ask(Index, Farmer)
+  | book(Index, Farmer, Helper)
+  | cover(Index, Farmer, Helper)
+  | withdraw(Index, Farmer, Helper)
+  | move(Index, Farmer, Index)
+  | cancel(Index, Farmer)
+  | shift(Helper, Index, Index)
+  | go_home(Helper)
+  | wait
+
+fn take_step(edit sheet: Sheet, edit now: Moment, step: Step) {
+  match step {
+    :ask(slot, farmer) => sheet.ask(spot(slot, farmer.name), :watch, now)
+    :book(slot, farmer, helper) => {
+      sheet.ask(spot(slot, farmer.name), :watch, now)
+      sheet.cover(spot(slot, farmer.name), cleared(helper.name), now)
+    }
+    :cover(slot, farmer, helper) => sheet.cover(spot(slot, farmer.name), cleared(helper.name), now)
+    :withdraw(slot, farmer, helper) => sheet.withdraw(spot(slot, farmer.name), helper.name)
+    :move(slot, farmer, to) => sheet.move(spot(slot, farmer.name), to, now)
+    :cancel(slot, farmer) => sheet.cancel(spot(slot, farmer.name), now)
+    :shift(helper, from, last) => sheet.set_shift(helper.name, Shift { from, until: last + 1 }, now)
+    :go_home(helper) => sheet.set_shift(helper.name, none, now)
+    :wait => now += 7m
+  }
+}
+
+test "whatever happens, each farmer has one first break, and no place is wasted" (
+  steps: List<Step>,
+) {
+  var sheet = staffed_sheet()
+  var now = sheet.opens_at() - 10m
+  for step in steps {
+    take_step(edit sheet, edit now, step) catch _ {}
+    requests = sheet.slots.flat_map(slot => slot.line)
+    for farmer in Farmer.all {
+      hers = requests.filter(request => request.farmer_id == farmer.name)
+      expect hers.size <= 2 and hers.count(request => request.round is :first) == min(hers.size, 1)
+    }
+
+    for slot in sheet.slots {
+      placed = List.filled_by(slot.line.size, at => slot.is_on_standby(at)).count(it => not it)
+      expect placed == min(slot.line.size, max(0, slot.crew.size - 1))
+    }
+  }
+}

@@ -2,7 +2,7 @@
 import server/store
 import ./hours { Period }
 import ./refusal { Refusal }
-import ./request { Request, Volunteer }
+import ./request { Need, Request, Volunteer }
 
 // Only this file can change a Slot, and everything in it is proved to keep these claims.
 pub type Slot {
@@ -57,6 +57,10 @@ pub fn Slot.add(edit self, request: Request, now: Moment) {
   if @add_refusal(request.farmer_id, now) is some(refusal) { fail refusal }
   @line.push(request)
 }
+
+pub fn Slot.remove(edit self, at: Int) { _ = @line.remove(at) }
+pub fn Slot.set_need(edit self, at: Int, need: Need) { @line[at].need = need }
+pub fn Slot.make_first(edit self, at: Int) { @line[at].round = :first }
 
 // ## Covering
 

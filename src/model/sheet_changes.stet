@@ -1,0 +1,57 @@
+// Changing and canceling requests, whether a farmer's plans have changed or the roster has.
+part of sheet
+
+// A break that a farmer has had stays on the sheet, or she could cancel it and ask for a first
+// again.
+pub fn Sheet.is_settled(self, spot: Spot, now: Moment) -> Bool {
+  request = @request_at(spot) catch _ { return false }
+  request.is_covered() and @slots[spot.slot].period.has_begun(now)
+}
+
+// The request joins the back of the other slot's line, and needs covering afresh.
+pub fn Sheet.move(edit self, spot: Spot, to: Int, now: Moment) {
+  at = @position_of(spot)
+  var request = @request_at(spot)
+  if @is_settled(spot, now) { fail Refusal.already_begun }
+  if request.round is :second and not @seconds_are_open() { fail Refusal.seconds_closed }
+  if not (0 <= to < @slots.size) { fail Refusal.no_such_slot }
+  request.reopen()
+  @slots[to].add(request, now)
+  @slots[spot.slot].remove(at)
+}
+
+// `handles_money` is about whoever is covering the request now.
+pub fn Sheet.set_need(edit self, spot: Spot, need: Need, handles_money: Bool, now: Moment) {
+  at = @position_of(spot)
+  if @is_settled(spot, now) { fail Refusal.already_begun }
+  if @slots[spot.slot].period.has_ended(now) { fail Refusal.slot_ended }
+  if need is :sell and not handles_money { @slots[spot.slot].reopen(at) }
+  @slots[spot.slot].set_need(at, need)
+}
+
+pub fn Sheet.cancel(edit self, spot: Spot, now: Moment) {
+  at = @position_of(spot)
+  if @is_settled(spot, now) { fail Refusal.already_begun }
+  @slots[spot.slot].remove(at)
+
+  // She has one break left at most, so that's now her first.
+  for edit slot in @slots {
+    if slot.find_farmer(spot.farmer_id) is some(other) { slot.make_first(other) }
+  }
+}
+
+// This is for someone who is no longer a farmer.
+pub fn Sheet.cancel_all(edit self, farmer_id: Str, now: Moment) {
+  for spot in @spots_of(farmer_id) {
+    if @is_settled(spot, now) { continue }
+    @cancel(spot, now) catch _ { panic("the request was just found, and isn't settled") }
+  }
+}
+
+// This is for someone who is no longer cleared to handle money.
+pub fn Sheet.reopen_selling(edit self, volunteer_id: Str, now: Moment) {
+  for edit slot in @slots {
+    at = slot.find_volunteer(volunteer_id) else continue
+    if slot.line[at].need is :sell and not slot.period.has_ended(now) { slot.reopen(at) }
+  }
+}
