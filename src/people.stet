@@ -55,24 +55,30 @@ fn find(db: State, id: Str) -> Person {
   db.people.get(id) else fail calls.not_found("That person is no longer listed.")
 }
 
-export mutation let_in(_: Staff, edit db: State, id: Text, kind: Kind) {
+export mutation let_in(_: Staff, edit db: State, edit tx: Tx, id: Text, kind: Kind) {
   saved = find(db, id)
   if saved.kind is not :newcomer {
     fail calls.invalid("Another manager has already answered them.")
   }
 
-  db.people.put(id, Person { ..saved, kind })
+  save_person(edit db, tx.now, id, Person { ..saved, kind })
 }
 
-export mutation set_cleared(_: Staff, edit db: State, id: Text, is_cleared: Bool) {
+export mutation set_cleared(_: Staff, edit db: State, edit tx: Tx, id: Text, is_cleared: Bool) {
   saved = find(db, id)
   if saved.kind is not :volunteer { fail calls.invalid("Only a volunteer can be cleared.") }
-  db.people.put(id, Person { ..saved, is_cleared })
+  save_person(edit db, tx.now, id, Person { ..saved, is_cleared })
 }
 
-export mutation update(_: Staff, edit db: State, id: Text, change: Edit<Profile>) -> Profile {
+export mutation update(
+  _: Staff,
+  edit db: State,
+  edit tx: Tx,
+  id: Text,
+  change: Edit<Profile>,
+) -> Profile {
   edited = change.over(Profile(find(db, id))).to_person()
-  db.people.put(id, edited)
+  save_person(edit db, tx.now, id, edited)
   Profile(edited)
 }
 
@@ -96,7 +102,7 @@ data Invitation { profile: Profile, email: Text }
 Invitation is backend.Change {
   fn save(self, staff: Staff, edit db: State, edit tx: Tx) {
     member = password_reset.invite(edit tx, @email, members.as_staff(staff), database)
-    db.people.put(member.id, @profile.to_person())
+    save_person(edit db, tx.now, member.id, @profile.to_person())
   }
 }
 
@@ -104,7 +110,7 @@ Invitation is backend.Change {
 // address.
 export mutation withdraw(staff: Staff, edit db: State, edit tx: Tx, id: Text) {
   members.withdraw_invitation(edit tx, id, members.as_staff(staff), database)
-  take_off_roster(edit db, id)
+  take_off_roster(edit db, tx.now, id)
 }
 
 export mutation set_role(staff: Staff, edit _db: State, edit tx: Tx, id: Text, role: Role) {
@@ -121,13 +127,25 @@ export mutation set_disabled(
 ) {
   if is_disabled {
     members.disable(edit tx, id, members.as_staff(staff), database)
-    take_off_roster(edit db, id)
+    take_off_roster(edit db, tx.now, id)
   } else {
     members.enable(edit tx, id, members.as_staff(staff), database)
   }
 }
 
 // Their row stays, since their name may be on old sheets.
-fn take_off_roster(edit db: State, id: Str) {
-  db.people.put(id, Person { ..find(db, id), kind: :off_roster, is_cleared: false })
+fn take_off_roster(edit db: State, now: Moment, id: Str) {
+  save_person(edit db, now, id, Person { ..find(db, id), kind: :off_roster, is_cleared: false })
+}
+
+// Also takes them off whatever they may no longer do, on the sheets that are still open.
+fn save_person(edit db: State, now: Moment, id: Str, person: Person) {
+  db.people.put(id, person)
+  for (sheet_id, _) in db.sheets_after(now) {
+    _ = db.sheets.update(sheet_id, sheet => {
+      if person.kind is not :farmer { sheet.cancel_all(id, now) }
+      if person.kind is not :volunteer { sheet.end_shift(id, now) }
+      if not person.handles_money() { sheet.reopen_selling(id, now) }
+    })
+  }
 }

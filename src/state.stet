@@ -5,6 +5,7 @@ import server/store
 import ./model/person { Person }
 import ./model/sheet { Sheet }
 import ./roles { Role }
+import ./sheet_rules { all_edits }
 
 pub data SheetIndexes { closing: store.Index<Moment> }
 
@@ -65,5 +66,37 @@ pub State is saved_state.Stored {
       ((from, until)) => after.count_open_during(from, until) == 1,
     )
     tx.guard_rule("no two market days overlap", are_apart)
+
+    is_own_writing = sheets.all_changes(before.sheets, (_, was, sheet) => {
+      was is not none
+        and sheet is not none
+        and all_edits(was, sheet, (a, b) => sheet_rules.is_own_writing(a, b, tx.user_id))
+    })
+
+    tx.guard_rule("only a manager writes for someone else", is_manager or is_own_writing)
+
+    keeps_claims = sheets.all_changes(before.sheets, (_, was, sheet) => {
+      all_edits(was, sheet, sheet_rules.keeps_claims)
+    })
+
+    tx.guard_rule("a claim never replaces another", keeps_claims)
+
+    seconds_wait = sheets.all_changes(before.sheets, (_, was, sheet) => {
+      (was is some(old_sheet) and sheet_rules.has_firsts_covered(old_sheet))
+        or all_edits(was, sheet, sheet_rules.holds_seconds_back)
+    })
+
+    tx.guard_rule("second breaks wait for every first one", seconds_wait)
+
+    // This can be broken by editing a sheet, or by editing a person.
+    sheets_fit = sheets.all_changes(before.sheets, (_, _, sheet) => {
+      sheet is not some(edited) or sheet_rules.fits_roster(after, edited, tx.now)
+    })
+
+    people_fit = people.all_old_rows(before.people, _ => {
+      after.sheets_after(tx.now).all(((_, sheet)) => sheet_rules.fits_roster(after, sheet, tx.now))
+    })
+
+    tx.guard_rule("only volunteers cover, and only cleared ones sell", sheets_fit and people_fit)
   }
 }

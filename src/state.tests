@@ -1,11 +1,15 @@
 // These tests break each rule in `State.rules` on purpose. The mutations never do, so nothing else
 // would notice if a rule were weakened or removed.
 import ./model/hours { hours }
+import ./model/refusal { Refusal }
+import ./model/sheet { Shift, cleared, spot, staffed_sheet }
+
+const early = Moment.epoch()
 
 // Returns the rule that stops `user_id` from making this edit, or none. Meg is the manager.
 fn broken_rule(before: State, user_id: Str, make_edit: fn(edit State)) -> Text? {
   role = if user_id == "meg" { Role.manager } else { Role.member }
-  var after = copy before, tx = saved_state.fake_tx(user_id, Moment.epoch(), role.rank())
+  var after = copy before, tx = saved_state.fake_tx(user_id, early, role.rank())
   make_edit(edit after)
   saved_state.run_rules(before, after, edit tx)
   tx.broken_rule.map(rule => "{rule.text()}")
@@ -29,4 +33,62 @@ test "no two market days overlap" {
   expect broken_rule(before, "meg", db => db.sheets.put("pm", afternoon)) is none
   expect broken_rule(before, "meg", db => db.sheets.put("pm", midday))
     == "no two market days overlap"
+}
+
+// Val is cleared, and is selling for Fay. Gus has asked for selling too, and has nobody yet.
+fn market() -> State {
+  var db = State {}, sheet = staffed_sheet()
+  for id in ["val", "wes", "zoe"] {
+    db.people.put(id, Person { name: "Someone", kind: :volunteer, is_cleared: id == "val" })
+  }
+
+  sheet.ask(spot(0, "fay"), :sell, early)
+  sheet.cover(spot(0, "fay"), cleared("val"), early)
+  sheet.ask(spot(1, "gus"), :sell, early)
+  db.sheets.put("sat", sheet)
+  db
+}
+
+fn broken_by(user_id: Str, write: fn(edit Sheet) fails Refusal) -> Text? {
+  broken_rule(market(), user_id, db => { _ = db.sheets.update("sat", sheet => write(edit sheet)) })
+}
+
+test "only a manager writes for someone else" {
+  rule = "only a manager writes for someone else"
+  expect broken_by(each("hal", "meg"), it => it.ask(spot(2, "hal"), :watch, early)) is none
+  expect broken_by("fay", it => it.ask(spot(2, "hal"), :watch, early)) == rule
+  expect broken_by("fay", it => it.cancel(spot(1, "gus"), early)) == rule
+  expect broken_by("wes", it => it.cover(spot(1, "gus"), cleared("val"), early)) == rule
+  expect broken_by("wes", it => it.withdraw(spot(0, "fay"), "val")) == rule
+  expect broken_by("wes", it => it.end_shift("zoe", early)) == rule
+  expect broken_rule(market(), "wes", db => db.sheets.remove("sat")) == rule
+}
+
+test "a claim never replaces another" {
+  rule = broken_by("meg", sheet => {
+    sheet.withdraw(spot(0, "fay"), "val")
+    sheet.set_need(spot(0, "fay"), :watch, false, early)
+    sheet.cover(spot(0, "fay"), cleared("wes"), early)
+  })
+
+  expect rule == "a claim never replaces another"
+}
+
+test "second breaks wait for every first one" {
+  rule = broken_by("meg", sheet => {
+    sheet.cover(spot(1, "gus"), cleared("val"), early)
+    sheet.ask(spot(3, "fay"), :watch, early)
+    sheet.withdraw(spot(1, "gus"), "val")
+  })
+
+  expect rule == "second breaks wait for every first one"
+}
+
+test "only volunteers cover, and only cleared ones sell" {
+  rule = "only volunteers cover, and only cleared ones sell"
+  expect broken_by("val", it => it.cover(spot(1, "gus"), cleared("val"), early)) is none
+  expect broken_by("wes", it => it.cover(spot(1, "gus"), cleared("wes"), early)) == rule
+  expect broken_by("mal", it => it.set_shift("mal", Shift { from: 0, until: 1 }, early)) == rule
+  uncleared = Person { name: "Val", kind: :volunteer }
+  expect broken_rule(market(), "meg", db => db.people.put("val", uncleared)) == rule
 }

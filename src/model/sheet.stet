@@ -94,17 +94,20 @@ pub fn Sheet.ask(edit self, spot: Spot, need: Need, now: Moment) {
 // A shift runs from the start of the slot `from` to the start of the slot `until`.
 pub data Shift { from: Int, until: Int }
 
-// Leaves the slots that have ended as they were. With no shift, the volunteer comes off duty.
-pub fn Sheet.set_shift(edit self, volunteer_id: Str, shift: Shift?, now: Moment) {
-  if shift is some(wanted) {
-    if not (0 <= wanted.from < wanted.until <= @slots.size) { fail Refusal.empty_shift }
-    if @slots[wanted.until - 1].period.has_ended(now) { fail Refusal.slot_ended }
-  }
-
+// Leaves the slots that have ended as they were.
+pub fn Sheet.set_shift(edit self, volunteer_id: Str, shift: Shift, now: Moment) {
+  if not (0 <= shift.from < shift.until <= @slots.size) { fail Refusal.empty_shift }
+  if @slots[shift.until - 1].period.has_ended(now) { fail Refusal.slot_ended }
   for index, edit slot in @slots {
     if slot.period.has_ended(now) { continue }
-    is_on_duty = shift is some(wanted) and wanted.from <= index < wanted.until
+    is_on_duty = shift.from <= index < shift.until
     if is_on_duty { slot.join(volunteer_id) } else { slot.leave(volunteer_id) }
+  }
+}
+
+pub fn Sheet.end_shift(edit self, volunteer_id: Str, now: Moment) {
+  for edit slot in @slots {
+    if not slot.period.has_ended(now) { slot.leave(volunteer_id) }
   }
 }
 

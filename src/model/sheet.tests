@@ -140,7 +140,7 @@ fn take_step(edit sheet: Sheet, edit now: Moment, step: Step) {
     :move(slot, farmer, to) => sheet.move(spot(slot, farmer.name), to, now)
     :cancel(slot, farmer) => sheet.cancel(spot(slot, farmer.name), now)
     :shift(helper, from, last) => sheet.set_shift(helper.name, Shift { from, until: last + 1 }, now)
-    :go_home(helper) => sheet.set_shift(helper.name, none, now)
+    :go_home(helper) => sheet.end_shift(helper.name, now)
     :wait => now += 7m
   }
 }

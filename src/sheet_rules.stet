@@ -1,0 +1,66 @@
+// What `State.rules` asks of the sheets. These look at the result of a change, whatever made it, so
+// they don't call the methods that make changes, whose mistakes they would share.
+import ./model/request { Request }
+import ./model/sheet { Sheet }
+import ./model/slot { Slot }
+import ./state { State }
+
+// Whoever is still to go on duty is a volunteer, and whoever is still to sell is cleared.
+pub fn fits_roster(db: State, sheet: Sheet, now: Moment) -> Bool {
+  sheet.slots.all(slot => now >= slot.period.ends_at or slot_fits_roster(db, slot))
+}
+
+fn slot_fits_roster(db: State, slot: Slot) -> Bool {
+  sellers = slot.line.filter(it => it.need is :sell).filter_map(it => it.volunteer_id)
+  slot.crew.all(id => db.people.get(id)?.kind == :volunteer)
+    and sellers.all(id => db.people.get(id)?.is_cleared == true)
+}
+
+// Tests each slot of a sheet that has been edited, as it was and as it is.
+pub fn all_edits(was: Sheet?, sheet: Sheet?, rule: fn(Slot, Slot) -> Bool) -> Bool {
+  old_sheet = was else return true
+  new_sheet = sheet else return true
+  old_sheet.slots.size == new_sheet.slots.size
+    and every index, slot in new_sheet.slots { rule(old_sheet.slots[index], slot) }
+}
+
+fn request_of(slot: Slot, farmer_id: Str) -> Request? {
+  slot.line.first_where(request => request.farmer_id == farmer_id)
+}
+
+pub fn keeps_claims(was: Slot, slot: Slot) -> Bool {
+  slot.line.all(request => {
+    holder = request_of(was, request.farmer_id)?.volunteer_id
+    holder is none or request.volunteer_id is none or request.volunteer_id == holder
+  })
+}
+
+pub fn has_firsts_covered(sheet: Sheet) -> Bool {
+  sheet.slots.all(slot => slot.line.all(it => it.round is :second or it.volunteer_id is not none))
+}
+
+// No second break has been added to the slot, or claimed.
+pub fn holds_seconds_back(was: Slot, slot: Slot) -> Bool {
+  slot.line.filter(request => request.round is :second).all(request => {
+    earlier = request_of(was, request.farmer_id) else return false
+    request.volunteer_id is none or request.volunteer_id == earlier.volunteer_id
+  })
+}
+
+pub fn is_own_writing(was: Slot, slot: Slot, user_id: Str) -> Bool {
+  has_left = was.crew.has(user_id) and not slot.crew.has(user_id)
+  was.crew.filter(id => id != user_id) == slot.crew.filter(id => id != user_id)
+    and asked_by_others(was, user_id) == asked_by_others(slot, user_id)
+    and slot.line.all(request => {
+      holder = request_of(was, request.farmer_id)?.volunteer_id
+      if request.volunteer_id == holder { return true }
+      if request.volunteer_id is some(id) { return id == user_id }
+      holder == user_id or request.farmer_id == user_id or has_left
+    })
+}
+
+fn asked_by_others(slot: Slot, user_id: Str) -> List<Request> {
+  slot.line
+    .filter(request => request.farmer_id != user_id)
+    .map(request => Request { ..request, volunteer_id: none, crossed_out: [] })
+}
