@@ -2,7 +2,9 @@
 // test the user themselves.
 import calls
 import server/backend { User }
-import ./model/person { Person }
+import ./model/hours { Period }
+import ./model/person { Kind, Person }
+import ./model/refusal { Refusal }
 import ./model/sheet { Sheet }
 import ./roles
 import ./state { State }
@@ -28,4 +30,47 @@ fn check_let_in(db: State, user: User) {
 pub fn sheets(db: State, user: User) -> List<(Text, Sheet)> {
   check_let_in(db, user)
   db.sheets.all_by(it => it.closing).reversed().to_list()
+}
+
+pub fn sheet(db: State, user: User, id: Str) -> Sheet {
+  check_let_in(db, user)
+  db.sheets.get(id) else fail calls.not_found("That sheet has been removed.")
+}
+
+pub fn current_sheet(db: State, user: User, now: Moment) -> (Text, Sheet)? {
+  if not is_let_in(db, user) { return none }
+  if db.sheets_after(now).first() is some(next) { return next }
+  db.sheets.all_by(it => it.closing).reversed().limit(1).to_list().first()
+}
+
+// ## Writing on a sheet
+
+pub fn writes_for(user: User, person_id: Str) -> Bool {
+  person_id == user.id or roles.is_manager(user.role)
+}
+
+const not_your_line = "Only a manager can write on the sheet for someone else."
+
+pub fn check_writes_as(db: State, user: User, person_id: Str, kind: Kind) {
+  check_let_in(db, user)
+  if not writes_for(user, person_id) { fail calls.forbidden(not_your_line) }
+  if db.people.get(person_id)?.kind != kind {
+    fail calls.forbidden("That's only for someone who is on the roster as a {kind.name}.")
+  }
+}
+
+pub fn withdrawal_refusal(user: User, volunteer_id: Str, period: Period, now: Moment) -> Text? {
+  if not writes_for(user, volunteer_id) { return not_your_line }
+  if period.has_ended(now) and not roles.is_manager(user.role) {
+    return "That break has ended, so only a manager can take a name off it."
+  }
+
+  none
+}
+
+// Saves a change to a sheet, or else tells the user why the sheet refused it.
+pub fn write_on(edit db: State, user: User, id: Str, write: fn(edit Sheet) fails Refusal) {
+  var edited = sheet(db, user, id)
+  write(edit edited) catch refusal { fail calls.invalid(refusal.message).with_code(refusal.name) }
+  db.sheets.put(id, edited)
 }

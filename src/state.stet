@@ -20,6 +20,15 @@ pub type State {
 
 pub State is store.Tables
 
+pub fn State.name_of(self, id: Str) -> Text { @people.get(id)?.name else "Someone who has left" }
+
+pub fn State.stall_of(self, id: Str) -> Text {
+  stall = @people.get(id)?.stall else ""
+  if stall.is_blank() { "{@name_of(id)}'s stall" } else { stall }
+}
+
+pub fn State.handles_money(self, id: Str) -> Bool { @people.get(id)?.handles_money() == true }
+
 // The sheets that haven't closed by `moment`, with their ids, soonest first.
 pub fn State.sheets_after(self, moment: Moment) -> List<(Text, Sheet)> {
   @sheets.all_by(it => it.closing).after(moment).to_list()

@@ -111,6 +111,13 @@ pub fn Sheet.end_shift(edit self, volunteer_id: Str, now: Moment) {
   }
 }
 
+// Someone who has left and come back has several stretches on duty.
+pub fn Sheet.latest_shift(self, volunteer_id: Str) -> Shift? {
+  last = try @slots.find_last_where(slot => slot.crew.has(volunteer_id))
+  last_off = @slots[..last].find_last_where(slot => not slot.crew.has(volunteer_id))
+  Shift { from: if last_off is some(index) { index + 1 } else { 0 }, until: last + 1 }
+}
+
 pub fn Sheet.cover_refusal(self, spot: Spot, volunteer: Volunteer, now: Moment) -> Refusal? {
   at = @position_of(spot) catch refusal { return refusal }
   slot = @slots[spot.slot]

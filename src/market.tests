@@ -1,0 +1,52 @@
+// The market that most scenes begin with.
+import calls { Seen }
+import server/scenarios { TestClient }
+import ./account { joined, signed_in }
+import ./days { add_day }
+import ./model/person { Kind }
+import ./model/sheet { Shift }
+import ./people { id_of }
+import ./sheets { SheetView }
+import ./covering
+
+pub data Member { client: TestClient, id: Text, sheet_id: Text }
+
+// Meg is the manager. Fay and Gus are farmers. Val, Wes and Zoe are volunteers who are on duty all
+// day, and only Val handles money.
+pub data Market { meg: Member, fay: Member, gus: Member, val: Member, wes: Member, zoe: Member }
+
+// A scene starts just after 9:00. The sheet is for that day, and has six slots from 10:00 to 12:00.
+pub fn open_market() -> Market {
+  client = signed_in("meg")
+  meg = Member {
+    client,
+    id: id_of(client),
+    sheet_id: add_day(client, "2027-03-01", "10:00", "12:00"),
+  }
+
+  market = Market {
+    meg,
+    fay: meg.lets_in("Fay", :farmer),
+    gus: meg.lets_in("Gus", :farmer),
+    val: meg.lets_in("Val", :volunteer),
+    wes: meg.lets_in("Wes", :volunteer),
+    zoe: meg.lets_in("Zoe", :volunteer),
+  }
+
+  client.send(Server.people.set_cleared(market.val.id, true))
+  for volunteer in [market.val, market.wes, market.zoe] { volunteer.works(0, 6) }
+  market
+}
+
+pub fn Member.lets_in(self, name: Str, kind: Kind) -> Member {
+  client = joined(name)
+  id = id_of(client)
+  @client.send(Server.people.let_in(id, kind))
+  Member { client, id, sheet_id: @sheet_id }
+}
+
+pub fn Member.reads(self) -> SheetView { @client.send(Server.sheets.one(@sheet_id)) }
+
+pub fn Member.works(self, from: Int, until: Int) {
+  @client.send(Server.covering.set_shift(@sheet_id, @id, Shift { from, until }))
+}
