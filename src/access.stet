@@ -1,12 +1,14 @@
 // Who may see and do what. Queries and mutations get their rows from these functions, and don't
 // test the user themselves.
-import calls
+import calls { CallError, Seen }
 import server/backend { User }
 import ./model/hours { Period }
 import ./model/person { Kind, Person }
 import ./model/refusal { Refusal }
+import ./model/request { Request }
 import ./model/sheet { Sheet }
 import ./roles
+import ./sheets { Terms }
 import ./state { State }
 
 pub fn own_person(db: State, user: User) -> Person {
@@ -27,7 +29,7 @@ fn check_let_in(db: State, user: User) {
 // Everyone who has been let in may read every sheet.
 
 // Gives the latest sheet first, each with its id.
-pub fn sheets(db: State, user: User) -> List<(Text, Sheet)> {
+pub fn all_sheets(db: State, user: User) -> List<(Text, Sheet)> {
   check_let_in(db, user)
   db.sheets.all_by(it => it.closing).reversed().to_list()
 }
@@ -51,9 +53,13 @@ pub fn writes_for(user: User, person_id: Str) -> Bool {
 
 const not_your_line = "Only a manager can write on the sheet for someone else."
 
-pub fn check_writes_as(db: State, user: User, person_id: Str, kind: Kind) {
+pub fn check_writes_for(db: State, user: User, person_id: Str) {
   check_let_in(db, user)
   if not writes_for(user, person_id) { fail calls.forbidden(not_your_line) }
+}
+
+pub fn check_writes_as(db: State, user: User, person_id: Str, kind: Kind) {
+  check_writes_for(db, user, person_id)
   if db.people.get(person_id)?.kind != kind {
     fail calls.forbidden("That's only for someone who is on the roster as a {kind.name}.")
   }
@@ -68,9 +74,20 @@ pub fn withdrawal_refusal(user: User, volunteer_id: Str, period: Period, now: Mo
   none
 }
 
+// Fails if the request has been moved, changed or canceled since the user saw it.
+pub fn request_as_seen(db: State, user: User, seen: Seen<Terms>) -> Request {
+  terms = seen.value
+  saved = sheet(db, user, terms.sheet_id)
+  request = saved.request_at(terms.spot) catch refusal { fail explain(refusal) }
+  seen.check_unchanged(Terms { ..terms, need: request.need })
+  request
+}
+
 // Saves a change to a sheet, or else tells the user why the sheet refused it.
 pub fn write_on(edit db: State, user: User, id: Str, write: fn(edit Sheet) fails Refusal) {
   var edited = sheet(db, user, id)
-  write(edit edited) catch refusal { fail calls.invalid(refusal.message).with_code(refusal.name) }
+  write(edit edited) catch refusal { fail explain(refusal) }
   db.sheets.put(id, edited)
 }
+
+fn explain(refusal: Refusal) -> CallError { calls.invalid(refusal.message).with_code(refusal.name) }

@@ -35,7 +35,7 @@ pub fn Day.new(id: Str, sheet: Sheet, now: Moment) -> Day {
 
 // Gives the latest day first.
 export query list(user: User, db: State, now: Now) -> List<Day> {
-  access.sheets(db, user).map(((id, sheet)) => Day(id, sheet, now))
+  access.all_sheets(db, user).map(((id, sheet)) => Day(id, sheet, now))
 }
 
 export mutation add(_: Staff, edit db: State, edit tx: Tx, title: Title, hours: Hours) -> Text {

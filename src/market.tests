@@ -4,10 +4,12 @@ import server/scenarios { TestClient }
 import ./account { joined, signed_in }
 import ./days { add_day }
 import ./model/person { Kind }
-import ./model/sheet { Shift }
+import ./model/request { Need }
+import ./model/sheet { Shift, Spot }
 import ./people { id_of }
-import ./sheets { SheetView }
+import ./sheets { SheetView, Terms }
 import ./covering
+import ./breaks
 
 pub data Member { client: TestClient, id: Text, sheet_id: Text }
 
@@ -49,4 +51,31 @@ pub fn Member.reads(self) -> SheetView { @client.send(Server.sheets.one(@sheet_i
 
 pub fn Member.works(self, from: Int, until: Int) {
   @client.send(Server.covering.set_shift(@sheet_id, @id, Shift { from, until }))
+}
+
+pub fn Member.asks(self, slot: Int, need: Need = :watch) -> Terms {
+  spot = Spot { slot, farmer_id: @id }
+  @client.send(Server.breaks.ask(@sheet_id, spot, need))
+  Terms { sheet_id: @sheet_id, spot, need }
+}
+
+pub fn Member.covers(self, terms: Terms) {
+  @client.send(Server.covering.cover(Seen.of(terms), @id))
+}
+
+pub fn Member.takes_off(self, volunteer: Member, terms: Terms) {
+  @client.send(Server.covering.withdraw(@sheet_id, terms.spot, volunteer.id))
+}
+
+pub fn Member.changes(self, terms: Terms, slot: Int, need: Need) {
+  @client.send(Server.breaks.change(Seen.of(terms), slot, need))
+}
+
+pub fn Member.cancels(self, terms: Terms) { @client.send(Server.breaks.cancel(Seen.of(terms))) }
+
+// Gives each request's slot, farmer, and volunteer or status, as in "0 Fay Val" or "2 Gus open".
+pub fn Member.lines(self) -> List<Text> {
+  @reads().slots.flat_map(slot => slot.lines).map(line => {
+    "{line.terms.spot.slot} {line.farmer} {line.volunteer?.name else line.status.name}"
+  })
 }

@@ -1,0 +1,38 @@
+// What farmers write on a sheet, or a manager writes for them.
+import calls { Seen }
+import server/backend { Now, User }
+import ./access
+import ./model/request { Need }
+import ./model/sheet { Spot }
+import ./sheets { Terms }
+import ./state { State }
+
+export mutation ask(user: User, edit db: State, now: Now, sheet_id: Text, spot: Spot, need: Need) {
+  access.check_writes_as(db, user, spot.farmer_id, :farmer)
+  access.write_on(edit db, user, sheet_id, sheet => sheet.ask(spot, need, now))
+}
+
+export mutation change(
+  user: User,
+  edit db: State,
+  now: Now,
+  seen: Seen<Terms>,
+  slot: Int,
+  need: Need,
+) {
+  Terms { sheet_id, spot, .. } = seen.value
+  access.check_writes_as(db, user, spot.farmer_id, :farmer)
+  request = access.request_as_seen(db, user, seen)
+  handles_money = request.volunteer_id is some(id) and db.handles_money(id)
+  access.write_on(edit db, user, sheet_id, sheet => {
+    if slot != spot.slot { sheet.move(spot, slot, now) }
+    sheet.set_need(Spot { ..spot, slot }, need, handles_money, now)
+  })
+}
+
+export mutation cancel(user: User, edit db: State, now: Now, seen: Seen<Terms>) {
+  Terms { sheet_id, spot, .. } = seen.value
+  access.check_writes_for(db, user, spot.farmer_id)
+  _ = access.request_as_seen(db, user, seen)
+  access.write_on(edit db, user, sheet_id, sheet => sheet.cancel(spot, now))
+}

@@ -1,0 +1,132 @@
+// These call the server directly, as anyone could.
+import tasks
+import server/scenarios { kill, start, wait }
+import ./main { play }
+import ./market { Market, open_market }
+import ./people
+
+test "of three volunteers who claim one request at once, exactly one gets it" with scenarios {
+  play(() => {
+    Market { fay, val, wes, zoe, .. } = open_market()
+    (seen, rivals) = (Seen.of(fay.asks(0)), [val, wes, zoe])
+    replies = simulate(only: [], () => tasks.map_index(3, i => {
+      rivals[i].client.post_call(Server.covering.cover(seen, rivals[i].id))
+    }))
+
+    expect replies.count(reply => reply.contains("Someone is already covering that break.")) == 2
+    winner = replies.find_where(reply => reply.status() == 200) else panic("nobody got it")
+    expect fay.reads().slots[0].lines[0].volunteer?.id == rivals[winner].id
+  })
+}
+
+test "a volunteer who is sent to two stalls at once is booked at one" with scenarios {
+  play(() => {
+    Market { meg, fay, gus, val, .. } = open_market()
+    claims = [(val, fay.asks(0)), (meg, gus.asks(0))]
+    replies = simulate(only: [], () => tasks.map_index(2, i => {
+      (writer, terms) = claims[i]
+      writer.client.post_call(Server.covering.cover(Seen.of(terms), val.id))
+    }))
+
+    expect replies.count(reply => reply.contains("Nobody can be at two stalls at once.")) == 1
+    expect meg.lines().count(line => line.ends_with("Val")) == 1
+  })
+}
+
+test "a claim is saved once, even if the server crashes or its disk fails" with scenarios {
+  set_time_limit(2m)
+  play(() => {
+    Market { fay, val, .. } = open_market()
+    claiming = Server.covering.cover(Seen.of(fay.asks(0)), val.id)
+    same_call = val.client.with_header("idempotency-key", "first-claim")
+    _ = simulate(() => same_call.post_call(claiming))
+    same_call.send(claiming)
+    expect fay.lines() == ["0 Fay Val"]
+  })
+}
+
+test "a withdrawal reopens the request in its place, and that outlasts a restart" with scenarios {
+  play(() => {
+    Market { meg, fay, gus, val, wes, .. } = open_market()
+    (hers, _) = (fay.asks(1), gus.asks(1))
+    val.covers(hers)
+    val.takes_off(val, hers)
+    before = meg.reads()
+    kill()
+    start([])
+    expect meg.reads() == before and meg.lines() == ["1 Fay open", "1 Gus open"]
+    expect meg.lets_in("Hal", :farmer).asks(1) fails e and e.code == "slot_full"
+    wes.covers(hers)
+    expect meg.lines() == ["1 Fay Wes", "1 Gus open"]
+  })
+}
+
+test "a volunteer can't sell until they're cleared, and can't clear themselves" with scenarios {
+  play(() => {
+    Market { meg, fay, wes, .. } = open_market()
+    hers = fay.asks(0, :sell)
+    expect wes.covers(hers) fails e and e.code == "not_cleared"
+    expect wes.covers(Terms { ..hers, need: :watch }) fails e and e.code == "changed_elsewhere"
+    expect wes.client.send(Server.people.set_cleared(wes.id, true)) fails e and e.kind is :forbidden
+    meg.client.send(Server.people.set_cleared(wes.id, true))
+    wes.covers(hers)
+  })
+}
+
+test "losing clearance reopens only the selling breaks that haven't ended" with scenarios {
+  play(() => {
+    Market { meg, fay, gus, val, .. } = open_market()
+    val.covers(fay.asks(0, :sell))
+    val.covers(gus.asks(1, :sell))
+    val.covers(fay.asks(2, :watch))
+    wait(85m)
+    meg.client.send(Server.people.set_cleared(val.id, false))
+    expect meg.lines() == ["0 Fay Val", "1 Gus open", "2 Fay Val"]
+  })
+}
+
+test "a disabled volunteer comes off duty, and a disabled farmer holds nobody up" with scenarios {
+  play(() => {
+    Market { meg, fay, gus, wes, .. } = open_market()
+    wes.covers(fay.asks(0))
+    _ = gus.asks(1)
+    for leaver in [wes, gus] { meg.client.send(Server.people.set_disabled(leaver.id, true)) }
+    expect meg.lines() == ["0 Fay open"] and meg.reads().slots[0].at_tent == ["Val", "Zoe"]
+  })
+}
+
+test "only a manager writes for another volunteer, and a farmer can't be one" with scenarios {
+  play(() => {
+    Market { meg, fay, gus, val, wes, .. } = open_market()
+    hers = fay.asks(0)
+    writes = [
+      Server.covering.set_shift(val.sheet_id, val.id, Shift { from: 0, until: 1 }),
+      Server.covering.cover(Seen.of(hers), val.id),
+      Server.covering.withdraw(val.sheet_id, hers.spot, val.id),
+      Server.covering.end_shift(val.sheet_id, val.id),
+    ]
+    for write in writes {
+      for other in [fay, wes] {
+        expect other.client.send(write) fails e and e.kind is :forbidden
+      }
+
+      meg.client.send(write)
+    }
+
+    expect gus.works(0, 6) fails e and e.kind is :forbidden
+    expect gus.covers(hers) fails e and e.kind is :forbidden
+  })
+}
+
+test "once a slot has ended, nobody claims in it, and only a manager corrects it" with scenarios {
+  play(() => {
+    Market { meg, fay, gus, val, wes, .. } = open_market()
+    (hers, his) = (fay.asks(0), gus.asks(0))
+    val.covers(hers)
+    wait(85m)
+    expect wes.covers(his) fails e and e.code == "slot_ended"
+    expect val.takes_off(val, hers) fails e and e.kind is :forbidden
+    meg.takes_off(val, hers)
+    expect meg.lines() == ["0 Fay missed", "0 Gus missed"]
+  })
+}
