@@ -6,6 +6,7 @@ import server/backend { Now, Staff, Tx, User }
 import ./access
 import ./model/hours { Hours }
 import ./model/sheet { Sheet, Title }
+import ./sample
 import ./state { State }
 
 pub data Day {
@@ -61,4 +62,5 @@ export mutation remove(_: Staff, edit db: State, now: Now, seen: Seen<Day>) {
   sheet = db.sheets.get(id) else return
   seen.check_unchanged(Day(id, sheet, now))
   db.sheets.remove(id)
+  if id == sample.sheet_id { sample.remove_people(edit db, now) }
 }

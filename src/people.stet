@@ -134,7 +134,7 @@ export mutation set_disabled(
 }
 
 // Their row stays, since their name may be on old sheets.
-fn take_off_roster(edit db: State, now: Moment, id: Str) {
+pub fn take_off_roster(edit db: State, now: Moment, id: Str) {
   save_person(edit db, now, id, Person { ..find(db, id), kind: :off_roster, is_cleared: false })
 }
 

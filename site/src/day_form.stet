@@ -3,7 +3,9 @@ import icons { Icon }
 import locale
 import router
 import widgets/dialog
+import widgets/toasts
 import ../../src/days { Day }
+import ../../src/sample
 import ./layout { Field }
 
 pub view AddDayButton(latest: Day?) {
@@ -17,6 +19,18 @@ pub view AddDayButton(latest: Day?) {
       <DayForm latest={latest} on.cancel={@is_open = false}/>
     </dialog.Dialog>
   }
+}
+
+pub view SampleButton() {
+  <button
+    on.click={
+      id = await Server.sample.load(locale.zone_name() else "UTC")
+      toasts.show("To clear the sample and its people, remove its day under Market days.")
+      router.push("/sheets/{id}")
+    }
+  >
+    "Load a sample market"
+  </button>
 }
 
 view DayForm(latest: Day?, on.cancel) {

@@ -7,7 +7,7 @@ import widgets/dialog
 import ../../share/wording { time_text }
 import ../../src/account
 import ../../src/days { Day }
-import ./day_form { AddDayButton }
+import ./day_form { AddDayButton, SampleButton }
 import ./layout { Shell }
 
 view DaysScreen() at "/days" in Shell {
@@ -25,7 +25,10 @@ view DaysScreen() at "/days" in Shell {
   <main class="flow">
     <header>
       <h1>"Market days"</h1>
-      if @me.is_manager { <AddDayButton latest={@all_days.first()}/> }
+      if @me.is_manager {
+        <SampleButton/>
+        <AddDayButton latest={@all_days.first()}/>
+      }
     </header>
     <data_table.Table table={@table} label="Market days" empty="There are no market days yet.">
       view cell(day, field) {
