@@ -3,11 +3,28 @@
 @palette { color: #2f6b3a; gray: warm }
 
 :root {
+  --font-size: 0.9375rem;
   --font-heading: "Iowan Old Style", "Palatino Linotype", Georgia, "Liberation Serif", serif;
 }
 
 .pair { display: grid; grid-template-columns: 1fr 1fr; gap: 0.75rem }
 .me { --gap: 0.5rem; color: inherit; text-decoration: none }
+
+/* A sheet's screen has the clipboard, and beside it, or above it on a phone, the reader's own day. */
+.desk {
+  display: grid;
+  grid-template-columns: minmax(0, 1fr);
+  gap: 1.25rem 2rem;
+  align-items: start;
+  width: 100%;
+  max-width: 74rem;
+  margin-inline: auto;
+  padding: 1rem 0.5rem 3rem;
+}
+@media screen and (min-width: 62rem) {
+  .desk { grid-template-columns: 20rem minmax(0, 1fr); padding: 1.5rem 1.5rem 4rem }
+  .desk > article { grid-column: 2 }
+}
 
 /* The visitor's first screen, under a market awning. */
 .welcome {

@@ -1,4 +1,5 @@
-import server/scenarios { anonymous, wait }
+import test_tabs { css }
+import server/scenarios { anonymous, becomes_true, wait }
 import ./account { joined, signed_in }
 import ./days { add_day }
 import ./main { play }
@@ -37,5 +38,53 @@ test "nobody sees a sheet until they're let in, or if they're turned away" with 
       expect stranger.send(reading) fails e and e.kind is :forbidden
       expect stranger.send(Server.sheets.current()) is none
     }
+  })
+}
+
+// ## Through the page
+
+test "the sheet shows each request, each slot's room, and who is at the tent"
+    with scenarios, test_tabs {
+  play(() => {
+    Market { fay, gus, val, wes, zoe, .. } = open_market()
+    val.works(0, 5)
+    wes.works(0, 4)
+    zoe.works(0, 2)
+    (his, hers) = (gus.asks(0), fay.asks(0, :sell))
+    val.covers(hers)
+    wes.covers(his)
+    _ = fay.asks(2)
+    wes.takes_off(wes, his)
+
+    tab = zoe.client.open_tab("/")
+    expect tab.texts(css(".slot h2"))
+      == ["10:00 am", "10:20 am", "10:40 am", "11:00 am", "11:20 am", "11:40 am"]
+    expect tab.texts(css(".room"))
+      == ["Full", "2 breaks free", "Full", "1 break free", "Nobody to spare", "Nobody on duty"]
+    expect tab.texts(css(".tent"))
+      == ["Wes, Zoe", "Val, Wes, Zoe", "Val, Wes", "Val, Wes", "Val"].map(it => "At the tent: {it}")
+    expect tab.texts(css(".who small")) == ["Gus", "Fay", "Fay · second break"]
+    expect tab.texts(css(".line .need")) == ["Watch the table", "Keep selling", "Watch the table"]
+    expect tab.texts(css(".outcome")) == ["Needs a volunteer", "Val", "After first breaks"]
+    expect tab.texts(css("del")) == ["Wes"] and tab.is_visible("1 of 3 covered")
+    expect tab.is_visible("Second breaks open once there's cover for Gus's stall.")
+
+    wes.covers(his)
+    expect becomes_true(15s, () => tab.is_visible("2 of 3 covered"))
+    expect tab.is_visible("Every first break is covered, so second breaks are open.")
+    expect tab.count(css("del")) == 0
+  })
+}
+
+test "a sheet that's left open follows the clock" with scenarios, test_tabs {
+  play(() => {
+    Market { fay, .. } = open_market()
+    _ = fay.asks(1)
+    wait(95m)
+    tab = fay.client.open_tab("/")
+    expect tab.texts(css(".under_way h2")) == ["10:20 am"] and tab.count(css(".slot")) == 5
+    wait(6m)
+    expect tab.texts(css(".under_way h2")) == ["10:40 am"]
+    expect tab.texts(css(".outcome")) == ["Missed"]
   })
 }

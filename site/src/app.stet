@@ -4,9 +4,9 @@ import site
 import ./layout { Layout }
 import ./account_screen
 import ./days_screen
-import ./home_screen
 import ./people_screen
 import ./reset_screens
+import ./sheet_screens
 import ./sign_in { Welcome }
 
 // The page's settings, which an ordinary app leaves as they are.

@@ -1,0 +1,86 @@
+// The ruled sheet on its clipboard.
+import locale
+import ../../share/wording { time_text }
+import ../../src/sheets { Line, SheetView, SlotView }
+import ./days_screen { hours_text }
+import ./request_line { RequestLine }
+
+pub fn all_lines(sheet: SheetView) -> List<Line> { sheet.slots.flat_map(slot => slot.lines) }
+
+pub view Clipboard(sheet: SheetView) {
+  // Blank slots drop off as they end, which keeps the present near the top.
+  live shown = sheet.slots.filter(slot => slot.phase is not :ended or not slot.lines.is_empty())
+
+  <article class="clipboard light">
+    <div class="clip"></div>
+    <div class="paper">
+      <Heading sheet={sheet}/>
+      <div class="captions" aria-hidden="true">
+        <span>"Time"</span>
+        <div><span>"Stall"</span><span>"Needs"</span><span>"Covered by"</span></div>
+      </div>
+      <ol aria-label="Slots">
+        for slot in @shown { <SlotRow slot={slot}/> }
+      </ol>
+      if @shown.is_empty() { <p class="footnote">"Nobody asked for a break."</p> }
+      <p class="footnote">"One volunteer always stays at the information tent."</p>
+    </div>
+  </article>
+}
+
+view Heading(sheet: SheetView) {
+  live lines = all_lines(sheet)
+  live covered = @lines.count(line => line.status is :covered)
+  live waiting = @lines.filter(line => line.round is :first and line.status is not :covered)
+
+  <header>
+    <div>
+      <p class="kicker">"Stall break cover sheet"</p>
+      <h1>{sheet.day.title}</h1>
+      <p class="when">"{locale.date(sheet.day.date, :full)} · {hours_text(sheet.day)}"</p>
+    </div>
+    if not @lines.is_empty() {
+      <p class="stamp" class.complete={@covered == @lines.size}>
+        "{@covered} of {@lines.size} covered"
+      </p>
+    }
+    <p class="seconds" role="status">
+      if sheet.day.is_over {
+        "This market is over."
+      } else if @lines.is_empty() {
+        "Nobody has asked for a break yet."
+      } else if sheet.seconds_are_open {
+        "Every first break is covered, so second breaks are open."
+      } else {
+        "Second breaks open once there's cover for {locale.list(@waiting.map(line => line.stall))}."
+      }
+    </p>
+  </header>
+}
+
+view SlotRow(slot: SlotView) {
+  <li class="slot {slot.phase.name}">
+    <div class="margin">
+      <h2>{time_text(slot.from)}</h2>
+      if slot.phase is :under_way { <span class="now">"Now"</span> }
+    </div>
+    <div>
+      for line in slot.lines key line.terms.spot.farmer_id { <RequestLine line={line}/> }
+      if slot.phase is not :ended {
+        <div class="blank">
+          <span class="room" class.free={slot.free_places > 0}>{room_text(slot)}</span>
+          if not slot.at_tent.is_empty() {
+            <span class="tent">"At the tent: {slot.at_tent.join(", ")}"</span>
+          }
+        </div>
+      }
+    </div>
+  </li>
+}
+
+fn room_text(slot: SlotView) -> Text {
+  if slot.on_duty == 0 { return "Nobody on duty" }
+  if slot.on_duty == 1 { return "Nobody to spare" }
+  if slot.free_places == 0 { return "Full" }
+  "{slot.free_places.with_noun("break", "breaks")} free"
+}

@@ -1,0 +1,75 @@
+// The screens that show a sheet. The first one has today's, or else the next.
+import icons { Icon }
+import ../../src/account { Me }
+import ../../src/sheets { SheetView }
+import ./clipboard { Clipboard }
+import ./day_form { AddDayButton, SampleButton }
+import ./layout { Shell }
+
+view Home() at "/" in Shell {
+  live me = await Server.account.me()
+  live current = await Server.sheets.current()
+
+  if @current is some(sheet) {
+    <Desk key={sheet.day.id} sheet={sheet}/>
+  } else if @me.is_let_in {
+    <NoSheet is_manager={@me.is_manager}/>
+  } else {
+    <NotLetIn me={@me}/>
+  }
+}
+
+view SheetScreen(id: Text) at "/sheets/{id}" in Shell {
+  live sheet = await Server.sheets.one(id)
+
+  <Desk sheet={@sheet}/>
+}
+
+view Desk(sheet: SheetView) {
+  // Slots begin and end with nothing being saved, so following changes isn't enough.
+  task follow_the_clock {
+    run while not sheet.day.is_over
+
+    loop {
+      await sleep(30s)
+      Server.refresh()
+    }
+  }
+
+  <title>"{sheet.day.title}: break cover"</title>
+  <main class="desk">
+    <Clipboard sheet={sheet}/>
+  </main>
+}
+
+view NoSheet(is_manager: Bool) {
+  <main class="flow narrow">
+    <div class="empty">
+      <Icon name={icons.clipboard_list}/>
+      <h1>"The clipboard is empty"</h1>
+      if is_manager {
+        <p>"Start a sheet for your next market day, or try things out on a made-up one."</p>
+        <div class="row"><AddDayButton latest={none}/><SampleButton/></div>
+      } else {
+        <p>"The sheet will show here once the manager has added a market day."</p>
+      }
+    </div>
+  </main>
+}
+
+view NotLetIn(me: Me) {
+  <main class="flow narrow">
+    <div class="empty">
+      <Icon name={icons.tent}/>
+      if me.profile.kind is :newcomer {
+        <h1>"You're nearly in"</h1>
+        <p>
+          "Ask the market manager to let you in. The sheet will show here as soon as they have."
+        </p>
+      } else {
+        <h1>"You aren't on the roster"</h1>
+        <p>"If you should be, ask the market manager."</p>
+      }
+    </div>
+  </main>
+}
