@@ -23,8 +23,25 @@
 }
 @media screen and (min-width: 62rem) {
   .desk { grid-template-columns: 20rem minmax(0, 1fr); padding: 1.5rem 1.5rem 4rem }
-  .desk > article { grid-column: 2 }
 }
+@media print {
+  .desk > aside, .shell > header { display: none }
+}
+.desk > aside { min-width: 0; overflow-wrap: anywhere }
+
+/* One of the reader's own breaks, or a stall that they're covering. */
+.ticket {
+  display: grid;
+  gap: 0.3rem;
+  padding-inline-start: 0.75rem;
+  border-inline-start: 4px solid var(--primary);
+}
+.ticket.wanting { border-color: #dba514 }
+.ticket > * { margin: 0 }
+.ticket h3 { font: 700 1.15rem / 1.2 var(--font-sans) }
+
+.times { display: grid; grid-template-columns: repeat(auto-fill, minmax(4.6rem, 1fr)); gap: 0.35rem }
+.times button { padding-inline: 0; font-size: 0.875rem }
 
 /* The visitor's first screen, under a market awning. */
 .welcome {

@@ -1,6 +1,7 @@
-// These call the server directly, as anyone could.
+// The first tests call the server directly, as anyone could.
 import tasks
-import server/scenarios { wait }
+import test_tabs { css }
+import server/scenarios { becomes_true, wait }
 import ./main { play }
 import ./market { Market, open_market }
 
@@ -81,5 +82,79 @@ test "a day that has passed takes no requests, and a break that was had stays" w
     wait(24h)
     expect gus.asks(5) fails e and e.message == "That slot has already ended."
     expect fay.cancels(hers) fails e and e.code == "already_begun"
+  })
+}
+
+// ## Through the page
+
+test "a farmer asks, sees who is covering, and is then offered a second break"
+    with scenarios, test_tabs {
+  play(() => {
+    Market { fay, val, .. } = open_market()
+    tab = fay.client.open_tab("/")
+    tab.click("Ask for a break")
+    tab.click("Put it on the sheet")
+    expect tab.is_visible("Pick a time.")
+    tab.click("10:40 am")
+    tab.click("Keep selling")
+    tab.click("Put it on the sheet")
+    expect tab.texts(css(".ticket > :not(div)"))
+      == ["10:40–11:00 am", "Keep selling", "Waiting for a volunteer."]
+    expect not tab.is_visible("Ask for a second break") and not tab.is_visible("Ask for 11:40 am")
+
+    val.covers(val.reads().slots[2].lines[0].terms)
+    expect becomes_true(15s, () => tab.is_visible("Val is covering for you."))
+    wait(1s)
+    tab.click("Ask for 11:40 am")
+    tab.click("Put it on the sheet")
+    expect tab.texts(css(".ticket h3")) == ["10:40–11:00 am", "11:40 am–12:00 pm"]
+    expect tab.is_visible("A stall gets two breaks at most.")
+  })
+}
+
+test "a farmer is warned of what a move costs, makes it, and then cancels"
+    with scenarios, test_tabs {
+  play(() => {
+    Market { fay, val, wes, .. } = open_market()
+    val.works(0, 2)
+    wes.works(0, 5)
+    val.covers(fay.asks(0, :sell))
+    tab = fay.client.open_tab("/")
+    tab.click("Change 10:00 am")
+    expect tab.is_disabled(css(".times button", text: "11:40 am")) and tab.count(css(".alert")) == 0
+    tab.click("11:00 am")
+    expect tab.has_text(css(".alert"), "Val will come off it")
+    expect tab.has_text(css(".alert"), "Nobody who handles money is free then")
+    tab.click("Put it on the sheet")
+    expect fay.lines() == ["3 Fay open"]
+
+    tab.click("Cancel 11:00 am")
+    tab.click("Cancel the break")
+    expect fay.lines().is_empty()
+  })
+}
+
+test "a farmer is told if her slot fills while she's deciding" with scenarios, test_tabs {
+  play(() => {
+    Market { fay, gus, zoe, .. } = open_market()
+    zoe.works(1, 6)
+    tab = fay.client.open_tab("/")
+    tab.click("Ask for 10:00 am")
+    _ = gus.asks(0)
+    wait(5s)
+    tab.click("Put it on the sheet")
+    expect tab.has_text(css("dialog"), "That slot has no break left.")
+  })
+}
+
+test "a request is made once, whatever the network does" with scenarios, test_tabs {
+  play(() => {
+    Market { fay, .. } = open_market()
+    tab = fay.client.open_tab("/")
+    tab.click("Ask for 10:20 am")
+    tab.set_network(each(:lost_request(1), :lost_reply(1), :repeat(5s)))
+    tab.click("Put it on the sheet")
+    wait(45s)
+    expect fay.lines() == ["1 Fay open"] and tab.count(css("dialog")) == 0
   })
 }

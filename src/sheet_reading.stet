@@ -95,7 +95,9 @@ fn Reading.line(self, db: State, index: Int, at: Int) -> Line {
     },
     may_withdraw: request.volunteer_id is some(id)
       and access.withdrawal_refusal(@user, id, slot.period, @now) is none,
-    may_change: access.writes_for(@user, request.farmer_id) and not @sheet.is_settled(spot, @now),
+    may_change: access.writes_for(@user, request.farmer_id)
+      and not @sheet.is_settled(spot, @now)
+      and @now < @sheet.closes_at(),
   }
 }
 

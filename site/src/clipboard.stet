@@ -1,13 +1,17 @@
 // The ruled sheet on its clipboard.
+import icons { Icon }
 import locale
 import ../../share/wording { time_text }
 import ../../src/sheets { Line, SheetView, SlotView }
+import ./break_dialog { Booking }
 import ./days_screen { hours_text }
 import ./request_line { RequestLine }
 
 pub fn all_lines(sheet: SheetView) -> List<Line> { sheet.slots.flat_map(slot => slot.lines) }
 
-pub view Clipboard(sheet: SheetView) {
+pub view Clipboard(sheet: SheetView, on.book: Booking) {
+  live may_ask = sheet.farmers.any(farmer => farmer.why_not_ask is none)
+
   // Blank slots drop off as they end, which keeps the present near the top.
   live shown = sheet.slots.filter(slot => slot.phase is not :ended or not slot.lines.is_empty())
 
@@ -20,7 +24,9 @@ pub view Clipboard(sheet: SheetView) {
         <div><span>"Stall"</span><span>"Needs"</span><span>"Covered by"</span></div>
       </div>
       <ol aria-label="Slots">
-        for slot in @shown { <SlotRow slot={slot}/> }
+        for slot in @shown {
+          <SlotRow slot={slot} may_ask={@may_ask} on.book={on.book(value)}/>
+        }
       </ol>
       if @shown.is_empty() { <p class="footnote">"Nobody asked for a break."</p> }
       <p class="footnote">"One volunteer always stays at the information tent."</p>
@@ -58,7 +64,7 @@ view Heading(sheet: SheetView) {
   </header>
 }
 
-view SlotRow(slot: SlotView) {
+view SlotRow(slot: SlotView, may_ask: Bool, on.book: Booking) {
   <li class="slot {slot.phase.name}">
     <div class="margin">
       <h2>{time_text(slot.from)}</h2>
@@ -69,6 +75,15 @@ view SlotRow(slot: SlotView) {
       if slot.phase is not :ended {
         <div class="blank">
           <span class="room" class.free={slot.free_places > 0}>{room_text(slot)}</span>
+          if may_ask and slot.free_places > 0 {
+            <button
+              class="small"
+              aria-label="Ask for {time_text(slot.from)}"
+              on.click={on.book(Booking { slot: slot.index })}
+            >
+              <Icon name={icons.pen_line}/>"Ask"
+            </button>
+          }
           if not slot.at_tent.is_empty() {
             <span class="tent">"At the tent: {slot.at_tent.join(", ")}"</span>
           }

@@ -2,8 +2,10 @@
 import icons { Icon }
 import ../../src/account { Me }
 import ../../src/sheets { SheetView }
+import ./break_dialog { Booking, BreakDialog }
 import ./clipboard { Clipboard }
 import ./day_form { AddDayButton, SampleButton }
+import ./farmer_panel { FarmerPanel }
 import ./layout { Shell }
 
 view Home() at "/" in Shell {
@@ -11,7 +13,7 @@ view Home() at "/" in Shell {
   live current = await Server.sheets.current()
 
   if @current is some(sheet) {
-    <Desk key={sheet.day.id} sheet={sheet}/>
+    <Desk key={sheet.day.id} sheet={sheet} me={@me}/>
   } else if @me.is_let_in {
     <NoSheet is_manager={@me.is_manager}/>
   } else {
@@ -20,12 +22,15 @@ view Home() at "/" in Shell {
 }
 
 view SheetScreen(id: Text) at "/sheets/{id}" in Shell {
+  live me = await Server.account.me()
   live sheet = await Server.sheets.one(id)
 
-  <Desk sheet={@sheet}/>
+  <Desk sheet={@sheet} me={@me}/>
 }
 
-view Desk(sheet: SheetView) {
+view Desk(sheet: SheetView, me: Me) {
+  var booking: Booking? = none
+
   // Slots begin and end with nothing being saved, so following changes isn't enough.
   task follow_the_clock {
     run while not sheet.day.is_over
@@ -38,8 +43,16 @@ view Desk(sheet: SheetView) {
 
   <title>"{sheet.day.title}: break cover"</title>
   <main class="desk">
-    <Clipboard sheet={sheet}/>
+    <aside class="stack" aria-label="Your day">
+      if sheet.farmers.first_where(it => it.id == me.id) is some(farmer) {
+        <FarmerPanel sheet={sheet} farmer={farmer} on.book={@booking = value}/>
+      }
+    </aside>
+    <Clipboard sheet={sheet} on.book={@booking = value}/>
   </main>
+  if @booking is some(booking) {
+    <BreakDialog sheet={sheet} my_id={me.id} booking={booking} on.close={@booking = none}/>
+  }
 }
 
 view NoSheet(is_manager: Bool) {
