@@ -1,6 +1,7 @@
-// These call the server directly, as anyone could.
+// The first tests call the server directly, as anyone could.
 import tasks
-import server/scenarios { kill, start, wait }
+import test_tabs { css }
+import server/scenarios { becomes_true, kill, start, wait }
 import ./main { play }
 import ./market { Market, open_market }
 import ./people
@@ -128,5 +129,68 @@ test "once a slot has ended, nobody claims in it, and only a manager corrects it
     expect val.takes_off(val, hers) fails e and e.kind is :forbidden
     meg.takes_off(val, hers)
     expect meg.lines() == ["0 Fay missed", "0 Gus missed"]
+  })
+}
+
+// ## Through the page
+
+test "a volunteer goes on duty, takes what they may, and withdraws" with scenarios, test_tabs {
+  play(() => {
+    Market { meg, fay, gus, .. } = open_market()
+    _ = (fay.asks(1, :sell), gus.asks(2), meg.lets_in("Hal", :farmer).asks(3))
+    tab = meg.lets_in("Ned", :volunteer).client.open_tab("/")
+    tab.click("Go on duty")
+    tab.type("From", "10:20 am")
+    tab.type("Until", "10:20 am")
+    tab.click("Save the shift")
+    expect tab.has_text(css("dialog"), "A shift has to end after it starts")
+    tab.type("Until", "11:00 am")
+    tab.click("Save the shift")
+    expect tab.is_visible("10:20–11:00 am") and tab.is_visible("Watches only")
+    expect tab.is_visible("The sheet has 1 request that you could take.")
+    expect tab.texts(css(".why")) == [
+      "That break needs someone who is cleared to handle money.",
+      "Only a volunteer who is on duty then can cover it.",
+    ]
+
+    tab.click("I'll cover Gus's stall at 10:40 am")
+    expect tab.texts(css(".ticket :is(h3, p)")) == ["10:40–11:00 am", "Gus's stall, for Gus"]
+    tab.click("Withdraw from Gus's stall")
+    tab.click("Cross the name out")
+    expect tab.count(css(".ticket")) == 0 and tab.texts(css("del")) == ["Ned"]
+    expect gus.client.open_tab("/").has_text(css(".ticket"), "You still have your place.")
+  })
+}
+
+test "a volunteer whose claim arrives second is told who has it" with scenarios, test_tabs {
+  play(() => {
+    Market { fay, val, wes, .. } = open_market()
+    hers = fay.asks(0)
+    tab = wes.client.open_tab("/")
+    tab.set_network(:late_request(2s))
+    tab.click("I'll cover Fay's stall at 10:00 am")
+    val.covers(hers)
+    expect becomes_true(5s, () => tab.is_visible("Someone is already covering that break."))
+    expect becomes_true(5s, () => tab.texts(css(".outcome")) == ["Val"])
+    expect tab.count(css(".ticket")) == 0
+  })
+}
+
+test "the last volunteer at the tent is warned before going home" with scenarios, test_tabs {
+  play(() => {
+    Market { fay, gus, val, wes, zoe, .. } = open_market()
+    val.covers(fay.asks(4))
+    wes.covers(gus.asks(4))
+    tab = zoe.client.open_tab("/")
+    warning = "A farmer will lose her cover at 11:20 am."
+    tab.click("Change your shift")
+    tab.type("Until", "11:40 am")
+    expect not tab.is_visible(warning)
+    tab.type("Until", "11:20 am")
+    expect tab.is_visible(warning)
+    tab.click("Go off duty")
+    tab.click("Go anyway")
+    expect tab.texts(css(".outcome")) == ["Val", "On standby"]
+      and tab.is_visible("At the tent: Wes")
   })
 }

@@ -2,14 +2,16 @@
 import icons { Icon }
 import locale
 import ../../share/wording { time_text }
+import ../../src/account { Me }
 import ../../src/sheets { Line, SheetView, SlotView }
 import ./break_dialog { Booking }
 import ./days_screen { hours_text }
+import ./line_actions { CoverButton }
 import ./request_line { RequestLine }
 
 pub fn all_lines(sheet: SheetView) -> List<Line> { sheet.slots.flat_map(slot => slot.lines) }
 
-pub view Clipboard(sheet: SheetView, on.book: Booking) {
+pub view Clipboard(sheet: SheetView, me: Me, on.book: Booking) {
   live may_ask = sheet.farmers.any(farmer => farmer.why_not_ask is none)
 
   // Blank slots drop off as they end, which keeps the present near the top.
@@ -25,7 +27,7 @@ pub view Clipboard(sheet: SheetView, on.book: Booking) {
       </div>
       <ol aria-label="Slots">
         for slot in @shown {
-          <SlotRow slot={slot} may_ask={@may_ask} on.book={on.book(value)}/>
+          <SlotRow slot={slot} me={me} may_ask={@may_ask} on.book={on.book(value)}/>
         }
       </ol>
       if @shown.is_empty() { <p class="footnote">"Nobody asked for a break."</p> }
@@ -64,33 +66,38 @@ view Heading(sheet: SheetView) {
   </header>
 }
 
-view SlotRow(slot: SlotView, may_ask: Bool, on.book: Booking) {
+view SlotRow(slot: SlotView, me: Me, may_ask: Bool, on.book: Booking) {
   <li class="slot {slot.phase.name}">
     <div class="margin">
       <h2>{time_text(slot.from)}</h2>
       if slot.phase is :under_way { <span class="now">"Now"</span> }
     </div>
     <div>
-      for line in slot.lines key line.terms.spot.farmer_id { <RequestLine line={line}/> }
+      for line in slot.lines key line.terms.spot.farmer_id {
+        label = "{line.stall} at {time_text(slot.from)}"
+        <RequestLine line={line}>
+          <CoverButton line={line} label={label} my_id={me.id}/>
+        </RequestLine>
+      }
       if slot.phase is not :ended {
-        <div class="blank">
-          <span class="room" class.free={slot.free_places > 0}>{room_text(slot)}</span>
-          if may_ask and slot.free_places > 0 {
-            <button
-              class="small"
-              aria-label="Ask for {time_text(slot.from)}"
-              on.click={on.book(Booking { slot: slot.index })}
-            >
-              <Icon name={icons.pen_line}/>"Ask"
-            </button>
-          }
-          if not slot.at_tent.is_empty() {
-            <span class="tent">"At the tent: {slot.at_tent.join(", ")}"</span>
-          }
-        </div>
+        <BlankLine slot={slot} may_ask={may_ask} on.ask={on.book(Booking { slot: slot.index })}/>
       }
     </div>
   </li>
+}
+
+view BlankLine(slot: SlotView, may_ask: Bool, on.ask) {
+  <div class="blank">
+    <span class="room" class.free={slot.free_places > 0}>{room_text(slot)}</span>
+    if may_ask and slot.free_places > 0 {
+      <button class="small" aria-label="Ask for {time_text(slot.from)}" on.click={on.ask()}>
+        <Icon name={icons.pen_line}/>"Ask"
+      </button>
+    }
+    if not slot.at_tent.is_empty() {
+      <span class="tent">"At the tent: {slot.at_tent.join(", ")}"</span>
+    }
+  </div>
 }
 
 fn room_text(slot: SlotView) -> Text {

@@ -23,6 +23,7 @@ del.ink { color: var(--faint); font-size: 0.95rem; text-decoration-color: var(--
 .need.sell { font-weight: 600 }
 .cover { display: flex; flex-wrap: wrap; gap: 0.1rem 0.5rem; align-items: center }
 .outcome { margin-inline-end: auto }
+.why { flex-basis: 100% }
 
 @container (max-width: 38rem) {
   .line { grid-template-columns: minmax(0, 1fr); padding-block: 0.5rem }

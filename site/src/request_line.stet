@@ -23,7 +23,8 @@ pub view NeedTag(need: Need) {
   </span>
 }
 
-pub view RequestLine(line: Line) {
+// The children are the line's buttons.
+pub view RequestLine(line: Line, children: view()) {
   <div class="line {line.status.name}">
     <div class="who">
       <span class="stall ink">{line.stall}</span>
@@ -39,6 +40,10 @@ pub view RequestLine(line: Line) {
         <span class="outcome ink">{volunteer.name}</span>
       } else {
         <span class="outcome wanted">{status_label(line.status)}</span>
+      }
+      children()
+      if line.status is :open and line.why_not is some(reason) {
+        <small class="why">{reason}</small>
       }
     </div>
   </div>

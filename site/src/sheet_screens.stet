@@ -7,6 +7,7 @@ import ./clipboard { Clipboard }
 import ./day_form { AddDayButton, SampleButton }
 import ./farmer_panel { FarmerPanel }
 import ./layout { Shell }
+import ./volunteer_panel { VolunteerPanel }
 
 view Home() at "/" in Shell {
   live me = await Server.account.me()
@@ -47,8 +48,11 @@ view Desk(sheet: SheetView, me: Me) {
       if sheet.farmers.first_where(it => it.id == me.id) is some(farmer) {
         <FarmerPanel sheet={sheet} farmer={farmer} on.book={@booking = value}/>
       }
+      if sheet.volunteers.first_where(it => it.id == me.id) is some(volunteer) {
+        <VolunteerPanel key={me.id} sheet={sheet} volunteer={volunteer}/>
+      }
     </aside>
-    <Clipboard sheet={sheet} on.book={@booking = value}/>
+    <Clipboard sheet={sheet} me={me} on.book={@booking = value}/>
   </main>
   if @booking is some(booking) {
     <BreakDialog sheet={sheet} my_id={me.id} booking={booking} on.close={@booking = none}/>

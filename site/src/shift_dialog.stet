@@ -1,0 +1,84 @@
+// The form that puts a volunteer on duty, or takes them off.
+import locale
+import widgets/dialog
+import ../../share/wording { span_text, time_text }
+import ../../src/covering
+import ../../src/model/sheet { Shift }
+import ../../src/sheets { SheetView, VolunteerView }
+
+pub fn shift_text(sheet: SheetView, shift: Shift) -> Text {
+  span_text(sheet.slots[shift.from].from, sheet.slots[shift.until - 1].until)
+}
+
+pub view ShiftDialog(sheet: SheetView, volunteer: VolunteerView, on.close) {
+  var shift = unfinished_shift(sheet, volunteer) else rest_of_day(sheet)
+
+  // A shift that has begun can keep its start, though that slot has ended.
+  live starts = sheet.slots.filter(slot => slot.phase is not :ended or slot.index == @shift.from)
+  live ends = sheet.slots.filter(slot => slot.phase is not :ended or slot.index + 1 == @shift.until)
+  live dropped = volunteer.needed_in.filter(index => not (@shift.from <= index < @shift.until))
+
+  fn go_off_duty() {
+    if not volunteer.needed_in.is_empty() {
+      detail = reopening_text(sheet, volunteer.needed_in)
+      if not await dialog.confirm("Go off duty?", detail: detail, accept: "Go anyway") { return }
+    }
+
+    await Server.covering.end_shift(sheet.day.id, volunteer.id)
+    on.close()
+  }
+
+  <dialog.Dialog aria-label="Shift" on.close={on.close()}>
+    <form
+      data-never-store=""
+      on.submit={
+        await Server.covering.set_shift(sheet.day.id, volunteer.id, @shift)
+        on.close()
+      }
+    >
+      <h2>"{volunteer.name}'s shift"</h2>
+      <div class="pair">
+        <label>
+          "From"
+          <select value={edit @shift.from}>
+            for slot in @starts {
+              <option value={slot.index}>{time_text(slot.from)}</option>
+            }
+          </select>
+        </label>
+        <label>
+          "Until"
+          <select value={edit @shift.until}>
+            for slot in @ends {
+              <option value={slot.index + 1}>{time_text(slot.until)}</option>
+            }
+          </select>
+        </label>
+      </div>
+      if not @dropped.is_empty() {
+        <p class="alert warning">{reopening_text(sheet, @dropped)}</p>
+      }
+      <footer>
+        if unfinished_shift(sheet, volunteer) is not none {
+          <button type="button" class="ghost" on.click={await go_off_duty()}>"Go off duty"</button>
+        }
+        <button type="button" on.click={on.close()}>"Close"</button>
+        <button class="primary">"Save the shift"</button>
+      </footer>
+    </form>
+  </dialog.Dialog>
+}
+
+fn unfinished_shift(sheet: SheetView, volunteer: VolunteerView) -> Shift? {
+  shift = try volunteer.shift
+  if sheet.slots[shift.until - 1].phase is :ended { none } else { shift }
+}
+
+fn rest_of_day(sheet: SheetView) -> Shift {
+  Shift { from: sheet.slots.count(slot => slot.phase is :ended), until: sheet.slots.size }
+}
+
+fn reopening_text(sheet: SheetView, slots: [Int]) -> Text {
+  times = slots.map(index => time_text(sheet.slots[index].from))
+  "A farmer will lose her cover at {locale.list(times)}."
+}
