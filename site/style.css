@@ -40,6 +40,16 @@
 .ticket > * { margin: 0 }
 .ticket h3 { font: 700 1.15rem / 1.2 var(--font-sans) }
 
+.note {
+  padding: 0.7rem 0.8rem;
+  border-end-end-radius: 1rem 0.4rem;
+  background: #fff1a8;
+  color: #3a3212;
+  white-space: pre-wrap;
+  box-shadow: 0 2px 3px #0003;
+}
+.ticket .note { margin-block: 0.25rem 0.4rem }
+
 .times { display: grid; grid-template-columns: repeat(auto-fill, minmax(4.6rem, 1fr)); gap: 0.35rem }
 .times button { padding-inline: 0; font-size: 0.875rem }
 

@@ -2,7 +2,9 @@
 // test the user themselves.
 import calls { CallError, Seen }
 import server/backend { User }
+import server/private_rows
 import ./model/hours { Period }
+import ./model/note { NoteText }
 import ./model/person { Kind, Person }
 import ./model/refusal { Refusal }
 import ./model/request { Request }
@@ -91,3 +93,22 @@ pub fn write_on(edit db: State, user: User, id: Str, write: fn(edit Sheet) fails
 }
 
 fn explain(refusal: Refusal) -> CallError { calls.invalid(refusal.message).with_code(refusal.name) }
+
+// ## Notes
+
+// This is the only code that can look inside a note, as the claim in main.stet shows.
+pub fn note(db: State, user: User, sheet_id: Str, farmer_id: Str, now: Moment) -> NoteText? {
+  spec is_covering = db.sheets.row(sheet_id) is some(saved) and any slot in saved.slots {
+    now < slot.period.ends_at and any request in slot.line {
+      request.farmer_id == farmer_id and request.volunteer_id == user.id
+    }
+  }
+
+  claim if result is not none { user.id == farmer_id or is_covering }
+
+  may_read =
+    user.id == farmer_id or (try db.sheets.get(sheet_id)).is_covering(user.id, farmer_id, now)
+  if not may_read { return none }
+  stored = try db.notes.get((sheet_id, farmer_id))
+  stored.read(private_rows.read_as(farmer_id))?.text
+}

@@ -1,3 +1,4 @@
+import calls { Edit }
 import server/access_test { Customer }
 import server/scenarios { anonymous }
 import server/two_worlds
@@ -7,6 +8,7 @@ import ./main { play }
 import ./market { Member }
 import ./people { id_of, invited }
 import ./profile { Profile }
+import ./notes
 
 // This finds each export by itself. It fails if a farmer or a volunteer can act as another, if they
 // can use what's only for managers, or if a newcomer can use anything but their own account.
@@ -59,6 +61,7 @@ fn set_up_users(name: Str) -> Customer {
   (farmer, volunteer) = (meg.lets_in(name, :farmer), meg.lets_in("helper-{name}", :volunteer))
   meg.lets_in("tent-{name}", :volunteer).works(0, 3)
   volunteer.works(0, 3)
+  _ = farmer.client.send(Server.notes.save(meg.sheet_id, Edit.of("", "The cash box of {name}")))
   terms = farmer.asks(0)
   farmer.changes(terms, 0, :watch)
   volunteer.covers(terms)

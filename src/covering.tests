@@ -154,7 +154,8 @@ test "a volunteer goes on duty, takes what they may, and withdraws" with scenari
     ]
 
     tab.click("I'll cover Gus's stall at 10:40 am")
-    expect tab.texts(css(".ticket :is(h3, p)")) == ["10:40–11:00 am", "Gus's stall, for Gus"]
+    expect tab.texts(css(".ticket :is(h3, p)"))
+      == ["10:40–11:00 am", "Gus's stall, for Gus", "There's no note."]
     tab.click("Withdraw from Gus's stall")
     tab.click("Cross the name out")
     expect tab.count(css(".ticket")) == 0 and tab.texts(css("del")) == ["Ned"]

@@ -62,5 +62,6 @@ export mutation remove(_: Staff, edit db: State, now: Now, seen: Seen<Day>) {
   sheet = db.sheets.get(id) else return
   seen.check_unchanged(Day(id, sheet, now))
   db.sheets.remove(id)
+  for key in db.notes.all().under(id).keys() { db.notes.remove(key) }
   if id == sample.sheet_id { sample.remove_people(edit db, now) }
 }

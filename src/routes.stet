@@ -6,6 +6,7 @@ import ./account_mail
 import ./breaks
 import ./covering
 import ./days
+import ./notes
 import ./people
 import ./reset
 import ./sample
@@ -25,6 +26,7 @@ pub fn add(edit router: backend.Router) {
   breaks.add_routes(edit router)
   covering.add_routes(edit router)
   days.add_routes(edit router)
+  notes.add_routes(edit router)
   people.add_routes(edit router)
   reset.add_routes(edit router)
   sample.add_routes(edit router)

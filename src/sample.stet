@@ -2,8 +2,10 @@
 import calls
 import time { Date, TimeOfDay }
 import server/backend { Now, Staff }
+import server/private_rows { Private }
 import ./days
 import ./model/hours { Hours }
+import ./model/note { Note, NoteText }
 import ./model/person { Person }
 import ./model/request { Need, Volunteer }
 import ./model/sheet { Sheet, Shift, Spot }
@@ -29,6 +31,16 @@ table Seller | full_name: Str    | stall: Str               | slot: Int | need: 
   colm       | "Colm Brady"      | "Stony Hill Goat Cheese" | 13        | :sell      | none
 }
 
+table Seller.note_text(self) -> NoteText {
+  :marta => "Eggs are $7 a dozen, or $9 for duck. The cash box is under the blue cooler."
+  :amos  => "Tell them I'll be back in twenty minutes. The shoofly pie is spoken for."
+  :rosa  => "Greens are $4 a bunch, or three for $10. Change is in the apron on my chair."
+  :hana  => "Oysters are $8 a box, and lion's mane is $12. The tin is behind the sign."
+  :bea   => "Samples are free, with one spoon each. Please keep the lids on, for the wasps."
+  :mai   => "The bucket at the back is for a wedding, so don't let anyone take from it."
+  :colm  => "Chèvre is $9, and feta is $11. The cash box is in the van's front seat."
+}
+
 fn id_of(name: Str) -> Text { "sample-{name}" }
 
 export mutation load(_: Staff, edit db: State, now: Now, zone_name: Text) -> Text {
@@ -40,7 +52,9 @@ export mutation load(_: Staff, edit db: State, now: Now, zone_name: Text) -> Tex
 
   for seller in Seller.all {
     person = Person { name: seller.full_name, kind: :farmer, stall: seller.stall }
-    db.people.put(id_of(seller.name), person)
+    id = id_of(seller.name)
+    db.people.put(id, person)
+    db.notes.put((sheet_id, id), Private(id, Note { text: seller.note_text() }))
   }
 
   var sheet = Sheet("Mill Street Sample Market", saturday_hours(time.date(now), zone_name))

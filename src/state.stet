@@ -1,7 +1,9 @@
 // What the server saves, and the rules that every change has to follow.
 import server/members
+import server/private_rows { Private }
 import server/saved_state
 import server/store
+import ./model/note { Note }
 import ./model/person { Person }
 import ./model/sheet { Sheet }
 import ./roles { Role }
@@ -16,6 +18,7 @@ pub SheetIndexes is store.Indexes<Text, Sheet> {
 pub type State {
   pub people: store.Table<Text, Person> = store.Table(),  // by account id, if they have one
   pub sheets: store.Table<Text, Sheet, store.InMemory, SheetIndexes> = store.Table(),
+  pub notes: store.Table<(Text, Text), Private<Note>> = store.Table(),  // by sheet and farmer
 }
 
 pub State is store.Tables
@@ -57,7 +60,7 @@ pub State is saved_state.Stored {
   // This runs after every change, and if a rule is broken, nothing is saved. A rule that's followed
   // by `proved require` is also proved for every mutation.
   fn rules(before: State, after: State, edit tx: saved_state.Tx) {
-    State { people, sheets } = after
+    State { people, sheets, notes } = after
     is_manager = roles.is_manager(tx.role)
 
     is_just_joining = people.all_changes(before.people, (id, was, person) => {
@@ -67,6 +70,14 @@ pub State is saved_state.Stored {
     kept_roster =
       tx.keeps_rule("only a manager lets people in or clears them", is_manager or is_just_joining)
     proved require kept_roster
+
+    // A sheet's notes go when it does, and the sample's come with it.
+    is_own_note = notes.all_changes(before.notes, ((sheet_id, farmer_id), _, _) => {
+      farmer_id == tx.user_id or sheets.has(sheet_id) != before.sheets.has(sheet_id)
+    })
+
+    kept_notes = tx.keeps_rule("only a farmer writes her note", is_own_note)
+    proved require kept_notes
 
     // Otherwise a volunteer could be booked on two sheets at once.
     are_apart = sheets.all_new_values(

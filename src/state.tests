@@ -92,3 +92,11 @@ test "only volunteers cover, and only cleared ones sell" {
   uncleared = Person { name: "Val", kind: :volunteer }
   expect broken_rule(market(), "meg", db => db.people.put("val", uncleared)) == rule
 }
+
+test "only a farmer writes her note" {
+  key: (Text, Text) = ("sat", "fay")
+  written = Private("fay", Note { text: "Eggs are $7." })
+  expect broken_rule(market(), "fay", db => db.notes.put(key, written)) is none
+  expect broken_rule(market(), each("val", "meg"), db => db.notes.put(key, written))
+    == "only a farmer writes her note"
+}

@@ -5,6 +5,7 @@ import ../../share/wording { span_text, time_text }
 import ../../src/sheets { FarmerView, Line, SheetView, SlotView }
 import ./break_dialog { Booking }
 import ./clipboard { all_lines }
+import ./note_views { NoteCard }
 import ./request_line { NeedTag }
 
 pub view FarmerPanel(sheet: SheetView, farmer: FarmerView, on.book: Booking) {
@@ -31,6 +32,7 @@ pub view FarmerPanel(sheet: SheetView, farmer: FarmerView, on.book: Booking) {
       </button>
     }
   </section>
+  <NoteCard sheet_id={sheet.day.id} my_id={farmer.id}/>
 }
 
 view OwnBreak(slot: SlotView, line: Line, on.change) {

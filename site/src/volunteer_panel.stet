@@ -4,6 +4,7 @@ import ../../share/wording { span_text }
 import ../../src/sheets { Line, SheetView, SlotView, VolunteerView }
 import ./clipboard { all_lines }
 import ./line_actions
+import ./note_views { FarmersNote }
 import ./request_line { NeedTag }
 import ./shift_dialog { ShiftDialog, shift_text }
 
@@ -77,6 +78,7 @@ view CoveredStall(slot: SlotView, line: Line, my_id: Text) {
     <p><strong>{line.stall}</strong> ", for {line.farmer}"</p>
     if slot.phase is not :ended {
       <NeedTag need={line.terms.need}/>
+      <FarmersNote sheet_id={line.terms.sheet_id} farmer_id={line.terms.spot.farmer_id}/>
       <div>
         <button
           class="small"

@@ -139,3 +139,10 @@ pub fn Sheet.withdraw(edit self, spot: Spot, volunteer_id: Str) {
   if @slots[spot.slot].line[at].volunteer_id != volunteer_id { fail Refusal.not_covering }
   @slots[spot.slot].reopen(at)
 }
+
+pub fn Sheet.is_covering(self, volunteer_id: Str, farmer_id: Str, now: Moment) -> Bool {
+  @slots.any(slot => {
+    not slot.period.has_ended(now)
+      and slot.line.any(it => it.farmer_id == farmer_id and it.volunteer_id == volunteer_id)
+  })
+}

@@ -1,0 +1,119 @@
+import calls { Seen }
+import test_tabs { css }
+import server/scenarios { anonymous, becomes_true, stored_rows, wait }
+import server/two_worlds
+import ./days { add_day }
+import ./main { play }
+import ./market { Market, Member, open_market }
+import ./people
+
+const secret: NoteText = "The cash box is under the blue cooler."
+
+fn write(farmer: Member, text: NoteText) {
+  _ = farmer.client.send(Server.notes.save(farmer.sheet_id, Edit.of("", text)))
+}
+
+fn note_of(farmer: Member, reader: Member) -> NoteText? {
+  reader.client.send(Server.notes.read(farmer.sheet_id, farmer.id))
+}
+
+test "a note is read by its farmer and her volunteer, and not even by the manager" with scenarios {
+  play(() => {
+    Market { meg, fay, gus, val, wes, zoe } = open_market()
+    write(fay, secret)
+    hers = fay.asks(0)
+    expect note_of(fay, val) is none
+    val.covers(hers)
+    wes.covers(gus.asks(0))
+    for reader in [fay, val] { expect note_of(fay, reader) == secret }
+    for reader in [meg, gus, wes, zoe] { expect note_of(fay, reader) is none }
+    expect write(val, secret) fails e and e.kind is :forbidden
+  })
+}
+
+type Ending = withdrawal | off_duty | uncleared | moved | canceled | time_up
+
+test "a volunteer loses the note however they stop covering" with scenarios {
+  play(() => {
+    Market { meg, fay, val, .. } = open_market()
+    write(fay, secret)
+    hers = fay.asks(0, :sell)
+    val.covers(hers)
+    match Ending.all[each(0..Ending.all.size)] {
+      :withdrawal => val.takes_off(val, hers)
+      :off_duty => val.works(1, 6)
+      :uncleared => meg.client.send(Server.people.set_cleared(val.id, false))
+      :moved => fay.changes(hers, 1, :sell)
+      :canceled => fay.cancels(hers)
+      :time_up => wait(80m)
+    }
+
+    expect note_of(fay, val) is none and note_of(fay, fay) == secret
+  })
+}
+
+// At the end each outsider makes every call, including any that's added later.
+test "nothing that anyone else is sent depends on a note" with scenarios {
+  set_time_limit(5m)
+  two_worlds.run(play, worlds => {
+    Market { meg, fay, gus, val, wes, .. } = open_market()
+    hers = fay.asks(0)
+    wes.covers(hers)
+    wes.takes_off(wes, hers)
+    val.covers(hers)
+    _ = worlds.secretly(
+      owner: fay.client,
+      outsiders: [gus.client, wes.client, anonymous(), meg.client],
+      () => fay.client.post_call(Server.notes.save(fay.sheet_id, Edit.of("", secret))),
+    )
+  })
+}
+
+test "a note belongs to one sheet, and goes when that does" with scenarios {
+  play(() => {
+    Market { meg, fay, val, .. } = open_market()
+    next_week = Member { ..fay, sheet_id: add_day(meg.client, "2027-03-08", "10:00", "12:00") }
+    write(fay, "Eggs are $7.")
+    write(next_week, secret)
+    val.covers(fay.asks(0))
+    expect note_of(next_week, val) is none
+    meg.client.send(Server.days.remove(Seen.of(meg.reads().day)))
+    expect stored_rows("notes").size == 1 and note_of(next_week, fay) == secret
+  })
+}
+
+// ## Through the page
+
+test "a note shows on the volunteer's screen for as long as they cover" with scenarios, test_tabs {
+  play(() => {
+    Market { meg, fay, val, .. } = open_market()
+    hers = fay.asks(0)
+    val.covers(hers)
+    (stall, phone) = (fay.client.open_tab("/"), val.client.open_tab("/"))
+    expect phone.is_visible("There's no note.")
+    stall.click("Write a note")
+    stall.type("Your note", "x".repeat(1_001))
+    stall.click("Save the note")
+    expect stall.is_visible("Keep the note to 1,000 characters.")
+    stall.type("Your note", secret)
+    stall.click("Save the note")
+    expect stall.texts(css(".note")) == [secret]
+    expect becomes_true(15s, () => phone.is_visible(secret))
+    meg.takes_off(val, hers)
+    expect becomes_true(15s, () => not phone.is_visible(secret))
+  })
+}
+
+test "a farmer copies her own note from the last market" with scenarios, test_tabs {
+  play(() => {
+    Market { meg, fay, gus, .. } = open_market()
+    write(fay, secret)
+    next_id = add_day(meg.client, "2027-03-08", "10:00", "12:00")
+    expect gus.client.send(Server.notes.from_last_time(next_id)) is none
+    tab = fay.client.open_tab("/sheets/{next_id}")
+    tab.click("Write a note")
+    tab.click("Copy last time's note")
+    tab.click("Save the note")
+    expect note_of(Member { ..fay, sheet_id: next_id }, fay) == secret
+  })
+}
