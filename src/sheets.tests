@@ -88,3 +88,52 @@ test "a sheet that's left open follows the clock" with scenarios, test_tabs {
     expect tab.texts(css(".outcome")) == ["Missed"]
   })
 }
+
+test "a manager sees each shift, who hasn't asked, and who is waiting" with scenarios, test_tabs {
+  play(() => {
+    Market { meg, fay, val, wes, .. } = open_market()
+    val.covers(fay.asks(0))
+    val.covers(fay.asks(3))
+    wes.works(1, 3)
+    _ = (meg.lets_in("Ned", :volunteer), joined("Mal"))
+    tab = meg.client.open_tab("/")
+    expect tab.texts(css(".duty")) == [
+      "Not on duty",
+      "10:00 am–12:00 pm · 2 stalls",
+      "10:20–11:00 am · 0 stalls",
+      "10:00 am–12:00 pm · 0 stalls",
+    ]
+    expect tab.texts(css(".not-asked")) == ["Gus's stall"]
+    expect tab.is_visible("1 person is waiting to be let in")
+  })
+}
+
+test "a manager runs a break for people who have no phone" with scenarios, test_tabs {
+  play(() => {
+    Market { meg, .. } = open_market()
+    tab = meg.client.open_tab("/")
+    tab.click("Ask for 10:20 am")
+    tab.type("For which stall?", "Gus's stall")
+    tab.click("Keep selling")
+    tab.click("Put it on the sheet")
+    menu = "Manage Gus's stall at 10:20 am"
+    tab.click(menu)
+    expect tab.texts(css("[role=menuitem]"))
+      == ["Send Val", "Change the request", "Cancel the request"]
+    tab.click("Send Val")
+    expect meg.lines() == ["1 Gus Val"]
+
+    tab.click(menu)
+    tab.click("Take Val off")
+    tab.click("Cross the name out")
+    expect meg.lines() == ["1 Gus open"]
+    tab.click(menu)
+    tab.click("Cancel the request")
+    tab.click("Cancel the break")
+    expect tab.is_visible("Nobody has asked for a break yet.")
+
+    tab.click("Set Zoe's shift")
+    tab.click("Go off duty")
+    expect meg.reads().slots[0].at_tent == ["Val", "Wes"]
+  })
+}

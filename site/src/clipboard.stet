@@ -6,7 +6,7 @@ import ../../src/account { Me }
 import ../../src/sheets { Line, SheetView, SlotView }
 import ./break_dialog { Booking }
 import ./days_screen { hours_text }
-import ./line_actions { CoverButton }
+import ./line_actions { CoverButton, ManagerMenu }
 import ./request_line { RequestLine }
 
 pub fn all_lines(sheet: SheetView) -> List<Line> { sheet.slots.flat_map(slot => slot.lines) }
@@ -76,7 +76,14 @@ view SlotRow(slot: SlotView, me: Me, may_ask: Bool, on.book: Booking) {
       for line in slot.lines key line.terms.spot.farmer_id {
         label = "{line.stall} at {time_text(slot.from)}"
         <RequestLine line={line}>
-          <CoverButton line={line} label={label} my_id={me.id}/>
+          <CoverButton line={line} line_label={label} my_id={me.id}/>
+          if me.is_manager and (line.may_change or line.may_withdraw) {
+            <ManagerMenu
+              line={line}
+              line_label={label}
+              on.change={on.book(Booking.changing(line))}
+            />
+          }
         </RequestLine>
       }
       if slot.phase is not :ended {

@@ -7,6 +7,7 @@ import ./clipboard { Clipboard }
 import ./day_form { AddDayButton, SampleButton }
 import ./farmer_panel { FarmerPanel }
 import ./layout { Shell }
+import ./manager_panel { ManagerPanel }
 import ./volunteer_panel { VolunteerPanel }
 
 view Home() at "/" in Shell {
@@ -51,6 +52,7 @@ view Desk(sheet: SheetView, me: Me) {
       if sheet.volunteers.first_where(it => it.id == me.id) is some(volunteer) {
         <VolunteerPanel key={me.id} sheet={sheet} volunteer={volunteer}/>
       }
+      if me.is_manager { <ManagerPanel sheet={sheet}/> }
     </aside>
     <Clipboard sheet={sheet} me={me} on.book={@booking = value}/>
   </main>
