@@ -23,6 +23,12 @@
 }
 @media screen and (min-width: 62rem) {
   .desk { grid-template-columns: 20rem minmax(0, 1fr); padding: 1.5rem 1.5rem 4rem }
+  .day-date { display: none }
+}
+@media (width < 62rem) {
+  .follows-sheet { order: 1 }
+  .follows-sheet .day-date { display: none }
+  .day-date { text-align: center }
 }
 @media print {
   .desk > aside, .shell > header { display: none }

@@ -183,7 +183,7 @@ test "the last volunteer at the tent is warned before going home" with scenarios
     val.covers(fay.asks(4))
     wes.covers(gus.asks(4))
     tab = zoe.client.open_tab("/")
-    warning = "A farmer will lose her cover at 11:20 am."
+    warning = "A break will lose its cover at 11:20 am."
     tab.click("Change your shift")
     tab.type("Until", "11:40 am")
     expect not tab.is_visible(warning)

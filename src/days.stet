@@ -17,6 +17,7 @@ pub data Day {
   closes: TimeOfDay,
   slot_minutes: Int,
   is_over: Bool,
+  is_sample: Bool,
 }
 
 pub Day is fields.Fields
@@ -31,6 +32,7 @@ pub fn Day.new(id: Str, sheet: Sheet, now: Moment) -> Day {
     closes: sheet.slots[sheet.slots.size - 1].period.until,
     slot_minutes: (first.ends_at - first.starts_at).ms() / 60_000,
     is_over: now >= sheet.closes_at(),
+    is_sample: id == sample.sheet_id,
   }
 }
 

@@ -26,8 +26,8 @@ view DaysScreen() at "/days" in Shell {
     <header>
       <h1>"Market days"</h1>
       if @me.is_manager {
-        <SampleButton/>
-        <AddDayButton latest={@all_days.first()}/>
+        if not @all_days.any(day => day.is_sample) { <SampleButton/> }
+        <AddDayButton latest={@all_days.first_where(day => not day.is_sample)}/>
       }
     </header>
     <data_table.Table table={@table} label="Market days" empty="There are no market days yet.">

@@ -31,7 +31,7 @@ pub view Shell(children: view()) in Layout {
 
   <div class="shell">
     <header>
-      <a class="brand" href="/"><Icon name={icons.tent}/>"Stall Break"</a>
+      <a class="brand" href="/"><Icon name={icons.store}/>"Stall Break"</a>
       if @me.is_let_in {
         <nav>
           <a href="/" aria-current={if @section == "sheets" { "page" }}>

@@ -45,21 +45,23 @@ view NewcomerRow(newcomer: Listing) {
       if not newcomer.profile.stall.is_blank() { ", of {newcomer.profile.stall}" }
       <small>{newcomer.account?.email else ""}</small>
     </div>
-    for kind in [Kind.farmer, Kind.volunteer] {
+    <span class="row">
+      for kind in [Kind.farmer, Kind.volunteer] {
+        <button
+          aria-label="Let {@name} in as a {kind.name}"
+          on.click={await Server.people.let_in(newcomer.id, kind)}
+        >
+          "Let in as a {kind.name}"
+        </button>
+      }
       <button
-        aria-label="Let {@name} in as a {kind.name}"
-        on.click={await Server.people.let_in(newcomer.id, kind)}
+        class="ghost"
+        aria-label="Turn {@name} away"
+        on.click={await Server.people.let_in(newcomer.id, :off_roster)}
       >
-        "Let in as a {kind.name}"
+        "Turn away"
       </button>
-    }
-    <button
-      class="ghost"
-      aria-label="Turn {@name} away"
-      on.click={await Server.people.let_in(newcomer.id, :off_roster)}
-    >
-      "Turn away"
-    </button>
+    </span>
   </li>
 }
 

@@ -28,3 +28,13 @@ del.ink { color: var(--faint); font-size: 0.95rem; text-decoration-color: var(--
 @container (max-width: 38rem) {
   .line { grid-template-columns: minmax(0, 1fr); padding-block: 0.5rem }
 }
+
+/* A wide sheet has this caption over its column. */
+@container (width > 38rem) {
+  .caption { position: absolute; clip-path: inset(50%) }
+}
+
+/* On paper, this leaves room to write a name. */
+@media print {
+  .open .wanted { visibility: hidden }
+}

@@ -37,6 +37,7 @@ pub view RequestLine(line: Line, children: view()) {
     <div class="cover">
       for i, name in line.crossed_out key i { <del class="ink">{name}</del> }
       if line.volunteer is some(volunteer) {
+        <small class="caption">"Covered by"</small>
         <span class="outcome ink">{volunteer.name}</span>
       } else {
         <span class="outcome wanted">{status_label(line.status)}</span>

@@ -1,5 +1,6 @@
 // The screens that show a sheet. The first one has today's, or else the next.
 import icons { Icon }
+import locale
 import ../../src/account { Me }
 import ../../src/sheets { SheetView }
 import ./break_dialog { Booking, BreakDialog }
@@ -45,7 +46,8 @@ view Desk(sheet: SheetView, me: Me) {
 
   <title>"{sheet.day.title}: break cover"</title>
   <main class="desk">
-    <aside class="stack" aria-label="Your day">
+    <aside class="stack" aria-label="Your day" class.follows-sheet={me.profile.kind is :off_roster}>
+      <p class="day-date muted">{locale.date(sheet.day.date, :full)}</p>
       if sheet.farmers.first_where(it => it.id == me.id) is some(farmer) {
         <FarmerPanel sheet={sheet} farmer={farmer} on.book={@booking = value}/>
       }
@@ -79,7 +81,7 @@ view NoSheet(is_manager: Bool) {
 view NotLetIn(me: Me) {
   <main class="flow narrow">
     <div class="empty">
-      <Icon name={icons.tent}/>
+      <Icon name={icons.store}/>
       if me.profile.kind is :newcomer {
         <h1>"You're nearly in"</h1>
         <p>

@@ -80,5 +80,5 @@ fn rest_of_day(sheet: SheetView) -> Shift {
 
 fn reopening_text(sheet: SheetView, slots: [Int]) -> Text {
   times = slots.map(index => time_text(sheet.slots[index].from))
-  "A farmer will lose her cover at {locale.list(times)}."
+  "A break will lose its cover at {locale.list(times)}."
 }

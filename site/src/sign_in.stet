@@ -9,7 +9,7 @@ import ./layout { Field }
 pub view Welcome() {
   <main class="welcome">
     <div class="stack">
-      <Icon name={icons.tent} class="welcome-mark"/>
+      <Icon name={icons.store} class="welcome-mark"/>
       <h1>"Stall Break Cover Sheet"</h1>
       <p class="lead">"Six hours is a long time to stand behind a table on your own."</p>
       <ul class="steps">
