@@ -147,13 +147,13 @@ test "a volunteer goes on duty, takes what they may, and withdraws" with scenari
     tab.type("Until", "11:00 am")
     tab.click("Save the shift")
     expect tab.is_visible("10:20–11:00 am") and tab.is_visible("Watches only")
-    expect tab.is_visible("The sheet has 1 request that you could take.")
+    expect tab.texts(css(".offers small")) == ["10:40 am · Watch the table"]
     expect tab.texts(css(".why")) == [
       "That break needs someone who is cleared to handle money.",
       "Only a volunteer who is on duty then can cover it.",
     ]
 
-    tab.click("I'll cover Gus's stall at 10:40 am")
+    tab.click("I'll cover Gus's stall from 10:40 am")
     expect tab.texts(css(".ticket :is(h3, p)"))
       == ["10:40–11:00 am", "Gus's stall, for Gus", "There's no note."]
     tab.click("Withdraw from Gus's stall")

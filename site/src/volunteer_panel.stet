@@ -1,16 +1,21 @@
 // A volunteer's own day.
 import icons { Icon }
-import ../../share/wording { span_text }
+import ../../share/wording { span_text, time_text }
 import ../../src/sheets { Line, SheetView, SlotView, VolunteerView }
 import ./clipboard { all_lines }
-import ./line_actions
+import ./line_actions { CoverButton }
 import ./note_views { FarmersNote }
-import ./request_line { NeedTag }
+import ./request_line { NeedTag, need_label }
 import ./shift_dialog { ShiftDialog, shift_text }
 
 pub view VolunteerPanel(sheet: SheetView, volunteer: VolunteerView) {
   <ShiftCard sheet={sheet} volunteer={volunteer}/>
-  if volunteer.shift is not none { <StallsCard sheet={sheet} my_id={volunteer.id}/> }
+  if all_lines(sheet).any(line => line.volunteer?.id == volunteer.id) {
+    <StallsCard sheet={sheet} my_id={volunteer.id}/>
+  }
+  if volunteer.shift is not none and not sheet.day.is_over {
+    <OffersCard sheet={sheet} my_id={volunteer.id}/>
+  }
 }
 
 view ShiftCard(sheet: SheetView, volunteer: VolunteerView) {
@@ -47,8 +52,6 @@ view ShiftCard(sheet: SheetView, volunteer: VolunteerView) {
 }
 
 view StallsCard(sheet: SheetView, my_id: Text) {
-  live on_offer = all_lines(sheet).count(line => line.candidates.any(named => named.id == my_id))
-
   <section class="card stack">
     <h2>"Your stalls"</h2>
     for slot in sheet.slots {
@@ -56,15 +59,27 @@ view StallsCard(sheet: SheetView, my_id: Text) {
         <CoveredStall slot={slot} line={line} my_id={my_id}/>
       }
     }
-    <p class="muted">
-      if sheet.day.is_over {
-        "Thank you for helping."
-      } else if @on_offer == 0 {
-        "There's nothing on the sheet for you to take just now."
-      } else {
-        "The sheet has {@on_offer.with_noun("request", "requests")} that you could take."
-      }
-    </p>
+  </section>
+}
+
+view OffersCard(sheet: SheetView, my_id: Text) {
+  live offers = all_lines(sheet).filter(line => line.candidates.any(named => named.id == my_id))
+
+  <section class="card stack">
+    <h2>"You could take"</h2>
+    if @offers.is_empty() {
+      <p class="muted">"Nothing just now. New requests will show here."</p>
+    } else {
+      <ul class="list offers">
+        for line in @offers key line.terms.spot {
+          start = time_text(sheet.slots[line.terms.spot.slot].from)
+          <li>
+            <div>{line.stall}<small>"{start} · {need_label(line.terms.need)}"</small></div>
+            <CoverButton line={line} line_label="{line.stall} from {start}" my_id={my_id}/>
+          </li>
+        }
+      </ul>
+    }
   </section>
 }
 
