@@ -134,6 +134,18 @@ test "a farmer is warned of what a move costs, makes it, and then cancels"
   })
 }
 
+test "a farmer is warned of a volunteer who signs up while she's moving" with scenarios, test_tabs {
+  play(() => {
+    Market { fay, val, .. } = open_market()
+    hers = fay.asks(0)
+    tab = fay.client.open_tab("/")
+    tab.click("Change 10:00 am")
+    tab.click("11:00 am")
+    val.covers(hers)
+    expect becomes_true(15s, () => tab.has_text(css("dialog"), "Val will come off it"))
+  })
+}
+
 test "a farmer is told if her slot fills while she's deciding" with scenarios, test_tabs {
   play(() => {
     Market { fay, gus, zoe, .. } = open_market()

@@ -7,6 +7,7 @@ import ../../src/breaks
 import ../../src/model/request { Need }
 import ../../src/model/sheet { Spot }
 import ../../src/sheets { Line, SheetView, SlotView, Terms }
+import ./clipboard { all_lines }
 import ./request_line { need_label }
 
 // What the form starts from. `line` is the request that's being changed, as it was then.
@@ -29,8 +30,11 @@ pub view BreakDialog(sheet: SheetView, my_id: Text, booking: Booking, on.close) 
     "Ask for a break"
   }
 
+  // A volunteer may claim the request while the form is open, and the warning has to say so.
+  live latest = all_lines(sheet).first_where(line => booking.line?.terms == line.terms)
+
   var farmer_id: Text = booking.line?.terms.spot.farmer_id
-    else if sheet.farmers.any(farmer => farmer.id == my_id) { my_id } else { "" }
+    else if @askers.any(farmer => farmer.id == my_id) { my_id } else { "" }
   var slot = booking.slot
   var need = booking.line?.terms.need else Need.watch
 
@@ -75,7 +79,7 @@ pub view BreakDialog(sheet: SheetView, my_id: Text, booking: Booking, on.close) 
         }
         <small class="muted">{need_hint(@need)}</small>
       </fieldset>
-      if @slot is some(index) and warning(sheet.slots[index], @need, booking.line) is some(text) {
+      if @slot is some(index) and warning(sheet.slots[index], @need, @latest) is some(text) {
         <p class="alert warning">{text}</p>
       }
       <footer>
