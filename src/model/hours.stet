@@ -22,6 +22,10 @@ pub fn Period.has_ended(self, now: Moment) -> Bool { now >= @ends_at }
 
 // Returns at least one period, or else fails with what's wrong with the hours.
 pub fn Hours.periods(self) -> List<Period> {
+  claim if succeeds {
+    every i in 1..result.size { result[i - 1].ends_at == result[i].starts_at }
+  }
+
   (opens_at, closes_at) = (@moment_of(@opens), @moment_of(@closes))
   open_ms = @closes.ms_since_midnight() - @opens.ms_since_midnight()
   if (closes_at - opens_at).ms() != open_ms { fail calls.invalid(clocks_change) }

@@ -127,6 +127,13 @@ pub fn Sheet.cover_refusal(self, spot: Spot, volunteer: Volunteer, now: Moment) 
 }
 
 pub fn Sheet.cover(edit self, spot: Spot, volunteer: Volunteer, now: Moment) {
+  // While any first break needs cover, only a first break can be claimed.
+  claim if succeeds and not old @seconds_are_open() {
+    (old @slots).get(spot.slot) is some(slot) and any request in slot.line {
+      request.farmer_id == spot.farmer_id and request.round is :first
+    }
+  }
+
   if @cover_refusal(spot, volunteer, now) is some(refusal) { fail refusal }
   at = @position_of(spot)
   @slots[spot.slot].cover(at, volunteer, now)

@@ -22,7 +22,7 @@ pub type Slot {
     if request.volunteer_id is some(id) { @crew.has(id) }
   }
   // If anyone is on duty, someone is left at the information tent.
-  claim @crew.size == 0 or count_covered(@line) < @crew.size
+  claim @crew.size == 0 or @line.count(request => request.volunteer_id is not none) < @crew.size
 
 pub Slot is store.Row
 
@@ -91,9 +91,16 @@ pub fn Slot.cover_refusal(self, at: Int, volunteer: Volunteer, now: Moment) -> R
 pub fn Slot.cover(edit self, at: Int, volunteer: Volunteer, now: Moment) {
   require 0 <= at < @line.size
   spec asked = old @line[at]
-  claim if asked.is_covered() { fails }
+  claim if asked.volunteer_id is not none { fails }
   claim if asked.need is :sell and not volunteer.handles_money { fails }
   claim if now >= @period.ends_at { fails }
+
+  // Refusing everyone would meet those, so this says that a fair claim gets the request.
+  spec is_free = (old @crew).has(volunteer.id)
+    and every other in old @line { other.volunteer_id != volunteer.id }
+  spec is_open =
+    not asked.is_covered() and now < old @period.ends_at and old @line.size < old @crew.size
+  claim if is_free and is_open and (asked.need is :watch or volunteer.handles_money) { succeeds }
   claim if fails { identical(self, old self) } else { @line[at].volunteer_id == volunteer.id }
 
   if @cover_refusal(at, volunteer, now) is some(refusal) { fail refusal }
