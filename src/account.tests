@@ -1,5 +1,5 @@
-// Scenes get their users from `joined`, `signed_in` and `join_by_form`, and from people.tests.
-import test_tabs { BrowserTab, open_tab }
+// Scenes get their users from `joined` and `signed_in`, and from market.tests.
+import test_tabs { BrowserTab, css, open_tab }
 import server/scenarios {
   Checkpoint, Reply, TestClient, anonymous, as_user, becomes_true, checkpoint, last_as_reply,
 }
@@ -34,15 +34,11 @@ pub fn signed_in(name: Str) -> TestClient {
   as_user(name).with_login(anonymous().post_call(signing_in))
 }
 
-pub fn join_by_form(tab: BrowserTab, name: Str) {
-  if not anyone_may_join {
-    _ = invited(name)
-    return sign_in_by_form(tab, name, "a-password")
-  }
-
+fn join_by_form(tab: BrowserTab, name: Str, stall: Str) {
   tab.click("Create an account")
   tab.type("Email", "{name}@example.com")
   tab.type("Name", name)
+  tab.type("Your stall, if you have one", stall)
   tab.type("Password", "a-password")
   since = checkpoint()
   tab.click("Join")
@@ -78,5 +74,16 @@ test "nobody joins without the code that was mailed to their address" with scena
     refusal = if anyone_may_join { "That code is wrong" } else { "You need an invitation" }
     expect post_join("bo", code).contains(refusal)
     expect anonymous().send(Server.account.sign_in("bo@example.com", "a-password")) fails _
+  })
+}
+
+test "a farmer joins, and the manager sees her stall and her address" with scenarios, test_tabs {
+  play(() => {
+    tab = open_tab("/")
+    join_by_form(tab, "fay", "Hollow Creek Eggs")
+    expect tab.is_visible("You're nearly in")
+    office = signed_in("meg").open_tab("/people")
+    expect office.has_text(css(".list"), "fay, of Hollow Creek Eggs")
+    expect office.is_visible("fay@example.com")
   })
 }

@@ -1,4 +1,5 @@
 import calls { Seen }
+import test_tabs { css }
 import server/scenarios { wait }
 import ./account { signed_in }
 import ./main { play }
@@ -16,5 +17,25 @@ test "the sample loads once, for the coming Saturday, and its people go with it"
 
     meg.send(Server.days.remove(Seen.of(day)))
     expect meg.send(Server.people.list()).size == 1
+  })
+}
+
+test "covering the sample's open requests opens second breaks" with scenarios, test_tabs {
+  play(() => {
+    tab = signed_in("meg").open_tab("/")
+    expect tab.is_visible("The clipboard is empty")
+    tab.click("Load a sample market")
+    expect tab.is_visible("4 of 7 covered") and tab.count(css(".slot")) == 18
+    for line in [
+      "Three Sisters Produce at 9:20 am",
+      "Thornton Honey at 10:20 am",
+      "Stony Hill Goat Cheese at 12:20 pm",
+    ] {
+      expect tab.has_text(css(".seconds"), "Second breaks open once")
+      tab.click("Manage {line}")
+      tab.click("Send June Castellano")
+    }
+
+    expect tab.is_visible("7 of 7 covered") and tab.has_text(css(".seconds"), "are open")
   })
 }
