@@ -39,7 +39,12 @@ The brief doesn't settle these. Each says what the app does until the owner deci
 - A farmer can ask for selling when nobody on duty is cleared for it, but she's warned.
 - Moving a break takes its volunteer off it. So does changing it to selling, if they aren't cleared.
 - Once a covered break has begun, it can't be changed or canceled. Once it has ended, only a manager can take the volunteer's name off, as when nobody came.
-- The name of a volunteer who has come off a request stays on the sheet, crossed out, so the farmer knows who could have read her note.
+- The name of a volunteer who has come off a request stays on that request, crossed out, so the farmer knows who could have read her note.
 - A farmer has one note for each market day. A volunteer can read it from when they claim her break until it ends or they come off it.
 - A change of shift leaves the slots that have ended as they were.
 - A volunteer who loses their clearance comes off their selling breaks that haven't ended. Someone who stops being a volunteer comes off duty, and someone who stops being a farmer loses the breaks that she hasn't had. Disabling an account does the same.
+- A volunteer has one shift on a sheet, with no gaps in what's still to come.
+- The first screen shows the sheet that's open or is next, or else the last one. A slot that nobody asked for drops off the sheet once it has ended.
+- Nobody is mailed or texted about a break. An open screen follows the sheet as it changes.
+- Someone whom a manager adds with no email is on paper only. They can't sign in, so they have no note.
+- The sample market is on the coming Saturday. Removing its day removes its made-up people too.
