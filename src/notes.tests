@@ -107,7 +107,8 @@ test "a note shows on the volunteer's screen for as long as they cover" with sce
 test "a farmer copies her own note from the last market" with scenarios, test_tabs {
   play(() => {
     Market { meg, fay, gus, .. } = open_market()
-    write(fay, secret)
+    write(Member { ..fay, sheet_id: add_day(meg.client, "2027-03-04", "10:00", "12:00") }, secret)
+    write(fay, "This one is from the market before that.")
     next_id = add_day(meg.client, "2027-03-08", "10:00", "12:00")
     expect gus.client.send(Server.notes.from_last_time(next_id)) is none
     tab = fay.client.open_tab("/sheets/{next_id}")

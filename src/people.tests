@@ -58,6 +58,16 @@ test "a second manager can't undo the first one's answer to a newcomer" with sce
   })
 }
 
+test "someone who stops being a volunteer loses their clearance" with scenarios {
+  play(() => {
+    meg = signed_in("meg")
+    val = Profile { name: "Val", kind: :volunteer, is_cleared: true }
+    id = meg.send(Server.people.add_on_paper(val))
+    leaving = Edit.of(val, Profile { ..val, kind: :off_roster })
+    expect not meg.send(Server.people.update(id, leaving)).is_cleared
+  })
+}
+
 // ## Through the page
 
 fn column(tab: BrowserTab, name: Str) -> List<Text> { tab.texts(css("td .person-{name}")) }

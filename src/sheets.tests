@@ -41,6 +41,23 @@ test "nobody sees a sheet until they're let in, or if they're turned away" with 
   })
 }
 
+test "a sheet offers each person only what they may do" with scenarios {
+  play(() => {
+    Market { meg, fay, gus, val, wes, .. } = open_market()
+    hers = fay.asks(0, :sell)
+    expect gus.reads().slots.map(slot => slot.spare_sellers) == [0, 1, 1, 1, 1, 1]
+    lines = [meg, fay, gus, val, wes].map(reader => reader.reads().slots[0].lines[0])
+    expect lines.map(line => line.candidates.size) == [1, 0, 0, 1, 0]
+    expect lines.map(line => line.may_change) == [true, true, false, false, false]
+
+    val.covers(hers)
+    wait(65m)
+    expect not fay.reads().slots[0].lines[0].may_change and not fay.reads().day.is_over
+    wait(2h)
+    expect fay.reads().day.is_over
+  })
+}
+
 // ## Through the page
 
 test "the sheet shows each request, each slot's room, and who is at the tent"
@@ -86,6 +103,8 @@ test "a sheet that's left open follows the clock" with scenarios, test_tabs {
     wait(6m)
     expect tab.texts(css(".under_way h2")) == ["10:40 am"]
     expect tab.texts(css(".outcome")) == ["Missed"]
+    expect tab.is_visible("Second breaks open once there's cover for Fay's stall.")
+    expect tab.has_text(css(".ticket"), "Nobody covered this.")
   })
 }
 
