@@ -7,6 +7,11 @@
   --font-heading: "Iowan Old Style", "Palatino Linotype", Georgia, "Liberation Serif", serif;
 }
 
+/* A dialog would otherwise take its alignment from the table cell or empty state that draws it. */
+dialog { text-align: start }
+
+.empty { gap: 0.75rem }
+.list > li > .row { flex-wrap: wrap; max-width: 100% }
 .pair { display: grid; grid-template-columns: 1fr 1fr; gap: 0.75rem }
 .me { --gap: 0.5rem; color: inherit; text-decoration: none }
 
