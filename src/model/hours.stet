@@ -26,6 +26,10 @@ pub fn Hours.periods(self) -> List<Period> {
     every i in 1..result.size { result[i - 1].ends_at == result[i].starts_at }
   }
 
+  claim if succeeds {
+    every period in result { period.ends_at - period.starts_at == 1m * @slot_minutes }
+  }
+
   (opens_at, closes_at) = (@moment_of(@opens), @moment_of(@closes))
   open_ms = @closes.ms_since_midnight() - @opens.ms_since_midnight()
   if (closes_at - opens_at).ms() != open_ms { fail calls.invalid(clocks_change) }

@@ -18,6 +18,16 @@ test "hours are cut into whole slots, in the market's own time zone" {
   expect periods[2].ends_at == time.parse("2027-07-03T13:00:00Z")
 }
 
+test "slots of each length fill the hours, and show the times that they cover" {
+  (slot_minutes, count) = each((10, 7), (15, 4), (20, 3), (30, 2))
+  day = Hours { ..hours("2027-07-03", "08:00", "09:10"), slot_minutes }
+  expect day.periods().size == count and day.periods()[0].from == day.opens
+  for period in day.periods() {
+    expect period.starts_at == day.date.at(period.from)
+    expect period.ends_at == day.date.at(period.until)
+  }
+}
+
 test "hours that hold no slot are refused" {
   expect hours("2027-07-03", "08:00", each("07:00", "08:00", "08:19")).periods() fails e
     and e.message.contains("at least one slot")

@@ -1,5 +1,6 @@
 // One market day's sheet. Its slots keep their own rules, and this has those that span the day.
 part sheet_changes
+part sheet_promises
 
 import time { Date }
 import server/store
@@ -17,6 +18,9 @@ pub type Sheet {
   pub readonly slots: List<Slot>,
 }
   claim @slots.size > 0
+  // Each slot ends after it starts, and the next starts there.
+  claim every slot in @slots { slot.period.starts_at < slot.period.ends_at }
+  claim every i in 1..@slots.size { @slots[i - 1].period.ends_at == @slots[i].period.starts_at }
 
 pub Sheet is store.Row
 

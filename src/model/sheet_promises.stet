@@ -1,0 +1,24 @@
+// What farmers and volunteers can count on, in their own terms. Nothing calls these. They're proved
+// of every sheet, from the claims on its type and its methods.
+part of sheet
+
+spec fn includes(slot: Slot, moment: Moment) -> Bool {
+  slot.period.starts_at <= moment < slot.period.ends_at
+}
+
+// `State.rules` keeps two sheets apart by their hours, so this is what keeps their slots apart.
+pub proof fn slots_are_within_hours(sheet: Sheet) {
+  claim every slot in sheet.slots {
+    sheet.opens_at() <= slot.period.starts_at and slot.period.ends_at <= sheet.closes_at()
+  }
+}
+
+pub proof fn nobody_is_at_two_stalls(sheet: Sheet, volunteer_id: Str, moment: Moment) {
+  claim every i, one in sheet.slots {
+    every j, other in sheet.slots {
+      if includes(one, moment) and includes(other, moment) { i == j }
+    }
+  }
+
+  claim every slot in sheet.slots { slot.line.count(it => it.volunteer_id == volunteer_id) <= 1 }
+}
