@@ -14,6 +14,13 @@ pub fn Request.is_covered(self) -> Bool { @volunteer_id is not none }
 
 pub fn Request.holds_up_seconds(self) -> Bool { @round is :first and not @is_covered() }
 
+// Nothing has changed but that its volunteer, if it had one, is now crossed out.
+pub spec fn Request.is_reopened(self, was: Request) -> Bool {
+  self == Request { ..was, volunteer_id: none, crossed_out: @crossed_out } and every id: Text {
+    @crossed_out.has(id) == (was.crossed_out.has(id) or was.volunteer_id == id)
+  }
+}
+
 pub fn Request.reopen(edit self) {
   volunteer_id = @volunteer_id.take() else return
   if not @crossed_out.has(volunteer_id) { @crossed_out.push(volunteer_id) }

@@ -23,6 +23,7 @@ pub type Slot {
   }
   // If anyone is on duty, someone is left at the information tent.
   claim @crew.size == 0 or @line.count(request => request.volunteer_id is not none) < @crew.size
+  claim every method { @period == old @period }
 
 pub Slot is store.Row
 
@@ -64,16 +65,61 @@ pub fn Slot.make_first(edit self, at: Int) { @line[at].round = :first }
 
 // ## Covering
 
-// A line can be longer than its slot's places once volunteers have left. Covered breaks keep their
-// places then, and the rest go to first breaks before second ones, each in the order of asking.
-pub fn Slot.is_on_standby(self, at: Int) -> Bool {
+// First breaks go before second ones, each in the order of asking.
+pub spec fn Slot.goes_before(self, a: Int, b: Int) -> Bool {
+  require 0 <= a < @line.size, 0 <= b < @line.size
+
+  if @line[a].round == @line[b].round { a < b } else { @line[a].round is :first }
+}
+
+// Of the line's first `size` requests, these are covered or go before the one at `at`.
+spec fn Slot.count_ahead(self, at: Int, size: Int) -> Int {
+  require 0 <= at < @line.size, 0 <= size <= @line.size
+
+  range_list(0, size).count(i => @line[i].volunteer_id is not none or @goes_before(i, at))
+}
+
+// A volunteer is left for this request, after the tent and those that are ahead of it.
+pub spec fn Slot.has_place(self, at: Int) -> Bool {
   require 0 <= at < @line.size
 
+  1 + @count_ahead(at, @line.size) < @crew.size
+}
+
+pub spec fn Slot.is_fair_claim(self, at: Int, volunteer: Volunteer, now: Moment) -> Bool {
+  require 0 <= at < @line.size
+
+  now < @period.ends_at
+    and @line[at].volunteer_id is none
+    and @has_place(at)
+    and (@line[at].need is :watch or volunteer.handles_money)
+    and @crew.has(volunteer.id)
+    and every other in @line { other.volunteer_id != volunteer.id }
+}
+
+// A line can be longer than its slot's places once volunteers have left.
+pub fn Slot.is_on_standby(self, at: Int) -> Bool {
+  require 0 <= at < @line.size
+  claim result == (@line[at].volunteer_id is none and not @has_place(at))
+
+  proof count_ahead_in_parts(self, at, @line.size)
   round = @line[at].round
   earlier = @line[..at].count(it => not it.is_covered() and it.round == round)
   firsts = @line.count(it => it.holds_up_seconds())
   ahead = if round is :first { earlier } else { firsts + earlier }
   not @line[at].is_covered() and count_covered(@line) + ahead >= @places()
+}
+
+proof fn count_ahead_in_parts(slot: Slot, at: Int, size: Int) {
+  require 0 <= at < slot.line.size, 0 <= size <= slot.line.size
+
+  spec round = slot.line[at].round
+  claim slot.count_ahead(at, size)
+    == count_covered(slot.line[..size])
+      + slot.line[..min(size, at)].count(it => not it.is_covered() and it.round == round)
+      + if round is :first { 0 } else { slot.line[..size].count(it => it.holds_up_seconds()) }
+
+  if size > 0 { count_ahead_in_parts(slot, at, size - 1) }
 }
 
 pub fn Slot.cover_refusal(self, at: Int, volunteer: Volunteer, now: Moment) -> Refusal? {
@@ -102,6 +148,13 @@ pub fn Slot.cover(edit self, at: Int, volunteer: Volunteer, now: Moment) {
     not asked.is_covered() and now < old @period.ends_at and old @line.size < old @crew.size
   claim if is_free and is_open and (asked.need is :watch or volunteer.handles_money) { succeeds }
   claim if fails { identical(self, old self) } else { @line[at].volunteer_id == volunteer.id }
+  claim succeeds == (old self).is_fair_claim(at, volunteer, now)
+
+  // It writes one name, and nothing else.
+  claim identical(@crew, old @crew)
+  claim if succeeds {
+    @line == (old @line).with_item_at(at, Request { ..asked, volunteer_id: volunteer.id })
+  }
 
   if @cover_refusal(at, volunteer, now) is some(refusal) { fail refusal }
   @line[at].volunteer_id = volunteer.id
@@ -112,8 +165,7 @@ pub fn Slot.reopen(edit self, at: Int) {
 
   // The request is open again, in the same place, and no other is touched.
   claim @line.size == old @line.size
-  claim @line[at]
-    == Request { ..old @line[at], volunteer_id: none, crossed_out: @line[at].crossed_out }
+  claim @line[at].is_reopened(old @line[at])
   claim every i, request in old @line { i == at or @line[i] == request }
 
   @line[at].reopen()
@@ -123,12 +175,40 @@ pub fn Slot.reopen(edit self, at: Int) {
 
 pub fn Slot.join(edit self, volunteer_id: Str) { @crew.add(volunteer_id) }
 
+// Either they're covering it, or they're alone at the tent and it's the last covered break in line.
+spec fn Slot.needs(self, at: Int, volunteer_id: Str) -> Bool {
+  require 0 <= at < @line.size
+
+  holder = @line[at].volunteer_id else return false
+  is_alone_at_tent = @crew.has(volunteer_id)
+    and @line.all(it => it.volunteer_id != volunteer_id)
+    and @line.count(it => it.volunteer_id is not none) == @crew.size - 1
+  is_last = every i, other in @line { other.volunteer_id is none or not @goes_before(at, i) }
+  holder == volunteer_id or (is_alone_at_tent and is_last)
+}
+
+pub spec fn Slot.is_left_by(self, volunteer_id: Str, was: Slot) -> Bool {
+  @line.size == was.line.size
+    and every id: Text { @crew.has(id) == (id != volunteer_id and was.crew.has(id)) }
+    and every at, request in was.line {
+      if was.needs(at, volunteer_id) {
+        @line[at].is_reopened(request)
+      } else {
+        @line[at] == request
+      }
+    }
+}
+
 pub fn Slot.leave(edit self, volunteer_id: Str) {
   claim not @crew.has(volunteer_id)
 
   // No farmer loses her place in line because a volunteer has left.
   claim @line.size == old @line.size
   claim every i, request in old @line { @line[i].farmer_id == request.farmer_id }
+
+  // Just the break that can't do without them reopens, which is never more than one.
+  claim @is_left_by(volunteer_id, old self)
+  claim count_covered(@line) >= count_covered(old @line) - 1
 
   if @depends_on(volunteer_id) is some(at) { @reopen(at) }
   @crew.swap_remove(volunteer_id)

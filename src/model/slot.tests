@@ -101,6 +101,16 @@ test "when the tent's volunteer goes home, the last in line reopens, and a secon
     == if round is :first { "fay:val gus:standby" } else { "fay:standby gus:wes" }
 }
 
+test "when one of two volunteers at the tent goes home, no break reopens" {
+  var slot = slot_with(["val", "wes", "zoe", "ned"])
+  ask(edit slot, "fay")
+  ask(edit slot, "gus")
+  claim_for(edit slot, 0, "val")
+  claim_for(edit slot, 1, "wes")
+  slot.leave("ned")
+  expect written(slot) == "fay:val gus:wes"
+}
+
 test "a first break gets the last place, though a second one was asked for before it" {
   var slot = slot_with(["val", "wes", "zoe"])
   ask(edit slot, "fay", round: :second)
