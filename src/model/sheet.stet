@@ -21,6 +21,22 @@ pub type Sheet {
   // Each slot ends after it starts, and the next starts there.
   claim every slot in @slots { slot.period.starts_at < slot.period.ends_at }
   claim every i in 1..@slots.size { @slots[i - 1].period.ends_at == @slots[i].period.starts_at }
+  // No farmer has two first breaks, or two second ones.
+  // allow(slow-guard): A sheet never has more than two requests for each farmer who was let in.
+  claim every i, slot in @slots {
+    every request in slot.line {
+      every j, other in @slots {
+        i == j or not other.has_break(request.farmer_id, request.round)
+      }
+    }
+  }
+  // Each farmer who has asked has a first break.
+  // allow(slow-guard): They're the same few requests.
+  claim every slot in @slots {
+    every request in slot.line {
+      any other in @slots { other.has_break(request.farmer_id, :first) }
+    }
+  }
 
 pub Sheet is store.Row
 
@@ -68,8 +84,28 @@ pub fn Sheet.seconds_are_open(self) -> Bool {
   not @slots.any(slot => slot.line.any(request => request.holds_up_seconds()))
 }
 
+spec fn has_break(slots: [Slot], farmer_id: Str, round: Round) -> Bool {
+  any slot in slots { slot.has_break(farmer_id, round) }
+}
+
 fn Sheet.count_asked(self, farmer_id: Str) -> Int {
+  claim result
+    == Int(has_break(@slots, farmer_id, :first)) + Int(has_break(@slots, farmer_id, :second))
+
+  proof counts_each_round(self, farmer_id, @slots.size)
   @slots.count(slot => slot.line.any(request => request.farmer_id == farmer_id))
+}
+
+proof fn counts_each_round(sheet: Sheet, farmer_id: Str, size: Int) {
+  require 0 <= size <= sheet.slots.size
+
+  spec slots = sheet.slots[..size]
+  claim slots.count(slot => slot.line.any(request => request.farmer_id == farmer_id))
+    == Int(has_break(slots, farmer_id, :first)) + Int(has_break(slots, farmer_id, :second))
+  claim slots.count(slot => slot.has_break(farmer_id, :first))
+    == Int(has_break(slots, farmer_id, :first))
+
+  if size > 0 { counts_each_round(sheet, farmer_id, size - 1) }
 }
 
 // Returns why this farmer can't ask for another break, whichever slot she picks.

@@ -35,8 +35,17 @@ pub fn Sheet.cancel(edit self, spot: Spot, now: Moment) {
   @slots[spot.slot].remove(at)
 
   // She has one break left at most, so that's now her first.
-  for edit slot in @slots {
-    if slot.find_farmer(spot.farmer_id) is some(other) { slot.make_first(other) }
+  spec left = @slots
+  for index, edit slot in @slots {
+    invariant every i in 0..index { @slots[i].is_promoted(spot.farmer_id, left[i]) }
+
+    slot.make_first(spot.farmer_id)
+  }
+
+  prove every i, slot in old @slots {
+    every id: Text {
+      id == spot.farmer_id or @slots[i].has_break(id, :first) == slot.has_break(id, :first)
+    }
   }
 }
 

@@ -21,4 +21,23 @@ pub proof fn nobody_is_at_two_stalls(sheet: Sheet, volunteer_id: Str, moment: Mo
   }
 
   claim every slot in sheet.slots { slot.line.count(it => it.volunteer_id == volunteer_id) <= 1 }
+
+  prove every slot in sheet.slots {
+    slot.line.count(it => it.volunteer_id == volunteer_id) <= 1
+  } by {
+    covers_one_stall(slot, volunteer_id)
+  }
+}
+
+proof fn covers_one_stall(slot: Slot, volunteer_id: Str) {
+  claim slot.line.count(it => it.volunteer_id == volunteer_id) <= 1
+}
+
+// These count slots, since no farmer is in one slot's line twice.
+pub proof fn has_one_first_break_and_two_at_most(sheet: Sheet, farmer_id: Text) {
+  spec breaks = sheet.slots.count(slot => slot.line.any(it => it.farmer_id == farmer_id))
+  claim breaks <= 2
+  claim sheet.slots.count(slot => slot.has_break(farmer_id, :first)) == min(breaks, 1)
+
+  counts_each_round(sheet, farmer_id, sheet.slots.size)
 }

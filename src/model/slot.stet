@@ -2,7 +2,7 @@
 import server/store
 import ./hours { Period }
 import ./refusal { Refusal }
-import ./request { Need, Request, Volunteer }
+import ./request { Need, Request, Round, Volunteer }
 
 // Only this file can change a Slot, and everything in it is proved to keep these claims.
 pub type Slot {
@@ -16,6 +16,11 @@ pub type Slot {
     every j, b in @line {
       i == j or a.volunteer_id is none or a.volunteer_id != b.volunteer_id
     }
+  }
+  // No farmer is in the line twice.
+  // allow(slow-guard): It's the same short line.
+  claim every i, a in @line {
+    every j, b in @line { i == j or a.farmer_id != b.farmer_id }
   }
   // Whoever is covering is on duty.
   claim every request in @line {
@@ -37,6 +42,10 @@ pub fn Slot.free_places(self) -> Int { max(0, @places() - @line.size) }
 // These return a position in the line.
 pub fn Slot.find_farmer(self, id: Str) -> Int? { @line.find_where(it => it.farmer_id == id) }
 pub fn Slot.find_volunteer(self, id: Str) -> Int? { @line.find_where(it => it.volunteer_id == id) }
+
+pub fn Slot.has_break(self, farmer_id: Str, round: Round) -> Bool {
+  @line.any(it => it.farmer_id == farmer_id and it.round == round)
+}
 
 // ## Asking
 
@@ -61,7 +70,27 @@ pub fn Slot.add(edit self, request: Request, now: Moment) {
 
 pub fn Slot.remove(edit self, at: Int) { _ = @line.remove(at) }
 pub fn Slot.set_need(edit self, at: Int, need: Need) { @line[at].need = need }
-pub fn Slot.make_first(edit self, at: Int) { @line[at].round = :first }
+
+// Nothing has changed but that her request, if she has one here, is now a first break.
+pub spec fn Slot.is_promoted(self, farmer_id: Str, was: Slot) -> Bool {
+  @period == was.period
+    and identical(@crew, was.crew)
+    and @line.size == was.line.size
+    and every at, request in was.line {
+      @line[at]
+        == if request.farmer_id == farmer_id {
+          Request { ..request, round: :first }
+        } else {
+          request
+        }
+    }
+}
+
+pub fn Slot.make_first(edit self, farmer_id: Str) {
+  claim @is_promoted(farmer_id, old self)
+
+  if @find_farmer(farmer_id) is some(at) { @line[at].round = :first }
+}
 
 // ## Covering
 
