@@ -1,6 +1,7 @@
 // One market day's sheet. Its slots keep their own rules, and this has those that span the day.
 part sheet_changes
 part sheet_promises
+part sheet_spec
 
 import time { Date }
 import server/store
@@ -37,6 +38,9 @@ pub type Sheet {
       any other in @slots { other.has_break(request.farmer_id, :first) }
     }
   }
+  // A sheet's times never change, and only a change of shift puts someone on or off duty.
+  claim every method { @keeps_times(old self) }
+  claim every method except [set_shift, end_shift] { @keeps_crews(old self) }
 
 pub Sheet is store.Row
 
@@ -84,10 +88,6 @@ pub fn Sheet.seconds_are_open(self) -> Bool {
   not @slots.any(slot => slot.line.any(request => request.holds_up_seconds()))
 }
 
-spec fn has_break(slots: [Slot], farmer_id: Str, round: Round) -> Bool {
-  any slot in slots { slot.has_break(farmer_id, round) }
-}
-
 fn Sheet.count_asked(self, farmer_id: Str) -> Int {
   claim result
     == Int(has_break(@slots, farmer_id, :first)) + Int(has_break(@slots, farmer_id, :second))
@@ -122,6 +122,24 @@ pub fn Sheet.ask(edit self, spot: Spot, need: Need, now: Moment) {
   }
 
   claim if has_asked and not old @seconds_are_open() { fails }
+  claim succeeds
+    == ((old self).has_room_for(spot, now)
+      and not has_break(old @slots, spot.farmer_id, :second)
+      and (not has_asked or old @seconds_are_open()))
+
+  // It joins the back of the line, and it's her first break just if she had none.
+  spec asked = Request {
+    farmer_id: spot.farmer_id,
+    need,
+    round: if has_asked { :second } else { :first },
+  }
+
+  claim if fails { identical(self, old self) }
+  claim if succeeds {
+    every i, was in old @slots {
+      @slots[i].line == if i == spot.slot { was.line + [asked] } else { was.line }
+    }
+  }
 
   if @ask_refusal(spot.farmer_id) is some(refusal) { fail refusal }
   round = if @count_asked(spot.farmer_id) == 0 { Round.first } else { Round.second }
@@ -172,6 +190,16 @@ pub fn Sheet.cover(edit self, spot: Spot, volunteer: Volunteer, now: Moment) {
     (old @slots).get(spot.slot) is some(slot) and any request in slot.line {
       request.farmer_id == spot.farmer_id and request.round is :first
     }
+  }
+
+  claim succeeds == (old self).is_fair_claim(spot, volunteer, now)
+  claim if fails { identical(self, old self) }
+  claim if succeeds {
+    @edits_only(
+      spot,
+      old self,
+      (was, request) => request == Request { ..was, volunteer_id: volunteer.id },
+    )
   }
 
   if @cover_refusal(spot, volunteer, now) is some(refusal) { fail refusal }

@@ -41,3 +41,23 @@ pub proof fn has_one_first_break_and_two_at_most(sheet: Sheet, farmer_id: Text) 
 
   counts_each_round(sheet, farmer_id, sheet.slots.size)
 }
+
+// Whoever comes second is refused, and the request stays with whoever came first.
+pub fn one_of_two_claims_wins(
+  edit sheet: Sheet,
+  spot: Spot,
+  first: Volunteer,
+  second: Volunteer,
+  now: Moment,
+  later: Moment,
+) -> Bool fails nothing {
+  claim result
+
+  sheet.cover(spot, first, now) catch _ { return true }
+  sheet.cover(spot, second, later) catch _ {
+    request = sheet.request_at(spot) catch _ { return false }
+    return request.volunteer_id == first.id
+  }
+
+  false
+}

@@ -49,6 +49,12 @@ pub fn Slot.has_break(self, farmer_id: Str, round: Round) -> Bool {
 
 // ## Asking
 
+pub spec fn Slot.has_room_for(self, farmer_id: Str, now: Moment) -> Bool {
+  now < @period.ends_at
+    and @line.size + 1 < @crew.size
+    and every other in @line { other.farmer_id != farmer_id }
+}
+
 pub fn Slot.add_refusal(self, farmer_id: Str, now: Moment) -> Refusal? {
   if @period.has_ended(now) { return :slot_ended }
   if @find_farmer(farmer_id) is not none { return :already_in_slot }
@@ -58,10 +64,7 @@ pub fn Slot.add_refusal(self, farmer_id: Str, now: Moment) -> Refusal? {
 
 pub fn Slot.add(edit self, request: Request, now: Moment) {
   require not request.is_covered()
-  claim succeeds
-    == (now < @period.ends_at
-      and old @line.size + 1 < @crew.size
-      and every other in old @line { other.farmer_id != request.farmer_id })
+  claim succeeds == (old self).has_room_for(request.farmer_id, now)
   claim @line == if succeeds { old @line + [request] } else { old @line }
 
   if @add_refusal(request.farmer_id, now) is some(refusal) { fail refusal }

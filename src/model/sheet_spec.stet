@@ -1,0 +1,51 @@
+// The words that a sheet's claims are written in. These are never built, and they find requests
+// for themselves, so that a slip in the code can't change a claim along with it.
+part of sheet
+
+spec fn has_break(slots: [Slot], farmer_id: Str, round: Round) -> Bool {
+  any slot in slots { slot.has_break(farmer_id, round) }
+}
+
+spec fn Sheet.position(self, spot: Spot) -> Int? {
+  (try @slots.get(spot.slot)).line.find_where(request => request.farmer_id == spot.farmer_id)
+}
+
+spec fn Sheet.has_room_for(self, spot: Spot, now: Moment) -> Bool {
+  @slots.get(spot.slot) is some(slot) and slot.has_room_for(spot.farmer_id, now)
+}
+
+spec fn Sheet.is_fair_claim(self, spot: Spot, volunteer: Volunteer, now: Moment) -> Bool {
+  at = @position(spot) else return false
+  slot = @slots[spot.slot]
+  slot.is_fair_claim(at, volunteer, now) and (slot.line[at].round is :first or @seconds_are_open())
+}
+
+// ## What a change leaves alone
+
+spec fn Sheet.keeps_times(self, before: Sheet) -> Bool {
+  @slots.size == before.slots.size
+    and every i, was in before.slots { @slots[i].period == was.period }
+}
+
+spec fn Sheet.keeps_crews(self, before: Sheet) -> Bool {
+  @slots.size == before.slots.size
+    and every i, was in before.slots { identical(@slots[i].crew, was.crew) }
+}
+
+// Every request is where it was. The one at `spot` has changed as `is_edit` says, and no other has.
+spec fn Sheet.edits_only(
+  self,
+  spot: Spot,
+  before: Sheet,
+  is_edit: fn(Request, Request) -> Bool,
+) -> Bool {
+  @slots.size == before.slots.size and every i, slot in before.slots {
+    @slots[i].line.size == slot.line.size and every at, was in slot.line {
+      if i == spot.slot and was.farmer_id == spot.farmer_id {
+        is_edit(was, @slots[i].line[at])
+      } else {
+        @slots[i].line[at] == was
+      }
+    }
+  }
+}
