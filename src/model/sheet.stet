@@ -210,6 +210,12 @@ pub fn Sheet.cover(edit self, spot: Spot, volunteer: Volunteer, now: Moment) {
 // This names the volunteer, so that a screen that's behind can't take off the one who replaced
 // them.
 pub fn Sheet.withdraw(edit self, spot: Spot, volunteer_id: Str) {
+  claim succeeds == ((old self).request(spot)?.volunteer_id == volunteer_id)
+  claim if fails { identical(self, old self) }
+  claim if succeeds {
+    @edits_only(spot, old self, (was, request) => request.is_reopened(was))
+  }
+
   at = @position_of(spot)
   if @slots[spot.slot].line[at].volunteer_id != volunteer_id { fail Refusal.not_covering }
   @slots[spot.slot].reopen(at)

@@ -10,6 +10,24 @@ pub fn Sheet.is_settled(self, spot: Spot, now: Moment) -> Bool {
 
 // The request joins the back of the other slot's line, and needs covering afresh.
 pub fn Sheet.move(edit self, spot: Spot, to: Int, now: Moment) {
+  spec moved = (old self).request(spot)
+  claim succeeds
+    == ((old self).may_change(spot, now)
+      and (old self).has_room_for(Spot { ..spot, slot: to }, now)
+      and (moved?.round == :first or old @seconds_are_open()))
+  claim if fails { identical(self, old self) }
+  claim if succeeds { @has_dropped(spot, old self) }
+  claim if succeeds {
+    every i, was in old @slots { i == spot.slot or i == to or @slots[i].line == was.line }
+  }
+
+  claim if succeeds {
+    moved is some(was)
+      and @slots[to].line.last() is some(last)
+      and last.is_reopened(was)
+      and @slots[to].line == old @slots[to].line + [last]
+  }
+
   at = @position_of(spot)
   var request = @request_at(spot)
   if @is_settled(spot, now) { fail Refusal.already_begun }
@@ -22,6 +40,19 @@ pub fn Sheet.move(edit self, spot: Spot, to: Int, now: Moment) {
 
 // `handles_money` is about whoever is covering the request now.
 pub fn Sheet.set_need(edit self, spot: Spot, need: Need, handles_money: Bool, now: Moment) {
+  claim succeeds == ((old self).may_change(spot, now) and now < @slots[spot.slot].period.ends_at)
+  claim if fails { identical(self, old self) }
+  claim if succeeds {
+    @edits_only(spot, old self, (was, request) => {
+      changed = Request { ..was, need }
+      if need is :watch or handles_money {
+        request == changed
+      } else {
+        request.is_reopened(changed)
+      }
+    })
+  }
+
   at = @position_of(spot)
   if @is_settled(spot, now) { fail Refusal.already_begun }
   if @slots[spot.slot].period.has_ended(now) { fail Refusal.slot_ended }
@@ -30,6 +61,13 @@ pub fn Sheet.set_need(edit self, spot: Spot, need: Need, handles_money: Bool, no
 }
 
 pub fn Sheet.cancel(edit self, spot: Spot, now: Moment) {
+  claim succeeds == (old self).may_change(spot, now)
+  claim if fails { identical(self, old self) }
+  claim if succeeds { @has_dropped(spot, old self) }
+  claim if succeeds {
+    every i, was in old @slots { i == spot.slot or @slots[i].is_promoted(spot.farmer_id, was) }
+  }
+
   at = @position_of(spot)
   if @is_settled(spot, now) { fail Refusal.already_begun }
   @slots[spot.slot].remove(at)

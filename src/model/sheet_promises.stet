@@ -61,3 +61,24 @@ pub fn one_of_two_claims_wins(
 
   false
 }
+
+// However many volunteers have left, no open request has a place while one before it has none.
+pub proof fn nobody_jumps_the_line(slot: Slot, earlier: Int, later: Int) {
+  require 0 <= earlier < slot.line.size, 0 <= later < slot.line.size
+  claim if slot.goes_before(earlier, later) and slot.is_on_standby(earlier) {
+    slot.line[later].volunteer_id is not none or slot.is_on_standby(later)
+  }
+}
+
+// A withdrawal only leaves a request on standby if one that goes before it is waiting for cover.
+pub fn withdrawal_keeps_the_place(edit sheet: Sheet, spot: Spot, volunteer_id: Str) {
+  claim if succeeds {
+    (old sheet).position(spot) is some(at) and sheet.position(spot) == at and {
+      slot = sheet.slots[spot.slot]
+      not slot.is_on_standby(at)
+        or any i, other in slot.line { other.volunteer_id is none and slot.goes_before(i, at) }
+    }
+  }
+
+  sheet.withdraw(spot, volunteer_id)
+}

@@ -10,6 +10,17 @@ spec fn Sheet.position(self, spot: Spot) -> Int? {
   (try @slots.get(spot.slot)).line.find_where(request => request.farmer_id == spot.farmer_id)
 }
 
+spec fn Sheet.request(self, spot: Spot) -> Request? {
+  at = try @position(spot)
+  @slots[spot.slot].line[at]
+}
+
+// The request is there, and it isn't a covered break that has begun.
+spec fn Sheet.may_change(self, spot: Spot, now: Moment) -> Bool {
+  @request(spot) is some(request)
+    and (request.volunteer_id is none or now < @slots[spot.slot].period.starts_at)
+}
+
 spec fn Sheet.has_room_for(self, spot: Spot, now: Moment) -> Bool {
   @slots.get(spot.slot) is some(slot) and slot.has_room_for(spot.farmer_id, now)
 }
@@ -48,4 +59,11 @@ spec fn Sheet.edits_only(
       }
     }
   }
+}
+
+// The request at `spot` has gone, and the rest of its line has closed up.
+spec fn Sheet.has_dropped(self, spot: Spot, before: Sheet) -> Bool {
+  at = before.position(spot) else return false
+  line = before.slots[spot.slot].line
+  @slots.get(spot.slot) is some(slot) and slot.line == line[..at] + line[at + 1..]
 }
