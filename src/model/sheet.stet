@@ -154,6 +154,19 @@ pub data Shift { from: Int, until: Int }
 
 // Leaves the slots that have ended as they were.
 pub fn Sheet.set_shift(edit self, volunteer_id: Str, shift: Shift, now: Moment) {
+  claim succeeds
+    == (0 <= shift.from < shift.until <= @slots.size
+      and now < @slots[shift.until - 1].period.ends_at)
+  claim every i, was in old @slots {
+    if fails or now >= was.period.ends_at {
+      identical(@slots[i], was)
+    } else if shift.from <= i < shift.until {
+      @slots[i].is_joined_by(volunteer_id, was)
+    } else {
+      @slots[i].is_left_by(volunteer_id, was)
+    }
+  }
+
   if not (0 <= shift.from < shift.until <= @slots.size) { fail Refusal.empty_shift }
   if @slots[shift.until - 1].period.has_ended(now) { fail Refusal.slot_ended }
   for index, edit slot in @slots {
@@ -164,6 +177,14 @@ pub fn Sheet.set_shift(edit self, volunteer_id: Str, shift: Shift, now: Moment) 
 }
 
 pub fn Sheet.end_shift(edit self, volunteer_id: Str, now: Moment) {
+  claim every i, was in old @slots {
+    if now >= was.period.ends_at {
+      identical(@slots[i], was)
+    } else {
+      @slots[i].is_left_by(volunteer_id, was)
+    }
+  }
+
   for edit slot in @slots {
     if not slot.period.has_ended(now) { slot.leave(volunteer_id) }
   }

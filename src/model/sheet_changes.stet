@@ -97,6 +97,17 @@ pub fn Sheet.cancel_all(edit self, farmer_id: Str, now: Moment) {
 
 // This is for someone who is no longer cleared to handle money.
 pub fn Sheet.reopen_selling(edit self, volunteer_id: Str, now: Moment) {
+  claim every i, slot in old @slots {
+    @slots[i].line.size == slot.line.size and every at, was in slot.line {
+      is_theirs = was.volunteer_id == volunteer_id and was.need is :sell
+      if is_theirs and now < slot.period.ends_at {
+        @slots[i].line[at].is_reopened(was)
+      } else {
+        @slots[i].line[at] == was
+      }
+    }
+  }
+
   for edit slot in @slots {
     at = slot.find_volunteer(volunteer_id) else continue
     if slot.line[at].need is :sell and not slot.period.has_ended(now) { slot.reopen(at) }

@@ -205,7 +205,15 @@ pub fn Slot.reopen(edit self, at: Int) {
 
 // ## Going on and off duty
 
-pub fn Slot.join(edit self, volunteer_id: Str) { @crew.add(volunteer_id) }
+pub spec fn Slot.is_joined_by(self, volunteer_id: Str, was: Slot) -> Bool {
+  @line == was.line and every id: Text { @crew.has(id) == (id == volunteer_id or was.crew.has(id)) }
+}
+
+pub fn Slot.join(edit self, volunteer_id: Str) {
+  claim @is_joined_by(volunteer_id, old self)
+
+  @crew.add(volunteer_id)
+}
 
 // Either they're covering it, or they're alone at the tent and it's the last covered break in line.
 spec fn Slot.needs(self, at: Int, volunteer_id: Str) -> Bool {
