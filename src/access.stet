@@ -9,7 +9,7 @@ import ./model/person { Kind, Person }
 import ./model/refusal { Refusal }
 import ./model/request { Request }
 import ./model/sheet { Sheet }
-import ./roles
+import ./roles { Role }
 import ./sheets { Terms }
 import ./state { State }
 
@@ -30,6 +30,12 @@ fn check_let_in(db: State, user: User) {
 // ## Sheets
 // Everyone who has been let in may read every sheet.
 
+pub spec fn may_read_sheet(db: State, user: User, id: Str) -> Bool {
+  kind = db.people.row(user.id)?.kind
+  (user.role >= Role.manager.rank() or kind == :farmer or kind == :volunteer)
+    and db.sheets.row(id) is not none
+}
+
 // Gives the latest sheet first, each with its id.
 pub fn all_sheets(db: State, user: User) -> List<(Text, Sheet)> {
   check_let_in(db, user)
@@ -37,6 +43,9 @@ pub fn all_sheets(db: State, user: User) -> List<(Text, Sheet)> {
 }
 
 pub fn sheet(db: State, user: User, id: Str) -> Sheet {
+  claim succeeds == may_read_sheet(db, user, id)
+  claim if succeeds { db.sheets.row(id) is some(saved) and identical(result, saved) }
+
   check_let_in(db, user)
   db.sheets.get(id) else fail calls.not_found("That sheet has been removed.")
 }
@@ -96,15 +105,26 @@ fn explain(refusal: Refusal) -> CallError { calls.invalid(refusal.message).with_
 
 // ## Notes
 
-// This is the only code that can look inside a note, as the claim in main.stet shows.
-pub fn note(db: State, user: User, sheet_id: Str, farmer_id: Str, now: Moment) -> NoteText? {
-  spec is_covering = db.sheets.row(sheet_id) is some(saved) and any slot in saved.slots {
+pub spec fn may_read_note(db: State, user_id: Str, sheet_id: Str, farmer_id: Str, now: Moment) -> Bool {
+  is_covering = db.sheets.row(sheet_id) is some(saved) and any slot in saved.slots {
     now < slot.period.ends_at and any request in slot.line {
-      request.farmer_id == farmer_id and request.volunteer_id == user.id
+      request.farmer_id == farmer_id and request.volunteer_id == user_id
     }
   }
 
-  claim if result is not none { user.id == farmer_id or is_covering }
+  user_id == farmer_id or is_covering
+}
+
+// What this farmer wrote for this sheet.
+pub spec fn written_note(db: State, sheet_id: Str, farmer_id: Str) -> NoteText? {
+  stored = try db.notes.row((sheet_id, farmer_id))
+  stored.read(private_rows.read_as(farmer_id))?.text
+}
+
+// This is the only code that can look inside a note, as the claim in main.stet shows.
+pub fn note(db: State, user: User, sheet_id: Str, farmer_id: Str, now: Moment) -> NoteText? {
+  spec is_allowed = may_read_note(db, user.id, sheet_id, farmer_id, now)
+  claim result == if is_allowed { written_note(db, sheet_id, farmer_id) } else { none }
 
   may_read =
     user.id == farmer_id or (try db.sheets.get(sheet_id)).is_covering(user.id, farmer_id, now)

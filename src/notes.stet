@@ -2,22 +2,42 @@
 import calls { Edit }
 import server/backend { Now, User }
 import server/private_rows { Private }
+import server/store
 import ./access
 import ./model/note { Note, NoteText }
-import ./state { State }
+import ./model/sheet { Sheet }
+import ./state { SheetIndexes, State }
 
 // Gives none both when there's no note and when the user may not read it.
 export query read(user: User, db: State, now: Now, sheet_id: Text, farmer_id: Text) -> NoteText? {
+  spec is_allowed = access.may_read_note(db, user.id, sheet_id, farmer_id, now)
+  claim succeeds == access.may_read_sheet(db, user, sheet_id)
+  claim if succeeds {
+    result == if is_allowed { access.written_note(db, sheet_id, farmer_id) } else { none }
+  }
+
   _ = access.sheet(db, user, sheet_id)
   access.note(db, user, sheet_id, farmer_id, now)
 }
 
 // Gives the user's note from the latest earlier market, so that she needn't type it every week.
 export query from_last_time(user: User, db: State, now: Now, sheet_id: Text) -> NoteText? {
+  claim if succeeds and result is not none {
+    any id: Text { result == access.written_note(db, id, user.id) }
+  }
+
   opens_at = access.sheet(db, user, sheet_id).opens_at()
-  earlier = db.sheets.all_by(it => it.closing).through(opens_at).keys()
+  earlier = closed_by(db.sheets, opens_at)
   last_id = try earlier.last_where(id => db.notes.has((id, user.id)))
   access.note(db, user, last_id, user.id, now)
+}
+
+// This is given just the sheets, so a proof can tell that its answer doesn't depend on any note.
+fn closed_by(
+  sheets: store.Table<Text, Sheet, store.InMemory, SheetIndexes>,
+  moment: Moment,
+) -> List<Text> {
+  sheets.all_by(it => it.closing).through(moment).keys()
 }
 
 export mutation save(
@@ -27,6 +47,8 @@ export mutation save(
   sheet_id: Text,
   change: Edit<NoteText>,
 ) -> NoteText {
+  claim if succeeds { access.written_note(db, sheet_id, user.id) == result }
+
   access.check_writes_as(db, user, user.id, :farmer)
   _ = access.sheet(db, user, sheet_id)
   text = change.over(access.note(db, user, sheet_id, user.id, now) else "")

@@ -31,6 +31,25 @@ test "a note is read by its farmer and her volunteer, and not even by the manage
   })
 }
 
+test "a volunteer who covers several breaks gets the note that goes with each" with scenarios {
+  play(() => {
+    Market { meg, fay, gus, val, wes, .. } = open_market()
+    sheet_id = add_day(meg.client, "2027-03-08", "10:00", "12:00")
+    for volunteer in [val, wes] { Member { ..volunteer, sheet_id }.works(0, 6) }
+    written: List<(Member, NoteText)> = [
+      (fay, "Eggs are $7."),
+      (gus, "Honey is $9."),
+      (Member { ..fay, sheet_id }, "Eggs are $8."),
+    ]
+    for slot, (farmer, text) in written {
+      write(farmer, text)
+      val.covers(farmer.asks(slot))
+    }
+
+    for (farmer, text) in written { expect note_of(farmer, val) == text }
+  })
+}
+
 type Ending = withdrawal | off_duty | uncleared | moved | canceled | time_up
 
 test "a volunteer loses the note however they stop covering" with scenarios {
