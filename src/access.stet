@@ -44,7 +44,9 @@ pub fn all_sheets(db: State, user: User) -> List<(Text, Sheet)> {
 
 pub fn sheet(db: State, user: User, id: Str) -> Sheet {
   claim succeeds == may_read_sheet(db, user, id)
-  claim if succeeds { db.sheets.row(id) is some(saved) and identical(result, saved) }
+  claim if succeeds {
+    db.sheets.row(id) is some(saved) and identical(result, saved)
+  }
 
   check_let_in(db, user)
   db.sheets.get(id) else fail calls.not_found("That sheet has been removed.")
@@ -105,7 +107,13 @@ fn explain(refusal: Refusal) -> CallError { calls.invalid(refusal.message).with_
 
 // ## Notes
 
-pub spec fn may_read_note(db: State, user_id: Str, sheet_id: Str, farmer_id: Str, now: Moment) -> Bool {
+pub spec fn may_read_note(
+  db: State,
+  user_id: Str,
+  sheet_id: Str,
+  farmer_id: Str,
+  now: Moment,
+) -> Bool {
   is_covering = db.sheets.row(sheet_id) is some(saved) and any slot in saved.slots {
     now < slot.period.ends_at and any request in slot.line {
       request.farmer_id == farmer_id and request.volunteer_id == user_id

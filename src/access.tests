@@ -1,4 +1,4 @@
-import calls { Edit }
+import calls { Edit, Seen }
 import server/access_test { Customer }
 import server/scenarios { anonymous }
 import server/two_worlds
@@ -6,9 +6,13 @@ import ./account { joined, signed_in }
 import ./days { add_day }
 import ./main { play }
 import ./market { Member }
+import ./model/hours { hours }
+import ./model/sheet { Shift, Spot }
 import ./people { id_of, invited }
 import ./profile { Profile }
 import ./notes
+import ./sample
+import ./covering
 
 // This finds each export by itself. It fails if a farmer or a volunteer can act as another, if they
 // can use what's only for managers, or if a newcomer can use anything but their own account.
@@ -35,12 +39,30 @@ test "only a manager can tell what someone's email address is" with scenarios {
   two_worlds.run(play, worlds => {
     (meg, (val, _)) = (signed_in("meg"), invited("val"))
     ann = Profile { name: "Ann", kind: :volunteer }
+    outsiders = [val, anonymous()]
     _ = worlds.secretly_either(
       owner: meg,
-      outsiders: [val, anonymous()],
+      outsiders: outsiders,
       () => meg.post_call(Server.people.invite(ann, "ann@example.com")),
       () => meg.post_call(Server.people.invite(ann, "amy@example.com")),
     )
+
+    // The test can't make these calls up.
+    ann_id = meg.send(Server.people.list()).first_where(it => it.profile == ann)?.id
+      else panic("she was just invited")
+    _ = add_day(meg, "2027-03-13", "08:00", "09:00")
+    day = Seen.of(meg.send(Server.days.list())[0])
+    for outsider in outsiders {
+      _ = outsider.post_call(
+        Server.days.add("ann@example.com", hours("2027-03-20", "08:00", "09:00"))
+      )
+      _ = outsider.post_call(Server.days.remove(day))
+      _ = outsider.post_call(
+        Server.covering.withdraw(day.value.id, Spot { slot: 0, farmer_id: ann_id }, ann_id)
+      )
+      _ = outsider.post_call(Server.people.withdraw(ann_id))
+      _ = outsider.post_call(Server.sample.load("UTC"))
+    }
   })
 }
 
@@ -51,21 +73,32 @@ fn set_up_users(name: Str) -> Customer {
   (leaver, leaver_id) = invited("left-{name}", :manager)
   manager.send(Server.people.invite(Profile { name, kind: :farmer }, "asked-{name}@example.com"))
 
+  // A day can only be added once, so it comes after the people who have to try that call.
+  meg = Member { client: manager, id: id_of(manager), sheet_id: "" }
+  members = [
+    meg.lets_in(name, :farmer),
+    meg.lets_in("helper-{name}", :volunteer),
+    meg.lets_in("tent-{name}", :volunteer),
+  ]
   date = if name == access_test.names[0] { "2027-03-06" } else { "2027-03-13" }
-  meg = Member {
-    client: manager,
-    id: id_of(manager),
-    sheet_id: add_day(manager, date, "08:00", "09:00"),
-  }
+  sheet_id = add_day(manager, date, "08:00", "09:00")
+  [farmer, volunteer, at_tent] =
+    members.map(member => Member { ..member, sheet_id }) else panic("three were let in")
 
-  (farmer, volunteer) = (meg.lets_in(name, :farmer), meg.lets_in("helper-{name}", :volunteer))
-  meg.lets_in("tent-{name}", :volunteer).works(0, 3)
+  at_tent.works(0, 3)
   volunteer.works(0, 3)
-  _ = farmer.client.send(Server.notes.save(meg.sheet_id, Edit.of("", "The cash box of {name}")))
+  volunteer.client.send(Server.covering.end_shift(sheet_id, volunteer.id))
+  volunteer.works(0, 2)
+  _ = farmer.client.send(Server.notes.save(sheet_id, Edit.of("", "The cash box of {name}")))
   terms = farmer.asks(0)
   farmer.changes(terms, 0, :watch)
   volunteer.covers(terms)
   volunteer.takes_off(volunteer, terms)
+
+  // The manager who leaves is covering a stall, and so could read its note.
+  manager.send(Server.covering.set_shift(sheet_id, leaver_id, Shift { from: 0, until: 3 }))
+  manager.send(Server.covering.cover(Seen.of(terms), leaver_id))
+  expect leaver.send(Server.notes.read(sheet_id, farmer.id)) is not none
 
   Customer {
     people: [farmer.client, volunteer.client],

@@ -2,10 +2,12 @@ import calls { Seen }
 import test_tabs { css }
 import server/scenarios { anonymous, becomes_true, stored_rows, wait }
 import server/two_worlds
+import ./account { joined }
 import ./days { add_day }
 import ./main { play }
 import ./market { Market, Member, open_market }
 import ./people
+import ./reset { resets_password }
 
 const secret: NoteText = "The cash box is under the blue cooler."
 
@@ -80,11 +82,18 @@ test "nothing that anyone else is sent depends on a note" with scenarios {
     wes.covers(hers)
     wes.takes_off(wes, hers)
     val.covers(hers)
+    outsiders = [gus.client, wes.client, anonymous(), meg.client]
     _ = worlds.secretly(
       owner: fay.client,
-      outsiders: [gus.client, wes.client, anonymous(), meg.client],
+      outsiders: outsiders,
       () => fay.client.post_call(Server.notes.save(fay.sheet_id, Edit.of("", secret))),
     )
+
+    // The test can't make up a mailed code. Links to one address are rationed, so each has its own.
+    for index, outsider in outsiders {
+      _ = joined("spare-{index}")
+      resets_password(outsider, "spare-{index}")
+    }
   })
 }
 

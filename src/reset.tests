@@ -1,7 +1,14 @@
 import test_tabs { open_tab }
-import server/scenarios { anonymous, checkpoint }
+import server/scenarios { TestClient, anonymous, checkpoint }
 import ./account { joined, mailed_code, sign_in_by_form }
 import ./main { play }
+
+// `client` asks for a link to `name`'s account and uses it, though the password stays the same.
+pub fn resets_password(client: TestClient, name: Str) {
+  since = checkpoint()
+  client.send(Server.reset.send_link("{name}@example.com"))
+  client.send(Server.reset.set_password(mailed_code(name, since), "a-password"))
+}
 
 test "a mailed link replaces a forgotten password, and works once" with scenarios, test_tabs {
   play(() => {
