@@ -1,11 +1,14 @@
-// The first tests call the server directly, as anyone could.
+// The first tests call the server directly, as anyone could. A race takes a seed, since each one
+// runs it in other orders, and `simulate` alone only tries a few in a scene.
+import sim
 import tasks
 import test_tabs { css }
 import server/scenarios { becomes_true, wait }
 import ./main { play }
 import ./market { Market, open_market }
 
-test "of two farmers who ask for a slot's last break at once, one gets it" with scenarios {
+test "of two farmers who ask for a slot's last break at once, one gets it" (_seed: sim.Seed)
+    with scenarios {
   play(() => {
     Market { fay, gus, zoe, .. } = open_market()
     zoe.works(1, 6)

@@ -1,4 +1,6 @@
-// The first tests call the server directly, as anyone could.
+// The first tests call the server directly, as anyone could. A race takes a seed, since each one
+// runs it in other orders, and `simulate` alone only tries a few in a scene.
+import sim
 import tasks
 import test_tabs { css }
 import server/scenarios { becomes_true, kill, start, wait }
@@ -6,7 +8,8 @@ import ./main { play }
 import ./market { Market, open_market }
 import ./people
 
-test "of three volunteers who claim one request at once, exactly one gets it" with scenarios {
+test "of three volunteers who claim one request at once, exactly one gets it" (_seed: sim.Seed)
+    with scenarios {
   play(() => {
     Market { fay, val, wes, zoe, .. } = open_market()
     (seen, rivals) = (Seen.of(fay.asks(0)), [val, wes, zoe])
@@ -20,7 +23,8 @@ test "of three volunteers who claim one request at once, exactly one gets it" wi
   })
 }
 
-test "a volunteer who is sent to two stalls at once is booked at one" with scenarios {
+test "a volunteer who is sent to two stalls at once is booked at one" (_seed: sim.Seed)
+    with scenarios {
   play(() => {
     Market { meg, fay, gus, val, .. } = open_market()
     claims = [(val, fay.asks(0)), (meg, gus.asks(0))]
