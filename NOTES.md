@@ -42,7 +42,7 @@ The brief doesn't settle these. Each says what the app does until the owner deci
 - The name of a volunteer who has come off a request stays on that request, crossed out, so the farmer knows who could have read her note.
 - A farmer has one note for each market day. A volunteer can read it from when they claim her break until it ends or they come off it.
 - A change of shift leaves the slots that have ended as they were.
-- A volunteer who loses their clearance comes off their selling breaks that haven't ended. Someone who stops being a volunteer comes off duty, and someone who stops being a farmer loses the breaks that she hasn't had. Disabling an account does the same.
+- A volunteer who loses their clearance comes off their selling breaks that haven't ended. Someone who stops being a volunteer comes off duty, and someone who stops being a farmer loses the breaks that she hasn't had. Disabling an account does the same. None of that touches a sheet that has closed.
 - A volunteer has one shift on a sheet, with no gaps in what's still to come.
 - The first screen shows the sheet that's open or is next, or else the last one. A slot that nobody asked for drops off the sheet once it has ended.
 - Nobody is mailed or texted about a break. An open screen follows the sheet as it changes.

@@ -1,0 +1,218 @@
+// A plain model of one market day, written from NOTES.md. It shares none of the server's rules, and
+// keeps all of the day's breaks in one list.
+import sim
+import ./model/person { Kind }
+import ./model/request { Need }
+
+pub const slot_count = 4
+
+pub type Who = fay | gus | hal | val | wes | zoe | ned
+
+// A request, as someone saw it on their screen.
+pub data Wish { slot: Int, farmer: Who, need: Need }
+
+pub type Step =
+  | ask(Wish)
+  | change(Wish, slot: Int, need: Need)
+  | cancel(Wish)
+  | cover(Wish, Who)
+  | withdraw(Wish, Who)
+  | shift(Who, from: Int, until: Int)
+  | go_home(Who)
+  | set_cleared(Who, Bool)
+  | set_kind(Who, Kind)
+
+pub data Break { wish: Wish, is_second: Bool, volunteer: Who? = none }
+
+pub data PlainMarket {
+  kinds: List<Kind> = Who.all.map(who => if Int(who) < 3 { Kind.farmer } else { Kind.volunteer }),
+  cleared: List<Who> = [],
+  duty: List<(Int, Who)> = [],
+  breaks: List<Break> = [],  // in the order that they joined their lines
+  under_way: Int = -1,       // The slots before this one have ended.
+}
+
+// ## The rules
+
+// Returns false, and changes nothing, if the step is refused.
+pub fn PlainMarket.take_step(edit self, step: Step) -> Bool {
+  match step {
+    :ask(wish) => @ask(wish)
+    :change(wish, slot, need) => @change(wish, Wish { ..wish, slot, need })
+    :cancel(wish) => @kind_of(wish.farmer) != :off_roster and @cancel(wish)
+    :cover(wish, who) => @cover(wish, who)
+    :withdraw(wish, who) => @withdraw(wish, who)
+    :shift(who, from, until) => from < until and until > @under_way and @work(who, from, until)
+    :go_home(who) => @work(who, 0, 0)
+    :set_cleared(who, is_cleared) => @set_cleared(who, is_cleared)
+    :set_kind(who, kind) => @set_kind(who, kind)
+  }
+}
+
+fn PlainMarket.kind_of(self, who: Who) -> Kind { @kinds[Int(who)] }
+fn PlainMarket.find(self, wish: Wish) -> Int? { @breaks.find_where(it => it.wish == wish) }
+
+pub fn PlainMarket.line(self, slot: Int) -> List<Break> {
+  @breaks.filter(it => it.wish.slot == slot)
+}
+
+fn PlainMarket.crew(self, slot: Int) -> List<Who> { Who.all.filter(who => @duty.has((slot, who))) }
+
+pub fn PlainMarket.at_tent(self, slot: Int) -> List<Who> {
+  @crew(slot).filter(who => @line(slot).all(it => it.volunteer != who))
+}
+
+pub fn PlainMarket.free_places(self, slot: Int) -> Int {
+  max(0, @crew(slot).size - 1 - @line(slot).size)
+}
+
+fn PlainMarket.is_held(self, is_second: Bool) -> Bool {
+  is_second and @breaks.any(it => not it.is_second and it.volunteer is none)
+}
+
+fn PlainMarket.has_begun(self, booked: Break) -> Bool {
+  booked.volunteer is not none and booked.wish.slot <= @under_way
+}
+
+fn PlainMarket.has_room(self, wish: Wish) -> Bool {
+  wish.slot >= @under_way
+    and @free_places(wish.slot) > 0
+    and @line(wish.slot).all(it => it.wish.farmer != wish.farmer)
+}
+
+pub fn PlainMarket.status(self, booked: Break) -> Text {
+  slot = booked.wish.slot
+  if booked.volunteer is not none { return "covered" }
+  if slot < @under_way { return "missed" }
+  waiting = @line(slot).filter(it => it.volunteer is none).sorted_by(it => it.is_second)
+  if waiting.find(booked) is some(ahead) and ahead + 1 >= @at_tent(slot).size { return "standby" }
+  if @is_held(booked.is_second) { "held" } else { "open" }
+}
+
+fn PlainMarket.ask(edit self, wish: Wish) -> Bool {
+  asked = @breaks.count(it => it.wish.farmer == wish.farmer)
+  if @kind_of(wish.farmer) != :farmer or not @has_room(wish) { return false }
+  if asked == 2 or @is_held(asked == 1) { return false }
+  @breaks.push(Break { wish, is_second: asked == 1 })
+  true
+}
+
+fn PlainMarket.change(edit self, wish: Wish, wanted: Wish) -> Bool {
+  at = @find(wish) else return false
+  is_second = @breaks[at].is_second
+  if @kind_of(wish.farmer) != :farmer or @has_begun(@breaks[at]) { return false }
+  if wanted.slot < @under_way { return false }
+  if wanted.slot == wish.slot {
+    @breaks[at].wish = wanted
+    @reopen_uncleared()
+  } else {
+    if @is_held(is_second) or not @has_room(wanted) { return false }
+    _ = @breaks.remove(at)
+    @breaks.push(Break { wish: wanted, is_second })
+  }
+
+  true
+}
+
+fn PlainMarket.cancel(edit self, wish: Wish) -> Bool {
+  at = @find(wish) else return false
+  if @has_begun(@breaks[at]) { return false }
+  _ = @breaks.remove(at)
+  for edit other in @breaks {
+    if other.wish.farmer == wish.farmer { other.is_second = false }
+  }
+
+  true
+}
+
+fn PlainMarket.cover(edit self, wish: Wish, who: Who) -> Bool {
+  at = @find(wish) else return false
+  if @status(@breaks[at]) != "open" or not @at_tent(wish.slot).has(who) { return false }
+  if wish.need is :sell and not @cleared.has(who) { return false }
+  @breaks[at].volunteer = who
+  true
+}
+
+// A volunteer may withdraw whatever the request has been changed to.
+fn PlainMarket.withdraw(edit self, wish: Wish, who: Who) -> Bool {
+  at = @breaks.find_where(it => Wish { ..it.wish, need: wish.need } == wish) else return false
+  if @breaks[at].volunteer != who or wish.slot < @under_way { return false }
+  @breaks[at].volunteer = none
+  true
+}
+
+fn PlainMarket.work(edit self, who: Who, from: Int, until: Int) -> Bool {
+  if @kind_of(who) != :volunteer { return false }
+  for slot in max(0, @under_way)..slot_count {
+    @duty.retain(it => it != (slot, who))
+    if from <= slot < until { @duty.push((slot, who)) } else { @do_without(who, slot) }
+  }
+
+  true
+}
+
+fn PlainMarket.do_without(edit self, who: Who, slot: Int) {
+  for edit booked in @breaks {
+    if booked.wish.slot == slot and booked.volunteer == who { booked.volunteer = none }
+  }
+
+  if not @at_tent(slot).is_empty() { return }
+  covered = @line(slot).filter(it => it.volunteer is not none).sorted_by(it => it.is_second)
+  if covered.last() is some(last) and @find(last.wish) is some(at) { @breaks[at].volunteer = none }
+}
+
+fn PlainMarket.set_cleared(edit self, who: Who, is_cleared: Bool) -> Bool {
+  if @kind_of(who) != :volunteer { return false }
+  @cleared.retain(it => it != who)
+  if is_cleared { @cleared.push(who) }
+  @reopen_uncleared()
+  true
+}
+
+fn PlainMarket.reopen_uncleared(edit self) {
+  for edit booked in @breaks {
+    if booked.wish.need is :watch or booked.wish.slot < @under_way { continue }
+    if booked.volunteer is some(who) and not @cleared.has(who) { booked.volunteer = none }
+  }
+}
+
+fn PlainMarket.set_kind(edit self, who: Who, kind: Kind) -> Bool {
+  if kind != :volunteer { _ = (@work(who, 0, 0), @set_cleared(who, false)) }
+  if kind != :farmer and @under_way < slot_count {
+    for hers in @breaks.filter(it => it.wish.farmer == who) { _ = @cancel(hers.wish) }
+  }
+
+  @kinds[Int(who)] = kind
+  true
+}
+
+// ## Drawing steps
+// Most steps are about a request that's there and someone of the right kind, or few would do
+// anything.
+
+fn PlainMarket.draw_person(self, kind: Kind) -> Who {
+  fitting = Who.all.filter(who => @kind_of(who) == kind)
+  if fitting.is_empty() or Sim.below(12) == 0 { sim.one_of(Who.all) } else { sim.one_of(fitting) }
+}
+
+// Later slots are likelier, so that lines form in them.
+fn draw_slot() -> Int { max(Sim.below(slot_count), Sim.below(slot_count)) }
+
+// Draws any step but a change of someone's kind.
+pub fn PlainMarket.draw_step(self) -> Step {
+  fresh = Wish { slot: draw_slot(), farmer: @draw_person(:farmer), need: sim.one_of(Need.all) }
+  booked = sim.one_of(@breaks + [Break { wish: fresh, is_second: false }])
+  who = @draw_person(:volunteer)
+  match Sim.below(24) {
+    0..=4 => :ask(fresh)
+    5..=12 => :cover(booked.wish, who)
+    13 => :change(booked.wish, fresh.slot, fresh.need)
+    14 => :change(booked.wish, booked.wish.slot, fresh.need)
+    15 => :cancel(booked.wish)
+    16 => :withdraw(booked.wish, sim.one_of([who, booked.volunteer else who]))
+    17 | 18 => :shift(who, 0, slot_count)
+    19 => :shift(who, Sim.below(slot_count), draw_slot() + 1)
+    20 => :go_home(who)
+    else => :set_cleared(who, Sim.below(3) > 0)
+  }
+}

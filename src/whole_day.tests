@@ -1,0 +1,124 @@
+// Drawn market days, on which the real server has to agree with plain_market.tests.
+import calls { Edit, Seen }
+import sim
+import server/scenarios { wait }
+import ./account { signed_in }
+import ./breaks
+import ./covering
+import ./days { add_day }
+import ./main { play }
+import ./market { Member }
+import ./model/person { Kind }
+import ./model/sheet { Spot }
+import ./people { id_of }
+import ./plain_market { PlainMarket, Step, Who, Wish, slot_count }
+import ./profile { Profile }
+import ./sheets { Terms }
+
+data RealMarket { meg: Member, members: List<Member> }
+
+// The slots are from 10:00 to 11:20. This returns at about 9:50, with nobody on duty.
+fn RealMarket.new(plain: PlainMarket) -> RealMarket {
+  client = signed_in("meg")
+  meg = Member {
+    client,
+    id: id_of(client),
+    sheet_id: add_day(client, "2027-03-01", "10:00", "11:20"),
+  }
+
+  members = Who.all.map(who => meg.lets_in(who.name, plain.kinds[Int(who)]))
+  wait(50m)
+  RealMarket { meg, members }
+}
+
+fn RealMarket.member(self, who: Who) -> Member { @members[Int(who)] }
+
+fn RealMarket.terms(self, wish: Wish) -> Terms {
+  spot = Spot { slot: wish.slot, farmer_id: @member(wish.farmer).id }
+  Terms { sheet_id: @meg.sheet_id, spot, need: wish.need }
+}
+
+fn RealMarket.send(self, step: Step) {
+  match step {
+    :ask(wish) => { _ = @member(wish.farmer).asks(wish.slot, wish.need) }
+    :change(wish, slot, need) => @member(wish.farmer).changes(@terms(wish), slot, need)
+    :cancel(wish) => @member(wish.farmer).cancels(@terms(wish))
+    :cover(wish, who) => @member(who).covers(@terms(wish))
+    :withdraw(wish, who) => @member(who).takes_off(@member(who), @terms(wish))
+    :shift(who, from, until) => @member(who).works(from, until)
+    :go_home(who) =>
+      @member(who).client.send(Server.covering.end_shift(@meg.sheet_id, @member(who).id))
+    :set_cleared(who, is_cleared) =>
+      @meg.client.send(Server.people.set_cleared(@member(who).id, is_cleared))
+    :set_kind(who, kind) => {
+      me = @member(who).client.send(Server.account.me())
+      change = Edit.of(me.profile, Profile { ..me.profile, kind })
+      _ = @meg.client.send(Server.people.update(me.id, change))
+    }
+  }
+}
+
+// Returns false if the step is refused. Breaking one of `State.rules` isn't a way to refuse it.
+fn RealMarket.take_step(self, step: Step) -> Bool {
+  @send(step) catch refusal {
+    expect refusal.kind is :invalid | :forbidden or refusal.code == "changed_elsewhere"
+    return false
+  }
+
+  true
+}
+
+fn RealMarket.written(self) -> List<Text> {
+  @meg.reads().slots.map(slot => {
+    lines = slot.lines.map(it => {
+      "{it.farmer} {it.terms.need.name} {it.round.name} {it.status.name} {it.volunteer?.name else "-"}"
+    })
+
+    "{lines.join(", ")}; {slot.free_places} free; tent: {slot.at_tent.join(" ")}"
+  })
+}
+
+fn written(plain: PlainMarket) -> List<Text> {
+  List.filled_by(slot_count, slot => {
+    lines = plain.line(slot).map(it => {
+      round = if it.is_second { "second" } else { "first" }
+      "{it.wish.farmer.name} {it.wish.need.name} {round} {plain.status(it)} {it.volunteer?.name else "-"}"
+    })
+
+    at_tent = plain.at_tent(slot).map(who => Text(who.name)).sorted()
+    "{lines.join(", ")}; {plain.free_places(slot)} free; tent: {at_tent.join(" ")}"
+  })
+}
+
+fn take_in_both(real: RealMarket, edit plain: PlainMarket, step: Step) {
+  is_allowed = plain.take_step(step)
+  expect (step, real.take_step(step)) == (step, is_allowed)
+  expect real.written() == written(plain)
+}
+
+fn staff_both(real: RealMarket, edit plain: PlainMarket) {
+  for who in [Who.val, :wes, :zoe, :ned] {
+    take_in_both(real, edit plain, :shift(who, 0, slot_count))
+  }
+
+  for who in [Who.val, :ned] { take_in_both(real, edit plain, :set_cleared(who, true)) }
+}
+
+test "all day, the server allows and shows just what the plain model does" (_seed: sim.Seed)
+    with scenarios {
+  set_time_limit(2m)
+  play(() => {
+    var plain = PlainMarket {}
+    real = RealMarket(plain)
+    staff_both(real, edit plain)
+
+    // These are the steps before the market opens, in each slot, and after it has closed.
+    for step_count in [40, 20, 20, 20, 15, 5] {
+      for _ in 0..step_count { take_in_both(real, edit plain, plain.draw_step()) }
+      kind = sim.one_of([Kind.farmer, :volunteer, :off_roster])
+      take_in_both(real, edit plain, :set_kind(sim.one_of(Who.all), kind))
+      wait(20m)
+      plain.under_way += 1
+    }
+  })
+}
