@@ -1,6 +1,7 @@
 // Drawn market days, on which the real server has to agree with plain_market.tests.
 import calls { Edit, Seen }
 import sim
+import tasks
 import server/scenarios { wait }
 import ./account { signed_in }
 import ./breaks
@@ -68,8 +69,11 @@ fn RealMarket.take_step(self, step: Step) -> Bool {
   true
 }
 
+// Gives the names of those who are cleared, and then a line for each slot.
 fn RealMarket.written(self) -> List<Text> {
-  @meg.reads().slots.map(slot => {
+  sheet = @meg.reads()
+  cleared = sheet.volunteers.filter(it => it.handles_money).map(it => it.name)
+  cleared + sheet.slots.map(slot => {
     lines = slot.lines.map(it => {
       "{it.farmer} {it.terms.need.name} {it.round.name} {it.status.name} {it.volunteer?.name else "-"}"
     })
@@ -79,7 +83,8 @@ fn RealMarket.written(self) -> List<Text> {
 }
 
 fn written(plain: PlainMarket) -> List<Text> {
-  List.filled_by(slot_count, slot => {
+  cleared = plain.cleared.map(who => Text(who.name)).sorted()
+  cleared + List.filled_by(slot_count, slot => {
     lines = plain.line(slot).map(it => {
       round = if it.is_second { "second" } else { "first" }
       "{it.wish.farmer.name} {it.wish.need.name} {round} {plain.status(it)} {it.volunteer?.name else "-"}"
@@ -119,6 +124,38 @@ test "all day, the server allows and shows just what the plain model does" (_see
       take_in_both(real, edit plain, :set_kind(sim.one_of(Who.all), kind))
       wait(20m)
       plain.under_way += 1
+    }
+  })
+}
+
+// Whether taking the steps one at a time, in some order, gives the same answers and the same sheet.
+// If so, this returns the market that they leave.
+fn explained(plain: PlainMarket, answered: [(Step, Bool)], shown: [Text]) -> PlainMarket? {
+  if answered.is_empty() {
+    return if written(plain) == shown { plain } else { none }
+  }
+
+  for at, (step, was_allowed) in answered {
+    var next = copy plain
+    if next.take_step(step) != was_allowed { continue }
+    if explained(next, answered[..at] + answered[at + 1..], shown) is some(found) { return found }
+  }
+
+  none
+}
+
+test "whatever four people write at once, it's as if they took turns" (_seed: sim.Seed)
+    with scenarios {
+  set_time_limit(2m)
+  play(() => {
+    var plain = PlainMarket {}
+    real = RealMarket(plain)
+    staff_both(real, edit plain)
+    for _ in 0..15 {
+      steps = List.filled_by(4, _ => plain.draw_step())
+      answered = tasks.map_index(4, i => (steps[i], real.take_step(steps[i])))
+      shown = real.written()
+      plain = explained(plain, answered, shown) else panic("no order of the steps explains that")
     }
   })
 }
