@@ -25,8 +25,7 @@ export mutation change(
   request = access.request_as_seen(db, user, seen)
   handles_money = request.volunteer_id is some(id) and db.handles_money(id)
   access.write_on(edit db, user, sheet_id, sheet => {
-    if slot != spot.slot { sheet.move(spot, slot, now) }
-    sheet.set_need(Spot { ..spot, slot }, need, handles_money, now)
+    sheet.change(spot, slot, need, handles_money, now)
   })
 }
 

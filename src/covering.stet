@@ -2,7 +2,7 @@
 import calls { Seen }
 import server/backend { Now, User }
 import ./access
-import ./model/request { Volunteer }
+import ./model/request { Request, Volunteer }
 import ./model/sheet { Shift, Spot }
 import ./sheets { Terms }
 import ./state { State }
@@ -32,6 +32,24 @@ export mutation end_shift(
 
 // Changes take effect one at a time, so of two claims, the later finds the request covered.
 export mutation cover(user: User, edit db: State, now: Now, seen: Seen<Terms>, volunteer_id: Text) {
+  // The name is saved, and it's the roster that says who may sell, whatever the page sent.
+  spec is_cleared = (old db).people.row(volunteer_id)?.is_cleared == true
+  claim db.sheets.differs_only_at(old db.sheets, seen.value.sheet_id)
+  claim if succeeds {
+    (old db).sheets.row(seen.value.sheet_id) is some(before)
+      and before.is_fair_claim(
+        seen.value.spot,
+        Volunteer { id: volunteer_id, handles_money: is_cleared },
+        now,
+      )
+      and db.sheets.row(seen.value.sheet_id) is some(saved)
+      and saved.edits_only(
+        seen.value.spot,
+        before,
+        (was, request) => request == Request { ..was, volunteer_id },
+      )
+  }
+
   Terms { sheet_id, spot, .. } = seen.value
   access.check_writes_as(db, user, volunteer_id, :volunteer)
   _ = access.request_as_seen(db, user, seen)
@@ -47,6 +65,13 @@ export mutation withdraw(
   spot: Spot,
   volunteer_id: Text,
 ) {
+  claim db.sheets.differs_only_at(old db.sheets, sheet_id)
+  claim if succeeds {
+    (old db).sheets.row(sheet_id) is some(before)
+      and db.sheets.row(sheet_id) is some(saved)
+      and saved.edits_only(spot, before, (was, request) => request.is_reopened(was))
+  }
+
   if access.sheet(db, user, sheet_id).slots.get(spot.slot) is some(slot)
       and access.withdrawal_refusal(user, volunteer_id, slot.period, now) is some(reason) {
     fail calls.forbidden(reason)

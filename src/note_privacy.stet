@@ -26,7 +26,14 @@ fn outcome<T, E>(call: fn() -> T fails E) -> Outcome<T, E> {
   :replied(call() catch refusal { return :refused(refusal) })
 }
 
-pub fn reading_tells_nothing(edit db: State, user: User, now: Now, rewrite: Rewrite, sheet_id: Text, farmer_id: Text) -> ProofOnly<Bool> fails nothing {
+pub fn reading_tells_nothing(
+  edit db: State,
+  user: User,
+  now: Now,
+  rewrite: Rewrite,
+  sheet_id: Text,
+  farmer_id: Text,
+) -> ProofOnly<Bool> fails nothing {
   claim result
 
   spec is_shown = rewrite.is_shown_to(db, user, now)
@@ -36,7 +43,13 @@ pub fn reading_tells_nothing(edit db: State, user: User, now: Now, rewrite: Rewr
   proof_only(is_shown or identical(before, after))
 }
 
-pub fn copying_tells_nothing(edit db: State, user: User, now: Now, rewrite: Rewrite, sheet_id: Text) -> ProofOnly<Bool> fails nothing {
+pub fn copying_tells_nothing(
+  edit db: State,
+  user: User,
+  now: Now,
+  rewrite: Rewrite,
+  sheet_id: Text,
+) -> ProofOnly<Bool> fails nothing {
   claim result
 
   before = outcome(() => notes.from_last_time(user, db, now, sheet_id))
@@ -45,10 +58,18 @@ pub fn copying_tells_nothing(edit db: State, user: User, now: Now, rewrite: Rewr
   proof_only(rewrite.farmer_id == user.id or identical(before, after))
 }
 
-pub fn saving_tells_nothing(edit db: State, user: User, now: Now, rewrite: Rewrite, sheet_id: Text, change: Edit<NoteText>) -> ProofOnly<Bool> fails nothing {
+pub fn saving_tells_nothing(
+  edit db: State,
+  user: User,
+  now: Now,
+  rewrite: Rewrite,
+  sheet_id: Text,
+  change: Edit<NoteText>,
+) -> ProofOnly<Bool> fails nothing {
   claim result
 
   var unchanged = copy db
+
   // allow(lost-edit): Only the two replies are compared.
   before = outcome(() => notes.save(user, edit unchanged, now, sheet_id, change))
   rewrite.apply(edit db)

@@ -9,6 +9,7 @@ import server/members
 import server/password_reset
 import ./account_mail
 import ./model/person { Kind, Person }
+import ./model/sheet { Sheet }
 import ./profile { Profile }
 import ./roles { Role }
 import ./state { database, State }
@@ -140,12 +141,20 @@ pub fn take_off_roster(edit db: State, now: Moment, id: Str) {
 
 // Also takes them off whatever they may no longer do, on the sheets that are still open.
 fn save_person(edit db: State, now: Moment, id: Str, person: Person) {
+  claim db.adds_to_no_sheet(old db)
+
   db.people.put(id, person)
   for (sheet_id, _) in db.sheets_after(now) {
-    _ = db.sheets.update(sheet_id, sheet => {
-      if person.kind is not :farmer { sheet.cancel_all(id, now) }
-      if person.kind is not :volunteer { sheet.end_shift(id, now) }
-      if not person.handles_money() { sheet.reopen_selling(id, now) }
-    })
+    invariant db.adds_to_no_sheet(old db)
+
+    _ = db.sheets.update(sheet_id, sheet => take_off_sheet(edit sheet, now, id, person))
   }
+}
+
+fn take_off_sheet(edit sheet: Sheet, now: Moment, id: Str, person: Person) {
+  claim sheet.adds_nothing(old sheet)
+
+  if person.kind is not :farmer { sheet.cancel_all(id, now) }
+  if person.kind is not :volunteer { sheet.end_shift(id, now) }
+  if not person.handles_money() { sheet.reopen_selling(id, now) }
 }

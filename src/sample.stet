@@ -91,6 +91,8 @@ fn fill_in(edit sheet: Sheet) {
 // The made-up people go when their sheet does.
 pub fn remove_people(edit db: State, now: Moment) {
   for id in db.people.all().with_prefix(id_of("")).keys() {
+    invariant db.adds_to_no_sheet(old db)
+
     people.take_off_roster(edit db, now, id)
     db.people.remove(id)
   }

@@ -41,6 +41,14 @@ pub fn State.count_open_during(self, from: Moment, until: Moment) -> Int {
   @sheets_after(from).count(((_, sheet)) => sheet.opens_at() < until)
 }
 
+pub spec fn State.adds_to_no_sheet(self, before: State) -> Bool {
+  every id: Text {
+    if @sheets.row(id) is some(sheet) {
+      before.sheets.row(id) is some(was) and sheet.adds_nothing(was)
+    }
+  }
+}
+
 pub const database = saved_state.Database<State>.new()
 
 // Users sign in with an email address that they've shown is theirs. Their session is in a cookie.
@@ -99,14 +107,16 @@ pub State is saved_state.Stored {
       all_edits(was, sheet, sheet_rules.keeps_claims)
     })
 
-    tx.guard_rule("a claim never replaces another", keeps_claims)
+    kept_claims = tx.keeps_rule("a claim never replaces another", keeps_claims)
+    proved require kept_claims
 
     seconds_wait = sheets.all_changes(before.sheets, (_, was, sheet) => {
       (was is some(old_sheet) and sheet_rules.has_firsts_covered(old_sheet))
         or all_edits(was, sheet, sheet_rules.holds_seconds_back)
     })
 
-    tx.guard_rule("second breaks wait for every first one", seconds_wait)
+    kept_seconds = tx.keeps_rule("second breaks wait for every first one", seconds_wait)
+    proved require kept_seconds
 
     // This can be broken by editing a sheet, or by editing a person.
     sheets_fit = sheets.all_changes(before.sheets, (_, _, sheet) => {

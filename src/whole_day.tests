@@ -4,7 +4,6 @@ import sim
 import tasks
 import server/scenarios { wait }
 import ./account { signed_in }
-import ./breaks
 import ./covering
 import ./days { add_day }
 import ./main { play }

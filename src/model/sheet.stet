@@ -41,6 +41,8 @@ pub type Sheet {
   // A sheet's times never change, and only a change of shift puts someone on or off duty.
   claim every method { @keeps_times(old self) }
   claim every method except [set_shift, end_shift] { @keeps_crews(old self) }
+  // Only these add a request to a slot, or a name to a request.
+  claim every method except [ask, cover, move, change] { @adds_nothing(old self) }
 
 pub Sheet is store.Row
 
@@ -68,6 +70,8 @@ pub fn Sheet.request_at(self, spot: Spot) -> Request {
 }
 
 pub fn Sheet.spots_of(self, farmer_id: Str) -> List<Spot> {
+  claim every spot in result { spot.farmer_id == farmer_id }
+
   var spots = List<Spot>()
   for index, slot in @slots {
     if slot.find_farmer(farmer_id) is not none { spots.push(Spot { slot: index, farmer_id }) }

@@ -60,6 +60,19 @@ pub fn Sheet.set_need(edit self, spot: Spot, need: Need, handles_money: Bool, no
   @slots[spot.slot].set_need(at, need)
 }
 
+pub fn Sheet.change(edit self, spot: Spot, to: Int, need: Need, handles_money: Bool, now: Moment) {
+  // A request that's new to its slot has no volunteer, and isn't a second break that has to wait.
+  claim every i, slot in @slots {
+    every request in slot.line {
+      was_in(old @slots[i], request)
+        or (request.volunteer_id is none and (request.round is :first or old @seconds_are_open()))
+    }
+  }
+
+  if to != spot.slot { @move(spot, to, now) }
+  @set_need(Spot { ..spot, slot: to }, need, handles_money, now)
+}
+
 pub fn Sheet.cancel(edit self, spot: Spot, now: Moment) {
   claim succeeds == (old self).may_change(spot, now)
   claim if fails { identical(self, old self) }
@@ -67,6 +80,8 @@ pub fn Sheet.cancel(edit self, spot: Spot, now: Moment) {
   claim if succeeds {
     every i, was in old @slots { i == spot.slot or @slots[i].is_promoted(spot.farmer_id, was) }
   }
+
+  claim @keeps_others(spot.farmer_id, old self)
 
   at = @position_of(spot)
   if @is_settled(spot, now) { fail Refusal.already_begun }
@@ -89,7 +104,11 @@ pub fn Sheet.cancel(edit self, spot: Spot, now: Moment) {
 
 // This is for someone who is no longer a farmer.
 pub fn Sheet.cancel_all(edit self, farmer_id: Str, now: Moment) {
+  claim @keeps_others(farmer_id, old self)
+
   for spot in @spots_of(farmer_id) {
+    invariant @adds_nothing(old self) and @keeps_others(farmer_id, old self)
+
     if @is_settled(spot, now) { continue }
     @cancel(spot, now) catch _ { panic("the request was just found, and isn't settled") }
   }

@@ -10,7 +10,7 @@ spec fn Sheet.position(self, spot: Spot) -> Int? {
   (try @slots.get(spot.slot)).line.find_where(request => request.farmer_id == spot.farmer_id)
 }
 
-spec fn Sheet.request(self, spot: Spot) -> Request? {
+pub spec fn Sheet.request(self, spot: Spot) -> Request? {
   at = try @position(spot)
   @slots[spot.slot].line[at]
 }
@@ -25,7 +25,7 @@ spec fn Sheet.has_room_for(self, spot: Spot, now: Moment) -> Bool {
   @slots.get(spot.slot) is some(slot) and slot.has_room_for(spot.farmer_id, now)
 }
 
-spec fn Sheet.is_fair_claim(self, spot: Spot, volunteer: Volunteer, now: Moment) -> Bool {
+pub spec fn Sheet.is_fair_claim(self, spot: Spot, volunteer: Volunteer, now: Moment) -> Bool {
   at = @position(spot) else return false
   slot = @slots[spot.slot]
   slot.is_fair_claim(at, volunteer, now) and (slot.line[at].round is :first or @seconds_are_open())
@@ -44,7 +44,7 @@ spec fn Sheet.keeps_crews(self, before: Sheet) -> Bool {
 }
 
 // Every request is where it was. The one at `spot` has changed as `is_edit` says, and no other has.
-spec fn Sheet.edits_only(
+pub spec fn Sheet.edits_only(
   self,
   spot: Spot,
   before: Sheet,
@@ -66,4 +66,28 @@ spec fn Sheet.has_dropped(self, spot: Spot, before: Sheet) -> Bool {
   at = before.position(spot) else return false
   line = before.slots[spot.slot].line
   @slots.get(spot.slot) is some(slot) and slot.line == line[..at] + line[at + 1..]
+}
+
+// The request was in this slot, and hasn't since been claimed or made a second break.
+spec fn was_in(slot: Slot, request: Request) -> Bool {
+  any was in slot.line {
+    request.farmer_id == was.farmer_id
+      and (request.volunteer_id is none or request.volunteer_id == was.volunteer_id)
+      and (request.round is :first or was.round is :second)
+  }
+}
+
+pub spec fn Sheet.adds_nothing(self, before: Sheet) -> Bool {
+  @slots.size == before.slots.size and every i, slot in @slots {
+    every request in slot.line { was_in(before.slots[i], request) }
+  }
+}
+
+// Every other farmer's requests are as they were.
+spec fn Sheet.keeps_others(self, farmer_id: Str, before: Sheet) -> Bool {
+  @slots.size == before.slots.size and every i, was in before.slots {
+    every request in was.line {
+      request.farmer_id == farmer_id or @slots[i].line.has(request)
+    }
+  }
 }
