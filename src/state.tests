@@ -84,6 +84,27 @@ test "second breaks wait for every first one" {
   expect rule == "second breaks wait for every first one"
 }
 
+test "a second break isn't claimed or moved while a first one waits" {
+  var before = market()
+  _ = before.sheets.update("sat", sheet => {
+    sheet.cover(spot(1, "gus"), cleared("val"), early)
+    sheet.ask(spot(3, "fay"), :watch, early)
+    sheet.withdraw(spot(1, "gus"), "val")
+  })
+
+  is_moved = each(false, true)
+  rule = broken_rule(before, "meg", db => {
+    _ = db.sheets.update("sat", sheet => {
+      sheet.cover(spot(1, "gus"), cleared("val"), early)
+      hers = spot(3, "fay")
+      if is_moved { sheet.move(hers, 2, early) } else { sheet.cover(hers, cleared("val"), early) }
+      sheet.withdraw(spot(1, "gus"), "val")
+    })
+  })
+
+  expect rule == "second breaks wait for every first one"
+}
+
 test "only volunteers cover, and only cleared ones sell" {
   rule = "only volunteers cover, and only cleared ones sell"
   expect broken_by("val", it => it.cover(spot(1, "gus"), cleared("val"), early)) is none
@@ -91,6 +112,8 @@ test "only volunteers cover, and only cleared ones sell" {
   expect broken_by("mal", it => it.set_shift("mal", Shift { from: 0, until: 1 }, early)) == rule
   uncleared = Person { name: "Val", kind: :volunteer }
   expect broken_rule(market(), "meg", db => db.people.put("val", uncleared)) == rule
+  gone = Person { name: "Wes", kind: :off_roster }
+  expect broken_rule(market(), "meg", db => db.people.put("wes", gone)) == rule
 }
 
 test "only a farmer writes her note" {

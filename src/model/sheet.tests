@@ -130,40 +130,66 @@ type Farmer = fay | gus | hal
 type Helper = val | wes | zoe | ned
 
 type Step =
-  | ask(Index, Farmer)
-  | book(Index, Farmer, Helper)
+  | ask(Index, Farmer, Need)
+  | book(Index, Farmer, Need, Helper)
   | cover(Index, Farmer, Helper)
   | withdraw(Index, Farmer, Helper)
-  | move(Index, Farmer, Index)
+  | change(Index, Farmer, Index, Need)
   | cancel(Index, Farmer)
   | shift(Helper, Index, Index)
   | go_home(Helper)
+  | clear(Helper)
+  | unclear(Helper)
+  | strike_off(Farmer)
   | wait
 
-fn take_step(edit sheet: Sheet, edit now: Moment, step: Step) {
+data MarketDay { sheet: Sheet, now: Moment, sellers: Set<Text> }
+
+fn MarketDay.cover(edit self, at: Spot, helper: Helper) {
+  @sheet.cover(at, Volunteer { id: helper.name, handles_money: @sellers.has(helper.name) }, @now)
+}
+
+fn MarketDay.take_step(edit self, step: Step) {
   match step {
-    :ask(slot, farmer) => sheet.ask(spot(slot, farmer.name), :watch, now)
-    :book(slot, farmer, helper) => {
-      sheet.ask(spot(slot, farmer.name), :watch, now)
-      sheet.cover(spot(slot, farmer.name), cleared(helper.name), now)
+    :ask(slot, farmer, need) => @sheet.ask(spot(slot, farmer.name), need, @now)
+    :book(slot, farmer, need, helper) => {
+      @sheet.ask(spot(slot, farmer.name), need, @now)
+      @cover(spot(slot, farmer.name), helper)
     }
-    :cover(slot, farmer, helper) => sheet.cover(spot(slot, farmer.name), cleared(helper.name), now)
-    :withdraw(slot, farmer, helper) => sheet.withdraw(spot(slot, farmer.name), helper.name)
-    :move(slot, farmer, to) => sheet.move(spot(slot, farmer.name), to, now)
-    :cancel(slot, farmer) => sheet.cancel(spot(slot, farmer.name), now)
-    :shift(helper, from, last) => sheet.set_shift(helper.name, Shift { from, until: last + 1 }, now)
-    :go_home(helper) => sheet.end_shift(helper.name, now)
-    :wait => now += 7m
+    :cover(slot, farmer, helper) => @cover(spot(slot, farmer.name), helper)
+    :withdraw(slot, farmer, helper) => @sheet.withdraw(spot(slot, farmer.name), helper.name)
+    :change(slot, farmer, to, need) => {
+      hers = spot(slot, farmer.name)
+      handles_money = @sheet.request_at(hers).volunteer_id is some(id) and @sellers.has(id)
+      @sheet.change(hers, to, need, handles_money, @now)
+    }
+    :cancel(slot, farmer) => @sheet.cancel(spot(slot, farmer.name), @now)
+    :shift(helper, from, last) =>
+      @sheet.set_shift(helper.name, Shift { from, until: last + 1 }, @now)
+    :go_home(helper) => @sheet.end_shift(helper.name, @now)
+    :clear(helper) => @sellers.add(helper.name)
+    :unclear(helper) => {
+      @sellers.swap_remove(helper.name)
+      @sheet.reopen_selling(helper.name, @now)
+    }
+    :strike_off(farmer) => {
+      had = @sheet.spots_of(farmer.name).filter(hers => @sheet.is_settled(hers, @now))
+      @sheet.cancel_all(farmer.name, @now)
+      expect @sheet.spots_of(farmer.name) == had
+    }
+    :wait => @now += 7m
   }
 }
 
-test "whatever happens, each farmer has one first break, and no place is wasted" (
+test "whatever happens, a farmer has one first break, no place is wasted, and sellers are cleared" (
   steps: List<Step>,
 ) {
-  var sheet = staffed_sheet()
-  var now = sheet.opens_at() - 10m
+  staffed = staffed_sheet()
+  var day = MarketDay { sheet: staffed, now: staffed.opens_at() - 10m, sellers: Set() }
+  for id in ["val", "wes"] { day.sellers.add(id) }
   for step in steps {
-    take_step(edit sheet, edit now, step) catch _ {}
+    day.take_step(step) catch _ {}
+    MarketDay { sheet, now, sellers } = day
     requests = sheet.slots.flat_map(slot => slot.line)
     for farmer in Farmer.all {
       hers = requests.filter(request => request.farmer_id == farmer.name)
@@ -173,6 +199,8 @@ test "whatever happens, each farmer has one first break, and no place is wasted"
     for slot in sheet.slots {
       placed = List.filled_by(slot.line.size, at => slot.is_on_standby(at)).count(it => not it)
       expect placed == min(slot.line.size, max(0, slot.crew.size - 1))
+      selling = slot.line.filter(it => it.need is :sell).filter_map(it => it.volunteer_id)
+      expect now >= slot.period.ends_at or selling.all(id => sellers.has(id))
     }
   }
 }
