@@ -82,7 +82,7 @@ test "nothing that anyone else is sent depends on a note" with scenarios {
     wes.covers(hers)
     wes.takes_off(wes, hers)
     val.covers(hers)
-    outsiders = [gus.client, wes.client, anonymous(), meg.client]
+    outsiders = [gus.client, wes.client, anonymous(), meg.client, joined("Mal")]
     _ = worlds.secretly(
       owner: fay.client,
       outsiders: outsiders,
