@@ -68,6 +68,7 @@ export mutation withdraw(
   claim db.sheets.differs_only_at(old db.sheets, sheet_id)
   claim if succeeds {
     (old db).sheets.row(sheet_id) is some(before)
+      and before.request(spot)?.volunteer_id == volunteer_id
       and db.sheets.row(sheet_id) is some(saved)
       and saved.edits_only(spot, before, (was, request) => request.is_reopened(was))
   }

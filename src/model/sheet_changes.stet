@@ -61,6 +61,11 @@ pub fn Sheet.set_need(edit self, spot: Spot, need: Need, handles_money: Bool, no
 }
 
 pub fn Sheet.change(edit self, spot: Spot, to: Int, need: Need, handles_money: Bool, now: Moment) {
+  claim if succeeds { @request(Spot { ..spot, slot: to })?.need == need }
+  claim if succeeds and to != spot.slot {
+    every request in @slots[spot.slot].line { request.farmer_id != spot.farmer_id }
+  }
+
   // A request that's new to its slot has no volunteer, and isn't a second break that has to wait.
   claim every i, slot in @slots {
     every request in slot.line {
@@ -70,6 +75,8 @@ pub fn Sheet.change(edit self, spot: Spot, to: Int, need: Need, handles_money: B
   }
 
   if to != spot.slot { @move(spot, to, now) }
+  prove to == spot.slot
+    or every request in @slots[spot.slot].line { request.farmer_id != spot.farmer_id }
   @set_need(Spot { ..spot, slot: to }, need, handles_money, now)
 }
 
