@@ -6,6 +6,8 @@ The brief doesn't settle these. Each says what the app does until the owner deci
 - **Does a first break that passed with nobody covering it still hold up second breaks?** Yes, since that farmer still hasn't had one. She or a manager can move it to a later slot, or cancel it.
 - **What happens to second breaks when a first one reopens, or a late farmer asks for hers?** Those that are covered stay covered. No other can be asked for, moved or claimed until every first break is covered again.
 - **May a volunteer leave when that would empty the tent?** Yes, since people fall ill whatever a sheet says. The covered break that's last in that slot's line reopens, which frees its volunteer for the tent.
+- **Can a withdrawal put a request on standby?** Yes, but only if volunteers have left and an uncovered request goes before it in line. It keeps its place in line, and that one gets the spare volunteer.
+- **What if someone stops being a farmer during her break, and her volunteer then comes off it?** The request stays on the sheet, uncovered. If it's her first, it holds up second breaks until it's covered or canceled.
 - **Who counts as a solo seller?** Every farmer whom a manager has let in.
 - **Is there a third break?** No. A farmer gets two at most on one sheet.
 
@@ -28,6 +30,7 @@ The brief doesn't settle these. Each says what the app does until the owner deci
 8. A volunteer's withdrawal reopens the request, which keeps its slot and its place in line.
 9. A farmer's note is seen only by her and by whoever is covering her stall.
 10. Nothing is asked for or claimed in a slot that has ended.
+11. A farmer who has asked has exactly one first break on a sheet, and two breaks at most.
 
 ## Other rules that a user would notice
 - A market day has slots of 10, 15, 20 or 30 minutes, and minutes left over at closing aren't offered. Its times are in the time zone of the device that added it.

@@ -11,23 +11,29 @@ Managers can write on the sheet for people who have no phone, and print it. Any 
 ## What's proved and what's tested
 Run `stet prove --thorough`, and then `stet test --thorough --scripts`.
 
-| Rule | How it's held |
-|-|-|
-| Nobody is at two stalls at once | Proved of every slot, and so is that a day's hours are cut into slots that don't overlap. That two sheets don't overlap is checked on every change |
-| Whoever is covering is on duty, and if anyone is on duty, someone is at the tent | Proved of every slot |
-| A slot takes one request fewer than it has volunteers, and none once it has ended | Proved of the function that adds a request |
-| Of two claims, exactly one gets the request | It's proved that a slot refuses a claim on a covered request, and that it accepts a fair one unless it has more requests than places. That no claim replaces another is checked on every change. Races are tested |
-| A withdrawal keeps the request's place | Proved of the function that reopens a request. That a withdrawal picks the right one is only tested |
-| Second breaks wait for every first one | Proved for asking and for claiming, and checked on every change, which covers moving. Marking the right break as the first is only tested |
-| Only cleared volunteers sell | Checked on every change to a sheet or a person. That only a manager clears people or lets them in is proved for every mutation |
-| A note is seen only by its farmer and whoever is covering | Proved of the only function that can open a note. That the queries pass it the real user and time is only tested, in part by comparing all that others are sent with a note and without one |
-| Only a farmer writes her note | Proved for every mutation, apart from one that adds or removes the note's sheet |
-| Only a manager writes on a sheet for someone else | Checked on every change |
+| Rule | What's proved | Where the proof stops |
+|-|-|-|
+| Nobody is at two stalls at once | On every sheet, each slot ends after it starts, no two overlap, and a volunteer has one stall at most in each | That two sheets don't overlap is checked on every change |
+| One volunteer stays at the tent | In every slot, whoever is covering is on duty, and if anyone is on duty, someone is at the tent. A volunteer who leaves a slot reopens just their own break, or the last in line if they were alone at the tent | |
+| A slot takes one request fewer than it has volunteers | A sheet takes a request exactly when its slot has room and hasn't ended, she isn't in it already, and she may have another break. It joins the back of the line | That the server passes on what she asked for is only tested |
+| Of two claims, exactly one gets the request | A sheet accepts every fair claim and no other, and changes no other request. The next claim is then refused. No mutation replaces one volunteer with another | That changes take turns is up to Stet's store, and races are tested |
+| A withdrawal keeps the request's place | The server reopens that request where it stands, and changes no other. It's then on standby only if an uncovered one goes before it. While it's on standby, so is every uncovered one behind it. First breaks go before second ones | Who may withdraw after a slot has ended is only tested |
+| A farmer has one first break, and two breaks at most | It's true of every sheet. The one that she asks for first is her first, and if she cancels that, the other takes over | |
+| Second breaks wait for every first one | No mutation adds, moves or covers a second break on a sheet that has an uncovered first one | |
+| Moving, changing and canceling | Exactly when a sheet allows each, what it does to her request, and that it changes nobody else's | That the server looks up the right clearance for a change to selling is only tested |
+| Only cleared volunteers sell | The server accepts a claim on a selling request only if the roster has the volunteer as cleared. In every mutation, only a manager clears people or lets them in | That nobody uncleared is left selling after a request or the roster changes is checked on every change |
+| A note is seen only by its farmer and whoever is covering | Asking for a note gives that farmer's text for that day to her, and to a volunteer whose break for her hasn't ended, if they may see the sheet. Nobody else gets it, and no other code can open it. For anyone else, it changes no reply or refusal from reading, copying or saving a note | That the other routes don't tell whether there's a note is only tested, by comparing all that's sent with one and without. "Copy last time's note" gives one of her own, but that it's the latest is only tested. Timing isn't covered |
+| Only a farmer writes her note | It's true of every mutation, apart from one that adds or removes the note's sheet | |
+| Only a manager writes on a sheet for someone else | Nothing | It's checked on every change |
 
-Everything else is only tested, including who may see a sheet, who goes on standby, time zones, and all that the page shows.
+A rule that's checked on every change is tested as the server runs, and a change that breaks it isn't saved. The proofs take the word of Stet's store and sign-in, and say nothing of a call that panics.
+
+That the server lets a valid write through to the sheet is only tested. src/whole_day.tests draws whole market days, with selling, clearances and changes to the roster, and compares what's accepted and what the sheet shows with a plain model. It also sends four writes at once, and expects what some order of them would give.
+
+Everything else is only tested too, including who is shown a sheet, which breaks someone loses when they leave the roster, time zones, and all that the page shows.
 
 ## The code
-- src/model/ has the rules of a sheet, as plain values. Start at slot.stet, and then sheet.stet.
+- src/model/ has the rules of a sheet, as plain values. Start at slot.stet, and then sheet.stet. sheet_promises.stet has what people can count on, and sheet_spec.stet the words that the claims use.
 - src/state.stet has the tables and what every change is checked for, and src/access.stet says who may do what. Most other files in src/ export what the page calls.
 - site/src/ is the page, and its main screen is in sheet_screens.stet.
 
