@@ -10,6 +10,7 @@ import ./model/refusal { Refusal }
 import ./model/request { Request }
 import ./model/sheet { Sheet }
 import ./roles { Role }
+import ./sheet_rules
 import ./sheets { Terms }
 import ./state { State }
 
@@ -99,7 +100,9 @@ pub fn request_as_seen(db: State, user: User, seen: Seen<Terms>) -> Request {
 // Saves a change to a sheet, or else tells the user why the sheet refused it.
 pub fn write_on(edit db: State, user: User, id: Str, write: fn(edit Sheet) fails Refusal) {
   var edited = sheet(db, user, id)
+  spec was = edited
   write(edit edited) catch refusal { fail explain(refusal) }
+  proof sheet_rules.adding_nothing_keeps_rules(was, edited)
   db.sheets.put(id, edited)
 }
 

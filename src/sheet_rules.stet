@@ -47,6 +47,13 @@ pub fn holds_seconds_back(was: Slot, slot: Slot) -> Bool {
   })
 }
 
+// Most changes add nothing to a sheet, and this spares each of their proofs a long search.
+pub proof fn adding_nothing_keeps_rules(was: Sheet, sheet: Sheet) {
+  claim if sheet.adds_nothing(was) {
+    all_edits(was, sheet, keeps_claims) and all_edits(was, sheet, holds_seconds_back)
+  }
+}
+
 pub fn is_own_writing(was: Slot, slot: Slot, user_id: Str) -> Bool {
   has_left = was.crew.has(user_id) and not slot.crew.has(user_id)
   was.crew.filter(id => id != user_id) == slot.crew.filter(id => id != user_id)
