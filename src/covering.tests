@@ -66,6 +66,21 @@ test "a withdrawal reopens the request in its place, and that outlasts a restart
   })
 }
 
+test "a withdrawal doesn't give the request's place to one that's on standby" with scenarios {
+  play(() => {
+    Market { meg, fay, gus, val, wes, .. } = open_market()
+    (_, his) = (fay.asks(0, :sell), gus.asks(0))
+    wes.covers(his)
+    val.works(1, 6)
+    expect meg.lines() == ["0 Fay standby", "0 Gus Wes"]
+    wes.takes_off(wes, his)
+    kill()
+    start([])
+    expect meg.lines() == ["0 Fay standby", "0 Gus open"]
+    wes.covers(his)
+  })
+}
+
 test "a volunteer can't sell until they're cleared, and can't clear themselves" with scenarios {
   play(() => {
     Market { meg, fay, wes, .. } = open_market()
