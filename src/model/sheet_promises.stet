@@ -70,14 +70,9 @@ pub proof fn nobody_jumps_the_line(slot: Slot, earlier: Int, later: Int) {
   }
 }
 
-// A withdrawal only leaves a request on standby if one that goes before it is waiting for cover.
 pub fn withdrawal_keeps_the_place(edit sheet: Sheet, spot: Spot, volunteer_id: Str) {
   claim if succeeds {
-    (old sheet).position(spot) is some(at) and sheet.position(spot) == at and {
-      slot = sheet.slots[spot.slot]
-      not slot.is_on_standby(at)
-        or any i, other in slot.line { other.volunteer_id is none and slot.goes_before(i, at) }
-    }
+    (old sheet).position(spot) is some(at) and sheet.position(spot) == at and sheet.slots[spot.slot].keeps_place(at)
   }
 
   sheet.withdraw(spot, volunteer_id)

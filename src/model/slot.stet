@@ -192,6 +192,14 @@ pub fn Slot.cover(edit self, at: Int, volunteer: Volunteer, now: Moment) {
   @line[at].volunteer_id = volunteer.id
 }
 
+// It isn't on standby, unless it's a second break, which can't be claimed while a first one waits.
+pub spec fn Slot.keeps_place(self, at: Int) -> Bool {
+  require 0 <= at < @line.size
+
+  first_waits = any other in @line { other.round is :first and other.volunteer_id is none }
+  @has_place(at) or (@line[at].round is :second and first_waits)
+}
+
 pub fn Slot.reopen(edit self, at: Int) {
   require 0 <= at < @line.size
 
@@ -199,6 +207,7 @@ pub fn Slot.reopen(edit self, at: Int) {
   claim @line.size == old @line.size
   claim @line[at].is_reopened(old @line[at])
   claim every i, request in old @line { i == at or @line[i] == request }
+  claim if old @line[at].volunteer_id is not none { @keeps_place(at) }
 
   @line[at].reopen()
 }

@@ -118,3 +118,36 @@ test "a first break gets the last place, though a second one was asked for befor
   slot.leave("zoe")
   expect written(slot) == "fay:standby gus:open"
 }
+
+// ## One slot's day, generated
+
+type Position = Int where 0 <= it < 4
+type Step = ask(Round) | cover(Position) | reopen(Position) | remove(Position) | join | leave
+
+// Each step brings a new farmer or volunteer, who is called `name`.
+fn take_step(edit slot: Slot, step: Step, name: Str) {
+  spare = slot.crew.keys().first_where(id => slot.find_volunteer(id) is none) else "nobody"
+  match step {
+    :cover(at) | :reopen(at) | :remove(at) if at >= slot.line.size => {}
+    :ask(round) => ask(edit slot, name, round: round)
+    :cover(at) => claim_for(edit slot, at, spare)
+    :reopen(at) => slot.reopen(at)
+    :remove(at) => slot.remove(at)
+    :join => slot.join(name)
+    :leave => slot.leave(spare)
+  }
+}
+
+test "only a volunteer's leaving puts a first break on standby" (steps: List<Step>) {
+  var slot = slot_with(["val", "wes", "zoe", "ned"])
+  for id in ["fay", "gus", "hal"] { ask(edit slot, id) }
+  claim_for(edit slot, 2, "val")
+  for index, step in steps {
+    was = copy slot
+    take_step(edit slot, step, "{index}") catch _ {}
+    for at, request in was.line {
+      if step is :leave or request.round is :second or was.is_on_standby(at) { continue }
+      if slot.find_farmer(request.farmer_id) is some(hers) { expect not slot.is_on_standby(hers) }
+    }
+  }
+}
