@@ -6,7 +6,7 @@ The brief doesn't settle these. Each says what the app does until the owner deci
 - **Does a first break that passed with nobody covering it still hold up second breaks?** Yes, since that farmer still hasn't had one. She or a manager can move it to a later slot, or cancel it.
 - **What happens to second breaks when a first one reopens, or a late farmer asks for hers?** Those that are covered stay covered. No other can be asked for, moved or claimed until every first break is covered again.
 - **May a volunteer leave when that would empty the tent?** Yes, since people fall ill whatever a sheet says. The covered break that's last in that slot's line reopens, which frees its volunteer for the tent.
-- **Can a withdrawal put a request on standby?** Yes, but only if volunteers have left and an uncovered request goes before it in line. It keeps its place in line, and that one gets the spare volunteer.
+- **Can a withdrawal put a request on standby?** Only a second break, when a first one is on standby in its slot. That one gets the place, since otherwise neither could be claimed.
 - **What if someone stops being a farmer during her break, and her volunteer then comes off it?** The request stays on the sheet, uncovered. If it's her first, it holds up second breaks until it's covered or canceled.
 - **Who counts as a solo seller?** Every farmer whom a manager has let in.
 - **Is there a third break?** No. A farmer gets two at most on one sheet.
@@ -27,7 +27,7 @@ The brief doesn't settle these. Each says what the app does until the owner deci
 5. A slot takes one request fewer than it has volunteers on duty.
 6. Only a volunteer whom a manager has cleared to handle money takes a selling request.
 7. Second breaks open only once every farmer who asked has a first one covered.
-8. A volunteer's withdrawal reopens the request, which keeps its slot and its place in line.
+8. A volunteer's withdrawal reopens the request, which keeps its slot and stays ahead of those on standby, unless it's a second break and they're first ones.
 9. A farmer's note is seen only by her and by whoever is covering her stall.
 10. Nothing is asked for or claimed in a slot that has ended.
 11. A farmer who has asked has exactly one first break on a sheet, and two breaks at most.
@@ -37,7 +37,7 @@ The brief doesn't settle these. Each says what the app does until the owner deci
 - Two market days can't overlap, and one can't run past midnight or through a change of the clocks. To change its hours, remove it and add it again.
 - A slot that's under way can still be asked for and claimed.
 - A farmer's first break is the one that she asked for first, even if her second is earlier in the day. If she cancels the first, the second becomes her first.
-- A slot's line has first breaks ahead of second ones, each in the order that they were asked for.
+- A slot's line has first breaks ahead of second ones, each in the order that they were asked for. A request that would go on standby when its volunteer comes off it goes to the front of the first breaks, or of the second ones. That doesn't apply if they go off duty, since the slot then loses a place.
 - If volunteers leave and a slot has more requests than places, the uncovered ones at the back of its line go on standby. They can't be claimed until there's room.
 - A farmer can ask for selling when nobody on duty is cleared for it, but she's warned.
 - Moving a break takes its volunteer off it. So does changing it to selling, if they aren't cleared.

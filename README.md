@@ -17,7 +17,7 @@ Run `stet prove --thorough`, and then `stet test --thorough --scripts`.
 | One volunteer stays at the tent | In every slot, whoever is covering is on duty, and if anyone is on duty, someone is at the tent. A volunteer who leaves a slot reopens just their own break, or the last in line if they were alone at the tent | |
 | A slot takes one request fewer than it has volunteers | A sheet takes a request exactly when its slot has room and hasn't ended, she isn't in it already, and she may have another break. It joins the back of the line | That the server passes on what she asked for is only tested |
 | Of two claims, exactly one gets the request | A sheet accepts every fair claim and no other, and changes no other request. The next claim is then refused. No mutation replaces one volunteer with another | That changes take turns is up to Stet's store, and races are tested |
-| A withdrawal keeps the request's place | The server reopens that request where it stands, and changes no other. It's then on standby only if an uncovered one goes before it. While it's on standby, so is every uncovered one behind it. First breaks go before second ones | Who may withdraw after a slot has ended is only tested |
+| A withdrawal keeps the request's place | The server reopens that request where it stands, and changes no other. It isn't then on standby, unless it's a second break and a first one in its slot needs cover. While a request is on standby, so is every uncovered one behind it. First breaks go before second ones | Who may withdraw after a slot has ended is only tested |
 | A farmer has one first break, and two breaks at most | It's true of every sheet. The one that she asks for first is her first, and if she cancels that, the other takes over | |
 | Second breaks wait for every first one | No mutation adds, moves or covers a second break on a sheet that has an uncovered first one | |
 | Moving, changing and canceling | Exactly when a sheet allows each, what it does to her request, and that it changes nobody else's | That the server looks up the right clearance for a change to selling is only tested |

@@ -22,7 +22,8 @@ pub type Step =
   | set_cleared(Who, Bool)
   | set_kind(Who, Kind)
 
-pub data Break { wish: Wish, is_second: Bool, volunteer: Who? = none }
+// Each time that a break is put at the front of its line, it gets a `turn` below all the others.
+pub data Break { wish: Wish, is_second: Bool, volunteer: Who? = none, turn: Int = 0 }
 
 pub data PlainMarket {
   kinds: List<Kind> = Who.all.map(who => if Int(who) < 3 { Kind.farmer } else { Kind.volunteer }),
@@ -84,7 +85,7 @@ pub fn PlainMarket.status(self, booked: Break) -> Text {
   slot = booked.wish.slot
   if booked.volunteer is not none { return "covered" }
   if slot < @under_way { return "missed" }
-  waiting = @line(slot).filter(it => it.volunteer is none).sorted_by(it => it.is_second)
+  waiting = @line(slot).filter(it => it.volunteer is none).sorted_by(it => (it.is_second, it.turn))
   if waiting.find(booked) is some(ahead) and ahead + 1 >= @at_tent(slot).size { return "standby" }
   if @is_held(booked.is_second) { "held" } else { "open" }
 }
@@ -137,8 +138,15 @@ fn PlainMarket.cover(edit self, wish: Wish, who: Who) -> Bool {
 fn PlainMarket.withdraw(edit self, wish: Wish, who: Who) -> Bool {
   at = @breaks.find_where(it => Wish { ..it.wish, need: wish.need } == wish) else return false
   if @breaks[at].volunteer != who or wish.slot < @under_way { return false }
-  @breaks[at].volunteer = none
+  @reopen(at)
   true
+}
+
+fn PlainMarket.reopen(edit self, at: Int) {
+  @breaks[at].volunteer = none
+  if @status(@breaks[at]) == "standby" {
+    @breaks[at].turn = (@breaks.map(it => it.turn).min() else 0) - 1
+  }
 }
 
 fn PlainMarket.work(edit self, who: Who, from: Int, until: Int) -> Bool {
@@ -157,7 +165,8 @@ fn PlainMarket.do_without(edit self, who: Who, slot: Int) {
   }
 
   if not @at_tent(slot).is_empty() { return }
-  covered = @line(slot).filter(it => it.volunteer is not none).sorted_by(it => it.is_second)
+  covered =
+    @line(slot).filter(it => it.volunteer is not none).sorted_by(it => (it.is_second, it.turn))
   if covered.last() is some(last) and @find(last.wish) is some(at) { @breaks[at].volunteer = none }
 }
 
@@ -170,9 +179,9 @@ fn PlainMarket.set_cleared(edit self, who: Who, is_cleared: Bool) -> Bool {
 }
 
 fn PlainMarket.reopen_uncleared(edit self) {
-  for edit booked in @breaks {
+  for at, booked in copy @breaks {
     if booked.wish.need is :watch or booked.wish.slot < @under_way { continue }
-    if booked.volunteer is some(who) and not @cleared.has(who) { booked.volunteer = none }
+    if booked.volunteer is some(who) and not @cleared.has(who) { @reopen(at) }
   }
 }
 

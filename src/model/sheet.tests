@@ -49,7 +49,7 @@ test "a withdrawal that comes late doesn't take off the next volunteer" {
   expect sheet.withdraw(spot(0, "fay"), "val") fails Refusal.not_covering
 }
 
-test "a reopened request stays ahead of a later one on standby, and behind an earlier one" {
+test "a reopened request stays ahead of one on standby, whichever was asked for first" {
   (covered, other) = each(("fay", "gus"), ("gus", "fay"))
   var sheet = staffed_sheet()
   for id in ["fay", "gus"] { sheet.ask(spot(0, id), :watch, early) }
@@ -57,8 +57,8 @@ test "a reopened request stays ahead of a later one on standby, and behind an ea
   sheet.end_shift("zoe", early)
   expect sheet.cover(spot(0, other), cleared("wes"), early) fails Refusal.on_standby
   sheet.withdraw(spot(0, covered), "val")
-  expect sheet.cover(spot(0, "gus"), cleared("wes"), early) fails Refusal.on_standby
-  sheet.cover(spot(0, "fay"), cleared("wes"), early)
+  expect sheet.cover(spot(0, other), cleared("wes"), early) fails Refusal.on_standby
+  sheet.cover(spot(0, covered), cleared("wes"), early)
 }
 
 test "a change of shift reopens the breaks outside it, and leaves the past alone" {

@@ -72,7 +72,9 @@ pub proof fn nobody_jumps_the_line(slot: Slot, earlier: Int, later: Int) {
 
 pub fn withdrawal_keeps_the_place(edit sheet: Sheet, spot: Spot, volunteer_id: Str) {
   claim if succeeds {
-    (old sheet).position(spot) is some(at) and sheet.position(spot) == at and sheet.slots[spot.slot].keeps_place(at)
+    (old sheet).position(spot) is some(at)
+      and sheet.position(spot) == at
+      and sheet.slots[spot.slot].keeps_place(at)
   }
 
   sheet.withdraw(spot, volunteer_id)

@@ -4,11 +4,16 @@ import ./hours { Period }
 import ./refusal { Refusal }
 import ./request { Need, Request, Round, Volunteer }
 
+type Precedence = Int where it >= 0
+
 // Only this file can change a Slot, and everything in it is proved to keep these claims.
 pub type Slot {
   pub readonly period: Period,
   pub readonly crew: Set<Text> = Set(),
   pub readonly line: List<Request> = [],  // in the order that they were asked for
+
+  // By farmer, the requests that `reopen` has put at the front. The latest has the highest number.
+  moved_up: Map<Text, Precedence> = Map(),
 }
   // Nobody is booked at two stalls at once.
   // allow(slow-guard): A line never outgrows the volunteers whom a manager has let in.
@@ -29,6 +34,7 @@ pub type Slot {
   // If anyone is on duty, someone is left at the information tent.
   claim @crew.size == 0 or @line.count(request => request.volunteer_id is not none) < @crew.size
   claim every method { @period == old @period }
+  claim every method except [add, reopen] { identical(@moved_up, old @moved_up) }
 
 pub Slot is store.Row
 
@@ -66,8 +72,12 @@ pub fn Slot.add(edit self, request: Request, now: Moment) {
   require not request.is_covered()
   claim succeeds == (old self).has_room_for(request.farmer_id, now)
   claim @line == if succeeds { old @line + [request] } else { old @line }
+  claim every at in 0..@line.size {
+    @precedence(at) == if at < old @line.size { (old self).precedence(at) } else { 0 }
+  }
 
   if @add_refusal(request.farmer_id, now) is some(refusal) { fail refusal }
+  _ = @moved_up.swap_remove(request.farmer_id)  // She may have been in this line before.
   @line.push(request)
 }
 
@@ -97,11 +107,18 @@ pub fn Slot.make_first(edit self, farmer_id: Str) {
 
 // ## Covering
 
-// First breaks go before second ones, each in the order of asking.
+fn Slot.precedence(self, at: Int) -> Int {
+  require 0 <= at < @line.size
+
+  @moved_up.get(@line[at].farmer_id) else 0
+}
+
+// First breaks go before second ones, each in the order of asking unless one has been moved up.
 pub spec fn Slot.goes_before(self, a: Int, b: Int) -> Bool {
   require 0 <= a < @line.size, 0 <= b < @line.size
 
-  if @line[a].round == @line[b].round { a < b } else { @line[a].round is :first }
+  if @line[a].round != @line[b].round { return @line[a].round is :first }
+  if @precedence(a) == @precedence(b) { a < b } else { @precedence(a) > @precedence(b) }
 }
 
 // Of the line's first `size` requests, these are covered or go before the one at `at`.
@@ -134,24 +151,23 @@ pub fn Slot.is_on_standby(self, at: Int) -> Bool {
   require 0 <= at < @line.size
   claim result == (@line[at].volunteer_id is none and not @has_place(at))
 
-  proof count_ahead_in_parts(self, at, @line.size)
-  round = @line[at].round
-  earlier = @line[..at].count(it => not it.is_covered() and it.round == round)
-  firsts = @line.count(it => it.holds_up_seconds())
-  ahead = if round is :first { earlier } else { firsts + earlier }
-  not @line[at].is_covered() and count_covered(@line) + ahead >= @places()
+  if @line[at].is_covered() { return false }
+  own_turn = @turn(at)
+  var ahead = 0
+  for i, other in @line {
+    invariant ahead == @count_ahead(at, i)
+
+    if other.is_covered() or @turn(i) < own_turn { ahead += 1 }
+  }
+
+  ahead >= @places()
 }
 
-proof fn count_ahead_in_parts(slot: Slot, at: Int, size: Int) {
-  require 0 <= at < slot.line.size, 0 <= size <= slot.line.size
+// The lowest goes first.
+fn Slot.turn(self, at: Int) -> (Bool, Int, Int) {
+  require 0 <= at < @line.size
 
-  spec round = slot.line[at].round
-  claim slot.count_ahead(at, size)
-    == count_covered(slot.line[..size])
-      + slot.line[..min(size, at)].count(it => not it.is_covered() and it.round == round)
-      + if round is :first { 0 } else { slot.line[..size].count(it => it.holds_up_seconds()) }
-
-  if size > 0 { count_ahead_in_parts(slot, at, size - 1) }
+  (@line[at].round is :second, -@precedence(at), at)
 }
 
 pub fn Slot.cover_refusal(self, at: Int, volunteer: Volunteer, now: Moment) -> Refusal? {
@@ -209,7 +225,34 @@ pub fn Slot.reopen(edit self, at: Int) {
   claim every i, request in old @line { i == at or @line[i] == request }
   claim if old @line[at].volunteer_id is not none { @keeps_place(at) }
 
+  // It only passes others if one of them is on standby, and it takes nobody's place.
+  claim every i in 0..@line.size {
+    @precedence(i) == (old self).precedence(i) or (i == at and @line.size >= @crew.size)
+  }
+
+  claim every i in 0..@line.size { i == at or @has_place(i) or not (old self).has_place(i) }
+
+  if not @line[at].is_covered() { return }
   @line[at].reopen()
+  proof counts_ahead(self, at, @line.size)
+  if not @is_on_standby(at) { return }
+  @moved_up[@line[at].farmer_id] = (@moved_up.values().max() else 0) + 1
+  prove every i in 0..@line.size { i == at or @precedence(i) < @precedence(at) }
+  proof counts_ahead(self, at, @line.size)
+}
+
+// A request isn't ahead of itself, and only covered ones are ahead of the one at the front.
+proof fn counts_ahead(slot: Slot, at: Int, size: Int) {
+  require 0 <= at < slot.line.size, 0 <= size <= slot.line.size
+  require slot.line[at].volunteer_id is none
+
+  spec is_front = every i, other in slot.line { other.is_covered() or not slot.goes_before(i, at) }
+  claim slot.count_ahead(at, size) <= size - Int(at < size)
+  claim if is_front {
+    slot.count_ahead(at, size) == count_covered(slot.line[..size])
+  }
+
+  if size > 0 { counts_ahead(slot, at, size - 1) }
 }
 
 // ## Going on and off duty
@@ -259,7 +302,8 @@ pub fn Slot.leave(edit self, volunteer_id: Str) {
   claim @is_left_by(volunteer_id, old self)
   claim count_covered(@line) >= count_covered(old @line) - 1
 
-  if @depends_on(volunteer_id) is some(at) { @reopen(at) }
+  // The slot loses a place, so unlike a withdrawal, this doesn't move the request up to keep it.
+  if @depends_on(volunteer_id) is some(at) { @line[at].reopen() }
   @crew.swap_remove(volunteer_id)
 }
 
@@ -268,6 +312,6 @@ pub fn Slot.leave(edit self, volunteer_id: Str) {
 pub fn Slot.depends_on(self, volunteer_id: Str) -> Int? {
   if @find_volunteer(volunteer_id) is some(at) { return at }
   if not @crew.has(volunteer_id) or count_covered(@line) < @places() { return none }
-  if @line.find_last_where(it => it.is_covered() and it.round is :second) is some(at) { return at }
-  @line.find_last_where(it => it.is_covered())
+  covered = List.filled_by(@line.size, at => at).filter(at => @line[at].is_covered())
+  covered.max_by(at => @turn(at))
 }

@@ -119,6 +119,25 @@ test "a first break gets the last place, though a second one was asked for befor
   expect written(slot) == "fay:standby gus:open"
 }
 
+test "a reopened request only gives way if it's a second break and a first one is on standby" {
+  round = each(Round.first, Round.second)
+  var slot = slot_with(["val", "wes", "zoe"])
+  ask(edit slot, "fay")
+  ask(edit slot, "gus", round: round)
+  claim_for(edit slot, 1, "val")
+  slot.leave("zoe")
+  slot.reopen(1)
+  expect written(slot)
+    == if round is :first { "fay:standby gus:open" } else { "fay:open gus:standby" }
+
+  // Asking afresh puts him at the back again.
+  slot.remove(1)
+  slot.join("zoe")
+  ask(edit slot, "gus")
+  slot.leave("zoe")
+  expect written(slot) == "fay:open gus:standby"
+}
+
 // ## One slot's day, generated
 
 type Position = Int where 0 <= it < 4
