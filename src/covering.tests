@@ -115,6 +115,22 @@ test "a disabled volunteer comes off duty, and a disabled farmer holds nobody up
   })
 }
 
+test "someone who stops being a farmer during her break loses it with her volunteer"
+    with scenarios {
+  play(() => {
+    Market { meg, fay, gus, val, wes, .. } = open_market()
+    hers = fay.asks(0)
+    val.covers(hers)
+    wes.covers(gus.asks(0))
+    wait(65m)
+    meg.makes(fay, each(:off_roster, :volunteer))
+    expect meg.lines() == ["0 Fay Val", "0 Gus Wes"]
+    val.takes_off(val, hers)
+    expect meg.lines() == ["0 Gus Wes"]
+    _ = gus.asks(3)
+  })
+}
+
 test "only a manager writes for another volunteer, and a farmer can't be one" with scenarios {
   play(() => {
     Market { meg, fay, gus, val, wes, .. } = open_market()

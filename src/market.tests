@@ -1,5 +1,5 @@
 // The market that most scenes begin with.
-import calls { Seen }
+import calls { Edit, Seen }
 import server/scenarios { TestClient }
 import ./account { joined, signed_in }
 import ./days { add_day }
@@ -7,6 +7,7 @@ import ./model/person { Kind }
 import ./model/request { Need }
 import ./model/sheet { Shift, Spot }
 import ./people { id_of }
+import ./profile { Profile }
 import ./sheets { SheetView, Terms }
 import ./covering
 import ./breaks
@@ -45,6 +46,11 @@ pub fn Member.lets_in(self, name: Str, kind: Kind) -> Member {
   id = id_of(client)
   @client.send(Server.people.let_in(id, kind))
   Member { client, id, sheet_id: @sheet_id }
+}
+
+pub fn Member.makes(self, other: Member, kind: Kind) {
+  profile = other.client.send(Server.account.me()).profile
+  _ = @client.send(Server.people.update(other.id, Edit.of(profile, Profile { ..profile, kind })))
 }
 
 pub fn Member.reads(self) -> SheetView { @client.send(Server.sheets.one(@sheet_id)) }

@@ -1,5 +1,4 @@
 // Drawn market days, on which the real server has to agree with plain_market.tests.
-import calls { Edit, Seen }
 import sim
 import tasks
 import server/scenarios { wait }
@@ -12,7 +11,6 @@ import ./model/person { Kind }
 import ./model/sheet { Spot }
 import ./people { id_of }
 import ./plain_market { PlainMarket, Step, Who, Wish, slot_count }
-import ./profile { Profile }
 import ./sheets { Terms }
 
 data RealMarket { meg: Member, members: List<Member> }
@@ -50,11 +48,7 @@ fn RealMarket.send(self, step: Step) {
       @member(who).client.send(Server.covering.end_shift(@meg.sheet_id, @member(who).id))
     :set_cleared(who, is_cleared) =>
       @meg.client.send(Server.people.set_cleared(@member(who).id, is_cleared))
-    :set_kind(who, kind) => {
-      me = @member(who).client.send(Server.account.me())
-      change = Edit.of(me.profile, Profile { ..me.profile, kind })
-      _ = @meg.client.send(Server.people.update(me.id, change))
-    }
+    :set_kind(who, kind) => @meg.makes(@member(who), kind)
   }
 }
 
