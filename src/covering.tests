@@ -115,17 +115,38 @@ test "a disabled volunteer comes off duty, and a disabled farmer holds nobody up
   })
 }
 
+type Parting =
+  | withdrawal
+  | no_show
+  | shorter_shift
+  | gone_home
+  | needed_at_tent
+  | uncleared
+  | struck_off
+
 test "someone who stops being a farmer during her break loses it with her volunteer"
     with scenarios {
   play(() => {
-    Market { meg, fay, gus, val, wes, .. } = open_market()
-    hers = fay.asks(0)
-    val.covers(hers)
+    Market { meg, fay, gus, val, wes, zoe } = open_market()
     wes.covers(gus.asks(0))
+    hers = fay.asks(0, :sell)
+    val.covers(hers)
     wait(65m)
     meg.makes(fay, each(:off_roster, :volunteer))
-    expect meg.lines() == ["0 Fay Val", "0 Gus Wes"]
-    val.takes_off(val, hers)
+    expect meg.lines() == ["0 Gus Wes", "0 Fay Val"]
+    match Parting.all[each(0..Parting.all.size)] {
+      :withdrawal => val.takes_off(val, hers)
+      :no_show => {
+        wait(20m)
+        meg.takes_off(val, hers)
+      }
+      :shorter_shift => val.works(1, 6)
+      :gone_home => val.client.send(Server.covering.end_shift(val.sheet_id, val.id))
+      :needed_at_tent => zoe.works(1, 6)
+      :uncleared => meg.client.send(Server.people.set_cleared(val.id, false))
+      :struck_off => meg.makes(val, :off_roster)
+    }
+
     expect meg.lines() == ["0 Gus Wes"]
     _ = gus.asks(3)
   })

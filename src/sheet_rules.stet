@@ -16,6 +16,13 @@ fn slot_fits_roster(db: State, slot: Slot) -> Bool {
     and sellers.all(id => db.people.get(id)?.is_cleared == true)
 }
 
+// Until a sheet closes, every uncovered request on it is a farmer's.
+pub fn only_farmers_wait(db: State, sheet: Sheet, now: Moment) -> Bool {
+  now >= sheet.closes_at() or sheet.slots.all(slot => {
+    slot.line.all(it => it.volunteer_id is not none or db.people.get(it.farmer_id)?.kind == :farmer)
+  })
+}
+
 // Tests each slot of a sheet that has been edited, as it was and as it is.
 pub fn all_edits(was: Sheet?, sheet: Sheet?, rule: fn(Slot, Slot) -> Bool) -> Bool {
   old_sheet = was else return true

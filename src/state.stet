@@ -7,7 +7,7 @@ import ./model/note { Note }
 import ./model/person { Person }
 import ./model/sheet { Sheet }
 import ./roles { Role }
-import ./sheet_rules { all_edits }
+import ./sheet_rules { all_edits, only_farmers_wait }
 
 pub data SheetIndexes { closing: store.Index<Moment> }
 
@@ -128,5 +128,19 @@ pub State is saved_state.Stored {
     })
 
     tx.guard_rule("only volunteers cover, and only cleared ones sell", sheets_fit and people_fit)
+
+    // So can this. An earlier release may have saved a sheet that breaks it, which has to stay
+    // usable.
+    sheets_have_farmers = sheets.all_changes(before.sheets, (_, was, sheet) => {
+      sheet is not some(edited)
+        or only_farmers_wait(after, edited, tx.now)
+        or (was is some(old_sheet) and not only_farmers_wait(before, old_sheet, tx.now))
+    })
+
+    people_are_farmers = people.all_old_rows(before.people, _ => {
+      after.sheets_after(tx.now).all(((_, sheet)) => only_farmers_wait(after, sheet, tx.now))
+    })
+
+    tx.guard_rule("only farmers wait for cover", sheets_have_farmers and people_are_farmers)
   }
 }

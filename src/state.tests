@@ -42,6 +42,7 @@ fn market() -> State {
     db.people.put(id, Person { name: "Someone", kind: :volunteer, is_cleared: id == "val" })
   }
 
+  for id in ["fay", "gus", "hal"] { db.people.put(id, Person { name: "Someone", kind: :farmer }) }
   sheet.ask(spot(0, "fay"), :sell, early)
   sheet.cover(spot(0, "fay"), cleared("val"), early)
   sheet.ask(spot(1, "gus"), :sell, early)
@@ -114,6 +115,23 @@ test "only volunteers cover, and only cleared ones sell" {
   expect broken_rule(market(), "meg", db => db.people.put("val", uncleared)) == rule
   gone = Person { name: "Wes", kind: :off_roster }
   expect broken_rule(market(), "meg", db => db.people.put("wes", gone)) == rule
+}
+
+test "only farmers wait for cover" {
+  rule = "only farmers wait for cover"
+  expect broken_by("val", it => it.ask(spot(2, "val"), :watch, early)) == rule
+  gone = Person { name: "Someone", kind: :off_roster }
+  expect broken_rule(market(), "meg", db => db.people.put("gus", gone)) == rule
+  expect broken_rule(market(), "meg", db => db.people.put("fay", gone)) is none
+
+  // A sheet that already breaks the rule can still be written on.
+  var before = market()
+  before.people.put("gus", gone)
+  asking = broken_rule(before, "hal", db => {
+    _ = db.sheets.update("sat", sheet => sheet.ask(spot(2, "hal"), :watch, early))
+  })
+
+  expect asking is none
 }
 
 test "only a farmer writes her note" {
