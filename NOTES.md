@@ -7,7 +7,6 @@ The brief doesn't settle these. Each says what the app does until the owner deci
 - **What happens to second breaks when a first one reopens, or a late farmer asks for hers?** Those that are covered stay covered. No other can be asked for, moved or claimed until every first break is covered again.
 - **May a volunteer leave when that would empty the tent?** Yes, since people fall ill whatever a sheet says. The covered break that's last in that slot's line reopens, which frees its volunteer for the tent.
 - **Can a withdrawal put a request on standby?** Only a second break, when a first one is on standby in its slot. That one gets the place, since otherwise neither could be claimed.
-- **What if someone stops being a farmer during her break, and her volunteer then comes off it?** The request stays on the sheet, uncovered. If it's her first, it holds up second breaks until it's covered or canceled.
 - **Who counts as a solo seller?** Every farmer whom a manager has let in.
 - **Is there a third break?** No. A farmer gets two at most on one sheet.
 
@@ -31,6 +30,7 @@ The brief doesn't settle these. Each says what the app does until the owner deci
 9. A farmer's note is seen only by her and by whoever is covering her stall.
 10. Nothing is asked for or claimed in a slot that has ended.
 11. A farmer who has asked has exactly one first break on a sheet, and two breaks at most.
+12. Until a sheet closes, every uncovered request on it is a farmer's.
 
 ## Other rules that a user would notice
 - A market day has slots of 10, 15, 20 or 30 minutes, and minutes left over at closing aren't offered. Its times are in the time zone of the device that added it.
@@ -45,7 +45,7 @@ The brief doesn't settle these. Each says what the app does until the owner deci
 - The name of a volunteer who has come off a request stays on that request, crossed out, so the farmer knows who could have read her note.
 - A farmer has one note for each market day. A volunteer can read it from when they claim her break until it ends or they come off it.
 - A change of shift leaves the slots that have ended as they were.
-- A volunteer who loses their clearance comes off their selling breaks that haven't ended. Someone who stops being a volunteer comes off duty, and someone who stops being a farmer loses the breaks that she hasn't had. Disabling an account does the same. None of that touches a sheet that has closed.
+- A volunteer who loses their clearance comes off their selling breaks that haven't ended. Someone who stops being a volunteer comes off duty, and someone who stops being a farmer loses her breaks, apart from one that has begun, which she keeps for as long as it's covered. Disabling an account does the same. None of that touches a sheet that has closed.
 - A volunteer has one shift on a sheet, with no gaps in what's still to come.
 - The first screen shows the sheet that's open or is next, or else the last one. A slot that nobody asked for drops off the sheet once it has ended.
 - Nobody is mailed or texted about a break. An open screen follows the sheet as it changes.

@@ -4,6 +4,7 @@ import server/backend { Now, User }
 import ./access
 import ./model/request { Request, Volunteer }
 import ./model/sheet { Shift, Spot }
+import ./people
 import ./sheets { Terms }
 import ./state { State }
 
@@ -15,8 +16,11 @@ export mutation set_shift(
   volunteer_id: Text,
   shift: Shift,
 ) {
+  claim db.adds_to_no_sheet(old db)
+
   access.check_writes_as(db, user, volunteer_id, :volunteer)
   access.write_on(edit db, user, sheet_id, sheet => sheet.set_shift(volunteer_id, shift, now))
+  people.cancel_for_former_farmers(edit db, now, sheet_id)
 }
 
 export mutation end_shift(
@@ -26,8 +30,11 @@ export mutation end_shift(
   sheet_id: Text,
   volunteer_id: Text,
 ) {
+  claim db.adds_to_no_sheet(old db)
+
   access.check_writes_as(db, user, volunteer_id, :volunteer)
   access.write_on(edit db, user, sheet_id, sheet => sheet.end_shift(volunteer_id, now))
+  people.cancel_for_former_farmers(edit db, now, sheet_id)
 }
 
 // Changes take effect one at a time, so of two claims, the later finds the request covered.
@@ -65,12 +72,15 @@ export mutation withdraw(
   spot: Spot,
   volunteer_id: Text,
 ) {
+  claim db.adds_to_no_sheet(old db)
   claim db.sheets.differs_only_at(old db.sheets, sheet_id)
   claim if succeeds {
     (old db).sheets.row(sheet_id) is some(before)
       and before.request(spot)?.volunteer_id == volunteer_id
       and db.sheets.row(sheet_id) is some(saved)
-      and saved.edits_only(spot, before, (was, request) => request.is_reopened(was))
+      and (saved.edits_only(spot, before, (was, request) => request.is_reopened(was))
+        or (old db).people.row(spot.farmer_id)?.kind != :farmer
+        or (old db).has_former_farmer_waiting(before))
   }
 
   if access.sheet(db, user, sheet_id).slots.get(spot.slot) is some(slot)
@@ -79,4 +89,5 @@ export mutation withdraw(
   }
 
   access.write_on(edit db, user, sheet_id, sheet => sheet.withdraw(spot, volunteer_id))
+  people.cancel_for_former_farmers(edit db, now, sheet_id)
 }

@@ -148,6 +148,7 @@ fn save_person(edit db: State, now: Moment, id: Str, person: Person) {
     invariant db.adds_to_no_sheet(old db)
 
     _ = db.sheets.update(sheet_id, sheet => take_off_sheet(edit sheet, now, id, person))
+    cancel_for_former_farmers(edit db, now, sheet_id)
   }
 }
 
@@ -157,4 +158,27 @@ fn take_off_sheet(edit sheet: Sheet, now: Moment, id: Str, person: Person) {
   if person.kind is not :farmer { sheet.cancel_all(id, now) }
   if person.kind is not :volunteer { sheet.end_shift(id, now) }
   if not person.handles_money() { sheet.reopen_selling(id, now) }
+}
+
+// Someone who is no longer a farmer keeps a break that has begun, but only while it's covered. So
+// this follows each change that can take a volunteer off one.
+pub fn cancel_for_former_farmers(edit db: State, now: Moment, sheet_id: Str) {
+  claim db.sheets.differs_only_at(old db.sheets, sheet_id)
+  claim (old db).sheets.row(sheet_id) is some(was)
+    and db.sheets.row(sheet_id) is some(saved)
+    and saved.adds_nothing(was)
+    and (identical(saved, was) or (old db).has_former_farmer_waiting(was))
+
+  var sheet = db.sheets.get(sheet_id) else panic("the sheet has just been changed")
+  if now >= sheet.closes_at() { return }
+  spec before = sheet
+  for request in sheet.slots.flat_map(slot => slot.line) {
+    invariant sheet.adds_nothing(before)
+    invariant identical(sheet, before) or db.has_former_farmer_waiting(before)
+
+    if request.is_covered() or db.people.get(request.farmer_id)?.kind == :farmer { continue }
+    sheet.cancel_all(request.farmer_id, now)
+  }
+
+  db.sheets.put(sheet_id, sheet)
 }

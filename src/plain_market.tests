@@ -37,7 +37,7 @@ pub data PlainMarket {
 
 // Returns false, and changes nothing, if the step is refused.
 pub fn PlainMarket.take_step(edit self, step: Step) -> Bool {
-  match step {
+  is_allowed = match step {
     :ask(wish) => @ask(wish)
     :change(wish, slot, need) => @change(wish, Wish { ..wish, slot, need })
     :cancel(wish) => @kind_of(wish.farmer) != :off_roster and @cancel(wish)
@@ -48,6 +48,12 @@ pub fn PlainMarket.take_step(edit self, step: Step) -> Bool {
     :set_cleared(who, is_cleared) => @set_cleared(who, is_cleared)
     :set_kind(who, kind) => @set_kind(who, kind)
   }
+
+  if @under_way < slot_count {
+    for hers in @breaks.filter(it => @kind_of(it.wish.farmer) != :farmer) { _ = @cancel(hers.wish) }
+  }
+
+  is_allowed
 }
 
 fn PlainMarket.kind_of(self, who: Who) -> Kind { @kinds[Int(who)] }
@@ -187,10 +193,6 @@ fn PlainMarket.reopen_uncleared(edit self) {
 
 fn PlainMarket.set_kind(edit self, who: Who, kind: Kind) -> Bool {
   if kind != :volunteer { _ = (@work(who, 0, 0), @set_cleared(who, false)) }
-  if kind != :farmer and @under_way < slot_count {
-    for hers in @breaks.filter(it => it.wish.farmer == who) { _ = @cancel(hers.wish) }
-  }
-
   @kinds[Int(who)] = kind
   true
 }

@@ -61,10 +61,10 @@ pub proof fn adding_nothing_keeps_rules(was: Sheet, sheet: Sheet) {
   }
 }
 
-pub fn is_own_writing(was: Slot, slot: Slot, user_id: Str) -> Bool {
+pub fn is_own_writing(db: State, was: Slot, slot: Slot, user_id: Str) -> Bool {
   has_left = was.crew.has(user_id) and not slot.crew.has(user_id)
   was.crew.filter(id => id != user_id) == slot.crew.filter(id => id != user_id)
-    and asked_by_others(was, user_id) == asked_by_others(slot, user_id)
+    and asked_by_others(db, was, user_id) == asked_by_others(db, slot, user_id)
     and slot.line.all(request => {
       holder = request_of(was, request.farmer_id)?.volunteer_id
       if request.volunteer_id == holder { return true }
@@ -73,8 +73,10 @@ pub fn is_own_writing(was: Slot, slot: Slot, user_id: Str) -> Bool {
     })
 }
 
-fn asked_by_others(slot: Slot, user_id: Str) -> List<Request> {
+// This leaves out a former farmer's request, which goes when its volunteer comes off it.
+fn asked_by_others(db: State, slot: Slot, user_id: Str) -> List<Request> {
   slot.line
     .filter(request => request.farmer_id != user_id)
+    .filter(request => db.people.get(request.farmer_id)?.kind == :farmer)
     .map(request => Request { ..request, volunteer_id: none, crossed_out: [] })
 }

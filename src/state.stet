@@ -49,6 +49,14 @@ pub spec fn State.adds_to_no_sheet(self, before: State) -> Bool {
   }
 }
 
+pub spec fn State.has_former_farmer_waiting(self, sheet: Sheet) -> Bool {
+  any slot in sheet.slots {
+    any request in slot.line {
+      request.volunteer_id is none and @people.row(request.farmer_id)?.kind != :farmer
+    }
+  }
+}
+
 pub const database = saved_state.Database<State>.new()
 
 // Users sign in with an email address that they've shown is theirs. Their session is in a cookie.
@@ -98,7 +106,7 @@ pub State is saved_state.Stored {
     is_own_writing = sheets.all_changes(before.sheets, (_, was, sheet) => {
       was is not none
         and sheet is not none
-        and all_edits(was, sheet, (a, b) => sheet_rules.is_own_writing(a, b, tx.user_id))
+        and all_edits(was, sheet, (a, b) => sheet_rules.is_own_writing(after, a, b, tx.user_id))
     })
 
     tx.guard_rule("only a manager writes for someone else", is_manager or is_own_writing)
