@@ -1,7 +1,11 @@
+import calls { Seen }
 import test_tabs { BrowserTab, css }
 import server/scenarios { TestClient, anonymous, becomes_true, checkpoint }
 import ./account { joined, mailed_code, signed_in }
+import ./covering
 import ./main { play }
+import ./market { Market, open_market }
+import ./model/sheet { Shift }
 import ./people
 import ./reset
 
@@ -122,5 +126,25 @@ test "a manager invites someone, makes them a manager, and disables them"
     office.click("Disable")
     expect ann.send(Server.people.list()) fails e and e.kind is :signed_out
     expect column(office, "kind") == ["Not on the roster", "Not on the roster"]
+  })
+}
+
+test "adding someone at an address that's already invited doesn't replace that person"
+    with scenarios, test_tabs {
+  play(() => {
+    Market { meg, fay, .. } = open_market()
+    ann = Profile { name: "Ann", kind: :volunteer, is_cleared: true }
+    meg.client.send(Server.people.invite(ann, "ann@example.com"))
+    id = meg.reads().volunteers[0].id
+    meg.client.send(Server.covering.set_shift(meg.sheet_id, id, Shift { from: 0, until: 6 }))
+    meg.client.send(Server.covering.cover(Seen.of(fay.asks(0, :sell)), id))
+
+    office = meg.client.open_tab("/people")
+    office.click("Add someone")
+    office.type("Name", each("Ann", "Bob"))
+    office.type("Email, if they have one", "Ann@example.com")
+    office.click("Add")
+    expect meg.lines() == ["0 Fay Ann"]
+    expect office.has_text(css("dialog"), "Ann has already been invited at that address.")
   })
 }
