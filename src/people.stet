@@ -85,6 +85,8 @@ export mutation update(
 
 // This is for someone who has no email. A manager writes on the sheet for them.
 export mutation add_on_paper(_: Staff, edit db: State, edit tx: Tx, profile: Profile) -> Text {
+  claim db.only_adds_people(old db)
+
   id = tx.new_id()
   db.people.insert(id, profile.to_person())
   id
@@ -102,6 +104,8 @@ data Invitation { profile: Profile, email: Text }
 
 Invitation is backend.Change {
   fn save(self, staff: Staff, edit db: State, edit tx: Tx) {
+    claim db.only_adds_people(old db)
+
     member = password_reset.invite(edit tx, @email, members.as_staff(staff), database)
     save_person(edit db, tx.now, member.id, @profile.to_person())
   }

@@ -49,6 +49,13 @@ pub spec fn State.adds_to_no_sheet(self, before: State) -> Bool {
   }
 }
 
+// Whoever was listed is as they were, and so is every sheet.
+pub spec fn State.only_adds_people(self, before: State) -> Bool {
+  identical(@sheets, before.sheets) and every id: Text {
+    before.people.row(id) is none or @people.row(id) == before.people.row(id)
+  }
+}
+
 pub spec fn State.has_former_farmer_waiting(self, sheet: Sheet) -> Bool {
   any slot in sheet.slots {
     any request in slot.line {
