@@ -50,4 +50,5 @@ The brief doesn't settle these. Each says what the app does until the owner deci
 - The first screen shows the sheet that's open or is next, or else the last one. A slot that nobody asked for drops off the sheet once it has ended.
 - Nobody is mailed or texted about a break. An open screen follows the sheet as it changes.
 - Someone whom a manager adds with no email is on paper only. They can't sign in, so they have no note.
+- An address belongs to one person. Adding someone at one that's already invited is refused, and the invited person's menu sends a new link.
 - The sample market is on the coming Saturday. Removing its day removes its made-up people too.

@@ -92,7 +92,9 @@ export mutation add_on_paper(_: Staff, edit db: State, edit tx: Tx, profile: Pro
   id
 }
 
-// Adds a member, and mails them a link. Until they've used it, inviting them again sends a new one.
+// Adds a member, and mails them a link. Until they've used it, inviting them again with the same
+// profile sends a new one.
+//
 // Checking the mail settings needs a port, which a transaction can't use. So this returns `After`,
 // and Invitation's `save` is the transaction.
 export mutation invite(_: Staff, profile: Profile, email: Text) -> After<Invitation, ()> {
@@ -102,12 +104,18 @@ export mutation invite(_: Staff, profile: Profile, email: Text) -> After<Invitat
 
 data Invitation { profile: Profile, email: Text }
 
+const already_invited = "has already been invited at that address. Their menu can send a new link."
+
 Invitation is backend.Change {
   fn save(self, staff: Staff, edit db: State, edit tx: Tx) {
     claim db.only_adds_people(old db)
 
     member = password_reset.invite(edit tx, @email, members.as_staff(staff), database)
-    save_person(edit db, tx.now, member.id, @profile.to_person())
+    match db.people.get(member.id) {
+      none => db.people.insert(member.id, @profile.to_person())
+      some(listed) if Profile(listed) == @profile => {}
+      some(listed) => fail calls.invalid("{listed.name} {already_invited}", field: "email")
+    }
   }
 }
 

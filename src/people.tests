@@ -1,6 +1,6 @@
 import calls { Seen }
 import test_tabs { BrowserTab, css }
-import server/scenarios { TestClient, anonymous, becomes_true, checkpoint }
+import server/scenarios { TestClient, anonymous, becomes_true, checkpoint, wait }
 import ./account { joined, mailed_code, signed_in }
 import ./covering
 import ./main { play }
@@ -146,5 +146,19 @@ test "adding someone at an address that's already invited doesn't replace that p
     office.click("Add")
     expect meg.lines() == ["0 Fay Ann"]
     expect office.has_text(css("dialog"), "Ann has already been invited at that address.")
+  })
+}
+
+test "a manager sends a new link to someone whose invitation has expired"
+    with scenarios, test_tabs {
+  play(() => {
+    (meg, ann) = (signed_in("meg"), Profile { name: "Ann", kind: :volunteer, is_cleared: true })
+    meg.send(Server.people.invite(ann, "ann@example.com"))
+    wait(24h * 8)
+    (office, since) = (meg.open_tab("/people"), checkpoint())
+    office.click("More for Ann")
+    office.click("Send a new link")
+    anonymous().send(Server.reset.set_password(mailed_code("ann", since), "a-password"))
+    expect signed_in("ann").send(Server.account.me()).profile == ann
   })
 }

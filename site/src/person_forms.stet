@@ -42,9 +42,17 @@ view AccountItems(id: Text, profile: Profile, account: Account) {
   } else {
     <MenuItem on.click={disable(id, profile.name)}>"Disable account"</MenuItem>
   }
+  if account.is_invited and not account.is_disabled {
+    <MenuItem on.click={await invite(profile, account.email)}>"Send a new link"</MenuItem>
+  }
   if account.is_invited {
     <MenuItem on.click={await Server.people.withdraw(id)}>"Take back the invitation"</MenuItem>
   }
+}
+
+fn invite(profile: Profile, address: Text) {
+  await Server.people.invite(profile, address)
+  toasts.show("An invitation is on its way to {address}.", kind: :success)
 }
 
 action promote(id: Text, name: Text) {
@@ -75,8 +83,7 @@ pub view NewPersonDialog(on.close) {
 
   fn add(profile: Profile, email: Text?) {
     if email is some(address) {
-      await Server.people.invite(profile, address)
-      toasts.show("An invitation is on its way to {address}.", kind: :success)
+      await invite(profile, address)
     } else {
       _ = await Server.people.add_on_paper(profile)
     }
