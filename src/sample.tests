@@ -20,6 +20,18 @@ test "the sample loads once, for the coming Saturday, and its people go with it"
   })
 }
 
+test "the coming Saturday goes by the manager's own calendar" with scenarios {
+  play(() => {
+    // It's 8 pm on Friday in Chicago, or 10 am on Saturday in Auckland.
+    (zone_name, since_friday_began_in_utc, saturday) =
+      each(("America/Chicago", 26h, "2027-03-06"), ("Pacific/Auckland", 21h, "2027-03-13"))
+    wait(24h * 4 - 9h + since_friday_began_in_utc)
+    meg = signed_in("meg")
+    id = meg.send(Server.sample.load(zone_name))
+    expect "{meg.send(Server.sheets.one(id)).day.date}" == saturday
+  })
+}
+
 test "covering the sample's open requests opens second breaks" with scenarios, test_tabs {
   play(() => {
     tab = signed_in("meg").open_tab("/")
