@@ -4,7 +4,7 @@ import time { Date, TimeOfDay }
 import server/backend { Now, Staff }
 import server/private_rows { Private }
 import ./days
-import ./model/hours { Hours }
+import ./model/hours { Hours, load_zone }
 import ./model/note { Note, NoteText }
 import ./model/person { Person }
 import ./model/request { Need, Volunteer }
@@ -57,7 +57,8 @@ export mutation load(_: Staff, edit db: State, now: Now, zone_name: Text) -> Tex
     db.notes.put((sheet_id, id), Private(id, Note { text: seller.note_text() }))
   }
 
-  var sheet = Sheet("Mill Street Sample Market", saturday_hours(time.date(now), zone_name))
+  today = load_zone(zone_name).to_local(now).date
+  var sheet = Sheet("Mill Street Sample Market", saturday_hours(today, zone_name))
   fill_in(edit sheet) catch _ { panic("the sample follows the rules") }
   days.insert(edit db, sheet_id, sheet, now)
   sheet_id

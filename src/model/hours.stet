@@ -50,9 +50,12 @@ pub fn Hours.periods(self) -> List<Period> {
 
 const clocks_change = "The clocks change during those hours. Make a sheet for each side of that."
 
+pub fn load_zone(name: Str) -> zone.Zone {
+  tzdata.load(name) else fail calls.invalid("Your time zone isn't known.")
+}
+
 fn Hours.moment_of(self, clock: TimeOfDay) -> Moment {
-  market_zone = tzdata.load(@zone_name) else fail calls.invalid("Your time zone isn't known.")
-  :unique(moment) = market_zone.to_moment(zone.LocalTime { date: @date, time: clock })
+  :unique(moment) = load_zone(@zone_name).to_moment(zone.LocalTime { date: @date, time: clock })
     else fail calls.invalid(clocks_change)
   moment
 }
