@@ -251,3 +251,17 @@ test "the last volunteer at the tent is warned before going home" with scenarios
       and tab.is_visible("At the tent: Wes")
   })
 }
+
+test "a shift form that was left open doesn't put a volunteer back on duty"
+    with scenarios, test_tabs {
+  play(() => {
+    Market { meg, val, .. } = open_market()
+    office = meg.client.open_tab("/")
+    office.click("Set Val's shift")
+    val.works(0, 2)
+    wait(20s)
+    office.type("From", "10:20 am")
+    office.click("Save the shift")
+    expect val.reads().volunteers[0].shift == Shift { from: 1, until: 2 }
+  })
+}
