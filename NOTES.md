@@ -47,6 +47,7 @@ The brief doesn't settle these. Each says what the app does until the owner deci
 - A change of shift leaves the slots that have ended as they were.
 - A volunteer who loses their clearance comes off their selling breaks that haven't ended. Someone who stops being a volunteer comes off duty, and someone who stops being a farmer loses her breaks, apart from one that has begun, which she keeps for as long as it's covered. Disabling an account does the same. None of that touches a sheet that has closed.
 - A volunteer has one shift on a sheet, with no gaps in what's still to come.
+- If someone else changes a shift, a break, a note or a person while its form is being filled in, the save is stopped and says so.
 - The first screen shows the sheet that's open or is next, or else the last one. A slot that nobody asked for drops off the sheet once it has ended.
 - Nobody is mailed or texted about a break. An open screen follows the sheet as it changes.
 - Someone whom a manager adds with no email is on paper only. They can't sign in, so they have no note.

@@ -10,6 +10,9 @@
 /* A dialog would otherwise take its alignment from the table cell or empty state that draws it. */
 dialog { text-align: start }
 
+/* A list keeps its small print to one line, which would cut off a field's message. */
+.list dialog small { white-space: normal }
+
 .empty { gap: 0.75rem }
 .list > li > .row { flex-wrap: wrap; max-width: 100% }
 .pair { display: grid; grid-template-columns: 1fr 1fr; gap: 0.75rem }

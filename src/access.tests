@@ -85,10 +85,10 @@ fn set_up_users(name: Str) -> Customer {
   [farmer, volunteer, at_tent] =
     members.map(member => Member { ..member, sheet_id }) else panic("three were let in")
 
-  at_tent.works(0, 3)
-  volunteer.works(0, 3)
+  all_day = Shift { from: 0, until: 3 }
+  for member in [at_tent, volunteer] { member.sets_shift(member.id, none, all_day) }
   volunteer.client.send(Server.covering.end_shift(sheet_id, volunteer.id))
-  volunteer.works(0, 2)
+  volunteer.sets_shift(volunteer.id, none, Shift { from: 0, until: 2 })
   _ = farmer.client.send(Server.notes.save(sheet_id, Edit.of("", "The cash box of {name}")))
   terms = farmer.asks(0)
   farmer.changes(terms, 0, :watch)
@@ -96,7 +96,7 @@ fn set_up_users(name: Str) -> Customer {
   volunteer.takes_off(volunteer, terms)
 
   // The manager who leaves is covering a stall, and so could read its note.
-  manager.send(Server.covering.set_shift(sheet_id, leaver_id, Shift { from: 0, until: 3 }))
+  Member { ..meg, sheet_id }.sets_shift(leaver_id, none, all_day)
   manager.send(Server.covering.cover(Seen.of(terms), leaver_id))
   expect leaver.send(Server.notes.read(sheet_id, farmer.id)) is not none
 

@@ -1,7 +1,8 @@
 // What volunteers write on a sheet, or a manager writes for them.
-import calls { Seen }
+import calls { Edit, Seen }
 import server/backend { Now, User }
 import ./access
+import ./model/refusal { Refusal }
 import ./model/request { Request, Volunteer }
 import ./model/sheet { Shift, Spot }
 import ./people
@@ -14,13 +15,16 @@ export mutation set_shift(
   now: Now,
   sheet_id: Text,
   volunteer_id: Text,
-  shift: Shift,
-) {
+  change: Edit<Shift?>,
+) -> Shift? {
   claim db.adds_to_no_sheet(old db)
 
   access.check_writes_as(db, user, volunteer_id, :volunteer)
+  saved = access.sheet(db, user, sheet_id).latest_shift(volunteer_id)
+  shift = change.over(saved) else fail calls.invalid(Refusal.empty_shift.message)
   access.write_on(edit db, user, sheet_id, sheet => sheet.set_shift(volunteer_id, shift, now))
   people.cancel_for_former_farmers(edit db, now, sheet_id)
+  access.sheet(db, user, sheet_id).latest_shift(volunteer_id)
 }
 
 export mutation end_shift(

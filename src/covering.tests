@@ -156,8 +156,13 @@ test "only a manager writes for another volunteer, and a farmer can't be one" wi
   play(() => {
     Market { meg, fay, gus, val, wes, .. } = open_market()
     hers = fay.asks(0)
+    (all_day, early) = (Shift { from: 0, until: 6 }, Shift { from: 0, until: 1 })
+    for other in [fay, wes] {
+      expect other.sets_shift(val.id, all_day, early) fails e and e.kind is :forbidden
+    }
+
+    meg.sets_shift(val.id, all_day, early)
     writes = [
-      Server.covering.set_shift(val.sheet_id, val.id, Shift { from: 0, until: 1 }),
       Server.covering.cover(Seen.of(hers), val.id),
       Server.covering.withdraw(val.sheet_id, hers.spot, val.id),
       Server.covering.end_shift(val.sheet_id, val.id),
@@ -263,5 +268,19 @@ test "a shift form that was left open doesn't put a volunteer back on duty"
     office.type("From", "10:20 am")
     office.click("Save the shift")
     expect val.reads().volunteers[0].shift == Shift { from: 1, until: 2 }
+  })
+}
+
+test "a volunteer who isn't on duty is offered the rest of the day" with scenarios, test_tabs {
+  play(() => {
+    Market { meg, .. } = open_market()
+    ned = meg.lets_in("Ned", :volunteer)
+    worked_earlier = each(false, true)
+    if worked_earlier { ned.works(0, 1) }
+    wait(105m)
+    tab = ned.client.open_tab("/")
+    tab.click(if worked_earlier { "Change your shift" } else { "Go on duty" })
+    tab.click("Save the shift")
+    expect tab.is_visible("10:40 am–12:00 pm") and tab.count(css("dialog")) == 0
   })
 }

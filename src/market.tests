@@ -56,7 +56,12 @@ pub fn Member.makes(self, other: Member, kind: Kind) {
 pub fn Member.reads(self) -> SheetView { @client.send(Server.sheets.one(@sheet_id)) }
 
 pub fn Member.works(self, from: Int, until: Int) {
-  @client.send(Server.covering.set_shift(@sheet_id, @id, Shift { from, until }))
+  was = @reads().volunteers.first_where(it => it.id == @id)?.shift
+  @sets_shift(@id, was, Shift { from, until })
+}
+
+pub fn Member.sets_shift(self, volunteer_id: Str, was: Shift?, shift: Shift) {
+  _ = @client.send(Server.covering.set_shift(@sheet_id, volunteer_id, Edit.of(was, some(shift))))
 }
 
 pub fn Member.asks(self, slot: Int, need: Need = :watch) -> Terms {

@@ -136,7 +136,7 @@ test "adding someone at an address that's already invited doesn't replace that p
     ann = Profile { name: "Ann", kind: :volunteer, is_cleared: true }
     meg.client.send(Server.people.invite(ann, "ann@example.com"))
     id = meg.reads().volunteers[0].id
-    meg.client.send(Server.covering.set_shift(meg.sheet_id, id, Shift { from: 0, until: 6 }))
+    meg.sets_shift(id, none, Shift { from: 0, until: 6 })
     meg.client.send(Server.covering.cover(Seen.of(fay.asks(0, :sell)), id))
 
     office = meg.client.open_tab("/people")

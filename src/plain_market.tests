@@ -3,6 +3,7 @@
 import sim
 import ./model/person { Kind }
 import ./model/request { Need }
+import ./model/sheet { Shift }
 
 pub const slot_count = 4
 
@@ -17,7 +18,7 @@ pub type Step =
   | cancel(Wish)
   | cover(Wish, Who)
   | withdraw(Wish, Who)
-  | shift(Who, from: Int, until: Int)
+  | shift(Who, was: Shift?, from: Int, until: Int)
   | go_home(Who)
   | set_cleared(Who, Bool)
   | set_kind(Who, Kind)
@@ -43,7 +44,8 @@ pub fn PlainMarket.take_step(edit self, step: Step) -> Bool {
     :cancel(wish) => @kind_of(wish.farmer) != :off_roster and @cancel(wish)
     :cover(wish, who) => @cover(wish, who)
     :withdraw(wish, who) => @withdraw(wish, who)
-    :shift(who, from, until) => from < until and until > @under_way and @work(who, from, until)
+    :shift(who, was, from, until) =>
+      was == @shift_of(who) and from < until and until > @under_way and @work(who, from, until)
     :go_home(who) => @work(who, 0, 0)
     :set_cleared(who, is_cleared) => @set_cleared(who, is_cleared)
     :set_kind(who, kind) => @set_kind(who, kind)
@@ -64,6 +66,18 @@ pub fn PlainMarket.line(self, slot: Int) -> List<Break> {
 }
 
 fn PlainMarket.crew(self, slot: Int) -> List<Who> { Who.all.filter(who => @duty.has((slot, who))) }
+
+// Gives their latest stretch on duty.
+fn PlainMarket.shift_of(self, who: Who) -> Shift? {
+  var latest: Shift? = none
+  for slot in 0..slot_count {
+    if not @duty.has((slot, who)) { continue }
+    from = if latest is some(stretch) and stretch.until == slot { stretch.from } else { slot }
+    latest = Shift { from, until: slot + 1 }
+  }
+
+  latest
+}
 
 pub fn PlainMarket.at_tent(self, slot: Int) -> List<Who> {
   @crew(slot).filter(who => @line(slot).all(it => it.volunteer != who))
@@ -221,8 +235,8 @@ pub fn PlainMarket.draw_step(self) -> Step {
     14 => :change(booked.wish, booked.wish.slot, fresh.need)
     15 => :cancel(booked.wish)
     16 => :withdraw(booked.wish, sim.one_of([who, booked.volunteer else who]))
-    17 | 18 => :shift(who, 0, slot_count)
-    19 => :shift(who, Sim.below(slot_count), draw_slot() + 1)
+    17 | 18 => :shift(who, @shift_of(who), 0, slot_count)
+    19 => :shift(who, @shift_of(who), Sim.below(slot_count), draw_slot() + 1)
     20 => :go_home(who)
     else => :set_cleared(who, Sim.below(3) > 0)
   }

@@ -8,7 +8,7 @@ import ./days { add_day }
 import ./main { play }
 import ./market { Member }
 import ./model/person { Kind }
-import ./model/sheet { Spot }
+import ./model/sheet { Shift, Spot }
 import ./people { id_of }
 import ./plain_market { PlainMarket, Step, Who, Wish, slot_count }
 import ./sheets { Terms }
@@ -43,7 +43,8 @@ fn RealMarket.send(self, step: Step) {
     :cancel(wish) => @member(wish.farmer).cancels(@terms(wish))
     :cover(wish, who) => @member(who).covers(@terms(wish))
     :withdraw(wish, who) => @member(who).takes_off(@member(who), @terms(wish))
-    :shift(who, from, until) => @member(who).works(from, until)
+    :shift(who, was, from, until) =>
+      @member(who).sets_shift(@member(who).id, was, Shift { from, until })
     :go_home(who) =>
       @member(who).client.send(Server.covering.end_shift(@meg.sheet_id, @member(who).id))
     :set_cleared(who, is_cleared) =>
@@ -96,7 +97,7 @@ fn take_in_both(real: RealMarket, edit plain: PlainMarket, step: Step) {
 
 fn staff_both(real: RealMarket, edit plain: PlainMarket) {
   for who in [Who.val, :wes, :zoe, :ned] {
-    take_in_both(real, edit plain, :shift(who, 0, slot_count))
+    take_in_both(real, edit plain, :shift(who, none, 0, slot_count))
   }
 
   for who in [Who.val, :ned] { take_in_both(real, edit plain, :set_cleared(who, true)) }

@@ -1,4 +1,5 @@
 // The form that puts a volunteer on duty, or takes them off.
+import editing { Draft }
 import locale
 import widgets/dialog
 import ../../share/wording { span_text, time_text }
@@ -11,7 +12,11 @@ pub fn shift_text(sheet: SheetView, shift: Shift) -> Text {
 }
 
 pub view ShiftDialog(sheet: SheetView, volunteer: VolunteerView, on.close) {
-  var shift = unfinished_shift(sheet, volunteer) else rest_of_day(sheet)
+  var draft = Draft.of(volunteer.shift).preset((edit new) => {
+    if unfinished_shift(sheet, volunteer) is none { new.set(rest_of_day(sheet)) }
+  })
+
+  live shift = @draft.value() else rest_of_day(sheet)
 
   // A shift that has begun can keep its start, though that slot has ended.
   live starts = sheet.slots.filter(slot => slot.phase is not :ended or slot.index == @shift.from)
@@ -31,29 +36,35 @@ pub view ShiftDialog(sheet: SheetView, volunteer: VolunteerView, on.close) {
   <dialog.Dialog aria-label="Shift" on.close={on.close()}>
     <form
       data-never-store=""
+      edits={edit @draft}
+      key={volunteer.id}
       on.submit={
-        await Server.covering.set_shift(sheet.day.id, volunteer.id, @shift)
+        await Server.covering.set_shift(sheet.day.id, volunteer.id, form)
         on.close()
       }
     >
       <h2>"{volunteer.name}'s shift"</h2>
       <div class="pair">
-        <label>
-          "From"
-          <select value={edit @shift.from}>
-            for slot in @starts {
-              <option value={slot.index}>{time_text(slot.from)}</option>
-            }
-          </select>
-        </label>
-        <label>
-          "Until"
-          <select value={edit @shift.until}>
-            for slot in @ends {
-              <option value={slot.index + 1}>{time_text(slot.until)}</option>
-            }
-          </select>
-        </label>
+        <div>
+          <label>
+            "From"
+            <select value={edit @draft.from}>
+              for slot in @starts {
+                <option value={slot.index}>{time_text(slot.from)}</option>
+              }
+            </select>
+          </label>
+        </div>
+        <div>
+          <label>
+            "Until"
+            <select value={edit @draft.until}>
+              for slot in @ends {
+                <option value={slot.index + 1}>{time_text(slot.until)}</option>
+              }
+            </select>
+          </label>
+        </div>
       </div>
       if not @dropped.is_empty() {
         <p class="alert warning">{reopening_text(sheet, @dropped)}</p>
