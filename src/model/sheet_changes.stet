@@ -61,6 +61,19 @@ pub fn Sheet.set_need(edit self, spot: Spot, need: Need, handles_money: Bool, no
 }
 
 pub fn Sheet.change(edit self, spot: Spot, to: Int, need: Need, handles_money: Bool, now: Moment) {
+  spec may_stay = to == spot.slot and (old @slots).get(to) is some(own) and now < own.period.ends_at
+  spec may_move = (old self).has_room_for(Spot { ..spot, slot: to }, now)
+    and ((old self).request(spot)?.round == :first or old @seconds_are_open())
+  claim succeeds == ((old self).may_change(spot, now) and (may_stay or may_move))
+  claim @keeps_others(spot.farmer_id, old self)
+
+  // Her volunteer stays just if the break doesn't move, and they may still take it.
+  spec keeps_volunteer = to == spot.slot and (need is :watch or handles_money)
+  claim if succeeds {
+    @request(Spot { ..spot, slot: to })?.volunteer_id
+      == if keeps_volunteer { (old self).request(spot)?.volunteer_id } else { none }
+  }
+
   claim if succeeds { @request(Spot { ..spot, slot: to })?.need == need }
   claim if succeeds and to != spot.slot {
     every request in @slots[spot.slot].line { request.farmer_id != spot.farmer_id }
