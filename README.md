@@ -13,17 +13,18 @@ Run `stet prove --thorough`, and then `stet test --thorough --scripts`.
 
 | Rule | What's proved | Where the proof stops |
 |-|-|-|
-| Nobody is at two stalls at once | On every sheet, each slot ends after it starts, no two overlap, and a volunteer has one stall at most in each | That two sheets don't overlap is checked on every change |
+| Nobody is at two stalls at once | On every sheet, each slot ends after it starts, no two overlap, and a volunteer has one stall at most in each | That two sheets don't overlap is checked on every change. Finding the sheets that would is only tested |
 | One volunteer stays at the tent | In every slot, whoever is covering is on duty, and if anyone is on duty, someone is at the tent. A volunteer who leaves a slot reopens just their own break, or the last in line if they were alone at the tent | |
-| A slot takes one request fewer than it has volunteers | A sheet takes a request exactly when its slot has room and hasn't ended, she isn't in it already, and she may have another break. It joins the back of the line | That the server passes on what she asked for is only tested |
+| A slot takes one request fewer than it has volunteers | A sheet takes a request exactly when its slot has room and hasn't ended, she isn't in it already, and she may have another break. It joins the back of the line, and the server saves the slot and the need that she asked for | |
 | Of two claims, exactly one gets the request | A sheet accepts every fair claim and no other, and changes no other request. The next claim is then refused. No mutation replaces one volunteer with another | That changes take turns is up to Stet's store, and races are tested |
-| A withdrawal keeps the request's place | The server reopens that request where it stands, and changes no other. It isn't then on standby, unless it's a second break and a first one in its slot needs cover. While a request is on standby, so is every uncovered one behind it. First breaks go before second ones | Who may withdraw after a slot has ended is only tested. So is a withdrawal that would leave a former farmer's request uncovered, which cancels that request |
+| A withdrawal keeps the request's place | The server reopens that request where it stands, and changes no other. It isn't then on standby, unless it's a second break and a first one in its slot needs cover. While a request is on standby, so is every uncovered one behind it. First breaks go before second ones. Anyone but a manager can only withdraw their own name, and only until the break ends | If a former farmer's request would be left uncovered, it's canceled, and that withdrawal is only tested |
 | A farmer has one first break, and two breaks at most | It's true of every sheet. The one that she asks for first is her first, and if she cancels that, the other takes over | |
 | Second breaks wait for every first one | No mutation adds, moves or covers a second break on a sheet that has an uncovered first one | That only farmers' requests hold them up is checked on every change |
-| Moving, changing and canceling | Exactly when a sheet allows each, what it does to her request, and that it changes nobody else's | That the server looks up the right clearance for a change to selling is only tested |
+| Moving, changing and canceling | Exactly when a sheet allows each, what it does to her request, and that it changes nobody else's. After a change to selling, whoever is still on it is cleared in the roster | A second break that becomes her first can still put someone on standby, as NOTES.md says |
 | Only cleared volunteers sell | The server accepts a claim on a selling request only if the roster has the volunteer as cleared. In every mutation, only a manager clears people or lets them in | That nobody uncleared is left selling after a request or the roster changes is checked on every change |
 | A note is seen only by its farmer and whoever is covering | Asking for a note gives that farmer's text for that day to her, and to a volunteer whose break for her hasn't ended, if they may see the sheet. Nobody else gets it, and no other code can open it. For anyone else, it changes no reply or refusal from reading, copying or saving a note | That the other routes don't tell whether there's a note is only tested, by comparing all that's sent with one and without. "Copy last time's note" gives one of her own, but that it's the latest is only tested. Timing isn't covered |
 | Only a farmer writes her note | It's true of every mutation, apart from one that adds or removes the note's sheet | |
+| Adding someone replaces nobody | Inviting someone, or adding them on paper, changes no sheet and nobody who was listed | |
 | Only a manager writes on a sheet for someone else | Nothing | It's checked on every change, apart from what happens to a former farmer's request |
 
 A rule that's checked on every change is tested as the server runs, and a change that breaks it isn't saved. The proofs take the word of Stet's store and sign-in, and say nothing of a call that panics.

@@ -8,6 +8,10 @@ import ./sheets { Terms }
 import ./state { State }
 
 export mutation ask(user: User, edit db: State, now: Now, sheet_id: Text, spot: Spot, need: Need) {
+  claim if succeeds {
+    db.sheets.row(sheet_id) is some(saved) and saved.request(spot)?.need == need
+  }
+
   access.check_writes_as(db, user, spot.farmer_id, :farmer)
   access.write_on(edit db, user, sheet_id, sheet => sheet.ask(spot, need, now))
 }
@@ -20,6 +24,16 @@ export mutation change(
   slot: Int,
   need: Need,
 ) {
+  // It's saved as she asked, and it's the roster that says whether her volunteer may sell.
+  claim if succeeds {
+    db.sheets.row(seen.value.sheet_id) is some(saved)
+      and saved.request(Spot { ..seen.value.spot, slot }) is some(changed)
+      and changed.need == need
+      and (need is :watch
+        or changed.volunteer_id is not some(seller_id)
+        or db.people.row(seller_id)?.is_cleared == true)
+  }
+
   Terms { sheet_id, spot, .. } = seen.value
   access.check_writes_as(db, user, spot.farmer_id, :farmer)
   request = access.request_as_seen(db, user, seen)

@@ -6,6 +6,7 @@ import ./model/refusal { Refusal }
 import ./model/request { Request, Volunteer }
 import ./model/sheet { Shift, Spot }
 import ./people
+import ./roles { Role }
 import ./sheets { Terms }
 import ./state { State }
 
@@ -85,6 +86,13 @@ export mutation withdraw(
       and (saved.edits_only(spot, before, (was, request) => request.is_reopened(was))
         or (old db).people.row(spot.farmer_id)?.kind != :farmer
         or (old db).has_former_farmer_waiting(before))
+  }
+
+  // Anyone but a manager can only take off their own name, and only until the break ends.
+  claim if succeeds and user.role < Role.manager.rank() {
+    volunteer_id == user.id
+      and (old db).sheets.row(sheet_id) is some(before)
+      and now < before.slots[spot.slot].period.ends_at
   }
 
   if access.sheet(db, user, sheet_id).slots.get(spot.slot) is some(slot)
