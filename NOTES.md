@@ -3,6 +3,12 @@
 ## Open questions
 The brief doesn't settle these. Each says what the app does until the owner decides.
 
+- **Should second breaks make room for a farmer who finds every slot full?** They don't. She can't ask, so she doesn't count as having asked, and even uncovered second breaks keep their places. Instead, her first could take the place of one.
+- **Should a covered second break give way to a first one on standby in its slot?** It doesn't, so one farmer can have two breaks while another has none. Instead, the second could reopen.
+- **Should a farmer always be able to tell who could have read her note?** She can't. Any volunteer can claim her break, read it and withdraw, and their crossed-out name goes if the request is canceled. So a manager can cover it, read it, cancel it and ask for it again, with no trace on the sheet. Instead, a note could open only near the break, or list its readers.
+- **Should canceling a first break let her second pass others?** It does, since that becomes her first and goes by when it was asked for. In a slot that's short of volunteers, that can put a later first break on standby. Instead, it could join the back of the first breaks.
+- **Has a farmer had her first break if her second came earlier in the day?** No. If the later one reopens, it holds up second breaks and can be claimed while they're closed. Instead, any break that she has had could count as her first.
+- **Can a missed request be canceled once its sheet has closed?** The page doesn't offer that, but the server lets her or a manager do it. Instead, it could refuse, and keep the record.
 - **Does a first break that passed with nobody covering it still hold up second breaks?** Yes, since that farmer still hasn't had one. She or a manager can move it to a later slot, or cancel it.
 - **What happens to second breaks when a first one reopens, or a late farmer asks for hers?** Those that are covered stay covered. No other can be asked for, moved or claimed until every first break is covered again.
 - **May a volunteer leave when that would empty the tent?** Yes, since people fall ill whatever a sheet says. The covered break that's last in that slot's line reopens, which frees its volunteer for the tent.
