@@ -24,6 +24,14 @@ export mutation change(
   slot: Int,
   need: Need,
 ) {
+  // The proofs of `State.rules` rely on these.
+  claim db.sheets.differs_only_at(old db.sheets, seen.value.sheet_id)
+  claim if succeeds {
+    (old db).sheets.row(seen.value.sheet_id) is some(before)
+      and db.sheets.row(seen.value.sheet_id) is some(saved)
+      and saved.adds_only_open(before)
+  }
+
   // It's saved as she asked, and it's the roster that says whether her volunteer may sell.
   claim if succeeds {
     db.sheets.row(seen.value.sheet_id) is some(saved)

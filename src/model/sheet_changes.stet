@@ -79,13 +79,7 @@ pub fn Sheet.change(edit self, spot: Spot, to: Int, need: Need, handles_money: B
     every request in @slots[spot.slot].line { request.farmer_id != spot.farmer_id }
   }
 
-  // A request that's new to its slot has no volunteer, and isn't a second break that has to wait.
-  claim every i, slot in @slots {
-    every request in slot.line {
-      was_in(old @slots[i], request)
-        or (request.volunteer_id is none and (request.round is :first or old @seconds_are_open()))
-    }
-  }
+  claim @adds_only_open(old self)
 
   if to != spot.slot { @move(spot, to, now) }
   prove to == spot.slot

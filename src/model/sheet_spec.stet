@@ -83,6 +83,16 @@ pub spec fn Sheet.adds_nothing(self, before: Sheet) -> Bool {
   }
 }
 
+// A request that's new to its slot has no volunteer, and isn't a second break that has to wait.
+pub spec fn Sheet.adds_only_open(self, before: Sheet) -> Bool {
+  @slots.size == before.slots.size and every i, slot in @slots {
+    every request in slot.line {
+      was_in(before.slots[i], request)
+        or (request.volunteer_id is none and (request.round is :first or before.seconds_are_open()))
+    }
+  }
+}
+
 // Every other farmer's requests are as they were.
 spec fn Sheet.keeps_others(self, farmer_id: Str, before: Sheet) -> Bool {
   @slots.size == before.slots.size and every i, was in before.slots {
