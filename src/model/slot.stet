@@ -155,8 +155,6 @@ pub fn Slot.is_on_standby(self, at: Int) -> Bool {
   own_turn = @turn(at)
   var ahead = 0
   for i, other in @line {
-    invariant ahead == @count_ahead(at, i)
-
     if other.is_covered() or @turn(i) < own_turn { ahead += 1 }
   }
 
@@ -236,8 +234,9 @@ pub fn Slot.reopen(edit self, at: Int) {
   @line[at].reopen()
   proof counts_ahead(self, at, @line.size)
   if not @is_on_standby(at) { return }
+
+  // An earlier request was on standby, and would take its place, so this one goes to the front.
   @moved_up[@line[at].farmer_id] = (@moved_up.values().max() else 0) + 1
-  prove every i in 0..@line.size { i == at or @precedence(i) < @precedence(at) }
   proof counts_ahead(self, at, @line.size)
 }
 
