@@ -152,6 +152,19 @@ test "someone who stops being a farmer during her break loses it with her volunt
   })
 }
 
+test "a sheet that has closed keeps a former farmer's break, even if it's corrected"
+    with scenarios {
+  play(() => {
+    Market { meg, fay, val, .. } = open_market()
+    hers = fay.asks(0)
+    val.covers(hers)
+    wait(24h)
+    meg.makes(fay, :off_roster)
+    meg.takes_off(val, hers)
+    expect meg.lines() == ["0 Fay missed"]
+  })
+}
+
 test "only a manager writes for another volunteer, and a farmer can't be one" with scenarios {
   play(() => {
     Market { meg, fay, gus, val, wes, .. } = open_market()
