@@ -1,20 +1,7 @@
 # Notes
 
 ## Open questions
-The brief doesn't settle these. Each says what the app does until the owner decides.
-
-- **Should second breaks make room for a farmer who finds every slot full?** They don't. She can't ask, so she doesn't count as having asked, and even uncovered second breaks keep their places. Instead, her first could take the place of one.
-- **Should a covered second break give way to a first one on standby in its slot?** It doesn't, so one farmer can have two breaks while another has none. Instead, the second could reopen.
-- **Should a farmer always be able to tell who could have read her note?** She can't. Any volunteer can claim her break, read it and withdraw, and their crossed-out name goes if the request is canceled. So a manager can cover it, read it, cancel it and ask for it again, with no trace on the sheet. Instead, a note could open only near the break, or list its readers.
-- **Should canceling a first break let her second pass others?** It does, since that becomes her first and goes by when it was asked for. In a slot that's short of volunteers, that can put a later first break on standby. Instead, it could join the back of the first breaks.
-- **Has a farmer had her first break if her second came earlier in the day?** No. If the later one reopens, it holds up second breaks and can be claimed while they're closed. Instead, any break that she has had could count as her first.
-- **Can a missed request be canceled once its sheet has closed?** The page doesn't offer that, but the server lets her or a manager do it. Instead, it could refuse, and keep the record.
-- **Does a first break that passed with nobody covering it still hold up second breaks?** Yes, since that farmer still hasn't had one. She or a manager can move it to a later slot, or cancel it.
-- **What happens to second breaks when a first one reopens, or a late farmer asks for hers?** Those that are covered stay covered. No other can be asked for, moved or claimed until every first break is covered again.
-- **May a volunteer leave when that would empty the tent?** Yes, since people fall ill whatever a sheet says. The covered break that's last in that slot's line reopens, which frees its volunteer for the tent.
-- **Can a withdrawal put a request on standby?** Only a second break, when a first one is on standby in its slot. That one gets the place, since otherwise neither could be claimed.
-- **Who counts as a solo seller?** Every farmer whom a manager has let in.
-- **Is there a third break?** No. A farmer gets two at most on one sheet.
+There are none.
 
 ## Rules that always hold
 ### Who may see and do what
@@ -29,7 +16,7 @@ The brief doesn't settle these. Each says what the app does until the owner deci
 2. If two people claim the same request, exactly one gets it.
 3. A volunteer only covers a stall while they're on duty.
 4. One volunteer always stays at the information tent.
-5. A slot takes one request fewer than it has volunteers on duty.
+5. A slot has one place fewer than it has volunteers on duty. Once they're taken, it only takes a first break, on a full sheet, in a second one's place.
 6. Only a volunteer whom a manager has cleared to handle money takes a selling request.
 7. Second breaks open only once every farmer who asked has a first one covered.
 8. A volunteer's withdrawal reopens the request, which keeps its slot and stays ahead of those on standby, unless it's a second break and they're first ones.
@@ -37,19 +24,29 @@ The brief doesn't settle these. Each says what the app does until the owner deci
 10. Nothing is asked for or claimed in a slot that has ended.
 11. A farmer who has asked has exactly one first break on a sheet, and two breaks at most.
 12. Until a sheet closes, every uncovered request on it is a farmer's.
+13. No change puts a first break on standby, in a slot that hasn't begun, while a second break there stays covered. A sheet that was saved that way may stay so.
+14. A first break never loses its volunteer or its place because another farmer asks or moves.
+15. Everyone else who could have read a farmer's note, since lists have been kept, is on her list. Only she is sent it.
+16. A withdrawal changes no other farmer's request.
 
 ## Other rules that a user would notice
 - A market day has slots of 10, 15, 20 or 30 minutes, and minutes left over at closing aren't offered. Its times are in the time zone of the device that added it.
 - Two market days can't overlap, and one can't run past midnight or through a change of the clocks. To change its hours, remove it and add it again.
+- Every farmer whom a manager has let in counts as a solo seller.
 - A slot that's under way can still be asked for and claimed.
-- A farmer's first break is the one that she asked for first, even if her second is earlier in the day. If she cancels the first, the second becomes her first.
+- A sheet is full while no slot that's still to begin has a free place. A first break may then be asked for in any such slot that has fewer first breaks than places, and one that's missed or on standby may be moved there. The page offers those slots to her, or to a manager writing for her, and warns that a second break will go on standby.
+- A farmer's first break is the one that she asked for first, even if her second is earlier in the day. If she cancels the first, the second becomes her first, and goes by when it was asked for. That can put a later first break on standby.
+- Any uncovered first break holds up second ones, even if it was missed, or if its farmer has already had her second. A missed one does so until she or a manager moves or cancels it. Meanwhile no second break can be asked for, moved or claimed, and those that are covered stay covered unless they have to give way.
 - A slot's line has first breaks ahead of second ones, each in the order that they were asked for. A request that would go on standby when its volunteer comes off it goes to the front of the first breaks, or of the second ones. That doesn't apply if they go off duty, since the slot then loses a place.
-- If volunteers leave and a slot has more requests than places, the uncovered ones at the back of its line go on standby. They can't be claimed until there's room.
+- A volunteer may leave even if that would empty the tent. The covered break that's last in that slot's line then reopens, which frees its volunteer for the tent.
+- If a slot has more requests than places, the uncovered ones at the back of its line go on standby. They can't be claimed until there's room.
+- When a first break would land on standby in a slot that hasn't begun, the covered second break that's last in line there gives way. Its volunteer is crossed out, and it goes on standby in the same slot. Only as many give way as are needed, whatever the first break needs, and nobody is signed up automatically. The warning before a shift is cut short counts them too.
 - A farmer can ask for selling when nobody on duty is cleared for it, but she's warned.
 - Moving a break takes its volunteer off it. So does changing it to selling, if they aren't cleared.
 - Once a covered break has begun, it can't be changed or canceled. Once it has ended, only a manager can take the volunteer's name off, as when nobody came.
-- The name of a volunteer who has come off a request stays on that request, crossed out, so the farmer knows who could have read her note.
+- The name of a volunteer who has come off a request stays on that request, crossed out.
 - A farmer has one note for each market day. A volunteer can read it from when they claim her break until it ends or they come off it.
+- Under her note, "Could have read it:" lists everyone who has been put against any break of hers on that sheet, once each and earliest first, whether or not she had a note then. With nobody to name, the line is absent. Only removing the market day clears it. On a sheet from before lists were kept, it starts with the names on her requests, crossed out or not.
 - A change of shift leaves the slots that have ended as they were.
 - A volunteer who loses their clearance comes off their selling breaks that haven't ended. Someone who stops being a volunteer comes off duty, and someone who stops being a farmer loses her breaks, apart from one that has begun, which she keeps for as long as it's covered. Disabling an account does the same. None of that touches a sheet that has closed.
 - A volunteer has one shift on a sheet, with no gaps in what's still to come.
