@@ -5,7 +5,7 @@ import tasks
 import test_tabs { css }
 import server/scenarios { becomes_true, wait }
 import ./main { play }
-import ./market { Market, open_market }
+import ./market { Market, open_market, wait_until }
 
 test "of two farmers who ask for a slot's last break at once, one gets it" (_seed: sim.Seed)
     with scenarios {
@@ -85,6 +85,29 @@ test "a day that has passed takes no requests, and a break that was had stays" w
     wait(24h)
     expect gus.asks(5) fails e and e.message == "That slot has already ended."
     expect fay.cancels(hers) fails e and e.code == "already_begun"
+  })
+}
+
+test "a missed request can be canceled until its sheet closes" with scenarios {
+  play(() => {
+    Market { fay, .. } = open_market()
+    hers = fay.asks(0)
+    wait_until("11:59")
+    fay.cancels(hers)
+    expect fay.lines().is_empty()
+  })
+}
+
+test "a closed sheet keeps a missed request, whoever cancels it" with scenarios {
+  play(() => {
+    Market { meg, fay, .. } = open_market()
+    hers = fay.asks(0)
+    wait_until(each("12:00", "13:00"))
+    for writer in [fay, meg] {
+      expect writer.cancels(hers) fails e and e.message == "That sheet has closed."
+    }
+
+    expect meg.lines() == ["0 Fay missed"]
   })
 }
 

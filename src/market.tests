@@ -1,6 +1,7 @@
 // The market that most scenes begin with.
 import calls { Edit, Seen }
-import server/scenarios { TestClient }
+import time
+import server/scenarios { TestClient, wait }
 import ./account { joined, signed_in }
 import ./days { add_day }
 import ./model/person { Kind }
@@ -39,6 +40,11 @@ pub fn open_market() -> Market {
   client.send(Server.people.set_cleared(market.val.id, true))
   for volunteer in [market.val, market.wes, market.zoe] { volunteer.works(0, 6) }
   market
+}
+
+pub fn wait_until(clock: Str) {
+  moment = time.parse("2027-03-01T{clock}:00Z") else panic("that isn't a time of day")
+  wait(moment - Clock.now())
 }
 
 pub fn Member.lets_in(self, name: Str, kind: Kind) -> Member {
