@@ -42,6 +42,14 @@ pub fn keeps_claims(was: Slot, slot: Slot) -> Bool {
   })
 }
 
+fn as_asked(request: Request) -> Request {
+  Request { ..request, volunteer_id: none, crossed_out: [] }
+}
+
+pub fn keeps_requests(was: Slot, slot: Slot) -> Bool {
+  was.line.map(as_asked) == slot.line.map(as_asked)
+}
+
 pub fn has_firsts_covered(sheet: Sheet) -> Bool {
   sheet.slots.all(slot => slot.line.all(it => it.round is :second or it.volunteer_id is not none))
 }
@@ -78,5 +86,5 @@ fn asked_by_others(db: State, slot: Slot, user_id: Str) -> List<Request> {
   slot.line
     .filter(request => request.farmer_id != user_id)
     .filter(request => db.people.get(request.farmer_id)?.kind == :farmer)
-    .map(request => Request { ..request, volunteer_id: none, crossed_out: [] })
+    .map(as_asked)
 }

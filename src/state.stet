@@ -133,6 +133,13 @@ pub State is saved_state.Stored {
     kept_seconds = tx.keeps_rule("second breaks wait for every first one", seconds_wait)
     proved require kept_seconds
 
+    keeps_record = sheets.all_changes(before.sheets, (_, was, sheet) => {
+      (was is some(old_sheet) and tx.now < old_sheet.closes_at())
+        or all_edits(was, sheet, sheet_rules.keeps_requests)
+    })
+
+    tx.guard_rule("a closed sheet keeps its requests", keeps_record)
+
     // This can be broken by editing a sheet, or by editing a person.
     sheets_fit = sheets.all_changes(before.sheets, (_, _, sheet) => {
       sheet is not some(edited) or sheet_rules.fits_roster(after, edited, tx.now)

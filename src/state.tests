@@ -7,9 +7,14 @@ import ./model/sheet { Shift, cleared, spot, staffed_sheet }
 const early = Moment.epoch()
 
 // Returns the rule that stops `user_id` from making this edit, or none. Meg is the manager.
-fn broken_rule(before: State, user_id: Str, make_edit: fn(edit State)) -> Text? {
+fn broken_rule(
+  before: State,
+  user_id: Str,
+  make_edit: fn(edit State),
+  now: Moment = early,
+) -> Text? {
   role = if user_id == "meg" { Role.manager } else { Role.member }
-  var after = copy before, tx = saved_state.fake_tx(user_id, early, role.rank())
+  var after = copy before, tx = saved_state.fake_tx(user_id, now, role.rank())
   make_edit(edit after)
   saved_state.run_rules(before, after, edit tx)
   tx.broken_rule.map(rule => "{rule.text()}")
@@ -104,6 +109,21 @@ test "a second break isn't claimed or moved while a first one waits" {
   })
 
   expect rule == "second breaks wait for every first one"
+}
+
+test "a closed sheet keeps its requests" {
+  closing = staffed_sheet().closes_at()
+  now = closing - each(0s, 1ms)
+  canceling = broken_rule(market(), each("gus", "meg"), db => {
+    _ = db.sheets.update("sat", sheet => sheet.cancel(spot(1, "gus"), early))
+  }, now: now)
+
+  expect canceling == if now == closing { "a closed sheet keeps its requests" } else { none }
+  correcting = broken_rule(market(), "meg", db => {
+    _ = db.sheets.update("sat", sheet => sheet.withdraw(spot(0, "fay"), "val"))
+  }, now: now)
+
+  expect correcting is none
 }
 
 test "only volunteers cover, and only cleared ones sell" {
