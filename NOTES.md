@@ -28,6 +28,7 @@ There are none.
 14. A first break never loses its volunteer or its place because another farmer asks or moves.
 15. Everyone else who could have read a farmer's note, since lists have been kept, is on her list. Only she is sent it.
 16. A withdrawal changes no other farmer's request.
+17. A sheet that has closed keeps its requests, even from a manager, who can only take off the name of a volunteer who never came.
 
 ## Other rules that a user would notice
 - A market day has slots of 10, 15, 20 or 30 minutes, and minutes left over at closing aren't offered. Its times are in the time zone of the device that added it.

@@ -51,10 +51,7 @@ pub fn PlainMarket.take_step(edit self, step: Step) -> Bool {
     :set_kind(who, kind) => @set_kind(who, kind)
   }
 
-  if @under_way < slot_count {
-    for hers in @breaks.filter(it => @kind_of(it.wish.farmer) != :farmer) { _ = @cancel(hers.wish) }
-  }
-
+  for hers in @breaks.filter(it => @kind_of(it.wish.farmer) != :farmer) { _ = @cancel(hers.wish) }
   is_allowed
 }
 
@@ -137,7 +134,7 @@ fn PlainMarket.change(edit self, wish: Wish, wanted: Wish) -> Bool {
 
 fn PlainMarket.cancel(edit self, wish: Wish) -> Bool {
   at = @find(wish) else return false
-  if @has_begun(@breaks[at]) { return false }
+  if @has_begun(@breaks[at]) or @under_way >= slot_count { return false }
   _ = @breaks.remove(at)
   for edit other in @breaks {
     if other.wish.farmer == wish.farmer { other.is_second = false }

@@ -16,4 +16,5 @@ pub table Refusal | message: Str {
   empty_shift     | "A shift has to end after it starts, within the market's hours."
   not_covering    | "That name has already come off the break."
   already_begun   | "That break has already begun."
+  sheet_closed    | "That sheet has closed."
 }

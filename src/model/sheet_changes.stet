@@ -88,7 +88,22 @@ pub fn Sheet.change(edit self, spot: Spot, to: Int, need: Need, handles_money: B
 }
 
 pub fn Sheet.cancel(edit self, spot: Spot, now: Moment) {
-  claim succeeds == (old self).may_change(spot, now)
+  claim succeeds == ((old self).may_change(spot, now) and now < old @closes_at())
+  claim if fails { identical(self, old self) }
+  claim if succeeds { @has_dropped(spot, old self) }
+  claim if succeeds {
+    every i, was in old @slots { i == spot.slot or @slots[i].is_promoted(spot.farmer_id, was) }
+  }
+
+  claim @keeps_others(spot.farmer_id, old self)
+
+  if @is_settled(spot, now) { fail Refusal.already_begun }
+  if now >= @closes_at() { fail Refusal.sheet_closed }
+  @remove(spot)
+}
+
+fn Sheet.remove(edit self, spot: Spot) {
+  claim succeeds == ((old self).request(spot) is not none)
   claim if fails { identical(self, old self) }
   claim if succeeds { @has_dropped(spot, old self) }
   claim if succeeds {
@@ -98,7 +113,6 @@ pub fn Sheet.cancel(edit self, spot: Spot, now: Moment) {
   claim @keeps_others(spot.farmer_id, old self)
 
   at = @position_of(spot)
-  if @is_settled(spot, now) { fail Refusal.already_begun }
   @slots[spot.slot].remove(at)
 
   // She has one break left at most, so that's now her first.
@@ -124,7 +138,7 @@ pub fn Sheet.cancel_all(edit self, farmer_id: Str, now: Moment) {
     invariant @adds_nothing(old self) and @keeps_others(farmer_id, old self)
 
     if @is_settled(spot, now) { continue }
-    @cancel(spot, now) catch _ { panic("the request was just found, and isn't settled") }
+    @remove(spot) catch _ { panic("the request was just found") }
   }
 }
 
