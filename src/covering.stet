@@ -88,6 +88,23 @@ export mutation withdraw(
         or (old db).has_former_farmer_waiting(before))
   }
 
+  // Even if a former farmer's request goes, no current farmer's changes but the one at `spot`.
+  claim if succeeds {
+    (old db).sheets.row(sheet_id) is some(before)
+      and db.sheets.row(sheet_id) is some(saved)
+      and every i, slot in before.slots {
+        every was in slot.line {
+          if (old db).is_farmer(was.farmer_id) {
+            if i == spot.slot and was.farmer_id == spot.farmer_id {
+              any request in saved.slots[i].line { request.is_reopened(was) }
+            } else {
+              saved.slots[i].line.has(was)
+            }
+          }
+        }
+      }
+  }
+
   // Anyone but a manager can only take off their own name, and only until the break ends.
   claim if succeeds and user.role < Role.manager.rank() {
     volunteer_id == user.id

@@ -5,7 +5,7 @@ import tasks
 import test_tabs { css }
 import server/scenarios { becomes_true, kill, start, wait }
 import ./main { play }
-import ./market { Market, open_market }
+import ./market { Market, open_market, wait_until }
 import ./people
 
 test "of three volunteers who claim one request at once, exactly one gets it" (_seed: sim.Seed)
@@ -149,6 +149,20 @@ test "someone who stops being a farmer during her break loses it with her volunt
 
     expect meg.lines() == ["0 Gus Wes"]
     _ = gus.asks(3)
+  })
+}
+
+test "a withdrawal from a former farmer's break leaves the volunteer's other stalls"
+    with scenarios {
+  play(() => {
+    Market { meg, fay, gus, val, .. } = open_market()
+    hers = fay.asks(0)
+    val.covers(hers)
+    val.covers(gus.asks(3, :sell))
+    wait_until("10:05")
+    meg.makes(fay, :off_roster)
+    val.takes_off(val, hers)
+    expect meg.lines() == ["3 Gus Val"]
   })
 }
 

@@ -179,13 +179,14 @@ pub fn cancel_for_former_farmers(edit db: State, now: Moment, sheet_id: Str) {
   claim (old db).sheets.row(sheet_id) is some(was)
     and db.sheets.row(sheet_id) is some(saved)
     and saved.adds_nothing(was)
+    and (old db).keeps_farmers_requests(saved, was)
     and (identical(saved, was) or (old db).has_former_farmer_waiting(was))
 
   var sheet = db.sheets.get(sheet_id) else panic("the sheet has just been changed")
   if now >= sheet.closes_at() { return }
   spec before = sheet
   for request in sheet.slots.flat_map(slot => slot.line) {
-    invariant sheet.adds_nothing(before)
+    invariant sheet.adds_nothing(before) and db.keeps_farmers_requests(sheet, before)
     invariant identical(sheet, before) or db.has_former_farmer_waiting(before)
 
     if request.is_covered() or db.people.get(request.farmer_id)?.kind == :farmer { continue }

@@ -56,6 +56,15 @@ pub spec fn State.only_adds_people(self, before: State) -> Bool {
   }
 }
 
+pub spec fn State.is_farmer(self, id: Str) -> Bool { @people.row(id)?.kind == :farmer }
+
+// Every current farmer's requests are as they were.
+pub spec fn State.keeps_farmers_requests(self, sheet: Sheet, before: Sheet) -> Bool {
+  sheet.slots.size == before.slots.size and every i, slot in before.slots {
+    every was in slot.line { not @is_farmer(was.farmer_id) or sheet.slots[i].line.has(was) }
+  }
+}
+
 pub spec fn State.has_former_farmer_waiting(self, sheet: Sheet) -> Bool {
   any slot in sheet.slots {
     any request in slot.line {
