@@ -61,7 +61,9 @@ pub spec fn State.is_farmer(self, id: Str) -> Bool { @people.row(id)?.kind == :f
 // Every current farmer's requests are as they were.
 pub spec fn State.keeps_farmers_requests(self, sheet: Sheet, before: Sheet) -> Bool {
   sheet.slots.size == before.slots.size and every i, slot in before.slots {
-    every was in slot.line { not @is_farmer(was.farmer_id) or sheet.slots[i].line.has(was) }
+    every was in slot.line {
+      not @is_farmer(was.farmer_id) or sheet.slots[i].line.has(was)
+    }
   }
 }
 

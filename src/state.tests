@@ -70,6 +70,44 @@ test "only a manager writes for someone else" {
   expect broken_rule(market(), "wes", db => db.sheets.remove("sat")) == rule
 }
 
+fn broken_once_fay_has_left(user_id: Str, write: fn(edit Sheet) fails Refusal) -> Text? {
+  var before = market()
+  before.people.put("fay", Person { name: "Fay", kind: :off_roster })
+  broken_rule(before, user_id, db => { _ = db.sheets.update("sat", sheet => write(edit sheet)) })
+}
+
+test "a former farmer's request may go with its volunteer, and nothing else is excused" {
+  rule = "only a manager writes for someone else"
+  hers = spot(0, "fay")
+  expect broken_once_fay_has_left("val", it => it.cancel(hers, early)) is none
+  expect broken_once_fay_has_left(each("wes", "gus"), it => it.cancel(hers, early)) == rule
+  expect broken_once_fay_has_left("val", it => it.set_need(hers, :watch, true, early)) == rule
+  expect broken_once_fay_has_left("val", it => it.move(hers, 2, early)) == rule
+
+  // Wes is still at the tent, so Zoe's leaving doesn't take Val off.
+  leaving = broken_once_fay_has_left("zoe", sheet => {
+    sheet.end_shift("zoe", early)
+    sheet.cancel(hers, early)
+  })
+
+  expect leaving == rule
+}
+
+test "a former farmer's request may go late, if an earlier release took its volunteer off" {
+  var before = market()
+  for id in ["fay", "gus"] {
+    before.people.put(id, Person { name: "Someone", kind: :off_roster })
+  }
+
+  _ = before.sheets.update("sat", sheet => sheet.withdraw(spot(0, "fay"), "val"))
+  gone = each(spot(0, "fay"), spot(1, "gus"))
+  rule = broken_rule(before, "wes", db => {
+    _ = db.sheets.update("sat", sheet => sheet.cancel(gone, early))
+  })
+
+  expect rule == if gone.slot == 0 { none } else { "only a manager writes for someone else" }
+}
+
 test "a claim never replaces another" {
   rule = broken_by("meg", sheet => {
     sheet.withdraw(spot(0, "fay"), "val")
