@@ -166,6 +166,19 @@ test "a withdrawal from a former farmer's break leaves the volunteer's other sta
   })
 }
 
+test "a former farmer keeps the break that she has had, which becomes her first" with scenarios {
+  play(() => {
+    Market { meg, fay, val, .. } = open_market()
+    first = fay.asks(1)
+    val.covers(first)
+    val.covers(fay.asks(0))
+    wait_until("10:25")
+    meg.makes(fay, :off_roster)
+    val.takes_off(val, first)
+    expect meg.lines() == ["0 Fay Val"] and meg.reads().slots[0].lines[0].round is :first
+  })
+}
+
 test "a sheet that has closed keeps a former farmer's break, even if it's corrected"
     with scenarios {
   play(() => {

@@ -70,21 +70,39 @@ pub proof fn adding_nothing_keeps_rules(was: Sheet, sheet: Sheet) {
 }
 
 pub fn is_own_writing(db: State, was: Slot, slot: Slot, user_id: Str) -> Bool {
-  has_left = was.crew.has(user_id) and not slot.crew.has(user_id)
   was.crew.filter(id => id != user_id) == slot.crew.filter(id => id != user_id)
-    and asked_by_others(db, was, user_id) == asked_by_others(db, slot, user_id)
+    and keeps_what_others_asked(db, was, slot, user_id)
     and slot.line.all(request => {
       holder = request_of(was, request.farmer_id)?.volunteer_id
       if request.volunteer_id == holder { return true }
       if request.volunteer_id is some(id) { return id == user_id }
-      holder == user_id or request.farmer_id == user_id or has_left
+      holder == user_id or request.farmer_id == user_id or empties_tent(was, slot, user_id)
     })
 }
 
-// This leaves out a former farmer's request, which goes when its volunteer comes off it.
-fn asked_by_others(db: State, slot: Slot, user_id: Str) -> List<Request> {
-  slot.line
-    .filter(request => request.farmer_id != user_id)
-    .filter(request => db.people.get(request.farmer_id)?.kind == :farmer)
-    .map(as_asked)
+fn empties_tent(was: Slot, slot: Slot, user_id: Str) -> Bool {
+  at_tent = was.crew.filter(id => was.line.all(request => request.volunteer_id != id))
+  at_tent.size == 1 and at_tent.has(user_id) and not slot.crew.has(user_id)
+}
+
+// A former farmer's request may go when its volunteer comes off it. If she has another, that one is
+// then her first, as every sheet requires.
+fn keeps_what_others_asked(db: State, was: Slot, slot: Slot, user_id: Str) -> Bool {
+  var expected = List<Request>()
+  for request in was.line.filter(it => it.farmer_id != user_id) {
+    is_former = db.people.get(request.farmer_id)?.kind != :farmer
+    match request_of(slot, request.farmer_id)?.round {
+      none if is_former and loses_volunteer(was, slot, request, user_id) => {}
+      some(:first) if is_former => expected.push(Request { ..request, round: :first })
+      else => expected.push(request)
+    }
+  }
+
+  slot.line.filter(it => it.farmer_id != user_id).map(as_asked) == expected.map(as_asked)
+}
+
+// An earlier release may have taken the volunteer off, and left the request to go later.
+fn loses_volunteer(was: Slot, slot: Slot, request: Request, user_id: Str) -> Bool {
+  holder = request.volunteer_id else return not request.crossed_out.is_empty()
+  holder == user_id or empties_tent(was, slot, user_id)
 }
