@@ -52,6 +52,7 @@ pub fn PlainMarket.take_step(edit self, step: Step) -> Bool {
   }
 
   for hers in @breaks.filter(it => @kind_of(it.wish.farmer) != :farmer) { _ = @cancel(hers.wish) }
+  for slot in @under_way + 1..slot_count { @give_way(slot) }
   is_allowed
 }
 
@@ -185,6 +186,14 @@ fn PlainMarket.do_without(edit self, who: Who, slot: Int) {
   covered =
     @line(slot).filter(it => it.volunteer is not none).sorted_by(it => (it.is_second, it.turn))
   if covered.last() is some(last) and @find(last.wish) is some(at) { @breaks[at].volunteer = none }
+}
+
+fn PlainMarket.give_way(edit self, slot: Int) {
+  seconds = @line(slot).filter(it => it.is_second and it.volunteer is not none)
+  for second in seconds.sorted_by(it => it.turn).reversed() {
+    is_needed = @line(slot).any(it => not it.is_second and @status(it) == "standby")
+    if is_needed and @find(second.wish) is some(at) { @breaks[at].volunteer = none }
+  }
 }
 
 fn PlainMarket.set_cleared(edit self, who: Who, is_cleared: Bool) -> Bool {

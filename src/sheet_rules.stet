@@ -62,6 +62,21 @@ pub fn holds_seconds_back(was: Slot, slot: Slot) -> Bool {
   })
 }
 
+// These are left after first breaks and covered second ones. Each that's lacking puts a first break
+// on standby.
+fn spare_places(slot: Slot) -> Int {
+  max(0, slot.crew.size - 1)
+    - slot.line.count(it => it.round is :first or it.volunteer_id is not none)
+}
+
+// An earlier release may have saved first breaks behind a covered second, but no more may join
+// them.
+pub fn puts_firsts_first(was: Slot, slot: Slot, now: Moment) -> Bool {
+  now >= slot.period.starts_at
+    or spare_places(slot) >= min(0, spare_places(was))
+    or slot.line.all(it => it.round is :first or it.volunteer_id is none)
+}
+
 // Most changes add nothing to a sheet, and this spares each of their proofs a long search.
 pub proof fn adding_nothing_keeps_rules(was: Sheet, sheet: Sheet) {
   claim if sheet.adds_nothing(was) {
@@ -69,20 +84,30 @@ pub proof fn adding_nothing_keeps_rules(was: Sheet, sheet: Sheet) {
   }
 }
 
-pub fn is_own_writing(db: State, was: Slot, slot: Slot, user_id: Str) -> Bool {
+pub fn is_own_writing(db: State, was: Slot, slot: Slot, user_id: Str, now: Moment) -> Bool {
   was.crew.filter(id => id != user_id) == slot.crew.filter(id => id != user_id)
     and keeps_what_others_asked(db, was, slot, user_id)
     and slot.line.all(request => {
       holder = request_of(was, request.farmer_id)?.volunteer_id
       if request.volunteer_id == holder { return true }
       if request.volunteer_id is some(id) { return id == user_id }
-      holder == user_id or request.farmer_id == user_id or empties_tent(was, slot, user_id)
+      holder == user_id
+        or request.farmer_id == user_id
+        or empties_tent(was, slot, user_id)
+        or (request.round is :second and crowds_out_seconds(was, slot, user_id, now))
     })
 }
 
 fn empties_tent(was: Slot, slot: Slot, user_id: Str) -> Bool {
   at_tent = was.crew.filter(id => was.line.all(request => request.volunteer_id != id))
   at_tent.size == 1 and at_tent.has(user_id) and not slot.crew.has(user_id)
+}
+
+// The user has left the slot or brought a first break to it, and it has no place to spare.
+fn crowds_out_seconds(was: Slot, slot: Slot, user_id: Str, now: Moment) -> Bool {
+  has_left = was.crew.has(user_id) and not slot.crew.has(user_id)
+  has_new_first = slot.has_break(user_id, :first) and not was.has_break(user_id, :first)
+  now < slot.period.starts_at and (has_left or has_new_first) and spare_places(slot) <= 0
 }
 
 // A former farmer's request may go when its volunteer comes off it. If she has another, that one is

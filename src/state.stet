@@ -124,7 +124,11 @@ pub State is saved_state.Stored {
     is_own_writing = sheets.all_changes(before.sheets, (_, was, sheet) => {
       was is not none
         and sheet is not none
-        and all_edits(was, sheet, (a, b) => sheet_rules.is_own_writing(after, a, b, tx.user_id))
+        and all_edits(
+          was,
+          sheet,
+          (a, b) => sheet_rules.is_own_writing(after, a, b, tx.user_id, tx.now),
+        )
     })
 
     tx.guard_rule("only a manager writes for someone else", is_manager or is_own_writing)
@@ -143,6 +147,12 @@ pub State is saved_state.Stored {
 
     kept_seconds = tx.keeps_rule("second breaks wait for every first one", seconds_wait)
     proved require kept_seconds
+
+    seconds_give_way = sheets.all_changes(before.sheets, (_, was, sheet) => {
+      all_edits(was, sheet, (a, b) => sheet_rules.puts_firsts_first(a, b, tx.now))
+    })
+
+    tx.guard_rule("a covered second break gives way to a first", seconds_give_way)
 
     keeps_record = sheets.all_changes(before.sheets, (_, was, sheet) => {
       (was is some(old_sheet) and tx.now < old_sheet.closes_at())

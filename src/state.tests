@@ -149,6 +149,42 @@ test "a second break isn't claimed or moved while a first one waits" {
   expect rule == "second breaks wait for every first one"
 }
 
+// Wes is covering Fay's second break, in the same slot as Gus's first, which is open.
+fn crowded_market() -> State {
+  var db = market()
+  _ = db.sheets.update("sat", sheet => {
+    sheet.cover(spot(1, "gus"), cleared("val"), early)
+    sheet.ask(spot(1, "fay"), :watch, early)
+    sheet.cover(spot(1, "fay"), cleared("wes"), early)
+    sheet.withdraw(spot(1, "gus"), "val")
+  })
+
+  db
+}
+
+test "a covered second break gives way to a first, but only before its slot begins" {
+  begun = staffed_sheet().slots[1].period.starts_at
+  (now, as_if, expected) = each<(Moment, Moment, Text?)>(
+    (early, early, none),
+    (begun, begun, none),
+    (early, begun, "a covered second break gives way to a first"),
+    (begun, early, "only a manager writes for someone else"),
+  )
+  rule = broken_rule(crowded_market(), "zoe", db => {
+    _ = db.sheets.update("sat", sheet => sheet.end_shift("zoe", as_if))
+  }, now: now)
+
+  expect rule == expected
+}
+
+test "a second break can't be made to give way while there's a place for it" {
+  rule = broken_rule(crowded_market(), each("gus", "zoe"), db => {
+    _ = db.sheets.update("sat", sheet => sheet.withdraw(spot(1, "fay"), "wes"))
+  })
+
+  expect rule == "only a manager writes for someone else"
+}
+
 test "a closed sheet keeps its requests" {
   closing = staffed_sheet().closes_at()
   now = closing - each(0s, 1ms)

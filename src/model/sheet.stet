@@ -167,7 +167,7 @@ pub fn Sheet.set_shift(edit self, volunteer_id: Str, shift: Shift, now: Moment) 
     } else if shift.from <= i < shift.until {
       @slots[i].is_joined_by(volunteer_id, was)
     } else {
-      @slots[i].is_left_by(volunteer_id, was)
+      @slots[i].is_left_by(volunteer_id, was, now)
     }
   }
 
@@ -176,7 +176,7 @@ pub fn Sheet.set_shift(edit self, volunteer_id: Str, shift: Shift, now: Moment) 
   for index, edit slot in @slots {
     if slot.period.has_ended(now) { continue }
     is_on_duty = shift.from <= index < shift.until
-    if is_on_duty { slot.join(volunteer_id) } else { slot.leave(volunteer_id) }
+    if is_on_duty { slot.join(volunteer_id) } else { slot.leave(volunteer_id, now) }
   }
 }
 
@@ -185,12 +185,12 @@ pub fn Sheet.end_shift(edit self, volunteer_id: Str, now: Moment) {
     if now >= was.period.ends_at {
       identical(@slots[i], was)
     } else {
-      @slots[i].is_left_by(volunteer_id, was)
+      @slots[i].is_left_by(volunteer_id, was, now)
     }
   }
 
   for edit slot in @slots {
-    if not slot.period.has_ended(now) { slot.leave(volunteer_id) }
+    if not slot.period.has_ended(now) { slot.leave(volunteer_id, now) }
   }
 }
 

@@ -91,15 +91,25 @@ pub fn Sheet.cancel(edit self, spot: Spot, now: Moment) {
   claim succeeds == ((old self).may_change(spot, now) and now < old @closes_at())
   claim if fails { identical(self, old self) }
   claim if succeeds { @has_dropped(spot, old self) }
-  claim if succeeds {
-    every i, was in old @slots { i == spot.slot or @slots[i].is_promoted(spot.farmer_id, was) }
-  }
 
-  claim @keeps_others(spot.farmer_id, old self)
+  // Her second break becomes her first, and only that can cost anyone else a volunteer.
+  claim if succeeds {
+    every i, was in old @slots {
+      i == spot.slot
+        or if was.has_break(spot.farmer_id, :second) {
+          @slots[i].has_line(was.line_promoting(spot.farmer_id), now)
+            and @slots[i].puts_firsts_first(now)
+        } else {
+          @slots[i].line == was.line
+        }
+    }
+  }
 
   if @is_settled(spot, now) { fail Refusal.already_begun }
   if now >= @closes_at() { fail Refusal.sheet_closed }
+  second_slot = @slots.find_where(slot => slot.has_break(spot.farmer_id, :second))
   @remove(spot)
+  if second_slot is some(index) and index != spot.slot { @slots[index].give_way(now) }
 }
 
 fn Sheet.remove(edit self, spot: Spot) {
@@ -130,7 +140,8 @@ fn Sheet.remove(edit self, spot: Spot) {
   }
 }
 
-// This is for someone who is no longer a farmer.
+// This is for someone who is no longer a farmer. Her second break may be her first for a moment,
+// but nobody gives way to it, since it's going too or has begun.
 pub fn Sheet.cancel_all(edit self, farmer_id: Str, now: Moment) {
   claim @keeps_others(farmer_id, old self)
 

@@ -84,6 +84,11 @@ pub fn Slot.add(edit self, request: Request, now: Moment) {
 pub fn Slot.remove(edit self, at: Int) { _ = @line.remove(at) }
 pub fn Slot.set_need(edit self, at: Int, need: Need) { @line[at].need = need }
 
+// This is the line with her request, if she has one here, as a first break.
+pub spec fn Slot.line_promoting(self, farmer_id: Str) -> [Request] {
+  @line.map(it => if it.farmer_id == farmer_id { Request { ..it, round: :first } } else { it })
+}
+
 // Nothing has changed but that her request, if she has one here, is now a first break.
 pub spec fn Slot.is_promoted(self, farmer_id: Str, was: Slot) -> Bool {
   @period == was.period
@@ -254,6 +259,55 @@ proof fn counts_ahead(slot: Slot, at: Int, size: Int) {
   if size > 0 { counts_ahead(slot, at, size - 1) }
 }
 
+// ## Giving way
+
+// Until the slot begins, no first break is on standby while a second one is covered.
+pub spec fn Slot.puts_firsts_first(self, now: Moment) -> Bool {
+  has_covered_second = any other in @line {
+    other.round is :second and other.volunteer_id is not none
+  }
+
+  now >= @period.starts_at or not has_covered_second or every at, request in @line {
+    request.round is :second or request.volunteer_id is not none or @has_place(at)
+  }
+}
+
+// It was a covered second break, behind all that still are, and no place is left for it.
+pub spec fn Slot.has_given_way(self, at: Int, was: Request, now: Moment) -> Bool {
+  require 0 <= at < @line.size
+
+  now < @period.starts_at
+    and was.round is :second
+    and was.volunteer_id is not none
+    and @line[at].is_reopened(was)
+    and @line.count(it => it.round is :first or it.volunteer_id is not none) + 1 >= @crew.size
+    and every i, other in @line { other.volunteer_id is none or @goes_before(i, at) }
+}
+
+// The slot has this line, apart from any second breaks that have given way.
+pub spec fn Slot.has_line(self, line: [Request], now: Moment) -> Bool {
+  @line.size == line.size
+    and every at, was in line { @line[at] == was or @has_given_way(at, was, now) }
+}
+
+// This follows each change that can put a first break on standby.
+pub fn Slot.give_way(edit self, now: Moment) {
+  claim @puts_firsts_first(now)
+  claim @has_line(old @line, now) and identical(@crew, old @crew)
+
+  if @period.has_begun(now) { return }
+  while @line.count(it => it.round is :first or it.is_covered()) > @places() {
+    at = @last_covered() else return
+    if @line[at].round is :first { return }
+    @line[at].reopen()
+  }
+}
+
+fn Slot.last_covered(self) -> Int? {
+  covered = List.filled_by(@line.size, at => at).filter(at => @line[at].is_covered())
+  covered.max_by(at => @turn(at))
+}
+
 // ## Going on and off duty
 
 pub spec fn Slot.is_joined_by(self, volunteer_id: Str, was: Slot) -> Bool {
@@ -278,27 +332,35 @@ spec fn Slot.needs(self, at: Int, volunteer_id: Str) -> Bool {
   holder == volunteer_id or (is_alone_at_tent and is_last)
 }
 
-pub spec fn Slot.is_left_by(self, volunteer_id: Str, was: Slot) -> Bool {
+pub spec fn Slot.is_left_by(self, volunteer_id: Str, was: Slot, now: Moment) -> Bool {
   @line.size == was.line.size
     and every id: Text { @crew.has(id) == (id != volunteer_id and was.crew.has(id)) }
+    and (if was.crew.has(volunteer_id) { @puts_firsts_first(now) } else { @line == was.line })
     and every at, request in was.line {
       if was.needs(at, volunteer_id) {
         @line[at].is_reopened(request)
       } else {
-        @line[at] == request
+        @line[at] == request or @has_given_way(at, request, now)
       }
     }
 }
 
-pub fn Slot.leave(edit self, volunteer_id: Str) {
+pub fn Slot.leave(edit self, volunteer_id: Str, now: Moment) {
   claim not @crew.has(volunteer_id)
 
   // No farmer loses her place in line because a volunteer has left.
   claim @line.size == old @line.size
   claim every i, request in old @line { @line[i].farmer_id == request.farmer_id }
 
-  // Just the break that can't do without them reopens, which is never more than one.
-  claim @is_left_by(volunteer_id, old self)
+  // Just the break that can't do without them reopens, and any that then have to give way.
+  claim @is_left_by(volunteer_id, old self, now)
+
+  if not @crew.has(volunteer_id) { return }
+  @take_off_duty(volunteer_id)
+  @give_way(now)
+}
+
+fn Slot.take_off_duty(edit self, volunteer_id: Str) {
   claim count_covered(@line) >= count_covered(old @line) - 1
 
   // The slot loses a place, so unlike a withdrawal, this doesn't move the request up to keep it.
@@ -311,6 +373,5 @@ pub fn Slot.leave(edit self, volunteer_id: Str) {
 pub fn Slot.depends_on(self, volunteer_id: Str) -> Int? {
   if @find_volunteer(volunteer_id) is some(at) { return at }
   if not @crew.has(volunteer_id) or count_covered(@line) < @places() { return none }
-  covered = List.filled_by(@line.size, at => at).filter(at => @line[at].is_covered())
-  covered.max_by(at => @turn(at))
+  @last_covered()
 }

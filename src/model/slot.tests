@@ -80,7 +80,7 @@ test "when her volunteer goes home, the first in line stays first" {
   ask(edit slot, "fay")
   ask(edit slot, "gus")
   claim_for(edit slot, 0, "val")
-  slot.leave("val")
+  slot.leave("val", early)
   expect written(slot) == "fay:open gus:standby"
   expect claim_for(edit slot, 1, "wes") fails Refusal.on_standby
   slot.join("ned")
@@ -94,9 +94,9 @@ test "when the tent's volunteer goes home, the last in line reopens, and a secon
   ask(edit slot, "gus")
   claim_for(edit slot, 0, "val")
   claim_for(edit slot, 1, "wes")
-  slot.leave("ned")
+  slot.leave("ned", early)
   expect written(slot) == "fay:val gus:wes"
-  slot.leave("zoe")
+  slot.leave("zoe", early)
   expect written(slot)
     == if round is :first { "fay:val gus:standby" } else { "fay:standby gus:wes" }
 }
@@ -107,7 +107,7 @@ test "when one of two volunteers at the tent goes home, no break reopens" {
   ask(edit slot, "gus")
   claim_for(edit slot, 0, "val")
   claim_for(edit slot, 1, "wes")
-  slot.leave("ned")
+  slot.leave("ned", early)
   expect written(slot) == "fay:val gus:wes"
 }
 
@@ -115,7 +115,7 @@ test "a first break gets the last place, though a second one was asked for befor
   var slot = slot_with(["val", "wes", "zoe"])
   ask(edit slot, "fay", round: :second)
   ask(edit slot, "gus")
-  slot.leave("zoe")
+  slot.leave("zoe", early)
   expect written(slot) == "fay:standby gus:open"
 }
 
@@ -125,7 +125,7 @@ test "a reopened request only gives way if it's a second break and a first one i
   ask(edit slot, "fay")
   ask(edit slot, "gus", round: round)
   claim_for(edit slot, 1, "val")
-  slot.leave("zoe")
+  slot.leave("zoe", early)
   slot.reopen(1)
   expect written(slot)
     == if round is :first { "fay:standby gus:open" } else { "fay:open gus:standby" }
@@ -134,8 +134,36 @@ test "a reopened request only gives way if it's a second break and a first one i
   slot.remove(1)
   slot.join("zoe")
   ask(edit slot, "gus")
-  slot.leave("zoe")
+  slot.leave("zoe", early)
   expect written(slot) == "fay:open gus:standby"
+}
+
+test "when a first break's volunteer goes home, only the last second break gives way" {
+  var slot = slot_with(["val", "wes", "zoe", "ned"])
+  for id in ["fay", "gus"] { ask(edit slot, id, round: :second) }
+  ask(edit slot, "hal", need: :sell)
+  for at, id in ["wes", "zoe", "val"] { claim_for(edit slot, at, id, handles_money: id == "val") }
+  now = slot.period.starts_at - each(1ms, 0s)
+  slot.leave("val", now)
+  expect written(slot)
+    == if now < slot.period.starts_at {
+      "fay:wes gus:standby hal:open"
+    } else {
+      "fay:wes gus:zoe hal:standby"
+    }
+}
+
+// An earlier release could save this, with Gus's first break behind Fay's covered second.
+fn slot_saved_with_gus_behind() -> Slot {
+  hers = Request { farmer_id: "fay", need: :watch, round: :second, volunteer_id: "wes" }
+  his = Request { farmer_id: "gus", need: :watch, round: :first }
+  Slot { ..slot_with(["val", "wes"]), line: [hers, his] }
+}
+
+test "nobody gives way when someone who wasn't on duty stays off it" {
+  var slot = slot_saved_with_gus_behind()
+  slot.leave("zoe", early)
+  expect written(slot) == "fay:wes gus:standby"
 }
 
 // ## One slot's day, generated
@@ -153,7 +181,7 @@ fn take_step(edit slot: Slot, step: Step, name: Str) {
     :reopen(at) => slot.reopen(at)
     :remove(at) => slot.remove(at)
     :join => slot.join(name)
-    :leave => slot.leave(spare)
+    :leave => slot.leave(spare, early)
   }
 }
 
