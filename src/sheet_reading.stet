@@ -39,7 +39,7 @@ fn Reading.farmer_view(self, db: State, id: Str) -> FarmerView {
 fn Reading.volunteer_view(self, db: State, id: Str) -> VolunteerView {
   var needed_in = List<Int>()
   for index, slot in @sheet.slots {
-    if not slot.period.has_ended(@now) and slot.depends_on(id) is not none { needed_in.push(index) }
+    needed_in.grow_by(slot.losses_without(id, @now), index)
   }
 
   VolunteerView {

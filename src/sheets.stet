@@ -62,7 +62,7 @@ pub data VolunteerView {
   name: Text,
   handles_money: Bool,
   shift: Shift?,         // their latest stretch on duty
-  needed_in: List<Int>,  // the slots in which a break would reopen if they left
+  needed_in: List<Int>,  // the slot of each break that would lose its cover if they left
 }
 
 export query one(user: User, db: State, now: Now, id: Text) -> SheetView {

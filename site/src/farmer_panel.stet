@@ -66,7 +66,9 @@ fn news(slot: SlotView, line: Line) -> Text {
     :covered => "{name} is covering for you."
     :open if line.crossed_out.is_empty() => "Waiting for a volunteer."
     :open => "Waiting for a volunteer again. You still have your place."
-    :standby => "On standby, since a volunteer has gone off duty. Wait, or pick another time."
+    :standby if line.round is :second and slot.lines.any(other => other.round is :first) =>
+      "On standby, since first breaks go before second ones. Wait, or pick another time."
+    :standby => "On standby, since too few volunteers are on duty then. Wait, or pick another time."
     :held => "This can be claimed once every first break is covered."
     :missed => "Nobody covered this. Change it to a later time, or cancel it."
   }

@@ -370,8 +370,16 @@ fn Slot.take_off_duty(edit self, volunteer_id: Str) {
 
 // Returns the position of the break that would reopen if this volunteer left. That's the one
 // they're covering, or if they're alone at the tent, the last in line, whose volunteer takes over.
-pub fn Slot.depends_on(self, volunteer_id: Str) -> Int? {
+fn Slot.depends_on(self, volunteer_id: Str) -> Int? {
   if @find_volunteer(volunteer_id) is some(at) { return at }
   if not @crew.has(volunteer_id) or count_covered(@line) < @places() { return none }
   @last_covered()
+}
+
+// Returns how many breaks would lose their cover if this volunteer left.
+pub fn Slot.losses_without(self, volunteer_id: Str, now: Moment) -> Int {
+  if not @crew.has(volunteer_id) or @period.has_ended(now) { return 0 }
+  var left = copy self
+  left.leave(volunteer_id, now)
+  count_covered(@line) - count_covered(left.line)
 }
