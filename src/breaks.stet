@@ -8,8 +8,12 @@ import ./sheets { Terms }
 import ./state { State }
 
 export mutation ask(user: User, edit db: State, now: Now, sheet_id: Text, spot: Spot, need: Need) {
+  claim db.sheets.differs_only_at(old db.sheets, sheet_id)
   claim if succeeds {
-    db.sheets.row(sheet_id) is some(saved) and saved.request(spot)?.need == need
+    (old db).sheets.row(sheet_id) is some(before)
+      and db.sheets.row(sheet_id) is some(saved)
+      and saved.adds_only_open(before)
+      and saved.request(spot)?.need == need
   }
 
   access.check_writes_as(db, user, spot.farmer_id, :farmer)

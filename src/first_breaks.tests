@@ -1,9 +1,12 @@
 // How second breaks make room for first ones.
+import sim
+import tasks
 import test_tabs { css }
 import server/scenarios
-import ./covering
+import ./breaks
 import ./main { play }
 import ./market { Market, Member, open_market, wait_until }
+import ./model/sheet { Spot }
 
 fn crossed_out(reader: Member, slot: Int) -> List<Text> {
   reader.reads().slots[slot].lines.flat_map(line => line.crossed_out)
@@ -33,7 +36,7 @@ test "a second break that has begun keeps its volunteer" with scenarios {
     Market { meg, zoe, .. } = market_sharing_eleven()
     wait_until(each("11:00", "11:05"))
     expect zoe.reads().volunteers[0].needed_in.is_empty()
-    zoe.client.send(Server.covering.end_shift(zoe.sheet_id, zoe.id))
+    zoe.goes_home()
     expect meg.lines() == ["0 Fay Wes", "3 Fay Wes", "3 Gus standby"]
   })
 }
@@ -75,5 +78,114 @@ test "a volunteer is warned of a second break that would give way" with scenario
     expect fay.client.open_tab("/").is_visible(
       "On standby, since first breaks go before second ones. Wait, or pick another time."
     )
+  })
+}
+
+// ## A full sheet
+
+// Only Val and Wes are on duty, for the first few slots.
+fn short_market(slot_count: Int) -> Market {
+  market = open_market()
+  market.zoe.goes_home()
+  for volunteer in [market.val, market.wes] { volunteer.works(0, slot_count) }
+  market
+}
+
+// There are two places, and Wes covers Fay in both.
+fn full_market() -> Market {
+  market = short_market(2)
+  for slot in [0, 1] { market.wes.covers(market.fay.asks(slot)) }
+  market
+}
+
+test "a farmer who finds the sheet full gets a second break's place" with scenarios {
+  play(() => {
+    Market { meg, gus, wes, .. } = full_market()
+    expect gus.asks(0) fails e and e.code == "slot_full"
+    his = gus.asks(1)
+    expect meg.lines() == ["0 Fay Wes", "1 Fay standby", "1 Gus open"]
+    expect crossed_out(meg, 1) == ["Wes"]
+    wes.covers(his)
+    hal = meg.lets_in("Hal", :farmer)
+    for slot in 0..3 { expect hal.asks(slot) fails e and e.code == "slot_full" }
+    gus.cancels(his)
+    expect meg.lines() == ["0 Fay Wes", "1 Fay open"]
+  })
+}
+
+test "a second break keeps its place while a later one is free, or once it has begun"
+    with scenarios {
+  play(() => {
+    Market { meg, gus, val, wes, .. } = full_market()
+    if each(true, false) {
+      for volunteer in [val, wes] { volunteer.works(0, 3) }
+    } else {
+      wait_until(each("10:20", "10:25"))
+    }
+
+    expect gus.asks(1) fails e and e.code == "slot_full"
+    expect meg.lines() == ["0 Fay Wes", "1 Fay Wes"]
+  })
+}
+
+test "a free place in a slot that has begun doesn't keep a first break out" with scenarios {
+  play(() => {
+    Market { meg, fay, gus, wes, .. } = short_market(3)
+    for slot in [1, 2] { wes.covers(fay.asks(slot)) }
+    wait_until("10:00")
+    _ = gus.asks(2, :sell)
+    expect meg.lines() == ["1 Fay Wes", "2 Fay standby", "2 Gus open"]
+  })
+}
+
+test "a first break moves to a second one's place only if it's missed or on standby"
+    with scenarios {
+  play(() => {
+    Market { meg, fay, gus, wes, .. } = short_market(3)
+    his = gus.asks(0)
+    wes.covers(his)
+    for slot in [1, 2] { wes.covers(fay.asks(slot)) }
+    expect gus.changes(his, 2, :watch) fails e and e.code == "slot_full"
+    wes.takes_off(wes, his)
+    expect gus.changes(his, 2, :watch) fails e and e.code == "slot_full"
+    if each(true, false) { wait_until("10:25") } else { wes.works(1, 3) }
+    gus.changes(his, 2, :watch)
+    expect meg.lines() == ["1 Fay Wes", "2 Fay standby", "2 Gus open"]
+  })
+}
+
+test "the last second break gives way, unless another has no volunteer" with scenarios {
+  play(() => {
+    Market { meg, fay, gus, val, wes, zoe } = open_market()
+    for volunteer in [val, wes, zoe] { volunteer.works(0, 2) }
+    val.covers(fay.asks(0))
+    wes.covers(gus.asks(0))
+    (hers, his) = (fay.asks(1), gus.asks(1))
+    is_hers_covered = each(true, false)
+    if is_hers_covered { val.covers(hers) }
+    wes.covers(his)
+    _ = meg.lets_in("Hal", :farmer).asks(1)
+    expect meg.lines()[2..]
+      == if is_hers_covered {
+        ["1 Fay Val", "1 Gus standby", "1 Hal open"]
+      } else {
+        ["1 Fay standby", "1 Gus Wes", "1 Hal open"]
+      }
+  })
+}
+
+test "of two farmers who ask for a second break's place at once, one gets it" (_seed: sim.Seed)
+    with scenarios {
+  play(() => {
+    Market { meg, gus, .. } = full_market()
+    farmers = [gus, meg.lets_in("Hal", :farmer)]
+    replies = simulate(only: [], () => tasks.map_index(2, i => {
+      spot = Spot { slot: 1, farmer_id: farmers[i].id }
+      farmers[i].client.post_call(Server.breaks.ask(meg.sheet_id, spot, :watch))
+    }))
+
+    expect replies.count(reply => reply.contains("That slot has no break left.")) == 1
+    winner = if replies[0].status() == 200 { "Gus" } else { "Hal" }
+    expect meg.lines() == ["0 Fay Wes", "1 Fay standby", "1 {winner} open"]
   })
 }

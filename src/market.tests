@@ -70,6 +70,8 @@ pub fn Member.sets_shift(self, volunteer_id: Str, was: Shift?, shift: Shift) {
   _ = @client.send(Server.covering.set_shift(@sheet_id, volunteer_id, Edit.of(was, some(shift))))
 }
 
+pub fn Member.goes_home(self) { @client.send(Server.covering.end_shift(@sheet_id, @id)) }
+
 pub fn Member.asks(self, slot: Int, need: Need = :watch) -> Terms {
   spot = Spot { slot, farmer_id: @id }
   @client.send(Server.breaks.ask(@sheet_id, spot, need))

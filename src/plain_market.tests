@@ -93,10 +93,22 @@ fn PlainMarket.has_begun(self, booked: Break) -> Bool {
   booked.volunteer is not none and booked.wish.slot <= @under_way
 }
 
-fn PlainMarket.has_room(self, wish: Wish) -> Bool {
+fn PlainMarket.has_room(self, wish: Wish, is_second: Bool) -> Bool {
   wish.slot >= @under_way
-    and @free_places(wish.slot) > 0
+    and (@free_places(wish.slot) > 0
+      or (not is_second and @slots_giving_way(wish.farmer).has(wish.slot)))
     and @line(wish.slot).all(it => it.wish.farmer != wish.farmer)
+}
+
+// Gives the full slots in which her first break may have a second one's place.
+pub fn PlainMarket.slots_giving_way(self, farmer: Who) -> List<Int> {
+  to_begin = List.filled_by(slot_count, slot => slot).filter(slot => slot > @under_way)
+  if to_begin.any(slot => @free_places(slot) > 0) { return [] }
+  first = @breaks.first_where(it => it.wish.farmer == farmer and not it.is_second)
+  if first is some(hers) and @status(hers) is not "missed" | "standby" { return [] }
+  to_begin
+    .filter(slot => @line(slot).count(it => not it.is_second) < @crew(slot).size - 1)
+    .filter(slot => @line(slot).all(it => it.wish.farmer != farmer))
 }
 
 pub fn PlainMarket.status(self, booked: Break) -> Text {
@@ -110,7 +122,7 @@ pub fn PlainMarket.status(self, booked: Break) -> Text {
 
 fn PlainMarket.ask(edit self, wish: Wish) -> Bool {
   asked = @breaks.count(it => it.wish.farmer == wish.farmer)
-  if @kind_of(wish.farmer) != :farmer or not @has_room(wish) { return false }
+  if @kind_of(wish.farmer) != :farmer or not @has_room(wish, asked > 0) { return false }
   if asked == 2 or @is_held(asked == 1) { return false }
   @breaks.push(Break { wish, is_second: asked == 1 })
   true
@@ -125,7 +137,7 @@ fn PlainMarket.change(edit self, wish: Wish, wanted: Wish) -> Bool {
     @breaks[at].wish = wanted
     @reopen_uncleared()
   } else {
-    if @is_held(is_second) or not @has_room(wanted) { return false }
+    if @is_held(is_second) or not @has_room(wanted, is_second) { return false }
     _ = @breaks.remove(at)
     @breaks.push(Break { wish: wanted, is_second })
   }

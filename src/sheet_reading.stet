@@ -38,9 +38,7 @@ fn Reading.farmer_view(self, db: State, id: Str) -> FarmerView {
 
 fn Reading.volunteer_view(self, db: State, id: Str) -> VolunteerView {
   var needed_in = List<Int>()
-  for index, slot in @sheet.slots {
-    needed_in.grow_by(slot.losses_without(id, @now), index)
-  }
+  for index, slot in @sheet.slots { needed_in.grow_by(slot.losses_without(id, @now), index) }
 
   VolunteerView {
     id,

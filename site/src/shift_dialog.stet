@@ -92,6 +92,9 @@ fn rest_of_day(sheet: SheetView) -> Shift {
 // `slots` has the slot of each break, so one may come twice.
 fn reopening_text(sheet: SheetView, slots: [Int]) -> Text {
   times = sheet.slots.filter(slot => slots.has(slot.index)).map(slot => time_text(slot.from))
-  if slots.size == times.size { return "A break will lose its cover at {locale.list(times)}." }
+  if slots.size == times.size {
+    return "A break will lose its cover at {locale.list(times)}."
+  }
+
   "{slots.size} breaks will lose their cover at {locale.list(times)}."
 }

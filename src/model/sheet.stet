@@ -120,6 +120,27 @@ pub fn Sheet.ask_refusal(self, farmer_id: Str) -> Refusal? {
   none
 }
 
+// Her first break may take a second one's place if the sheet is full, and she has no place for it.
+fn Sheet.may_displace(self, farmer_id: Str, now: Moment) -> Bool {
+  @slots.all(slot => slot.period.has_begun(now) or slot.free_places() == 0)
+    and not @slots.any(slot => has_first_placed(slot, farmer_id, now))
+}
+
+fn has_first_placed(slot: Slot, farmer_id: Str, now: Moment) -> Bool {
+  at = slot.find_farmer(farmer_id) else return false
+  is_missed = slot.period.has_ended(now) and not slot.line[at].is_covered()
+  slot.line[at].round is :first and not is_missed and not slot.is_on_standby(at)
+}
+
+// Returns the full slots that her first break may be asked for in, or moved to.
+pub fn Sheet.slots_giving_way(self, farmer_id: Str, now: Moment) -> List<Int> {
+  if not @may_displace(farmer_id, now) { return [] }
+  List.filled_by(@slots.size, index => index).filter(index => {
+    slot = @slots[index]
+    slot.free_places() == 0 and slot.add_refusal(farmer_id, now, may_displace: true) is none
+  })
+}
+
 pub fn Sheet.ask(edit self, spot: Spot, need: Need, now: Moment) {
   spec has_asked = any slot in old @slots {
     any request in slot.line { request.farmer_id == spot.farmer_id }
@@ -127,7 +148,7 @@ pub fn Sheet.ask(edit self, spot: Spot, need: Need, now: Moment) {
 
   claim if has_asked and not old @seconds_are_open() { fails }
   claim succeeds
-    == ((old self).has_room_for(spot, now)
+    == ((old self).has_room_for(spot, now, not has_asked)
       and not has_break(old @slots, spot.farmer_id, :second)
       and (not has_asked or old @seconds_are_open()))
 
@@ -141,14 +162,18 @@ pub fn Sheet.ask(edit self, spot: Spot, need: Need, now: Moment) {
   claim if fails { identical(self, old self) }
   claim if succeeds {
     every i, was in old @slots {
-      @slots[i].line == if i == spot.slot { was.line + [asked] } else { was.line }
+      if i == spot.slot { @slots[i].has_added(asked, was, now) } else { @slots[i].line == was.line }
     }
   }
+
+  claim @adds_only_open(old self)
 
   if @ask_refusal(spot.farmer_id) is some(refusal) { fail refusal }
   round = if @count_asked(spot.farmer_id) == 0 { Round.first } else { Round.second }
   if not (0 <= spot.slot < @slots.size) { fail Refusal.no_such_slot }
-  @slots[spot.slot].add(Request { farmer_id: spot.farmer_id, need, round }, now)
+  request = Request { farmer_id: spot.farmer_id, need, round }
+  may_displace = round is :first and @may_displace(spot.farmer_id, now)
+  @slots[spot.slot].add(request, now, may_displace: may_displace)
 }
 
 // ## Covering

@@ -13,7 +13,7 @@ pub fn Sheet.move(edit self, spot: Spot, to: Int, now: Moment) {
   spec moved = (old self).request(spot)
   claim succeeds
     == ((old self).may_change(spot, now)
-      and (old self).has_room_for(Spot { ..spot, slot: to }, now)
+      and (old self).has_room_to_move(spot, to, now)
       and (moved?.round == :first or old @seconds_are_open()))
   claim if fails { identical(self, old self) }
   claim if succeeds { @has_dropped(spot, old self) }
@@ -25,7 +25,7 @@ pub fn Sheet.move(edit self, spot: Spot, to: Int, now: Moment) {
     moved is some(was)
       and @slots[to].line.last() is some(last)
       and last.is_reopened(was)
-      and @slots[to].line == old @slots[to].line + [last]
+      and @slots[to].has_added(last, old @slots[to], now)
   }
 
   at = @position_of(spot)
@@ -33,9 +33,18 @@ pub fn Sheet.move(edit self, spot: Spot, to: Int, now: Moment) {
   if @is_settled(spot, now) { fail Refusal.already_begun }
   if request.round is :second and not @seconds_are_open() { fail Refusal.seconds_closed }
   if not (0 <= to < @slots.size) { fail Refusal.no_such_slot }
+  may_displace = request.round is :first and @may_displace(spot.farmer_id, now)
   request.reopen()
-  @slots[to].add(request, now)
+  @slots[to].add(request, now, may_displace: may_displace)
   @slots[spot.slot].remove(at)
+  prove every i, was in old @slots {
+    every id: Text {
+      every round: Round {
+        is_moved = id == spot.farmer_id and round == request.round
+        @slots[i].has_break(id, round) == if is_moved { i == to } else { was.has_break(id, round) }
+      }
+    }
+  }
 }
 
 // `handles_money` is about whoever is covering the request now.
@@ -53,6 +62,10 @@ pub fn Sheet.set_need(edit self, spot: Spot, need: Need, handles_money: Bool, no
     })
   }
 
+  claim if (old self).request(spot)?.volunteer_id is none {
+    every i, was in old @slots { @slots[i].keeps_order(was) }
+  }
+
   at = @position_of(spot)
   if @is_settled(spot, now) { fail Refusal.already_begun }
   if @slots[spot.slot].period.has_ended(now) { fail Refusal.slot_ended }
@@ -62,10 +75,22 @@ pub fn Sheet.set_need(edit self, spot: Spot, need: Need, handles_money: Bool, no
 
 pub fn Sheet.change(edit self, spot: Spot, to: Int, need: Need, handles_money: Bool, now: Moment) {
   spec may_stay = to == spot.slot and (old @slots).get(to) is some(own) and now < own.period.ends_at
-  spec may_move = (old self).has_room_for(Spot { ..spot, slot: to }, now)
+  spec may_move = (old self).has_room_to_move(spot, to, now)
     and ((old self).request(spot)?.round == :first or old @seconds_are_open())
   claim succeeds == ((old self).may_change(spot, now) and (may_stay or may_move))
-  claim @keeps_others(spot.farmer_id, old self)
+
+  // Nobody else's request changes, unless it gives way in a full slot that she has moved to.
+  claim every i, slot in old @slots {
+    every at, was in slot.line {
+      was.farmer_id == spot.farmer_id
+        or @slots[i].line.has(was)
+        or (i == to
+          and to != spot.slot
+          and slot.line.size + 1 >= slot.crew.size
+          and at < @slots[i].line.size
+          and @slots[i].has_given_way(at, was, now))
+    }
+  }
 
   // Her volunteer stays just if the break doesn't move, and they may still take it.
   spec keeps_volunteer = to == spot.slot and (need is :watch or handles_money)

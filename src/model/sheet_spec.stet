@@ -21,8 +21,23 @@ spec fn Sheet.may_change(self, spot: Spot, now: Moment) -> Bool {
     and (request.volunteer_id is none or now < @slots[spot.slot].period.starts_at)
 }
 
-spec fn Sheet.has_room_for(self, spot: Spot, now: Moment) -> Bool {
-  @slots.get(spot.slot) is some(slot) and slot.has_room_for(spot.farmer_id, now)
+// `is_stranded` says that it's a first break, and is new, missed or on standby.
+spec fn Sheet.has_room_for(self, spot: Spot, now: Moment, is_stranded: Bool) -> Bool {
+  is_full = every slot in @slots {
+    now >= slot.period.starts_at or slot.line.size + 1 >= slot.crew.size
+  }
+
+  @slots.get(spot.slot) is some(slot)
+    and slot.has_room_for(spot.farmer_id, now, is_stranded and is_full)
+}
+
+spec fn Sheet.has_room_to_move(self, spot: Spot, to: Int, now: Moment) -> Bool {
+  at = @position(spot) else return false
+  slot = @slots[spot.slot]
+  is_stranded = slot.line[at].round is :first
+    and slot.line[at].volunteer_id is none
+    and (now >= slot.period.ends_at or not slot.has_place(at))
+  @has_room_for(Spot { ..spot, slot: to }, now, is_stranded)
 }
 
 pub spec fn Sheet.is_fair_claim(self, spot: Spot, volunteer: Volunteer, now: Moment) -> Bool {

@@ -16,7 +16,7 @@ pub type Slot {
   moved_up: Map<Text, Precedence> = Map(),
 }
   // Nobody is booked at two stalls at once.
-  // allow(slow-guard): A line never outgrows the volunteers whom a manager has let in.
+  // allow(slow-guard): A line never outgrows the farmers whom a manager has let in.
   claim every i, a in @line {
     every j, b in @line {
       i == j or a.volunteer_id is none or a.volunteer_id != b.volunteer_id
@@ -55,30 +55,58 @@ pub fn Slot.has_break(self, farmer_id: Str, round: Round) -> Bool {
 
 // ## Asking
 
-pub spec fn Slot.has_room_for(self, farmer_id: Str, now: Moment) -> Bool {
+// `may_displace` says that the request is a first break which the sheet has no other place for.
+pub spec fn Slot.has_room_for(self, farmer_id: Str, now: Moment, may_displace: Bool) -> Bool {
+  has_place_for_first = @line.count(it => it.round is :first) + 1 < @crew.size
   now < @period.ends_at
-    and @line.size + 1 < @crew.size
+    and (@line.size + 1 < @crew.size
+      or (may_displace and now < @period.starts_at and has_place_for_first))
     and every other in @line { other.farmer_id != farmer_id }
 }
 
-pub fn Slot.add_refusal(self, farmer_id: Str, now: Moment) -> Refusal? {
+pub fn Slot.add_refusal(self, farmer_id: Str, now: Moment, may_displace: Bool = false) -> Refusal? {
   if @period.has_ended(now) { return :slot_ended }
   if @find_farmer(farmer_id) is not none { return :already_in_slot }
-  if @free_places() == 0 { return :slot_full }
+  displaces = may_displace
+    and not @period.has_begun(now)
+    and @line.count(it => it.round is :first) < @places()
+  if @free_places() == 0 and not displaces { return :slot_full }
   none
 }
 
-pub fn Slot.add(edit self, request: Request, now: Moment) {
-  require not request.is_covered()
-  claim succeeds == (old self).has_room_for(request.farmer_id, now)
-  claim @line == if succeeds { old @line + [request] } else { old @line }
+pub fn Slot.add(edit self, request: Request, now: Moment, may_displace: Bool = false) {
+  require not request.is_covered(), request.round is :first or not may_displace
+  claim succeeds == (old self).has_room_for(request.farmer_id, now, may_displace)
+  claim if fails { identical(self, old self) } else { @has_added(request, old self, now) }
   claim every at in 0..@line.size {
     @precedence(at) == if at < old @line.size { (old self).precedence(at) } else { 0 }
   }
 
-  if @add_refusal(request.farmer_id, now) is some(refusal) { fail refusal }
+  claim if succeeds {
+    every id: Text {
+      every round: Round {
+        @has_break(id, round)
+          == ((old self).has_break(id, round)
+            or (id == request.farmer_id and round == request.round))
+      }
+    }
+  }
+
+  if @add_refusal(request.farmer_id, now, may_displace: may_displace) is some(refusal) {
+    fail refusal
+  }
+
   _ = @moved_up.swap_remove(request.farmer_id)  // She may have been in this line before.
   @line.push(request)
+  @give_way(now)
+}
+
+// The request is at the back of the line, with a place. Nobody has given way if one was free.
+pub spec fn Slot.has_added(self, request: Request, was: Slot, now: Moment) -> Bool {
+  @has_line(was.line + [request], now)
+    and @has_place(was.line.size)
+    and @puts_firsts_first(now)
+    and (@line == was.line + [request] or was.line.size + 1 >= was.crew.size)
 }
 
 pub fn Slot.remove(edit self, at: Int) { _ = @line.remove(at) }
@@ -126,6 +154,15 @@ pub spec fn Slot.goes_before(self, a: Int, b: Int) -> Bool {
   if @precedence(a) == @precedence(b) { a < b } else { @precedence(a) > @precedence(b) }
 }
 
+// Each position in the line is as far ahead as it was, and is covered if it was.
+pub spec fn Slot.keeps_order(self, was: Slot) -> Bool {
+  @line.size == was.line.size and every at, request in was.line {
+    @line[at].round == request.round
+      and @line[at].volunteer_id == request.volunteer_id
+      and @precedence(at) == was.precedence(at)
+  }
+}
+
 // Of the line's first `size` requests, these are covered or go before the one at `at`.
 spec fn Slot.count_ahead(self, at: Int, size: Int) -> Int {
   require 0 <= at < @line.size, 0 <= size <= @line.size
@@ -151,7 +188,7 @@ pub spec fn Slot.is_fair_claim(self, at: Int, volunteer: Volunteer, now: Moment)
     and every other in @line { other.volunteer_id != volunteer.id }
 }
 
-// A line can be longer than its slot's places once volunteers have left.
+// A line can be longer than its slot's places once volunteers have left, or the sheet is full.
 pub fn Slot.is_on_standby(self, at: Int) -> Bool {
   require 0 <= at < @line.size
   claim result == (@line[at].volunteer_id is none and not @has_place(at))
