@@ -1,7 +1,7 @@
 // How second breaks make room for first ones.
 import sim
 import tasks
-import test_tabs { css }
+import test_tabs { BrowserTab, css }
 import server/scenarios
 import ./breaks
 import ./main { play }
@@ -187,5 +187,82 @@ test "of two farmers who ask for a second break's place at once, one gets it" (_
     expect replies.count(reply => reply.contains("That slot has no break left.")) == 1
     winner = if replies[0].status() == 200 { "Gus" } else { "Hal" }
     expect meg.lines() == ["0 Fay Wes", "1 Fay standby", "1 {winner} open"]
+  })
+}
+
+// ## Through the page
+
+const warning = "The sheet is full, so a second break will go on standby."
+
+fn offered_times(tab: BrowserTab) -> List<Text> { tab.texts(css(".times button:not([disabled])")) }
+
+test "a farmer is offered a second break's place, with a warning" with scenarios, test_tabs {
+  play(() => {
+    Market { meg, gus, .. } = full_market()
+    tab = gus.client.open_tab("/")
+    expect not tab.is_visible("Ask for 10:00 am")
+    tab.click(each("Ask for a break", "Ask for 10:20 am"))
+    expect offered_times(tab) == ["10:20 am"]
+    tab.click("10:20 am")
+    expect tab.texts(css(".alert")) == [warning]
+    tab.click("Put it on the sheet")
+    expect tab.texts(css(".outcome")) == ["Wes", "On standby", "Needs a volunteer"]
+    expect tab.texts(css("del")) == ["Wes"]
+
+    late = meg.lets_in("Hal", :farmer).client.open_tab("/")
+    expect not late.is_visible("Ask for a break") and not late.is_visible("Ask for 10:20 am")
+  })
+}
+
+test "while a place is free, only that is offered, with no warning" with scenarios, test_tabs {
+  play(() => {
+    Market { gus, val, wes, .. } = full_market()
+    for volunteer in [val, wes] { volunteer.works(0, 3) }
+    tab = gus.client.open_tab("/")
+    expect not tab.is_visible("Ask for 10:20 am")
+    tab.click("Ask for 10:40 am")
+    expect offered_times(tab) == ["10:40 am"] and tab.count(css(".alert")) == 0
+  })
+}
+
+test "a manager is offered a second break's place only for a first one" with scenarios, test_tabs {
+  play(() => {
+    Market { meg, fay, gus, wes, .. } = short_market(3)
+    wes.covers(gus.asks(0))
+    for slot in [1, 2] { wes.covers(fay.asks(slot)) }
+    expect gus.asks(2) fails e and e.code == "slot_full"
+    expect not meg.client.open_tab("/").is_visible("Ask for 10:40 am")
+
+    _ = meg.lets_in("Hal", :farmer)
+    tab = meg.client.open_tab("/")
+    tab.click("Ask for 10:40 am")
+    tab.type("For which stall?", "Gus's stall")
+    expect offered_times(tab).is_empty() and not tab.is_visible(warning)
+    tab.type("For which stall?", "Hal's stall")
+    expect offered_times(tab) == ["10:40 am"] and tab.is_visible(warning)
+    tab.click("Put it on the sheet")
+    expect meg.lines()[2..] == ["2 Fay standby", "2 Hal open"]
+  })
+}
+
+test "a missed first break is offered another farmer's second place" with scenarios, test_tabs {
+  play(() => {
+    Market { meg, fay, gus, wes, .. } = short_market(4)
+    his = gus.asks(0)
+    wes.covers(his)
+    for slot in [1, 2] { wes.covers(fay.asks(slot)) }
+    _ = gus.asks(3)
+    wes.takes_off(wes, his)
+    wait_until("10:25")
+    tab = gus.client.open_tab("/")
+    tab.click("Change 11:00 am")
+    expect offered_times(tab) == ["11:00 am"]
+    tab.click("Close")
+    tab.click("Change 10:00 am")
+    expect offered_times(tab) == ["10:40 am"]
+    tab.click("10:40 am")
+    expect tab.is_visible(warning)
+    tab.click("Put it on the sheet")
+    expect meg.lines() == ["1 Fay Wes", "2 Fay standby", "2 Gus open", "3 Gus held"]
   })
 }

@@ -33,7 +33,8 @@ fn Reading.charges(self, db: State, kind: Kind) -> List<Text> {
 
 fn Reading.farmer_view(self, db: State, id: Str) -> FarmerView {
   why_not_ask = @sheet.ask_refusal(id).map(refusal => Text(refusal.message))
-  FarmerView { id, stall: db.stall_of(id), why_not_ask }
+  slots_giving_way = @sheet.slots_giving_way(id, @now)
+  FarmerView { id, stall: db.stall_of(id), why_not_ask, slots_giving_way }
 }
 
 fn Reading.volunteer_view(self, db: State, id: Str) -> VolunteerView {

@@ -55,7 +55,13 @@ pub data Line {
   may_change: Bool,
 }
 
-pub data FarmerView { key id: Text, stall: Text, why_not_ask: Text? }
+pub data FarmerView {
+  key id: Text,
+  stall: Text,
+  why_not_ask: Text?,
+  // the full slots that her first break may be asked for in or moved to
+  slots_giving_way: List<Int>,
+}
 
 pub data VolunteerView {
   key id: Text,

@@ -38,6 +38,11 @@ pub view BreakDialog(sheet: SheetView, my_id: Text, booking: Booking, on.close) 
   var slot = booking.slot
   var need = booking.line?.terms.need else Need.watch
 
+  // These slots are full, but would make room for this request.
+  live giving_way = sheet.farmers
+    .filter(farmer => farmer.id == @farmer_id and @latest?.round != :second)
+    .flat_map(farmer => farmer.slots_giving_way)
+
   fn save() {
     index = @slot else fail calls.invalid("Pick a time.")
     if booking.line is some(line) {
@@ -68,7 +73,7 @@ pub view BreakDialog(sheet: SheetView, my_id: Text, booking: Booking, on.close) 
           </select>
         </label>
       }
-      <TimePicker slots={sheet.slots} own={booking.line?.terms.spot.slot} chosen={edit @slot}/>
+      <TimePicker slots={sheet.slots} giving_way={@giving_way} own={booking.line?.terms.spot.slot} chosen={edit @slot}/>
       <fieldset>
         <legend>"What should the volunteer do?"</legend>
         for choice in Need.all {
@@ -79,6 +84,9 @@ pub view BreakDialog(sheet: SheetView, my_id: Text, booking: Booking, on.close) 
         }
         <small class="muted">{need_hint(@need)}</small>
       </fieldset>
+      if @slot is some(index) and @giving_way.has(index) {
+        <p class="alert warning">"The sheet is full, so a second break will go on standby."</p>
+      }
       if @slot is some(index) and warning(sheet.slots[index], @need, @latest) is some(text) {
         <p class="alert warning">{text}</p>
       }
@@ -91,7 +99,7 @@ pub view BreakDialog(sheet: SheetView, my_id: Text, booking: Booking, on.close) 
 }
 
 // `own` is the slot in which the request already has a place.
-view TimePicker(slots: List<SlotView>, own: Int?, edit chosen: Int?) {
+view TimePicker(slots: List<SlotView>, giving_way: List<Int>, own: Int?, edit chosen: Int?) {
   <fieldset>
     <legend>"When?"</legend>
     <div class="times">
@@ -100,7 +108,7 @@ view TimePicker(slots: List<SlotView>, own: Int?, edit chosen: Int?) {
           type="button"
           class.primary={@chosen == slot.index}
           aria-pressed={@chosen == slot.index}
-          disabled={slot.free_places == 0 and own != slot.index}
+          disabled={slot.free_places == 0 and own != slot.index and not giving_way.has(slot.index)}
           on.click={@chosen = slot.index}
         >
           {time_text(slot.from)}

@@ -12,7 +12,7 @@ import ./request_line { RequestLine }
 pub fn all_lines(sheet: SheetView) -> List<Line> { sheet.slots.flat_map(slot => slot.lines) }
 
 pub view Clipboard(sheet: SheetView, me: Me, on.book: Booking) {
-  live may_ask = sheet.farmers.any(farmer => farmer.why_not_ask is none)
+  live askers = sheet.farmers.filter(farmer => farmer.why_not_ask is none)
 
   // Blank slots drop off as they end, which keeps the present near the top.
   live shown = sheet.slots.filter(slot => slot.phase is not :ended or not slot.lines.is_empty())
@@ -27,7 +27,8 @@ pub view Clipboard(sheet: SheetView, me: Me, on.book: Booking) {
       </div>
       <ol aria-label="Slots">
         for slot in @shown {
-          <SlotRow slot={slot} me={me} may_ask={@may_ask} on.book={on.book(value)}/>
+          may_ask = @askers.any(it => slot.free_places > 0 or it.slots_giving_way.has(slot.index))
+          <SlotRow slot={slot} me={me} may_ask={may_ask} on.book={on.book(value)}/>
         }
       </ol>
       if @shown.is_empty() { <p class="footnote">"Nobody asked for a break."</p> }
@@ -96,7 +97,7 @@ view SlotRow(slot: SlotView, me: Me, may_ask: Bool, on.book: Booking) {
 view BlankLine(slot: SlotView, may_ask: Bool, on.ask) {
   <div class="blank">
     <span class="room" class.free={slot.free_places > 0}>{room_text(slot)}</span>
-    if may_ask and slot.free_places > 0 {
+    if may_ask {
       <button class="small" aria-label="Ask for {time_text(slot.from)}" on.click={on.ask()}>
         <Icon name={icons.pen_line}/>"Ask"
       </button>

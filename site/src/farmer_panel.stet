@@ -11,6 +11,7 @@ import ./request_line { NeedTag }
 pub view FarmerPanel(sheet: SheetView, farmer: FarmerView, on.book: Booking) {
   live asked = all_lines(sheet).count(line => line.terms.spot.farmer_id == farmer.id)
   live has_room = sheet.slots.any(slot => slot.phase is not :ended and slot.free_places > 0)
+    or not farmer.slots_giving_way.is_empty()
 
   <section class="card stack">
     <h2>"Your breaks"</h2>
