@@ -57,6 +57,7 @@ pub fn PlainMarket.take_step(edit self, step: Step) -> Bool {
 }
 
 fn PlainMarket.kind_of(self, who: Who) -> Kind { @kinds[Int(who)] }
+pub fn PlainMarket.farmers(self) -> List<Who> { Who.all.filter(who => @kind_of(who) == :farmer) }
 fn PlainMarket.find(self, wish: Wish) -> Int? { @breaks.find_where(it => it.wish == wish) }
 
 pub fn PlainMarket.line(self, slot: Int) -> List<Break> {
@@ -208,6 +209,12 @@ fn PlainMarket.give_way(edit self, slot: Int) {
   }
 }
 
+pub fn PlainMarket.losses_without(self, who: Who, slot: Int) -> Int {
+  var left = copy self
+  _ = left.take_step(:go_home(who))
+  @line(slot).count(it => it.volunteer is not none) - left.line(slot).count(it => it.volunteer is not none)
+}
+
 fn PlainMarket.set_cleared(edit self, who: Who, is_cleared: Bool) -> Bool {
   if @kind_of(who) != :volunteer { return false }
   @cleared.retain(it => it != who)
@@ -258,4 +265,11 @@ pub fn PlainMarket.draw_step(self) -> Step {
     20 => :go_home(who)
     else => :set_cleared(who, Sim.below(3) > 0)
   }
+}
+
+// A farmer asks for her first break, or moves the one that she has.
+pub fn PlainMarket.draw_first_break(self) -> Step {
+  wish = Wish { slot: draw_slot(), farmer: @draw_person(:farmer), need: sim.one_of(Need.all) }
+  first = @breaks.first_where(it => it.wish.farmer == wish.farmer and not it.is_second)
+  if first is some(hers) { :change(hers.wish, wish.slot, wish.need) } else { :ask(wish) }
 }

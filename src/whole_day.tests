@@ -63,7 +63,9 @@ fn RealMarket.take_step(self, step: Step) -> Bool {
   true
 }
 
-// Gives the names of those who are cleared, and then a line for each slot.
+// Gives the names of those who are cleared, and then a line for each slot. That ends with the
+// farmers whom it would make room for, and a volunteer's name for each break that needs them to
+// stay.
 fn RealMarket.written(self) -> List<Text> {
   sheet = @meg.reads()
   cleared = sheet.volunteers.filter(it => it.handles_money).map(it => it.name)
@@ -72,7 +74,11 @@ fn RealMarket.written(self) -> List<Text> {
       "{it.farmer} {it.terms.need.name} {it.round.name} {it.status.name} {it.volunteer?.name else "-"}"
     })
 
+    offered = sheet.farmers.filter(it => it.slots_giving_way.has(slot.index)).map(it => it.stall)
+    needed =
+      sheet.volunteers.flat_map(it => it.needed_in.filter(i => i == slot.index).map(_ => it.name))
     "{lines.join(", ")}; {slot.free_places} free; tent: {slot.at_tent.join(" ")}"
+      + "; offered: {offered.join(" ")}; needs: {needed.join(" ")}"
   })
 }
 
@@ -85,7 +91,14 @@ fn written(plain: PlainMarket) -> List<Text> {
     })
 
     at_tent = plain.at_tent(slot).map(who => Text(who.name)).sorted()
+    offered = plain.farmers()
+      .filter(who => plain.slots_giving_way(who).has(slot))
+      .map(who => "{who.name}'s stall")
+      .sorted()
+    needed =
+      Who.all.flat_map(who => List.filled(plain.losses_without(who, slot), Text(who.name))).sorted()
     "{lines.join(", ")}; {plain.free_places(slot)} free; tent: {at_tent.join(" ")}"
+      + "; offered: {offered.join(" ")}; needs: {needed.join(" ")}"
   })
 }
 
@@ -116,6 +129,42 @@ test "all day, the server allows and shows just what the plain model does" (_see
       for _ in 0..step_count { take_in_both(real, edit plain, plain.draw_step()) }
       kind = sim.one_of([Kind.farmer, :volunteer, :off_roster])
       take_in_both(real, edit plain, :set_kind(sim.one_of(Who.all), kind))
+      wait(20m)
+      plain.under_way += 1
+    }
+  })
+}
+
+// There are four places, in two to four slots, and Fay and Gus take all that they can.
+fn crowd_both(real: RealMarket, edit plain: PlainMarket) {
+  from = Sim.below(3)
+  for (who, start) in [(Who.val, from), (Who.wes, from), (Who.zoe, slot_count - from)] {
+    if start < slot_count {
+      take_in_both(real, edit plain, :shift(who, none, start, slot_count))
+    }
+  }
+
+  for farmer in [Who.fay, :gus, :fay, :gus] {
+    free = List.filled_by(slot_count, slot => slot).filter(slot => plain.free_places(slot) > 0)
+    wish = Wish { slot: sim.one_of(free), farmer, need: :watch }
+    take_in_both(real, edit plain, :ask(wish))
+    take_in_both(real, edit plain, :cover(wish, sim.one_of(plain.at_tent(wish.slot))))
+  }
+}
+
+test "they agree when two more farmers come to a full sheet" (_seed: sim.Seed) with scenarios {
+  set_time_limit(2m)
+  play(() => {
+    var plain = PlainMarket {}
+    plain.kinds[Int(Who.ned)] = :farmer
+    real = RealMarket(plain)
+    crowd_both(real, edit plain)
+    for _ in 0..slot_count {
+      for _ in 0..6 {
+        take_in_both(real, edit plain, plain.draw_first_break())
+        take_in_both(real, edit plain, plain.draw_step())
+      }
+
       wait(20m)
       plain.under_way += 1
     }
