@@ -13,6 +13,7 @@ export mutation ask(user: User, edit db: State, now: Now, sheet_id: Text, spot: 
     (old db).sheets.row(sheet_id) is some(before)
       and db.sheets.row(sheet_id) is some(saved)
       and saved.adds_only_open(before)
+      and saved.keeps_firsts(spot.farmer_id, before)
       and saved.request(spot)?.need == need
   }
 
@@ -34,6 +35,12 @@ export mutation change(
     (old db).sheets.row(seen.value.sheet_id) is some(before)
       and db.sheets.row(seen.value.sheet_id) is some(saved)
       and saved.adds_only_open(before)
+  }
+
+  claim if succeeds and slot != seen.value.spot.slot {
+    (old db).sheets.row(seen.value.sheet_id) is some(before)
+      and db.sheets.row(seen.value.sheet_id) is some(saved)
+      and saved.keeps_firsts(seen.value.spot.farmer_id, before)
   }
 
   // It's saved as she asked, and it's the roster that says whether her volunteer may sell.

@@ -212,7 +212,8 @@ fn PlainMarket.give_way(edit self, slot: Int) {
 pub fn PlainMarket.losses_without(self, who: Who, slot: Int) -> Int {
   var left = copy self
   _ = left.take_step(:go_home(who))
-  @line(slot).count(it => it.volunteer is not none) - left.line(slot).count(it => it.volunteer is not none)
+  @line(slot).count(it => it.volunteer is not none)
+    - left.line(slot).count(it => it.volunteer is not none)
 }
 
 fn PlainMarket.set_cleared(edit self, who: Who, is_cleared: Bool) -> Bool {

@@ -73,7 +73,12 @@ pub view BreakDialog(sheet: SheetView, my_id: Text, booking: Booking, on.close) 
           </select>
         </label>
       }
-      <TimePicker slots={sheet.slots} giving_way={@giving_way} own={booking.line?.terms.spot.slot} chosen={edit @slot}/>
+      <TimePicker
+        slots={sheet.slots}
+        giving_way={@giving_way}
+        own={booking.line?.terms.spot.slot}
+        chosen={edit @slot}
+      />
       <fieldset>
         <legend>"What should the volunteer do?"</legend>
         for choice in Need.all {

@@ -167,6 +167,7 @@ pub fn Sheet.ask(edit self, spot: Spot, need: Need, now: Moment) {
   }
 
   claim @adds_only_open(old self)
+  claim @keeps_firsts(spot.farmer_id, old self)
 
   if @ask_refusal(spot.farmer_id) is some(refusal) { fail refusal }
   round = if @count_asked(spot.farmer_id) == 0 { Round.first } else { Round.second }

@@ -28,6 +28,8 @@ pub fn Sheet.move(edit self, spot: Spot, to: Int, now: Moment) {
       and @slots[to].has_added(last, old @slots[to], now)
   }
 
+  claim @keeps_firsts(spot.farmer_id, old self)
+
   at = @position_of(spot)
   var request = @request_at(spot)
   if @is_settled(spot, now) { fail Refusal.already_begun }
@@ -105,6 +107,7 @@ pub fn Sheet.change(edit self, spot: Spot, to: Int, need: Need, handles_money: B
   }
 
   claim @adds_only_open(old self)
+  claim to == spot.slot or @keeps_firsts(spot.farmer_id, old self)
 
   if to != spot.slot { @move(spot, to, now) }
   prove to == spot.slot

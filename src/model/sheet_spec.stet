@@ -116,3 +116,9 @@ spec fn Sheet.keeps_others(self, farmer_id: Str, before: Sheet) -> Bool {
     }
   }
 }
+
+// No other farmer's first break has lost its volunteer or its place.
+pub spec fn Sheet.keeps_firsts(self, farmer_id: Str, before: Sheet) -> Bool {
+  @slots.size == before.slots.size
+    and every i, was in before.slots { @slots[i].keeps_firsts(farmer_id, was) }
+}

@@ -78,6 +78,7 @@ pub fn Slot.add(edit self, request: Request, now: Moment, may_displace: Bool = f
   require not request.is_covered(), request.round is :first or not may_displace
   claim succeeds == (old self).has_room_for(request.farmer_id, now, may_displace)
   claim if fails { identical(self, old self) } else { @has_added(request, old self, now) }
+  claim @keeps_firsts(request.farmer_id, old self)
   claim every at in 0..@line.size {
     @precedence(at) == if at < old @line.size { (old self).precedence(at) } else { 0 }
   }
@@ -109,7 +110,30 @@ pub spec fn Slot.has_added(self, request: Request, was: Slot, now: Moment) -> Bo
     and (@line == was.line + [request] or was.line.size + 1 >= was.crew.size)
 }
 
-pub fn Slot.remove(edit self, at: Int) { _ = @line.remove(at) }
+pub fn Slot.remove(edit self, at: Int) {
+  require 0 <= at < @line.size
+  claim @keeps_firsts(old @line[at].farmer_id, old self)
+
+  _ = @line.remove(at)
+  prove every i, request in old @line {
+    i == at
+      or (@line[i - Int(i > at)] == request
+        and (@has_place(i - Int(i > at)) or not (old self).has_place(i)))
+  } by {
+    if i != at { nobody_falls_back(self, old self, at, i, old @line.size) }
+  }
+}
+
+// Once the request at `gone` has been removed, no more are ahead of the one that was at `at`.
+proof fn nobody_falls_back(slot: Slot, was: Slot, gone: Int, at: Int, size: Int) {
+  require 0 <= gone < was.line.size, 0 <= at < was.line.size, at != gone, 0 <= size <= was.line.size
+  require slot.line == was.line[..gone] + was.line[gone + 1..],
+    identical(slot.moved_up, was.moved_up)
+  claim slot.count_ahead(at - Int(at > gone), size - Int(size > gone)) <= was.count_ahead(at, size)
+
+  if size > 0 { nobody_falls_back(slot, was, gone, at, size - 1) }
+}
+
 pub fn Slot.set_need(edit self, at: Int, need: Need) { @line[at].need = need }
 
 // This is the line with her request, if she has one here, as a first break.
@@ -160,6 +184,7 @@ pub spec fn Slot.keeps_order(self, was: Slot) -> Bool {
     @line[at].round == request.round
       and @line[at].volunteer_id == request.volunteer_id
       and @precedence(at) == was.precedence(at)
+      and @has_place(at) == was.has_place(at)
   }
 }
 
@@ -325,6 +350,15 @@ pub spec fn Slot.has_given_way(self, at: Int, was: Request, now: Moment) -> Bool
 pub spec fn Slot.has_line(self, line: [Request], now: Moment) -> Bool {
   @line.size == line.size
     and every at, was in line { @line[at] == was or @has_given_way(at, was, now) }
+}
+
+// Every other farmer's first break is as it was, and none is newly on standby.
+pub spec fn Slot.keeps_firsts(self, farmer_id: Str, was: Slot) -> Bool {
+  every at, request in was.line {
+    request.round is :second or request.farmer_id == farmer_id or any i, kept in @line {
+      kept == request and (kept.volunteer_id is not none or @has_place(i) or not was.has_place(at))
+    }
+  }
 }
 
 // This follows each change that can put a first break on standby.
