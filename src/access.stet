@@ -143,3 +143,8 @@ pub fn note(db: State, user: User, sheet_id: Str, farmer_id: Str, now: Moment) -
   stored = try db.notes.get((sheet_id, farmer_id))
   stored.read(private_rows.read_as(farmer_id))?.text
 }
+
+// This is the only code outside a sheet that can look at its lists, as main.stet shows too.
+pub fn own_readers(db: State, user: User, sheet_id: Str) -> List<Text> {
+  sheet(db, user, sheet_id).readers_of(user.id)
+}

@@ -13,6 +13,7 @@ import server/http
 import server/private_rows
 import server/saved_state
 import ./access
+import ./model/sheet { Sheet }
 import ./note_privacy
 import ./people
 import ./routes
@@ -20,6 +21,9 @@ import ./state { database }
 
 // Only access.note can look inside a farmer's note.
 claim never uses private_rows.read_as except [access.note]
+
+// Only access.own_readers can ask a sheet who could have read one.
+claim never uses Sheet.readers_of except [access.own_readers]
 
 fn main() {
   system.private_file_modes()  // so that this machine's other users can't read what it saves

@@ -16,8 +16,24 @@ export query read(user: User, db: State, now: Now, sheet_id: Text, farmer_id: Te
     result == if is_allowed { access.written_note(db, sheet_id, farmer_id) } else { none }
   }
 
+  // Anyone else who is given her note is on her list.
+  claim if succeeds and result is not none and user.id != farmer_id {
+    db.sheets.row(sheet_id) is some(sheet) and sheet.readers_of(farmer_id).has(user.id)
+  }
+
   _ = access.sheet(db, user, sheet_id)
   access.note(db, user, sheet_id, farmer_id, now)
+}
+
+// Gives the names of those who could have read the user's own note, earliest first.
+export query readers(user: User, db: State, sheet_id: Text) -> List<Text> {
+  claim succeeds == access.may_read_sheet(db, user, sheet_id)
+  claim if succeeds {
+    db.sheets.row(sheet_id) is some(sheet)
+      and result == sheet.readers_of(user.id).map(id => db.name_of(id))
+  }
+
+  access.own_readers(db, user, sheet_id).map(id => db.name_of(id))
 }
 
 // Gives the user's note from the latest earlier market, so that she needn't type it every week.

@@ -1,13 +1,16 @@
 import calls { Seen }
 import test_tabs { css }
-import server/scenarios { anonymous, becomes_true, stored_rows, wait }
+import server/scenarios { TestClient, anonymous, becomes_true, kill, start, stored_rows, wait }
 import server/two_worlds
 import ./account { joined }
 import ./days { add_day }
 import ./main { play }
 import ./market { Market, Member, open_market }
 import ./people
+import ./profile { Profile }
 import ./reset { resets_password }
+import ./breaks
+import ./covering
 
 const secret: NoteText = "The cash box is under the blue cooler."
 
@@ -89,12 +92,16 @@ test "nothing that anyone else is sent depends on a note" with scenarios {
       () => fay.client.post_call(Server.notes.save(fay.sheet_id, Edit.of("", secret))),
     )
 
-    // The test can't make up a mailed code. Links to one address are rationed, so each has its own.
-    for index, outsider in outsiders {
-      _ = joined("spare-{index}")
-      resets_password(outsider, "spare-{index}")
-    }
+    reset_passwords(outsiders)
   })
+}
+
+// The test can't make up a mailed code. Links to one address are rationed, so each has its own.
+fn reset_passwords(outsiders: [TestClient]) {
+  for index, outsider in outsiders {
+    _ = joined("spare-{index}")
+    resets_password(outsider, "spare-{index}")
+  }
 }
 
 test "a note belongs to one sheet, and goes when that does" with scenarios {
@@ -107,6 +114,76 @@ test "a note belongs to one sheet, and goes when that does" with scenarios {
     expect note_of(next_week, val) is none
     meg.client.send(Server.days.remove(Seen.of(meg.reads().day)))
     expect stored_rows("notes").size == 1 and note_of(next_week, fay) == secret
+  })
+}
+
+// ## Who could have read it
+
+fn list_of(farmer: Member) -> List<Text> {
+  farmer.client.send(Server.notes.readers(farmer.sheet_id))
+}
+
+test "a manager who covers a break, cancels it and asks again stays on the list" with scenarios {
+  play(() => {
+    Market { meg, fay, gus, val, wes, zoe } = open_market()
+    hers = fay.asks(4)
+    write(fay, secret)
+    expect list_of(fay).is_empty()
+    for _ in 0..2 {
+      wes.covers(hers)
+      wes.takes_off(wes, hers)
+    }
+
+    was = meg.client.send(Server.account.me()).profile
+    _ = meg.client.send(Server.people.update(meg.id, Edit.of(was, Profile {
+      name: "Meg",
+      kind: :volunteer,
+    })))
+
+    meg.works(0, 6)
+    meg.covers(hers)
+    meg.cancels(hers)
+    meg.client.send(Server.breaks.ask(meg.sheet_id, hers.spot, :watch))
+    expect list_of(fay) == ["Wes", "Meg"]
+    for other in [meg, gus, val, wes, zoe] { expect list_of(other).is_empty() }
+    meg.makes(wes, :off_roster)
+    kill()
+    start([])
+    expect list_of(fay) == ["Wes", "Meg"]
+  })
+}
+
+test "a list covers both of her breaks on one sheet, though she has no note" with scenarios {
+  play(() => {
+    Market { meg, fay, gus, val, wes, zoe } = open_market()
+    meg.client.send(Server.covering.cover(Seen.of(fay.asks(4)), zoe.id))
+    second = fay.asks(1, :sell)
+    expect wes.covers(second) fails e and e.code == "not_cleared"
+    val.covers(second)
+    wes.covers(gus.asks(0))
+    expect list_of(fay) == ["Zoe", "Val"] and list_of(gus) == ["Wes"]
+    next_week = Member { ..fay, sheet_id: add_day(meg.client, "2027-03-08", "10:00", "12:00") }
+    expect list_of(next_week).is_empty()
+  })
+}
+
+test "nothing that anyone else is sent depends on her list" with scenarios {
+  set_time_limit(5m)
+  two_worlds.run(play, worlds => {
+    Market { meg, fay, gus, val, wes, .. } = open_market()
+    write(fay, secret)
+    hers = fay.asks(0)
+    outsiders = [gus.client, val.client, meg.client]
+    _ = worlds.secretly(
+      owner: fay.client,
+      outsiders: outsiders,
+      () => wes.client.post_call(Server.covering.cover(Seen.of(hers), wes.id)),
+    )
+
+    // Only her list now tells that Wes was on it.
+    fay.cancels(hers)
+    _ = list_of(fay)
+    reset_passwords(outsiders)
   })
 }
 

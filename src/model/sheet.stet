@@ -2,6 +2,7 @@
 part sheet_changes
 part sheet_promises
 part sheet_spec
+part sheet_upgrade
 
 import time { Date }
 import server/store
@@ -17,6 +18,9 @@ pub type Sheet {
   pub readonly title: Title,
   pub readonly date: Date,
   pub readonly slots: List<Slot>,
+
+  // By farmer, everyone who has been put against a break of hers, and so could have read her note.
+  readers: Map<Text, List<Text>> = Map(),
 }
   claim @slots.size > 0
   // Each slot ends after it starts, and the next starts there.
@@ -38,13 +42,18 @@ pub type Sheet {
       any other in @slots { other.has_break(request.farmer_id, :first) }
     }
   }
+  // Whoever is covering a farmer is on her list.
+  // allow(slow-guard): They're the same few requests.
+  claim every slot in @slots {
+    every request in slot.line { lists_volunteer(@readers, request) }
+  }
+  // Only a claim changes a list.
+  claim every method except [cover] { identical(@readers, old @readers) }
   // A sheet's times never change, and only a change of shift puts someone on or off duty.
   claim every method { @keeps_times(old self) }
   claim every method except [set_shift, end_shift] { @keeps_crews(old self) }
   // Only these add a request to a slot, or a name to a request.
   claim every method except [ask, cover, move, change] { @adds_nothing(old self) }
-
-pub Sheet is store.Row
 
 pub fn Sheet.new(title: Title, hours: Hours) -> Sheet {
   Sheet { title, date: hours.date, slots: hours.periods().map(period => Slot(period)) }
@@ -253,10 +262,25 @@ pub fn Sheet.cover(edit self, spot: Spot, volunteer: Volunteer, now: Moment) {
     )
   }
 
+  // The name joins the end of her list, unless it's there already, and no other list changes.
+  claim every id: Text {
+    was = (old self).readers_of(id)
+    is_new = succeeds and id == spot.farmer_id and not was.has(volunteer.id)
+    @readers_of(id) == if is_new { was + [volunteer.id] } else { was }
+  }
+
   if @cover_refusal(spot, volunteer, now) is some(refusal) { fail refusal }
   at = @position_of(spot)
   @slots[spot.slot].cover(at, volunteer, now)
+  add_reader(edit @readers, spot.farmer_id, volunteer.id)
 }
+
+fn add_reader(edit readers: Map<Text, List<Text>>, farmer_id: Str, volunteer_id: Str) {
+  edit hers = readers.get_or_insert(farmer_id, [])
+  if not hers.has(volunteer_id) { hers.push(volunteer_id) }
+}
+
+pub fn Sheet.readers_of(self, farmer_id: Str) -> List<Text> { @readers.get(farmer_id) else [] }
 
 // This names the volunteer, so that a screen that's behind can't take off the one who replaced
 // them.

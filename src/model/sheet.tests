@@ -80,6 +80,17 @@ test "a slot or a shift that isn't on the sheet is refused" {
   expect sheet.set_shift("val", Shift { from: 0, until: 5 }, early) fails Refusal.empty_shift
 }
 
+test "a sheet from before lists were kept starts each with the names on her requests" {
+  var sheet = staffed_sheet()
+  book(edit sheet, 0, "fay", "wes")
+  sheet.withdraw(spot(0, "fay"), "wes")
+  sheet.cover(spot(0, "fay"), cleared("val"), early)
+  book(edit sheet, 0, "gus", "zoe")
+  book(edit sheet, 2, "fay", "val")
+  upgraded = Sheet.upgrade(SheetV1 { title: sheet.title, date: sheet.date, slots: sheet.slots })
+  expect upgraded.readers_of("fay") == ["wes", "val"] and upgraded == sheet
+}
+
 // ## Changes
 
 test "a first break that was missed holds up second ones until it's moved and covered" {

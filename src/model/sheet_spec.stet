@@ -46,6 +46,10 @@ pub spec fn Sheet.is_fair_claim(self, spot: Spot, volunteer: Volunteer, now: Mom
   slot.is_fair_claim(at, volunteer, now) and (slot.line[at].round is :first or @seconds_are_open())
 }
 
+spec fn lists_volunteer(readers: Map<Text, List<Text>>, request: Request) -> Bool {
+  request.volunteer_id is not some(id) or readers.get(request.farmer_id)?.has(id) == true
+}
+
 // ## What a change leaves alone
 
 spec fn Sheet.keeps_times(self, before: Sheet) -> Bool {
