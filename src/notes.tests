@@ -209,6 +209,24 @@ test "a note shows on the volunteer's screen for as long as they cover" with sce
   })
 }
 
+test "only the farmer's screen says who could have read her note" with scenarios, test_tabs {
+  play(() => {
+    Market { meg, fay, gus, val, wes, .. } = open_market()
+    hers = fay.asks(4)
+    if each(true, false) { write(fay, secret) }
+    tab = fay.client.open_tab("/")
+    expect not tab.screen().contains("Could have read it")
+    wes.covers(hers)
+    wes.takes_off(wes, hers)
+    val.covers(hers)
+    fay.cancels(hers)
+    expect becomes_true(15s, () => tab.is_visible("Could have read it: Wes, Val"))
+    for other in [meg, gus, val] {
+      expect not other.client.open_tab("/").screen().contains("Could have read it")
+    }
+  })
+}
+
 test "a farmer copies her own note from the last market" with scenarios, test_tabs {
   play(() => {
     Market { meg, fay, gus, .. } = open_market()

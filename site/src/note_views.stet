@@ -7,6 +7,7 @@ import ../../src/notes
 
 pub view NoteCard(sheet_id: Text, my_id: Text) {
   live loaded = Server.notes.read(sheet_id, my_id)
+  live readers = Server.notes.readers(sheet_id)
   var is_editing = false
 
   <section class="card stack">
@@ -21,6 +22,9 @@ pub view NoteCard(sheet_id: Text, my_id: Text) {
           if text.is_blank() { "Write a note" } else { "Edit the note" }
         </button>
       }
+    }
+    if @readers is some(names) and not names.is_empty() {
+      <p>"Could have read it: {names.join(", ")}"</p>
     }
     <small class="muted">
       <Icon name={icons.lock}/>" Only you and whoever is covering can read it."
