@@ -450,6 +450,7 @@ fn Slot.depends_on(self, volunteer_id: Str) -> Int? {
 // Returns how many breaks would lose their cover if this volunteer left.
 pub fn Slot.losses_without(self, volunteer_id: Str, now: Moment) -> Int {
   if not @crew.has(volunteer_id) or @period.has_ended(now) { return 0 }
+  if @free_places() > 0 { return Int(@find_volunteer(volunteer_id) is not none) }
   var left = copy self
   left.leave(volunteer_id, now)
   count_covered(@line) - count_covered(left.line)
