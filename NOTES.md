@@ -1,7 +1,10 @@
 # Notes
 
 ## Open questions
-There are none.
+Each says what the app does until the owner decides.
+
+- **Should a farmer's list keep the name that each reader had at the time?** It shows today's names, as the sheet does. So a manager who has read a note can rename herself, though she stays on the list.
+- **Is a sheet full for a farmer if its only free place is in the slot of her own second break?** No, since that slot has a free place. So her missed first break can't move there, or take another's place. She can cancel it, which makes her second her first.
 
 ## Rules that always hold
 ### Who may see and do what

@@ -8,33 +8,38 @@ Open http://127.0.0.1:8081, sign in as that manager, and add a market day or loa
 
 Managers can write on the sheet for people who have no phone, and print it. Any manager can demote or disable another. A manager who puts herself on duty and covers a stall can read its note, as any volunteer who covers it can.
 
+Under her note, a farmer sees who could have read it. That list has two limits. Removing the market day clears it, along with the sheet and the note, and any manager can do that. It also shows people by the names that they have now, which a manager can change.
+
 ## What's proved and what's tested
 Run `stet prove --thorough`, and then `stet test --thorough --scripts`.
 
 | Rule | What's proved | Where the proof stops |
 |-|-|-|
 | Nobody is at two stalls at once | On every sheet, each slot ends after it starts, no two overlap, and a volunteer has one stall at most in each | That two sheets don't overlap is checked on every change. Finding the sheets that would is only tested |
-| One volunteer stays at the tent | In every slot, whoever is covering is on duty, and if anyone is on duty, someone is at the tent. A volunteer who leaves a slot reopens just their own break, or the last in line if they were alone at the tent | |
-| A slot takes one request fewer than it has volunteers | A sheet takes a request exactly when its slot has room and hasn't ended, she isn't in it already, and she may have another break. It joins the back of the line, and the server saves the slot and the need that she asked for | |
+| One volunteer stays at the tent | In every slot, whoever is covering is on duty, and if anyone is on duty, someone is at the tent. A volunteer who leaves a slot reopens just their own break, or the last in line if they were alone at the tent, and any second breaks that then give way | |
+| A slot has one place fewer than it has volunteers | A sheet takes a request exactly when its slot has room and hasn't ended, she isn't in it already, and she may have another break. Room is a free place, or for a first break on a full sheet, a second break's place in a slot that hasn't begun. It joins the back of the line and isn't on standby, and the server saves the slot and the need that she asked for | |
+| A covered second break gives way to a first | After a request is added to a slot that hasn't begun, a volunteer leaves it, or a cancellation makes a second break there a first, no first break there is on standby while a second is covered. Those that give way are the last covered ones in line, keep their slot, and are no more than are needed | That no other change puts a first break behind a covered second is checked on every change |
+| A first break loses nothing when another farmer asks or moves | After the server saves either, every other farmer's first break is as it was, and none is newly on standby | |
 | Of two claims, exactly one gets the request | A sheet accepts every fair claim and no other, and changes no other request. The next claim is then refused. No mutation replaces one volunteer with another | That changes take turns is up to Stet's store, and races are tested |
-| A withdrawal keeps the request's place | The server reopens that request where it stands, and changes no other. It isn't then on standby, unless it's a second break and a first one in its slot needs cover. While a request is on standby, so is every uncovered one behind it. First breaks go before second ones. Anyone but a manager can only withdraw their own name, and only until the break ends | If a former farmer's request would be left uncovered, it's canceled, and that withdrawal is only tested |
+| A withdrawal keeps the request's place | The server reopens that request where it stands, and changes no other. It isn't then on standby, unless it's a second break and a first one in its slot needs cover. While a request is on standby, so is every uncovered one behind it. First breaks go before second ones. Anyone but a manager can only withdraw their own name, and only until the break ends | If a former farmer's request would be left uncovered, it's canceled. It's then proved that no current farmer's request changes but the one withdrawn from. That hers goes, and that the line keeps its order, is only tested |
 | A farmer has one first break, and two breaks at most | It's true of every sheet. The one that she asks for first is her first, and if she cancels that, the other takes over | |
 | Second breaks wait for every first one | No mutation adds, moves or covers a second break on a sheet that has an uncovered first one | That only farmers' requests hold them up is checked on every change |
-| Moving, changing and canceling | Exactly when a sheet allows each, what it does to her request, and that it changes nobody else's. After a change to selling, whoever is still on it is cleared in the roster | A second break that becomes her first can still put someone on standby, as NOTES.md says |
+| Moving, changing and canceling | Exactly when a sheet allows each, what it does to her request, and that it changes nobody else's, unless that's a second break giving way. Nothing is canceled once the sheet has closed. After a change to selling, whoever is still on it is cleared in the roster | A second break that becomes her first can still put someone on standby, as NOTES.md says. That nothing else takes a request off a closed sheet is checked on every change |
 | Only cleared volunteers sell | The server accepts a claim on a selling request only if the roster has the volunteer as cleared. In every mutation, only a manager clears people or lets them in | That nobody uncleared is left selling after a request or the roster changes is checked on every change |
 | A note is seen only by its farmer and whoever is covering | Asking for a note gives that farmer's text for that day to her, and to a volunteer whose break for her hasn't ended, if they may see the sheet. Nobody else gets it, and no other code can open it. For anyone else, it changes no reply or refusal from reading, copying or saving a note | That the other routes don't tell whether there's a note is only tested, by comparing all that's sent with one and without. "Copy last time's note" gives one of her own, but that it's the latest is only tested. Timing isn't covered |
+| A farmer can tell who could have read her note | Anyone else who is given her note is on her list. A claim adds its volunteer to the end, unless they're there already, and no other edit of a sheet changes a list. Asking for a list gives the user their own, and no other code can ask a sheet for one | That no route swaps a sheet for a fresh one, that nothing sent to others depends on her list, and that an older sheet's lists start with its crossed-out names too, are only tested |
 | Only a farmer writes her note | It's true of every mutation, apart from one that adds or removes the note's sheet | |
 | Adding someone replaces nobody | Inviting someone, or adding them on paper, changes no sheet and nobody who was listed | |
-| Only a manager writes on a sheet for someone else | Nothing | It's checked on every change, apart from what happens to a former farmer's request |
+| Only a manager writes on a sheet for someone else | Nothing | It's checked on every change. It allows for a break that reopens to keep the tent staffed or gives way, and for a former farmer's request going when its volunteer comes off, after which any other of hers is her first |
 
 A rule that's checked on every change is tested as the server runs, and a change that breaks it isn't saved. The proofs take the word of Stet's store and sign-in, and say nothing of a call that panics.
 
-That the server lets a valid write through to the sheet is only tested. src/whole_day.tests draws whole market days, with selling, clearances and changes to the roster, and compares what's accepted and what the sheet shows with a plain model. It also sends four writes at once, and expects what some order of them would give.
+That the server lets a valid write through to the sheet is only tested. src/whole_day.tests draws whole market days, with selling, clearances, full sheets and changes to the roster, and compares what's accepted and what the sheet shows with a plain model. It also sends four writes at once, and expects what some order of them would give.
 
 Everything else is only tested too, including who is shown a sheet, which breaks someone loses when they leave the roster, time zones, and all that the page shows.
 
 ## The code
-- src/model/ has the rules of a sheet, as plain values. Start at slot.stet, and then sheet.stet. sheet_promises.stet has what people can count on, and sheet_spec.stet the words that the claims use.
+- src/model/ has the rules of a sheet, as plain values. Start at slot.stet, and then sheet.stet. sheet_promises.stet has what people can count on, sheet_spec.stet the words that the claims use, and sheet_upgrade.stet reads older sheets.
 - src/state.stet has the tables and what every change is checked for, and src/access.stet says who may do what. Most other files in src/ export what the page calls.
 - site/src/ is the page, and its main screen is in sheet_screens.stet.
 
@@ -44,6 +49,6 @@ The page uses Stet's look, icons, dialogs, menus and toasts, and extra/data_tabl
 For a hosting service, run `stet release --verify --target x86_64-linux-gnu` and then `stet deploy docker`, which adds a Dockerfile and out/backup. Ship everything in out/, and give it these settings. `stet doc DEPLOY BACKUPS` has the rest.
 - HOST=0.0.0.0 serves other machines, and PORT is 8080 by default. HOSTS lists the names that people call it by, separated by commas, such as notes.example.com or a router's nas.lan or nas.fritz.box. The server refuses any other, apart from an address or a local name such as localhost.
 - STET_BEHIND_PROXY=https says that a proxy in front of it handles TLS. With no proxy, as on a local network, set it to `none`. Passwords and cookies then travel unencrypted.
-- DATA is the folder that it saves in, which has to be on a disk that lasts. After the first start, set DATA_THERE=1, so that it won't start empty if that disk is missing. Back it up with `out/backup --from FOLDER --to NEW_FOLDER`, and never with cp.
+- DATA is the folder that it saves in, which has to be on a disk that lasts. After the first start, set DATA_THERE=1, so that it won't start empty if that disk is missing. Back it up with `out/backup --from FOLDER --to NEW_FOLDER`, and never with cp. Do that before an upgrade, since a release from before farmers had lists won't start on this one's data.
 - ADMIN_EMAIL and ADMIN_PASSWORD add a manager. Use an address that's yours, since its mail can reset the password. If no manager can sign in, a new address adds another.
 - SMTP is the mail relay's HOST:PORT, and SMTP_LOGIN is user:password@HOST if it needs a login. MAIL_FROM is the sender's address, and SITE_URL is where a mail's links lead.
