@@ -59,7 +59,8 @@ pub data FarmerView {
   key id: Text,
   stall: Text,
   why_not_ask: Text?,
-  // the full slots that her first break may be asked for in or moved to
+
+  // These slots are full, but her first break may be asked for in one, or moved there.
   slots_giving_way: List<Int>,
 }
 
