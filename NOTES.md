@@ -1,17 +1,14 @@
 # Notes
 
 ## Open questions
-Each says what the app does until the owner decides.
-
-- **Should a farmer's list keep the name that each reader had at the time?** It shows today's names, as the sheet does. So a manager who has read a note can rename herself, though she stays on the list.
-- **Is a sheet full for a farmer if its only free place is in the slot of her own second break?** No, since that slot has a free place. So her missed first break can't move there, or take another's place. She can cancel it, which makes her second her first.
+There are none.
 
 ## Rules that always hold
 ### Who may see and do what
 - A **visitor** can join and sign in. A **newcomer** sees nothing of the market until a manager lets them in.
 - A **farmer** sees the sheets. She asks for, changes and cancels her own breaks, and writes her own note.
 - A **volunteer** sees the sheets. They set their own shift, put their own name against a request, and withdraw it.
-- A **manager** sees the sheets, adds and removes market days, lets people in, and clears volunteers to handle money. They can write on a sheet for any farmer or volunteer, under the same rules. They can't read or write a farmer's note for her.
+- A **manager** sees the sheets, adds and removes market days, lets people in, and clears volunteers to handle money. They can write on a sheet for any farmer or volunteer, under the same rules. They alone can see a plan to fill a sheet, or save one. They can't read or write a farmer's note for her.
 - Only managers see email addresses.
 
 ### The sheet
@@ -21,17 +18,22 @@ Each says what the app does until the owner decides.
 4. One volunteer always stays at the information tent.
 5. A slot has one place fewer than it has volunteers on duty. Once they're taken, it only takes a first break, on a full sheet, in a second one's place.
 6. Only a volunteer whom a manager has cleared to handle money takes a selling request.
-7. Second breaks open only once every farmer who asked has a first one covered.
+7. Second breaks open only once every farmer who asked has a first one covered. One that's already covered can change hands in a swap meanwhile.
 8. A volunteer's withdrawal reopens the request, which keeps its slot and stays ahead of those on standby, unless it's a second break and they're first ones.
 9. A farmer's note is seen only by her and by whoever is covering her stall.
 10. Nothing is asked for or claimed in a slot that has ended.
 11. A farmer who has asked has exactly one first break on a sheet, and two breaks at most.
 12. Until a sheet closes, every uncovered request on it is a farmer's.
 13. No change puts a first break on standby, in a slot that hasn't begun, while a second break there stays covered. A sheet that was saved that way may stay so.
-14. A first break never loses its volunteer or its place because another farmer asks or moves.
+14. A first break never loses its volunteer or its place because another farmer asks or moves. A swap in a manager's plan can give it another volunteer.
 15. Everyone else who could have read a farmer's note, since lists have been kept, is on her list. Only she is sent it.
 16. A withdrawal changes no other farmer's request.
 17. A sheet that has closed keeps its requests, even from a manager, who can only take off the name of a volunteer who never came.
+18. A swap is the only way that one name ever replaces another.
+19. Filling never costs a covered break its cover or its time, and never changes who is at a stall in a slot that has begun.
+20. Filling gives cover to an uncovered second break only if it leaves every first break covered.
+21. What's saved is exactly the plan that the manager saw, and filling again at once, with the same box, finds nothing to do.
+22. Looking at a plan changes nothing, and opens no note to anyone.
 
 ## Other rules that a user would notice
 - A market day has slots of 10, 15, 20 or 30 minutes, and minutes left over at closing aren't offered. Its times are in the time zone of the device that added it.
@@ -39,6 +41,7 @@ Each says what the app does until the owner decides.
 - Every farmer whom a manager has let in counts as a solo seller.
 - A slot that's under way can still be asked for and claimed.
 - A sheet is full while no slot that's still to begin has a free place. A first break may then be asked for in any such slot that has fewer first breaks than places, and one that's missed or on standby may be moved there. The page offers those slots to her, or to a manager writing for her, and warns that a second break will go on standby.
+- A sheet isn't full for a farmer even if its only free place is in the slot of her own second break. So her missed first break can't move there, or take another's place. She can cancel it, which makes her second her first.
 - A farmer's first break is the one that she asked for first, even if her second is earlier in the day. If she cancels the first, the second becomes her first, and goes by when it was asked for. That can put a later first break on standby.
 - Any uncovered first break holds up second ones, even if it was missed, or if its farmer has already had her second. A missed one does so until she or a manager moves or cancels it. Meanwhile no second break can be asked for, moved or claimed, and those that are covered stay covered unless they have to give way.
 - A slot's line has first breaks ahead of second ones, each in the order that they were asked for. A request that would go on standby when its volunteer comes off it goes to the front of the first breaks, or of the second ones. That doesn't apply if they go off duty, since the slot then loses a place.
@@ -51,6 +54,8 @@ Each says what the app does until the owner decides.
 - The name of a volunteer who has come off a request stays on that request, crossed out.
 - A farmer has one note for each market day. A volunteer can read it from when they claim her break until it ends or they come off it.
 - Under her note, "Could have read it:" lists everyone who has been put against any break of hers on that sheet, once each and earliest first, whether or not she had a note then. With nobody to name, the line is absent. Only removing the market day clears it. On a sheet from before lists were kept, it starts with the names on her requests, crossed out or not.
+- Her list shows today's names, as the sheet does. So a manager who has read a note can rename herself, though she stays on the list.
+- On a closed sheet, a missed break says only "Nobody covered this."
 - A change of shift leaves the slots that have ended as they were.
 - A volunteer who loses their clearance comes off their selling breaks that haven't ended. Someone who stops being a volunteer comes off duty, and someone who stops being a farmer loses her breaks, apart from one that has begun, which she keeps for as long as it's covered. Disabling an account does the same. None of that touches a sheet that has closed.
 - A volunteer has one shift on a sheet, with no gaps in what's still to come.
@@ -60,3 +65,15 @@ Each says what the app does until the owner decides.
 - Someone whom a manager adds with no email is on paper only. They can't sign in, so they have no note.
 - An address belongs to one person. Adding someone at one that's already invited is refused, and the invited person's menu sends a new link.
 - The sample market is on the coming Saturday. Removing its day removes its made-up people too.
+
+### Filling the sheet
+- Until a sheet closes, a manager has a "Fill the sheet" button. It shows a plan, which she can save or drop. Its box, "Move first breaks that can't be covered where they are", starts ticked. On a closed sheet, a plan or a save is refused with "That sheet has closed."
+- A plan writes names only in slots that haven't begun. It repeats the first of these steps that can be done, until none can. Each takes the first break that it can help: earliest slot first, then selling before watching, then by the slot's line.
+  1. Cover an open first break where it is.
+  2. If the box is ticked, move an uncovered first break, whether open, missed or on standby, and cover it. It goes to the nearest slot where it can be covered, the earlier on a tie. That slot must have a free place, and no other break of hers. It keeps its need, and joins that line as any moved break does. A former farmer's request that an earlier release left behind isn't moved, as it can't be by hand.
+  3. Once every first break is covered, counting the plan so far, cover an open second break where it is.
+- The cover is someone at the tent in that slot. Watching goes to someone who isn't cleared, if there is one. Of those who remain, it's whoever has the fewest stalls on this sheet, counting ended ones and the plan so far, and then the first by name. Names go as in a dictionary, whatever their capitals or accents, and two people with one name always go in the same order.
+- In any step, if a selling break finds nobody cleared at the tent, there's a swap. A cleared volunteer who is watching in that slot moves over to it, and with several, it's the one whose break is last in line. Someone from the tent, chosen as above, takes over that table. That break keeps its place in line, with the old name crossed out. Its note passes to the new volunteer, who joins the farmer's list.
+- The plan shows each break that would change, in order of its new time, with its old time or old volunteer if it had one. Below is each break that would stay uncovered, with the first reason that fits: its slot has begun, it's on standby, first breaks come first, or nobody who handles money is free. With no change to make, it says "Nothing more can be covered." and can't be saved.
+- Saving makes all of the plan's changes at once, or none, and they're then ordinary covers. If the changes would now be different, she's told "The sheet has changed. Look at the new plan.", and is shown it. An edit that leaves them the same doesn't stop her, such as a new name, or a change to what stays uncovered.
+- Unlike the sheet, a plan that's on the screen doesn't follow other people's edits. It's only worked out again when she changes the box, or her save is stopped.
