@@ -3,7 +3,7 @@ import server/scenarios { anonymous, becomes_true, wait }
 import ./account { joined, signed_in }
 import ./days { add_day }
 import ./main { play }
-import ./market { Market, open_market }
+import ./market { Market, open_market, wait_until }
 
 test "each slot's breaks follow from who is on duty in it" with scenarios {
   play(() => {
@@ -105,6 +105,19 @@ test "a sheet that's left open follows the clock" with scenarios, test_tabs {
     expect tab.texts(css(".outcome")) == ["Missed"]
     expect tab.is_visible("Second breaks open once there's cover for Fay's stall.")
     expect tab.has_text(css(".ticket"), "Nobody covered this.")
+  })
+}
+
+test "a missed break stops offering a change once its sheet has closed" with scenarios, test_tabs {
+  play(() => {
+    Market { fay, .. } = open_market()
+    _ = fay.asks(0)
+    wait_until("11:59")
+    tab = fay.client.open_tab("/")
+    expect tab.texts(css(".ticket p"))
+      == ["Nobody covered this. Change it to a later time, or cancel it."]
+    wait(2m)
+    expect tab.texts(css(".ticket p")) == ["Nobody covered this."]
   })
 }
 

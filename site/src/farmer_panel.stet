@@ -71,6 +71,7 @@ fn news(slot: SlotView, line: Line) -> Text {
       "On standby, since first breaks go before second ones. Wait, or pick another time."
     :standby => "On standby, since too few volunteers are on duty then. Wait, or pick another time."
     :held => "This can be claimed once every first break is covered."
-    :missed => "Nobody covered this. Change it to a later time, or cancel it."
+    :missed if line.may_change => "Nobody covered this. Change it to a later time, or cancel it."
+    :missed => "Nobody covered this."
   }
 }
