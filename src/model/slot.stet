@@ -229,7 +229,7 @@ pub fn Slot.is_on_standby(self, at: Int) -> Bool {
 }
 
 // The lowest goes first.
-fn Slot.turn(self, at: Int) -> (Bool, Int, Int) {
+pub fn Slot.turn(self, at: Int) -> (Bool, Int, Int) {
   require 0 <= at < @line.size
 
   (@line[at].round is :second, -@precedence(at), at)

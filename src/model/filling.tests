@@ -1,0 +1,96 @@
+import ./hours { hours }
+import ./sheet { Shift, cleared, spot }
+
+const early = Moment.epoch()
+
+// Each volunteer's id is their name, and those whose names end in "$" are cleared.
+pub fn roster_of(names: [Str]) -> Roster {
+  Roster(names.map(name => {
+    (Text(name), Person { name, kind: :volunteer, is_cleared: name.ends_with("$") })
+  }))
+}
+
+// There are six slots, and everyone is on duty for all of them.
+pub fn sheet_for(roster: Roster) -> Sheet {
+  var sheet = Sheet("Mill Street Market", hours("2027-03-06", "10:00", "12:00"))
+  for id in roster.volunteers { sheet.set_shift(id, Shift { from: 0, until: 6 }, early) }
+  sheet
+}
+
+pub fn ask(edit sheet: Sheet, slot: Int, farmer_id: Str, need: Need = :watch, by_id: Str? = none) {
+  sheet.ask(spot(slot, farmer_id), need, early)
+  if by_id is some(id) { sheet.cover(spot(slot, farmer_id), cleared(id), early) }
+}
+
+pub fn start_of(sheet: Sheet, slot: Int) -> Moment { sheet.slots[slot].period.starts_at }
+
+// Gives each request's slot, farmer and volunteer once the sheet is filled, as in "0 fay val".
+fn filled(take sheet: Sheet, roster: Roster, now: Moment = early) -> List<Text> {
+  fill(edit sheet, roster, now)
+  var lines = List<Text>()
+  for index, slot in sheet.slots {
+    for it in slot.line {
+      lines.push("{index} {it.farmer_id} {it.volunteer_id else "-"}")
+    }
+  }
+
+  lines
+}
+
+test "selling goes before watching, which goes to someone who isn't cleared if it can" {
+  roster = roster_of(["ann$", "val$", "wes", "zoe$"])
+  var sheet = sheet_for(roster)
+  ask(edit sheet, 0, "fay")
+  ask(edit sheet, 0, "gus")
+  ask(edit sheet, 0, "hal", need: :sell)
+  ask(edit sheet, 1, "ida")
+  expect filled(sheet, roster) == ["0 fay wes", "0 gus val$", "0 hal ann$", "1 ida wes"]
+}
+
+test "the fewest stalls go first, counting ended ones and the plan so far" {
+  roster = roster_of(["val", "wes", "zoe"])
+  var sheet = sheet_for(roster)
+  ask(edit sheet, 0, "fay", by_id: "val")
+  for (slot, farmer_id) in [(4, "gus"), (3, "hal"), (2, "ida")] { ask(edit sheet, slot, farmer_id) }
+  expect filled(sheet, roster, now: start_of(sheet, 1))
+    == ["0 fay val", "2 ida wes", "3 hal zoe", "4 gus val"]
+}
+
+test "names go as in a dictionary, and two with one name go by id" {
+  names: List<(Text, person.PersonName)> = [
+    ("a", "Zoe"), ("e", "bo"), ("c", "Émile"), ("d", "Cy"), ("b", "bo"),
+  ]
+  roster = Roster(names.map(((id, name)) => (id, Person { name, kind: :volunteer })))
+  expect roster.volunteers == ["b", "e", "d", "c", "a"]
+}
+
+test "a request that a withdrawal put at the front of its line is helped first" {
+  roster = roster_of(["ann", "val", "wes"])
+  var sheet = sheet_for(roster)
+  ask(edit sheet, 0, "fay")
+  ask(edit sheet, 0, "gus", by_id: "wes")
+  sheet.end_shift("ann", early)
+  sheet.withdraw(spot(0, "gus"), "wes")
+  sheet.set_shift("ann", Shift { from: 0, until: 6 }, early)
+  expect filled(sheet, roster) == ["0 fay val", "0 gus ann"]
+}
+
+test "second breaks are covered just if the plan covers every first one" {
+  roster = roster_of(["val", "wes"])
+  var sheet = sheet_for(roster)
+  ask(edit sheet, 0, "fay", by_id: "val")
+  ask(edit sheet, 1, "fay")
+  need = each(Need.watch, :sell)
+  ask(edit sheet, 2, "gus", need: need)
+  expect filled(sheet, roster)[1..]
+    == if need is :watch { ["1 fay val", "2 gus wes"] } else { ["1 fay -", "2 gus -"] }
+}
+
+test "no name is written in a slot that has begun, and a closed sheet isn't filled" {
+  roster = roster_of(["val", "wes"])
+  var sheet = sheet_for(roster)
+  ask(edit sheet, 5, "fay")
+  expect filled(sheet, roster, now: start_of(sheet, 5) - 1ms) == ["5 fay val"]
+  expect filled(sheet, roster, now: start_of(sheet, 5)) == ["5 fay -"]
+  expect filled(sheet, roster, now: sheet.closes_at()) fails Refusal.sheet_closed
+}
