@@ -2,7 +2,7 @@
 import extra/text_order
 import ./person { Person }
 import ./refusal { Refusal }
-import ./request { Need, Round, Volunteer }
+import ./request { Need, Request, Round, Volunteer }
 import ./sheet { Sheet, Spot }
 import ./slot { Slot }
 
@@ -10,6 +10,7 @@ import ./slot { Slot }
 pub data Roster {
   volunteers: List<Text>,  // in order of name
   cleared: Set<Text>,
+  farmers: Set<Text>,
 }
 
 pub fn Roster.new(people: [(Text, Person)]) -> Roster {
@@ -18,25 +19,35 @@ pub fn Roster.new(people: [(Text, Person)]) -> Roster {
     volunteers: volunteers
       .sorted_by(((id, person)) => (text_order.sort_key(person.name), id))
       .map(((id, _)) => id),
-    cleared: Set.of(people.filter(((_, person)) => person.handles_money()).map(((id, _)) => id)),
+    cleared: ids_where(people, person => person.handles_money()),
+    farmers: ids_where(people, person => person.kind is :farmer),
   }
 }
 
-pub fn fill(edit sheet: Sheet, roster: Roster, now: Moment) {
+fn ids_where(people: [(Text, Person)], fits: fn(Person) -> Bool) -> Set<Text> {
+  Set.of(people.filter(((_, person)) => fits(person)).map(((id, _)) => id))
+}
+
+// `may_move` lets it move the first breaks that can't be covered where they are.
+pub fn fill(edit sheet: Sheet, roster: Roster, may_move: Bool, now: Moment) {
   if now >= sheet.closes_at() { fail Refusal.sheet_closed }
-  while next_step(sheet, roster, now) is some(spot) {
-    staff(edit sheet, spot, roster, now) catch _ { panic("the step was just found") }
+  while next_step(sheet, roster, may_move, now) is some(step) {
+    take_step(edit sheet, step, roster, now) catch _ { panic("the step was just found") }
   }
 }
 
 // ## Which break is next
 
-fn next_step(sheet: Sheet, roster: Roster, now: Moment) -> Spot? {
-  round = if sheet.seconds_are_open() { Round.second } else { Round.first }
-  next_in_place(sheet, round, roster, now)
+// The request at `spot` is to be covered in the slot `to`, which may be its own.
+data Step { spot: Spot, to: Int }
+
+fn next_step(sheet: Sheet, roster: Roster, may_move: Bool, now: Moment) -> Step? {
+  if sheet.seconds_are_open() { return next_in_place(sheet, :second, roster, now) }
+  if next_in_place(sheet, :first, roster, now) is some(step) { return step }
+  if may_move { next_move(sheet, roster, now) } else { none }
 }
 
-fn next_in_place(sheet: Sheet, round: Round, roster: Roster, now: Moment) -> Spot? {
+fn next_in_place(sheet: Sheet, round: Round, roster: Roster, now: Moment) -> Step? {
   for index, slot in sheet.slots {
     if slot.period.has_begun(now) { continue }
     positions = waiting(slot, round)
@@ -45,8 +56,31 @@ fn next_in_place(sheet: Sheet, round: Round, roster: Roster, now: Moment) -> Spo
     for at in positions {
       request = slot.line[at]
       if (request.need is :watch or can_sell) and not slot.is_on_standby(at) {
-        return Spot { slot: index, farmer_id: request.farmer_id }
+        return Step { spot: Spot { slot: index, farmer_id: request.farmer_id }, to: index }
       }
+    }
+  }
+
+  none
+}
+
+fn next_move(sheet: Sheet, roster: Roster, now: Moment) -> Step? {
+  for_watching = List.filled_by(sheet.slots.size, index => index).filter(index => {
+    not sheet.slots[index].period.has_begun(now) and sheet.slots[index].free_places() > 0
+  })
+
+  for_selling = for_watching.filter(index => has_seller(sheet.slots[index], roster))
+  for index, slot in sheet.slots {
+    for at in waiting(slot, :first) {
+      Request { farmer_id, need, .. } = slot.line[at]
+
+      // An earlier release may have left a former farmer's request behind.
+      if not roster.farmers.has(farmer_id) { continue }
+      choices = if need is :watch { for_watching[..] } else { for_selling[..] }
+      nearest = choices
+        .filter(to => sheet.slots[to].find_farmer(farmer_id) is none)
+        .min_by(to => ((to - index).abs(), to))
+      if nearest is some(to) { return Step { spot: Spot { slot: index, farmer_id }, to } }
     }
   }
 
@@ -67,7 +101,9 @@ fn has_seller(slot: Slot, roster: Roster) -> Bool {
 
 // ## Who covers it
 
-fn staff(edit sheet: Sheet, spot: Spot, roster: Roster, now: Moment) {
+fn take_step(edit sheet: Sheet, step: Step, roster: Roster, now: Moment) {
+  if step.to != step.spot.slot { sheet.move(step.spot, step.to, now) }
+  spot = Spot { ..step.spot, slot: step.to }
   need = sheet.request_at(spot).need
   id = pick(sheet, spot.slot, need, roster) else panic("the step was just found")
   sheet.cover(spot, Volunteer { id, handles_money: roster.cleared.has(id) }, now)

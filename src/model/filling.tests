@@ -5,9 +5,11 @@ const early = Moment.epoch()
 
 // Each volunteer's id is their name, and those whose names end in "$" are cleared.
 pub fn roster_of(names: [Str]) -> Roster {
-  Roster(names.map(name => {
+  volunteers = names.map(name => {
     (Text(name), Person { name, kind: :volunteer, is_cleared: name.ends_with("$") })
-  }))
+  })
+
+  Roster { ..Roster(volunteers), farmers: Set.of(["fay", "gus", "hal", "ida"]) }
 }
 
 // There are six slots, and everyone is on duty for all of them.
@@ -25,8 +27,13 @@ pub fn ask(edit sheet: Sheet, slot: Int, farmer_id: Str, need: Need = :watch, by
 pub fn start_of(sheet: Sheet, slot: Int) -> Moment { sheet.slots[slot].period.starts_at }
 
 // Gives each request's slot, farmer and volunteer once the sheet is filled, as in "0 fay val".
-fn filled(take sheet: Sheet, roster: Roster, now: Moment = early) -> List<Text> {
-  fill(edit sheet, roster, now)
+fn filled(
+  take sheet: Sheet,
+  roster: Roster,
+  may_move: Bool = true,
+  now: Moment = early,
+) -> List<Text> {
+  fill(edit sheet, roster, may_move, now)
   var lines = List<Text>()
   for index, slot in sheet.slots {
     for it in slot.line {
@@ -93,4 +100,63 @@ test "no name is written in a slot that has begun, and a closed sheet isn't fill
   expect filled(sheet, roster, now: start_of(sheet, 5) - 1ms) == ["5 fay val"]
   expect filled(sheet, roster, now: start_of(sheet, 5)) == ["5 fay -"]
   expect filled(sheet, roster, now: sheet.closes_at()) fails Refusal.sheet_closed
+}
+
+// ## Moving
+
+test "a break moves to the nearest slot where it can be covered, and the earlier on a tie" {
+  roster = roster_of(["val$", "wes", "zoe"])
+  var sheet = sheet_for(roster)
+  for farmer_id in ["fay", "gus"] { ask(edit sheet, 2, farmer_id, need: :sell) }
+  expect filled(sheet, roster, may_move: false) == ["2 fay val$", "2 gus -"]
+  expect filled(sheet, roster) == ["1 gus val$", "2 fay val$"]
+  expect filled(sheet, roster, now: start_of(sheet, 1)) == ["2 fay val$", "3 gus val$"]
+
+  // The slots on each side have a free place, but nobody who could sell.
+  ask(edit sheet, 1, "hal", need: :sell, by_id: "val$")
+  ask(edit sheet, 3, "ida", need: :sell)
+  expect filled(sheet, roster) == ["0 gus val$", "1 hal val$", "2 fay val$", "3 ida val$"]
+}
+
+test "a missed break passes over a full slot, and the slot of her second break" {
+  roster = roster_of(["val", "wes", "zoe"])
+  var sheet = sheet_for(roster)
+  ask(edit sheet, 0, "fay", by_id: "val")
+  ask(edit sheet, 3, "fay")
+  sheet.withdraw(spot(0, "fay"), "val")
+  for farmer_id in ["gus", "hal"] { ask(edit sheet, 2, farmer_id) }
+  expect filled(sheet, roster, now: start_of(sheet, 1))
+    == ["2 gus val", "2 hal wes", "3 fay val", "4 fay zoe"]
+}
+
+test "a break on standby is covered where it is, once the one ahead of it has moved" {
+  roster = roster_of(["val$", "wes", "zoe"])
+  var sheet = sheet_for(roster)
+  ask(edit sheet, 0, "fay", need: :sell)
+  ask(edit sheet, 0, "gus")
+  sheet.set_shift("val$", Shift { from: 3, until: 6 }, early)
+  expect filled(sheet, roster, may_move: false) == ["0 fay -", "0 gus -"]
+  expect filled(sheet, roster) == ["0 gus wes", "3 fay val$"]
+}
+
+test "a place that one move frees goes to an earlier break that had nowhere to go" {
+  roster = roster_of(["val$", "wes", "zoe"])
+  var sheet = sheet_for(roster)
+  ask(edit sheet, 3, "gus", need: :sell)
+  ask(edit sheet, 0, "fay", by_id: "wes")
+  sheet.cover(spot(3, "gus"), cleared("val$"), early)
+  ask(edit sheet, 5, "fay")
+  sheet.withdraw(spot(0, "fay"), "wes")
+  sheet.set_shift("val$", Shift { from: 5, until: 6 }, early)
+  sheet.set_shift("zoe", Shift { from: 3, until: 6 }, early)
+  ask(edit sheet, 4, "hal")
+  expect filled(sheet, roster, now: start_of(sheet, 1))
+    == ["3 fay zoe", "4 hal wes", "5 fay wes", "5 gus val$"]
+}
+
+test "a former farmer's request isn't moved" {
+  roster = roster_of(["val", "wes"])
+  var sheet = sheet_for(roster)
+  ask(edit sheet, 0, "gone")
+  expect filled(sheet, roster, now: start_of(sheet, 1)) == ["0 gone -"]
 }
