@@ -95,8 +95,11 @@ fn waiting(slot: Slot, round: Round) -> List<Int> {
     .sorted_by(at => (slot.line[at].need is :watch, slot.turn(at)))
 }
 
+// Someone who is cleared is at the tent, or is watching and could be swapped.
 fn has_seller(slot: Slot, roster: Roster) -> Bool {
-  slot.crew.any(id => roster.cleared.has(id) and slot.find_volunteer(id) is none)
+  slot.crew.any(id => {
+    roster.cleared.has(id) and not slot.line.any(it => it.need is :sell and it.volunteer_id == id)
+  })
 }
 
 // ## Who covers it
@@ -105,8 +108,25 @@ fn take_step(edit sheet: Sheet, step: Step, roster: Roster, now: Moment) {
   if step.to != step.spot.slot { sheet.move(step.spot, step.to, now) }
   spot = Spot { ..step.spot, slot: step.to }
   need = sheet.request_at(spot).need
-  id = pick(sheet, spot.slot, need, roster) else panic("the step was just found")
+  id = pick(sheet, spot.slot, need, roster) else free_seller(edit sheet, spot.slot, roster, now)
   sheet.cover(spot, Volunteer { id, handles_money: roster.cleared.has(id) }, now)
+}
+
+// Sends someone from the tent to relieve the last cleared volunteer in line who is only watching,
+// and returns the one who is relieved.
+fn free_seller(edit sheet: Sheet, index: Int, roster: Roster, now: Moment) -> Text {
+  slot = sheet.slots[index]
+  watched = List.filled_by(slot.line.size, at => at).filter(at => {
+    slot.line[at].need is :watch
+      and slot.line[at].volunteer_id is some(id)
+      and roster.cleared.has(id)
+  })
+
+  last = slot.line[watched.max_by(at => slot.turn(at)) else panic("the slot has a seller")]
+  seller_id = last.volunteer_id else panic("it's covered")
+  relief_id = pick(sheet, index, :watch, roster) else panic("someone is always at the tent")
+  sheet.hand_over(Spot { slot: index, farmer_id: last.farmer_id }, relief_id, now)
+  seller_id
 }
 
 // Chooses someone from the tent, and keeps those who are cleared for selling if it can.

@@ -160,3 +160,58 @@ test "a former farmer's request isn't moved" {
   ask(edit sheet, 0, "gone")
   expect filled(sheet, roster, now: start_of(sheet, 1)) == ["0 gone -"]
 }
+
+// ## Swaps
+
+test "of several cleared volunteers who are watching, the last in line moves over" {
+  roster = roster_of(["ann$", "val$", "wes", "yan", "zoe"])
+  var sheet = sheet_for(roster)
+  ask(edit sheet, 0, "fay", by_id: "wes")
+  is_second = each(false, true)
+  ask(edit sheet, 1, if is_second { "fay" } else { "ida" }, by_id: "val$")
+  ask(edit sheet, 1, "gus", by_id: "ann$")
+  ask(edit sheet, 1, "hal", need: :sell)
+
+  // A second break is behind a first one, though it was asked for earlier.
+  expect filled(sheet, roster)[1..]
+    == if is_second {
+      ["1 fay yan", "1 gus ann$", "1 hal val$"]
+    } else {
+      ["1 ida val$", "1 gus yan", "1 hal ann$"]
+    }
+}
+
+test "nobody is swapped while someone cleared is at the tent" {
+  roster = roster_of(["ann$", "val$", "wes"])
+  var sheet = sheet_for(roster)
+  ask(edit sheet, 1, "fay", by_id: "ann$")
+  ask(edit sheet, 1, "gus", need: :sell)
+  expect filled(sheet, roster) == ["1 fay ann$", "1 gus val$"]
+}
+
+test "a moved break and a second break can each be given a swap" {
+  roster = roster_of(["val$", "wes", "zoe"])
+  var sheet = sheet_for(roster)
+  ask(edit sheet, 2, "fay", by_id: "val$")
+  ask(edit sheet, 4, "hal", by_id: "val$")
+  ask(edit sheet, 4, "fay", need: :sell)
+  ask(edit sheet, 0, "gus", need: :sell)
+  expect filled(sheet, roster, now: start_of(sheet, 1))
+    == ["2 fay wes", "2 gus val$", "4 hal zoe", "4 fay val$"]
+}
+
+test "a swapped break keeps its place in line, with the old name crossed out" {
+  roster = roster_of(["ann", "val$", "wes", "zoe"])
+  var sheet = sheet_for(roster)
+  ask(edit sheet, 1, "gus", need: :sell)
+  ask(edit sheet, 1, "hal")
+  ask(edit sheet, 1, "fay", by_id: "val$")
+  sheet.end_shift("ann", early)
+  fill(edit sheet, roster, false, early)
+  expect sheet.request_at(spot(1, "fay")).crossed_out == ["val$"]
+  expect sheet.readers_of("fay") == ["val$", "wes"]
+
+  // A withdrawal would have put hers ahead of Hal's, which is on standby. It's still the last.
+  sheet.end_shift("zoe", early)
+  expect sheet.slots[1].line.map(it => it.volunteer_id else "-") == ["val$", "-", "-"]
+}

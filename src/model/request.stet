@@ -21,6 +21,15 @@ pub spec fn Request.is_reopened(self, was: Request) -> Bool {
   }
 }
 
+// It's a watching break, and nothing has changed but its volunteer, whose name is crossed out.
+pub spec fn Request.is_handed_over(self, was: Request) -> Bool {
+  @need is :watch
+    and was.volunteer_id is not none
+    and @volunteer_id is not none
+    and @volunteer_id != was.volunteer_id
+    and Request { ..self, volunteer_id: none }.is_reopened(was)
+}
+
 pub fn Request.reopen(edit self) {
   volunteer_id = @volunteer_id.take() else return
   if not @crossed_out.has(volunteer_id) { @crossed_out.push(volunteer_id) }

@@ -47,13 +47,13 @@ pub type Sheet {
   claim every slot in @slots {
     every request in slot.line { lists_volunteer(@readers, request) }
   }
-  // Only a claim changes a list.
-  claim every method except [cover] { identical(@readers, old @readers) }
+  // Only a claim or a swap changes a list.
+  claim every method except [cover, hand_over] { identical(@readers, old @readers) }
   // A sheet's times never change, and only a change of shift puts someone on or off duty.
   claim every method { @keeps_times(old self) }
   claim every method except [set_shift, end_shift] { @keeps_crews(old self) }
   // Only these add a request to a slot, or a name to a request.
-  claim every method except [ask, cover, move, change] { @adds_nothing(old self) }
+  claim every method except [ask, cover, hand_over, move, change] { @adds_nothing(old self) }
 
 pub fn Sheet.new(title: Title, hours: Hours) -> Sheet {
   Sheet { title, date: hours.date, slots: hours.periods().map(period => Slot(period)) }
@@ -273,6 +273,29 @@ pub fn Sheet.cover(edit self, spot: Spot, volunteer: Volunteer, now: Moment) {
   at = @position_of(spot)
   @slots[spot.slot].cover(at, volunteer, now)
   add_reader(edit @readers, spot.farmer_id, volunteer.id)
+}
+
+// This is half of a swap. It frees the volunteer at `spot`, even while second breaks are closed.
+pub fn Sheet.hand_over(edit self, spot: Spot, volunteer_id: Str, now: Moment) {
+  claim if fails { identical(self, old self) }
+  claim if succeeds {
+    now < @slots[spot.slot].period.starts_at and @edits_only(
+      spot,
+      old self,
+      (was, request) => request.volunteer_id == volunteer_id and request.is_handed_over(was),
+    )
+  }
+
+  // The lists change as they do for a claim.
+  claim every id: Text {
+    was = (old self).readers_of(id)
+    is_new = succeeds and id == spot.farmer_id and not was.has(volunteer_id)
+    @readers_of(id) == if is_new { was + [volunteer_id] } else { was }
+  }
+
+  at = @position_of(spot)
+  @slots[spot.slot].hand_over(at, volunteer_id, now)
+  add_reader(edit @readers, spot.farmer_id, volunteer_id)
 }
 
 fn add_reader(edit readers: Map<Text, List<Text>>, farmer_id: Str, volunteer_id: Str) {

@@ -273,6 +273,27 @@ pub fn Slot.cover(edit self, at: Int, volunteer: Volunteer, now: Moment) {
   @line[at].volunteer_id = volunteer.id
 }
 
+// Someone from the tent takes over a table. It's never uncovered, so it keeps its place in line.
+pub fn Slot.hand_over(edit self, at: Int, volunteer_id: Str, now: Moment) {
+  require 0 <= at < @line.size
+  claim if fails { identical(self, old self) }
+  claim identical(@crew, old @crew) and @line.size == old @line.size
+  claim every i, request in old @line { i == at or @line[i] == request }
+  claim if succeeds {
+    now < @period.starts_at
+      and @line[at].volunteer_id == volunteer_id
+      and @line[at].is_handed_over(old @line[at])
+  }
+
+  if @period.has_begun(now) { fail Refusal.already_begun }
+  if not @line[at].is_covered() { fail Refusal.not_covering }
+  if @line[at].need is :sell { fail Refusal.not_cleared }
+  if not @crew.has(volunteer_id) { fail Refusal.off_duty }
+  if @find_volunteer(volunteer_id) is not none { fail Refusal.busy }
+  @line[at].reopen()
+  @line[at].volunteer_id = volunteer_id
+}
+
 // It isn't on standby, unless it's a second break, which can't be claimed while a first one waits.
 pub spec fn Slot.keeps_place(self, at: Int) -> Bool {
   require 0 <= at < @line.size
