@@ -106,7 +106,9 @@ pub fn write_on(edit db: State, user: User, id: Str, write: fn(edit Sheet) fails
   db.sheets.put(id, edited)
 }
 
-fn explain(refusal: Refusal) -> CallError { calls.invalid(refusal.message).with_code(refusal.name) }
+pub fn explain(refusal: Refusal) -> CallError {
+  calls.invalid(refusal.message).with_code(refusal.name)
+}
 
 // ## Notes
 

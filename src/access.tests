@@ -103,7 +103,10 @@ fn set_up_users(name: Str) -> Customer {
   Customer {
     people: [farmer.client, volunteer.client],
     staff: [copy manager],
-    staff_only: ["/_calls/people/* /_calls/sample/*", "/_calls/days/* except /_calls/days/list"],
+    staff_only: [
+      "/_calls/people/* /_calls/plans/* /_calls/sample/*",
+      "/_calls/days/* except /_calls/days/list",
+    ],
     refused: [(signed_out, "/_calls/account/me"), (newcomer, closed_to_newcomers)],
     leavers: [(leaver, manager.new_call(Server.people.set_disabled(leaver_id, true)))],
   }

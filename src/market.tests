@@ -8,6 +8,7 @@ import ./model/person { Kind }
 import ./model/request { Need }
 import ./model/sheet { Shift, Spot }
 import ./people { id_of }
+import ./plans { PlanView }
 import ./profile { Profile }
 import ./sheets { SheetView, Terms }
 import ./covering
@@ -91,6 +92,10 @@ pub fn Member.changes(self, terms: Terms, slot: Int, need: Need) {
 }
 
 pub fn Member.cancels(self, terms: Terms) { @client.send(Server.breaks.cancel(Seen.of(terms))) }
+
+pub fn Member.plans(self, may_move: Bool = true) -> PlanView {
+  @client.send(Server.plans.preview(@sheet_id, may_move))
+}
 
 // Gives each request's slot, farmer, and volunteer or status, as in "0 Fay Val" or "2 Gus open".
 pub fn Member.lines(self) -> List<Text> {

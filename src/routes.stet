@@ -8,6 +8,7 @@ import ./covering
 import ./days
 import ./notes
 import ./people
+import ./plans
 import ./reset
 import ./sample
 import ./sheets
@@ -27,6 +28,7 @@ pub fn add(edit router: backend.Router) {
   days.add_routes(edit router)
   notes.add_routes(edit router)
   people.add_routes(edit router)
+  plans.add_routes(edit router)
   reset.add_routes(edit router)
   sample.add_routes(edit router)
   sheets.add_routes(edit router)

@@ -1,0 +1,75 @@
+// A manager's plan to fill a sheet in one go.
+import fields
+import time { TimeOfDay }
+import server/backend { Now, Staff, User }
+import ./access
+import ./model/filling { Roster }
+import ./model/plan { Change, Gap, Plan, Reason }
+import ./model/request { Need }
+import ./model/sheet { Sheet, Spot }
+import ./state { State }
+
+pub data PlanView { terms: PlanTerms, changes: List<ChangeRow>, gaps: List<GapRow> }
+
+// What a manager agrees to when she saves. It has no names and nothing that stays uncovered, since
+// those may change without stopping her.
+pub data PlanTerms { key sheet_id: Text, key may_move: Bool, changes: List<Change> }
+
+pub data ChangeRow {
+  id: Text,
+  time: TimeOfDay,
+  stall: Text,
+  need: Need,
+  volunteer: Text,
+  old_time: TimeOfDay?,
+  old_volunteer: Text?,
+}
+
+pub data GapRow { id: Text, time: TimeOfDay, stall: Text, need: Need, reason: Reason }
+
+pub ChangeRow is fields.Fields
+pub GapRow is fields.Fields
+
+export query preview(
+  staff: Staff,
+  db: State,
+  now: Now,
+  sheet_id: Text,
+  may_move: Bool,
+) -> PlanView {
+  sheet = access.sheet(db, User.of_staff(staff), sheet_id)
+  planned = plan_for(db, sheet, may_move, now)
+  PlanView {
+    terms: PlanTerms { sheet_id, may_move, changes: planned.changes },
+    changes: planned.changes
+      .map(change => change_row(db, sheet, change))
+      .sorted_by(row => (row.time, row.need is :watch, row.stall[..])),
+    gaps: planned.gaps(now).map(gap => gap_row(db, sheet, gap)),
+  }
+}
+
+fn plan_for(db: State, sheet: Sheet, may_move: Bool, now: Moment) -> Plan {
+  roster = Roster(db.people.all().to_list())
+  Plan(sheet, roster, may_move, now) catch refusal { fail access.explain(refusal) }
+}
+
+fn change_row(db: State, sheet: Sheet, change: Change) -> ChangeRow {
+  Change { spot, need, volunteer_id, old_slot, old_volunteer_id } = change
+  ChangeRow {
+    id: row_id(spot),
+    time: sheet.slots[spot.slot].period.from,
+    stall: db.stall_of(spot.farmer_id),
+    need,
+    volunteer: db.name_of(volunteer_id),
+    old_time: if old_slot == spot.slot { none } else { sheet.slots[old_slot].period.from },
+    old_volunteer: old_volunteer_id.map(id => db.name_of(id)),
+  }
+}
+
+fn gap_row(db: State, sheet: Sheet, gap: Gap) -> GapRow {
+  Gap { spot, need, reason } = gap
+  time = sheet.slots[spot.slot].period.from
+  GapRow { id: row_id(spot), time, stall: db.stall_of(spot.farmer_id), need, reason }
+}
+
+fn row_id(spot: Spot) -> Text { "{spot.slot} {spot.farmer_id}" }
