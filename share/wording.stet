@@ -1,5 +1,7 @@
-// How times are written.
+// How times are written, and what both the server and the page say.
 import time { TimeOfDay }
+
+pub const nothing_to_cover = "Nothing more can be covered."
 
 pub fn time_text(clock: TimeOfDay) -> Text {
   half = if clock.hour < 12 { "am" } else { "pm" }

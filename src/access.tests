@@ -7,9 +7,11 @@ import ./days { add_day }
 import ./main { play }
 import ./market { Member }
 import ./model/hours { hours }
+import ./model/person { Kind }
 import ./model/sheet { Shift, Spot }
 import ./people { id_of, invited }
 import ./profile { Profile }
+import ./breaks
 import ./notes
 import ./sample
 import ./covering
@@ -90,6 +92,7 @@ fn set_up_users(name: Str) -> Customer {
   volunteer.client.send(Server.covering.end_shift(sheet_id, volunteer.id))
   volunteer.sets_shift(volunteer.id, none, Shift { from: 0, until: 2 })
   _ = farmer.client.send(Server.notes.save(sheet_id, Edit.of("", "The cash box of {name}")))
+  fill_last_slot(Member { ..meg, sheet_id }, name)
   terms = farmer.asks(0)
   farmer.changes(terms, 0, :watch)
   volunteer.covers(terms)
@@ -110,6 +113,18 @@ fn set_up_users(name: Str) -> Customer {
     refused: [(signed_out, "/_calls/account/me"), (newcomer, closed_to_newcomers)],
     leavers: [(leaver, manager.new_call(Server.people.set_disabled(leaver_id, true)))],
   }
+}
+
+// This plan names only people on paper. If a manager's call named one of the users, the test would
+// take it to be giving them access, and wouldn't try them on the calls before it.
+fn fill_last_slot(meg: Member, name: Str) {
+  [farmer_id, volunteer_id] = [Kind.farmer, :volunteer].map(kind => {
+    meg.client.send(Server.people.add_on_paper(Profile { name: "paper-{name}", kind }))
+  }) else panic("two were added")
+
+  meg.sets_shift(volunteer_id, none, Shift { from: 2, until: 3 })
+  meg.client.send(Server.breaks.ask(meg.sheet_id, Spot { slot: 2, farmer_id }, :watch))
+  meg.saves(meg.plans())
 }
 
 // `sheets.current` gives a newcomer none, as sheets.tests shows.

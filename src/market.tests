@@ -97,6 +97,8 @@ pub fn Member.plans(self, may_move: Bool = true) -> PlanView {
   @client.send(Server.plans.preview(@sheet_id, may_move))
 }
 
+pub fn Member.saves(self, plan: PlanView) { @client.send(Server.plans.save(Seen.of(plan.terms))) }
+
 // Gives each request's slot, farmer, and volunteer or status, as in "0 Fay Val" or "2 Gus open".
 pub fn Member.lines(self) -> List<Text> {
   @reads().slots.flat_map(slot => slot.lines).map(line => {

@@ -1,7 +1,9 @@
 // A manager's plan to fill a sheet in one go.
+import calls { Seen }
 import fields
 import time { TimeOfDay }
 import server/backend { Now, Staff, User }
+import ../share/wording { nothing_to_cover }
 import ./access
 import ./model/filling { Roster }
 import ./model/plan { Change, Gap, Plan, Reason }
@@ -46,6 +48,18 @@ export query preview(
       .sorted_by(row => (row.time, row.need is :watch, row.stall[..])),
     gaps: planned.gaps(now).map(gap => gap_row(db, sheet, gap)),
   }
+}
+
+// The plan is worked out again, so nothing that the page sends is written on the sheet.
+export mutation save(staff: Staff, edit db: State, now: Now, seen: Seen<PlanTerms>) {
+  PlanTerms { sheet_id, may_move, .. } = seen.value
+  planned = plan_for(db, access.sheet(db, User.of_staff(staff), sheet_id), may_move, now)
+  seen.check_unchanged(
+    PlanTerms { sheet_id, may_move, changes: planned.changes },
+    message: "The sheet has changed. Look at the new plan.",
+  )
+  if planned.changes.is_empty() { fail calls.invalid(nothing_to_cover) }
+  db.sheets.put(sheet_id, planned.filled)
 }
 
 fn plan_for(db: State, sheet: Sheet, may_move: Bool, now: Moment) -> Plan {

@@ -42,6 +42,28 @@ pub fn keeps_claims(was: Slot, slot: Slot) -> Bool {
   })
 }
 
+// Whoever has been replaced was watching, in a slot that hasn't begun, and has moved over to a
+// selling break that had nobody.
+pub fn replaces_only_by_swap(was: Slot, slot: Slot, now: Moment) -> Bool {
+  slot.line.all(request => {
+    holder = request_of(was, request.farmer_id)?.volunteer_id else return true
+    request.volunteer_id is none
+      or request.volunteer_id == holder
+      or (now < slot.period.starts_at
+        and request.need is :watch
+        and request.crossed_out.has(holder)
+        and has_begun_selling(was, slot, holder))
+  })
+}
+
+fn has_begun_selling(was: Slot, slot: Slot, volunteer_id: Str) -> Bool {
+  slot.line.any(request => {
+    request.need is :sell
+      and request.volunteer_id == volunteer_id
+      and request_of(was, request.farmer_id)?.volunteer_id is none
+  })
+}
+
 fn as_asked(request: Request) -> Request {
   Request { ..request, volunteer_id: none, crossed_out: [] }
 }
@@ -59,6 +81,15 @@ pub fn holds_seconds_back(was: Slot, slot: Slot) -> Bool {
   slot.line.filter(request => request.round is :second).all(request => {
     earlier = request_of(was, request.farmer_id) else return false
     request.volunteer_id is none or request.volunteer_id == earlier.volunteer_id
+  })
+}
+
+// No second break has been added to the slot. One that had nobody has only been given someone if
+// every first break on the sheet is now covered.
+pub fn covers_seconds_last(was: Slot, slot: Slot, are_firsts_covered: Bool) -> Bool {
+  slot.line.filter(request => request.round is :second).all(request => {
+    earlier = request_of(was, request.farmer_id) else return false
+    request.volunteer_id is none or earlier.volunteer_id is not none or are_firsts_covered
   })
 }
 

@@ -135,14 +135,20 @@ pub State is saved_state.Stored {
 
     keeps_claims = sheets.all_changes(before.sheets, (_, was, sheet) => {
       all_edits(was, sheet, sheet_rules.keeps_claims)
+        or (is_manager
+          and all_edits(was, sheet, (a, b) => sheet_rules.replaces_only_by_swap(a, b, tx.now)))
     })
 
-    kept_claims = tx.keeps_rule("a claim never replaces another", keeps_claims)
+    kept_claims = tx.keeps_rule("only a swap replaces one name with another", keeps_claims)
     proved require kept_claims
 
+    // A manager's plan may cover the last first break and then second ones, all in one change.
     seconds_wait = sheets.all_changes(before.sheets, (_, was, sheet) => {
+      ends_covered = sheet is some(edited) and sheet_rules.has_firsts_covered(edited)
       (was is some(old_sheet) and sheet_rules.has_firsts_covered(old_sheet))
         or all_edits(was, sheet, sheet_rules.holds_seconds_back)
+        or (is_manager
+          and all_edits(was, sheet, (a, b) => sheet_rules.covers_seconds_last(a, b, ends_covered)))
     })
 
     kept_seconds = tx.keeps_rule("second breaks wait for every first one", seconds_wait)

@@ -2,6 +2,7 @@
 // would notice if a rule were weakened or removed.
 import ./model/hours { hours }
 import ./model/refusal { Refusal }
+import ./model/request { Need }
 import ./model/sheet { Shift, cleared, spot, staffed_sheet }
 
 const early = Moment.epoch()
@@ -115,7 +116,38 @@ test "a claim never replaces another" {
     sheet.cover(spot(0, "fay"), cleared("wes"), early)
   })
 
-  expect rule == "a claim never replaces another"
+  expect rule == "only a swap replaces one name with another"
+}
+
+// Val is watching Hal's table, in the same slot as Gus's selling break, which is open.
+fn tangled_market() -> State {
+  var db = market()
+  _ = db.sheets.update("sat", sheet => {
+    sheet.ask(spot(1, "hal"), :watch, early)
+    sheet.cover(spot(1, "hal"), cleared("val"), early)
+  })
+
+  db
+}
+
+test "a name is only replaced if its volunteer moves over to sell, before the slot begins" {
+  rule = "only a swap replaces one name with another"
+  begun = staffed_sheet().slots[1].period.starts_at
+  (need, moves_over, now, expected) = each<(Need, Bool, Moment, Text?)>(
+    (:sell, true, early, none),
+    (:sell, false, early, rule),
+    (:watch, true, early, rule),
+    (:sell, true, begun, rule),
+  )
+  broken = broken_rule(tangled_market(), "meg", db => {
+    _ = db.sheets.update("sat", sheet => {
+      sheet.set_need(spot(1, "gus"), need, false, early)
+      sheet.hand_over(spot(1, "hal"), "wes", early)
+      if moves_over { sheet.cover(spot(1, "gus"), cleared("val"), early) }
+    })
+  }, now: now)
+
+  expect broken == expected
 }
 
 test "second breaks wait for every first one" {
@@ -147,6 +179,27 @@ test "a second break isn't claimed or moved while a first one waits" {
   })
 
   expect rule == "second breaks wait for every first one"
+}
+
+test "a manager may cover the last first break and a second one at once, but not add one" {
+  var before = market()
+  _ = before.sheets.update("sat", sheet => {
+    sheet.cover(spot(1, "gus"), cleared("val"), early)
+    sheet.ask(spot(3, "fay"), :watch, early)
+    sheet.withdraw(spot(1, "gus"), "val")
+  })
+
+  (user_id, is_moved) = each(("meg", false), ("meg", true), ("val", false))
+  rule = broken_rule(before, user_id, db => {
+    _ = db.sheets.update("sat", sheet => {
+      sheet.cover(spot(1, "gus"), cleared("val"), early)
+      hers = spot(3, "fay")
+      if is_moved { sheet.move(hers, 2, early) } else { sheet.cover(hers, cleared("val"), early) }
+    })
+  })
+
+  is_allowed = user_id == "meg" and not is_moved
+  expect rule == if is_allowed { none } else { "second breaks wait for every first one" }
 }
 
 // Wes is covering Fay's second break, in the same slot as Gus's first, which is open.
