@@ -64,6 +64,9 @@ dialog { text-align: start }
 }
 .ticket .note { margin-block: 0.25rem 0.4rem }
 
+.plan { width: 46rem }
+.plan td.wraps { white-space: normal; overflow-wrap: anywhere }
+
 .times { display: grid; grid-template-columns: repeat(auto-fill, minmax(4.6rem, 1fr)); gap: 0.35rem }
 .times button { padding-inline: 0; font-size: 0.875rem }
 

@@ -1,7 +1,8 @@
 import calls { Edit, Seen }
 import sim
 import tasks
-import server/scenarios
+import test_tabs { css }
+import server/scenarios { wait }
 import ../share/wording { time_text }
 import ./main { play }
 import ./market { Market, Member, open_market, wait_until }
@@ -271,5 +272,105 @@ test "a plan is saved whole or not at all, even if the server crashes or its dis
     expect meg.lines().count(line => line.ends_with("open")) is 0 | 3
     same_call.send(saving)
     expect meg.lines() == ["0 Fay Wes", "0 Gus Val", "1 Hal Zoe"]
+  })
+}
+
+// ## Through the page
+
+const move_box = "Move first breaks that can't be covered where they are"
+
+test "a manager looks at a plan, drops it, and then saves it" with scenarios, test_tabs {
+  play(() => {
+    Market { meg, fay, val, .. } = three_open_breaks()
+    for other in [fay, val] {
+      expect not other.client.open_tab("/").is_visible("Fill the sheet")
+    }
+
+    tab = meg.client.open_tab("/")
+    tab.click("Fill the sheet")
+    expect tab.is_checked(move_box) and tab.count(css(".gaps")) == 0
+    expect tab.texts(css(".changes tbody tr")) == [
+      "10:00 am Gus's stall Keep selling Val",
+      "10:00 am Fay's stall Watch the table Wes",
+      "10:20 am Hal's stall Watch the table Zoe",
+    ]
+    tab.click(move_box)
+    tab.click("Drop the plan")
+    expect tab.is_visible("0 of 3 covered")
+
+    tab.click("Fill the sheet")
+    expect tab.is_checked(move_box)
+    tab.click("Save the plan")
+    expect tab.texts(css(".outcome")) == ["Wes", "Val", "Zoe"] and not tab.is_visible(move_box)
+    tab.click("Fill the sheet")
+    expect tab.is_visible("Nothing more can be covered.") and tab.is_disabled("Save the plan")
+  })
+}
+
+test "a phone shows old times, old volunteers and reasons, for the box as it's set"
+    with scenarios, test_tabs {
+  play(() => {
+    Market { meg, fay, gus, val, wes, zoe } = open_market()
+    wes.covers(fay.asks(0))
+    zoe.covers(gus.asks(0))
+    _ = gus.asks(5)
+    val.covers(fay.asks(3))
+    [hal, ida, jo] =
+      ["Hal", "Ida", "Jo"].map(name => meg.lets_in(name, :farmer)) else panic("three")
+    _ = (hal.asks(3, need: :sell), ida.asks(1), jo.asks(5, need: :sell))
+    val.works(0, 5)
+    meg.lets_in("Kit", :volunteer).works(5, 6)
+    wait_until("10:25")
+    tab = meg.client.open_tab("/")
+    tab.resize(390, 800)
+    tab.click("Fill the sheet")
+    expect tab.texts(css(".changes tbody tr")) == [
+      "10:40 am (was 10:20 am) Ida's stall Watch the table Zoe",
+      "11:00 am Hal's stall Keep selling Val",
+      "11:00 am Fay's stall Watch the table Wes (was Val)",
+      "11:20 am (was 11:40 am) Jo's stall Keep selling Val",
+      "11:40 am Gus's stall Watch the table Kit",
+    ]
+    tab.click(move_box)
+    expect tab.texts(css(".gaps tbody tr")) == [
+      "10:20 am Ida's stall Watch the table Its slot has begun.",
+      "11:40 am Gus's stall Watch the table First breaks come first.",
+      "11:40 am Jo's stall Keep selling Nobody who handles money is free.",
+    ]
+    tab.click("Save the plan")
+    expect meg.lines()[2..] == ["1 Ida open", "3 Fay Wes", "3 Hal Val", "5 Gus held", "5 Jo open"]
+  })
+}
+
+test "a plan stays as she saw it until her save is stopped, and then she sees the new one"
+    with scenarios, test_tabs {
+  play(() => {
+    Market { meg, zoe, .. } = three_open_breaks()
+    tab = meg.client.open_tab("/")
+    tab.click("Fill the sheet")
+    zoe.covers(meg.reads().slots[0].lines[0].terms)
+    wait(each(0s, 1m))
+    expect tab.count(css(".changes tbody tr")) == 3
+    tab.click("Save the plan")
+    expect tab.is_visible(has_changed) and meg.lines() == ["0 Fay Zoe", "0 Gus open", "1 Hal open"]
+    expect tab.texts(css(".changes tbody tr"))
+      == ["10:00 am Gus's stall Keep selling Val", "10:20 am Hal's stall Watch the table Wes"]
+    tab.click("Save the plan")
+    expect meg.lines() == ["0 Fay Zoe", "0 Gus Val", "1 Hal Wes"]
+  })
+}
+
+test "the button goes when the sheet closes, and an open plan is refused"
+    with scenarios, test_tabs {
+  play(() => {
+    Market { meg, .. } = three_open_breaks()
+    wait_until("11:39")
+    tab = meg.client.open_tab("/")
+    tab.click("Fill the sheet")
+    wait_until("12:01")
+    tab.click(each("Save the plan", move_box))
+    expect tab.is_visible("That sheet has closed.")
+    tab.click("Drop the plan")
+    expect not tab.is_visible("Fill the sheet")
   })
 }

@@ -11,7 +11,7 @@ import ./request_line { RequestLine }
 
 pub fn all_lines(sheet: SheetView) -> List<Line> { sheet.slots.flat_map(slot => slot.lines) }
 
-pub view Clipboard(sheet: SheetView, me: Me, on.book: Booking) {
+pub view Clipboard(sheet: SheetView, me: Me, on.book: Booking, on.fill) {
   live askers = sheet.farmers.filter(farmer => farmer.why_not_ask is none)
 
   // Blank slots drop off as they end, which keeps the present near the top.
@@ -20,7 +20,11 @@ pub view Clipboard(sheet: SheetView, me: Me, on.book: Booking) {
   <article class="clipboard light">
     <div class="clip"></div>
     <div class="paper">
-      <Heading sheet={sheet}/>
+      <Heading
+        sheet={sheet}
+        may_fill={me.is_manager and not sheet.day.is_over}
+        on.fill={on.fill()}
+      />
       <div class="captions" aria-hidden="true">
         <span>"Time"</span>
         <div><span>"Stall"</span><span>"Needs"</span><span>"Covered by"</span></div>
@@ -37,7 +41,7 @@ pub view Clipboard(sheet: SheetView, me: Me, on.book: Booking) {
   </article>
 }
 
-view Heading(sheet: SheetView) {
+view Heading(sheet: SheetView, may_fill: Bool, on.fill) {
   live lines = all_lines(sheet)
   live covered = @lines.count(line => line.status is :covered)
   live waiting = @lines.filter(line => line.round is :first and line.status is not :covered)
@@ -64,6 +68,9 @@ view Heading(sheet: SheetView) {
         "Second breaks open once there's cover for {locale.list(@waiting.map(line => line.stall))}."
       }
     </p>
+    if may_fill {
+      <button on.click={on.fill()}><Icon name={icons.list_checks}/>"Fill the sheet"</button>
+    }
   </header>
 }
 

@@ -9,6 +9,7 @@ import ./day_form { AddDayButton, SampleButton }
 import ./farmer_panel { FarmerPanel }
 import ./layout { Shell }
 import ./manager_panel { ManagerPanel }
+import ./plan_dialog { PlanDialog }
 import ./volunteer_panel { VolunteerPanel }
 
 view Home() at "/" in Shell {
@@ -33,6 +34,7 @@ view SheetScreen(id: Text) at "/sheets/{id}" in Shell {
 
 view Desk(sheet: SheetView, me: Me) {
   var booking: Booking? = none
+  var is_filling = false
 
   // Slots begin and end with nothing being saved, so following changes isn't enough.
   task follow_the_clock {
@@ -56,10 +58,13 @@ view Desk(sheet: SheetView, me: Me) {
       }
       if me.is_manager { <ManagerPanel sheet={sheet}/> }
     </aside>
-    <Clipboard sheet={sheet} me={me} on.book={@booking = value}/>
+    <Clipboard sheet={sheet} me={me} on.book={@booking = value} on.fill={@is_filling = true}/>
   </main>
   if @booking is some(booking) {
     <BreakDialog sheet={sheet} my_id={me.id} booking={booking} on.close={@booking = none}/>
+  }
+  if @is_filling {
+    <PlanDialog sheet_id={sheet.day.id} on.close={@is_filling = false}/>
   }
 }
 

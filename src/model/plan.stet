@@ -29,7 +29,9 @@ fn changes_between(before: Sheet, after: Sheet) -> List<Change> {
   var changes = List<Change>()
   for index, slot in after.slots {
     for request in slot.line {
-      if not before.slots[index].line.has(request) { changes.push(change_to(before, index, request)) }
+      if not before.slots[index].line.has(request) {
+        changes.push(change_to(before, index, request))
+      }
     }
   }
 
@@ -45,7 +47,9 @@ fn change_to(before: Sheet, index: Int, request: Request) -> Change {
     need,
     volunteer_id: request.volunteer_id else panic("filling covers all that it changes"),
     old_slot,
-    old_volunteer_id: before.slots[old_slot].line.first_where(it => it.farmer_id == farmer_id)?.volunteer_id,
+    old_volunteer_id: before.slots[old_slot].line.first_where(
+      it => it.farmer_id == farmer_id
+    )?.volunteer_id,
   }
 }
 

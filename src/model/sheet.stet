@@ -279,11 +279,12 @@ pub fn Sheet.cover(edit self, spot: Spot, volunteer: Volunteer, now: Moment) {
 pub fn Sheet.hand_over(edit self, spot: Spot, volunteer_id: Str, now: Moment) {
   claim if fails { identical(self, old self) }
   claim if succeeds {
-    now < @slots[spot.slot].period.starts_at and @edits_only(
-      spot,
-      old self,
-      (was, request) => request.volunteer_id == volunteer_id and request.is_handed_over(was),
-    )
+    now < @slots[spot.slot].period.starts_at
+      and @edits_only(
+        spot,
+        old self,
+        (was, request) => request.volunteer_id == volunteer_id and request.is_handed_over(was),
+      )
   }
 
   // The lists change as they do for a claim.
