@@ -12,6 +12,9 @@ pub type Who = fay | gus | hal | val | wes | zoe | ned
 // A request, as someone saw it on their screen.
 pub data Wish { slot: Int, farmer: Who, need: Need }
 
+// A line of a plan: the break as it would be, with the slot and the volunteer that it had.
+pub data Planned { wish: Wish, volunteer: Who, old_slot: Int, old_volunteer: Who? }
+
 pub type Step =
   | ask(Wish)
   | change(Wish, slot: Int, need: Need)
@@ -22,6 +25,7 @@ pub type Step =
   | go_home(Who)
   | set_cleared(Who, Bool)
   | set_kind(Who, Kind)
+  | fill(may_move: Bool, seen: List<Planned>)
 
 // Each time that a break is put at the front of its line, it gets a `turn` below all the others.
 pub data Break { wish: Wish, is_second: Bool, volunteer: Who? = none, turn: Int = 0 }
@@ -49,6 +53,7 @@ pub fn PlainMarket.take_step(edit self, step: Step) -> Bool {
     :go_home(who) => @work(who, 0, 0)
     :set_cleared(who, is_cleared) => @set_cleared(who, is_cleared)
     :set_kind(who, kind) => @set_kind(who, kind)
+    :fill(may_move, seen) => @save_plan(may_move, seen)
   }
 
   for hers in @breaks.filter(it => @kind_of(it.wish.farmer) != :farmer) { _ = @cancel(hers.wish) }
@@ -237,6 +242,78 @@ fn PlainMarket.set_kind(edit self, who: Who, kind: Kind) -> Bool {
   true
 }
 
+// ## Filling
+
+fn PlainMarket.save_plan(edit self, may_move: Bool, seen: [Planned]) -> Bool {
+  var filled = copy self
+  lines = filled.fill(may_move)
+  if lines.is_empty() or lines.size != seen.size or not lines.all(it => seen.has(it)) { return false }
+  @breaks = filled.breaks
+  true
+}
+
+// Returns the plan's lines, in the order that they were written.
+pub fn PlainMarket.fill(edit self, may_move: Bool) -> List<Planned> {
+  var lines = List<Planned>()
+  while @fill_one(may_move) is some(more) { lines += more }
+  lines
+}
+
+fn PlainMarket.fill_one(edit self, may_move: Bool) -> List<Planned>? {
+  uncovered = @breaks
+    .filter(it => it.volunteer is none)
+    .sorted_by(it => (it.wish.slot, it.wish.need is :watch, it.turn))
+  (firsts, seconds) = (uncovered.filter(it => not it.is_second), uncovered.filter(it => it.is_second))
+  var tries = firsts.map(it => (it.wish, it.wish.slot))
+  for first in firsts {
+    if not may_move { break }
+    slots = List.filled_by(slot_count, slot => slot).filter(slot => @free_places(slot) > 0)
+    tries += slots.sorted_by(slot => (slot - first.wish.slot).abs()).map(slot => (first.wish, slot))
+  }
+
+  if firsts.is_empty() { tries += seconds.map(it => (it.wish, it.wish.slot)) }
+  for (wish, slot) in tries {
+    var tried = copy self
+    lines = tried.fill_at(wish, slot) else continue
+    @breaks = tried.breaks
+    return lines
+  }
+
+  none
+}
+
+// This may leave the market half changed if it returns none.
+fn PlainMarket.fill_at(edit self, asked: Wish, slot: Int) -> List<Planned>? {
+  wish = Wish { ..asked, slot }
+  if slot <= @under_way or not @change(asked, wish) { return none }
+  var lines = List<Planned>()
+  if @choose(wish) is none {
+    watched = try @line(slot)
+      .filter(it => it.wish.need is :watch and it.volunteer is some(who) and @cleared.has(who))
+      .sorted_by(it => (it.is_second, it.turn))
+      .last()
+    relief = try @choose(watched.wish)
+    @breaks[try @find(watched.wish)].volunteer = relief
+    lines.push(Planned { wish: watched.wish, volunteer: relief, old_slot: slot, old_volunteer: watched.volunteer })
+  }
+
+  volunteer = try @choose(wish)
+  if not @cover(wish, volunteer) { return none }
+  lines + [Planned { wish, volunteer, old_slot: asked.slot, old_volunteer: none }]
+}
+
+fn PlainMarket.choose(self, wish: Wish) -> Who? {
+  sellers = @at_tent(wish.slot).filter(who => @cleared.has(who))
+  others = @at_tent(wish.slot).filter(who => not @cleared.has(who))
+  remaining = if wish.need is :sell or others.is_empty() { sellers } else { others }
+  remaining.min_by(who => (@breaks.count(it => it.volunteer == who), who.name))
+}
+
+pub fn PlainMarket.why_uncovered(self, booked: Break) -> Text {
+  if booked.wish.slot <= @under_way { return "begun" }
+  if @status(booked) == "open" { "no_seller" } else { @status(booked) }
+}
+
 // ## Drawing steps
 // Most steps are about a request that's there and someone of the right kind, or few would do
 // anything.
@@ -254,7 +331,7 @@ pub fn PlainMarket.draw_step(self) -> Step {
   fresh = Wish { slot: draw_slot(), farmer: @draw_person(:farmer), need: sim.one_of(Need.all) }
   booked = sim.one_of(@breaks + [Break { wish: fresh, is_second: false }])
   who = @draw_person(:volunteer)
-  match Sim.below(24) {
+  match Sim.below(25) {
     0..=4 => :ask(fresh)
     5..=12 => :cover(booked.wish, who)
     13 => :change(booked.wish, fresh.slot, fresh.need)
@@ -264,8 +341,15 @@ pub fn PlainMarket.draw_step(self) -> Step {
     17 | 18 => :shift(who, @shift_of(who), 0, slot_count)
     19 => :shift(who, @shift_of(who), Sim.below(slot_count), draw_slot() + 1)
     20 => :go_home(who)
+    21 => @draw_fill()
     else => :set_cleared(who, Sim.below(3) > 0)
   }
+}
+
+pub fn PlainMarket.draw_fill(self) -> Step {
+  var filled = copy self
+  may_move = Sim.below(3) > 0
+  :fill(may_move, filled.fill(may_move))
 }
 
 // A farmer asks for her first break, or moves the one that she has.
@@ -273,4 +357,17 @@ pub fn PlainMarket.draw_first_break(self) -> Step {
   wish = Wish { slot: draw_slot(), farmer: @draw_person(:farmer), need: sim.one_of(Need.all) }
   first = @breaks.first_where(it => it.wish.farmer == wish.farmer and not it.is_second)
   if first is some(hers) { :change(hers.wish, wish.slot, wish.need) } else { :ask(wish) }
+}
+
+// Someone who is cleared is often sent to watch, and a selling break then joins that slot.
+pub fn PlainMarket.draw_tangle(self) -> List<Step> {
+  :change(hers, slot, _) = @draw_first_break() else return [@draw_first_break(), @draw_step()]
+  if Sim.below(2) == 0 { return [@draw_step(), @draw_step(), @draw_step()] }
+  watched = Wish { ..hers, slot, need: :watch }
+  selling = match @draw_first_break() {
+    :change(wish, _, _) => Step.change(wish, slot, :sell)
+    else => :ask(Wish { slot, farmer: @draw_person(:farmer), need: :sell })
+  }
+
+  [:change(hers, slot, :watch), :cover(watched, sim.one_of(@cleared + [Who.val])), selling]
 }

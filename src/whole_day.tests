@@ -1,4 +1,5 @@
 // Drawn market days, on which the real server has to agree with plain_market.tests.
+import calls { Seen }
 import sim
 import tasks
 import server/scenarios { wait }
@@ -8,9 +9,11 @@ import ./days { add_day }
 import ./main { play }
 import ./market { Member }
 import ./model/person { Kind }
+import ./model/plan { Change }
 import ./model/sheet { Shift, Spot }
 import ./people { id_of }
-import ./plain_market { PlainMarket, Step, Who, Wish, slot_count }
+import ./plain_market { PlainMarket, Planned, Step, Who, Wish, slot_count }
+import ./plans { PlanTerms }
 import ./sheets { Terms }
 
 data RealMarket { meg: Member, members: List<Member> }
@@ -36,6 +39,22 @@ fn RealMarket.terms(self, wish: Wish) -> Terms {
   Terms { sheet_id: @meg.sheet_id, spot, need: wish.need }
 }
 
+fn RealMarket.plan_terms(self, may_move: Bool, lines: [Planned]) -> PlanTerms {
+  changes = lines.map(it => Change {
+    spot: @terms(it.wish).spot,
+    need: it.wish.need,
+    volunteer_id: @member(it.volunteer).id,
+    old_slot: it.old_slot,
+    old_volunteer_id: it.old_volunteer.map(who => @member(who).id),
+  })
+
+  PlanTerms {
+    sheet_id: @meg.sheet_id,
+    may_move,
+    changes: changes.sorted_by(it => (it.spot.slot, it.spot.farmer_id[..])),
+  }
+}
+
 fn RealMarket.send(self, step: Step) {
   match step {
     :ask(wish) => { _ = @member(wish.farmer).asks(wish.slot, wish.need) }
@@ -50,6 +69,8 @@ fn RealMarket.send(self, step: Step) {
     :set_cleared(who, is_cleared) =>
       @meg.client.send(Server.people.set_cleared(@member(who).id, is_cleared))
     :set_kind(who, kind) => @meg.makes(@member(who), kind)
+    :fill(may_move, seen) =>
+      @meg.client.send(Server.plans.save(Seen.of(@plan_terms(may_move, seen))))
   }
 }
 
@@ -199,6 +220,42 @@ test "whatever four people write at once, it's as if they took turns" (_seed: si
       answered = tasks.map_index(4, i => (steps[i], real.take_step(steps[i])))
       shown = real.written()
       plain = explained(plain, answered, shown) else panic("no order of the steps explains that")
+    }
+  })
+}
+
+fn compare_plans(real: RealMarket, plain: PlainMarket, may_move: Bool) {
+  var filled = copy plain
+  lines = filled.fill(may_move)
+  shown = real.meg.plans(may_move: may_move)
+  expect shown.terms == real.plan_terms(may_move, lines)
+  uncovered = filled.breaks.filter(it => it.volunteer is none).sorted_by(it => it.wish.slot)
+  expect shown.gaps.map(it => "{it.stall} {it.reason.name}")
+    == uncovered.map(it => "{it.wish.farmer.name}'s stall {filled.why_uncovered(it)}")
+}
+
+test "they agree on each plan, and once one is saved there's nothing to add" (_seed: sim.Seed)
+    with scenarios {
+  set_time_limit(2m)
+  play(() => {
+    var plain = PlainMarket {}
+    real = RealMarket(plain)
+    staff_both(real, edit plain)
+    take_in_both(real, edit plain, :set_cleared(:ned, false))
+    for round_count in [4, 2, 1, 1] {
+      for _ in 0..round_count {
+        for _ in 0..4 {
+          for step in plain.draw_tangle() { take_in_both(real, edit plain, step) }
+          for may_move in [false, true] { compare_plans(real, plain, may_move) }
+        }
+
+        :fill(may_move, seen) = plain.draw_fill() else panic("it draws a fill")
+        take_in_both(real, edit plain, :fill(may_move, seen))
+        expect real.meg.plans(may_move: may_move).changes.is_empty()
+      }
+
+      wait(20m)
+      plain.under_way += 1
     }
   })
 }
