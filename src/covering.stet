@@ -7,6 +7,7 @@ import ./model/request { Request, Volunteer }
 import ./model/sheet { Shift, Spot }
 import ./people
 import ./roles { Role }
+import ./sheet_rules
 import ./sheets { Terms }
 import ./state { State }
 
@@ -62,11 +63,22 @@ export mutation cover(user: User, edit db: State, now: Now, seen: Seen<Terms>, v
       )
   }
 
+  // The proofs of `State.rules` rely on this.
+  claim if succeeds {
+    (old db).sheets.row(seen.value.sheet_id) is some(before)
+      and db.sheets.row(seen.value.sheet_id) is some(saved)
+      and sheet_rules.is_plain_change(before, saved)
+  }
+
   Terms { sheet_id, spot, .. } = seen.value
   access.check_writes_as(db, user, volunteer_id, :volunteer)
   _ = access.request_as_seen(db, user, seen)
   volunteer = Volunteer { id: volunteer_id, handles_money: db.handles_money(volunteer_id) }
-  access.write_on(edit db, user, sheet_id, sheet => sheet.cover(spot, volunteer, now))
+  access.write_on(edit db, user, sheet_id, sheet => {
+    spec was = sheet
+    sheet.cover(spot, volunteer, now)
+    proof sheet_rules.claiming_keeps_rules(was, sheet, spot, volunteer_id)
+  })
 }
 
 export mutation withdraw(

@@ -247,7 +247,10 @@ fn PlainMarket.set_kind(edit self, who: Who, kind: Kind) -> Bool {
 fn PlainMarket.save_plan(edit self, may_move: Bool, seen: [Planned]) -> Bool {
   var filled = copy self
   lines = filled.fill(may_move)
-  if lines.is_empty() or lines.size != seen.size or not lines.all(it => seen.has(it)) { return false }
+  if lines.is_empty() or lines.size != seen.size or not lines.all(it => seen.has(it)) {
+    return false
+  }
+
   @breaks = filled.breaks
   true
 }
@@ -263,7 +266,8 @@ fn PlainMarket.fill_one(edit self, may_move: Bool) -> List<Planned>? {
   uncovered = @breaks
     .filter(it => it.volunteer is none)
     .sorted_by(it => (it.wish.slot, it.wish.need is :watch, it.turn))
-  (firsts, seconds) = (uncovered.filter(it => not it.is_second), uncovered.filter(it => it.is_second))
+  (firsts, seconds) =
+    (uncovered.filter(it => not it.is_second), uncovered.filter(it => it.is_second))
   var tries = firsts.map(it => (it.wish, it.wish.slot))
   for first in firsts {
     if not may_move { break }
@@ -294,7 +298,12 @@ fn PlainMarket.fill_at(edit self, asked: Wish, slot: Int) -> List<Planned>? {
       .last()
     relief = try @choose(watched.wish)
     @breaks[try @find(watched.wish)].volunteer = relief
-    lines.push(Planned { wish: watched.wish, volunteer: relief, old_slot: slot, old_volunteer: watched.volunteer })
+    lines.push(Planned {
+      wish: watched.wish,
+      volunteer: relief,
+      old_slot: slot,
+      old_volunteer: watched.volunteer,
+    })
   }
 
   volunteer = try @choose(wish)

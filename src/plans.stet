@@ -5,10 +5,11 @@ import time { TimeOfDay }
 import server/backend { Now, Staff, User }
 import ../share/wording { nothing_to_cover }
 import ./access
-import ./model/filling { Roster }
-import ./model/plan { Change, Gap, Plan, Reason }
+import ./model/filling { Roster, has_same_breaks, is_filling }
+import ./model/plan { Change, Gap, Plan, Reason, are_changes }
 import ./model/request { Need }
 import ./model/sheet { Sheet, Spot }
+import ./sheet_rules
 import ./state { State }
 
 pub data PlanView { terms: PlanTerms, changes: List<ChangeRow>, gaps: List<GapRow> }
@@ -52,14 +53,48 @@ export query preview(
 
 // The plan is worked out again, so nothing that the page sends is written on the sheet.
 export mutation save(staff: Staff, edit db: State, now: Now, seen: Seen<PlanTerms>) {
+  claim db.sheets.differs_only_at(old db.sheets, seen.value.sheet_id)
+  claim if fails { identical(db, old db) }
+
+  // The proofs of `State.rules` rely on this.
+  claim if succeeds {
+    (before, saved) = ((old db).sheets.row(seen.value.sheet_id), db.sheets.row(seen.value.sheet_id))
+    sheet_rules.only_swaps(before, saved, now)
+      and sheet_rules.leaves_seconds_till_last(before, saved)
+  }
+
+  claim if succeeds {
+    (old db).sheets.row(seen.value.sheet_id) is some(before)
+      and db.sheets.row(seen.value.sheet_id) is some(saved)
+      and now < before.closes_at()
+      and is_filling(saved, before, now)
+      and has_same_breaks(saved, before)
+      and are_changes(seen.value.changes, before, saved)
+  }
+
   PlanTerms { sheet_id, may_move, .. } = seen.value
-  planned = plan_for(db, access.sheet(db, User.of_staff(staff), sheet_id), may_move, now)
+  sheet = access.sheet(db, User.of_staff(staff), sheet_id)
+  planned = plan_for(db, sheet, may_move, now)
   seen.check_unchanged(
     PlanTerms { sheet_id, may_move, changes: planned.changes },
     message: "The sheet has changed. Look at the new plan.",
   )
   if planned.changes.is_empty() { fail calls.invalid(nothing_to_cover) }
+  proof sheet_rules.filling_keeps_rules(sheet, planned.filled, now)
   db.sheets.put(sheet_id, planned.filled)
+}
+
+// Nothing calls this. It proves that filling again at once finds nothing to do.
+pub fn saving_leaves_nothing(
+  staff: Staff,
+  edit db: State,
+  now: Now,
+  seen: Seen<PlanTerms>,
+) -> Bool {
+  claim if succeeds { result }
+
+  save(staff, edit db, now, seen)
+  preview(staff, db, now, seen.value.sheet_id, seen.value.may_move).changes.is_empty()
 }
 
 fn plan_for(db: State, sheet: Sheet, may_move: Bool, now: Moment) -> Plan {

@@ -1,7 +1,8 @@
 // What `State.rules` asks of the sheets. These look at the result of a change, whatever made it, so
 // they don't call the methods that make changes, whose mistakes they would share.
+import ./model/filling { fills_slot, is_filling }
 import ./model/request { Request }
-import ./model/sheet { Sheet }
+import ./model/sheet { Sheet, Spot }
 import ./model/slot { Slot }
 import ./state { State }
 
@@ -42,9 +43,13 @@ pub fn keeps_claims(was: Slot, slot: Slot) -> Bool {
   })
 }
 
+pub fn only_swaps(was: Sheet?, sheet: Sheet?, now: Moment) -> Bool {
+  all_edits(was, sheet, (a, b) => replaces_only_by_swap(a, b, now))
+}
+
 // Whoever has been replaced was watching, in a slot that hasn't begun, and has moved over to a
 // selling break that had nobody.
-pub fn replaces_only_by_swap(was: Slot, slot: Slot, now: Moment) -> Bool {
+fn replaces_only_by_swap(was: Slot, slot: Slot, now: Moment) -> Bool {
   slot.line.all(request => {
     holder = request_of(was, request.farmer_id)?.volunteer_id else return true
     request.volunteer_id is none
@@ -84,9 +89,14 @@ pub fn holds_seconds_back(was: Slot, slot: Slot) -> Bool {
   })
 }
 
+pub fn leaves_seconds_till_last(was: Sheet?, sheet: Sheet?) -> Bool {
+  are_firsts_covered = sheet is some(edited) and has_firsts_covered(edited)
+  all_edits(was, sheet, (a, b) => covers_seconds_last(a, b, are_firsts_covered))
+}
+
 // No second break has been added to the slot. One that had nobody has only been given someone if
 // every first break on the sheet is now covered.
-pub fn covers_seconds_last(was: Slot, slot: Slot, are_firsts_covered: Bool) -> Bool {
+fn covers_seconds_last(was: Slot, slot: Slot, are_firsts_covered: Bool) -> Bool {
   slot.line.filter(request => request.round is :second).all(request => {
     earlier = request_of(was, request.farmer_id) else return false
     request.volunteer_id is none or earlier.volunteer_id is not none or are_firsts_covered
@@ -108,11 +118,53 @@ pub fn puts_firsts_first(was: Slot, slot: Slot, now: Moment) -> Bool {
     or slot.line.all(it => it.round is :first or it.volunteer_id is none)
 }
 
+// The change keeps the rules about claims and second breaks, without what's allowed for filling.
+pub spec fn is_plain_change(was: Sheet, sheet: Sheet) -> Bool {
+  all_edits(was, sheet, keeps_claims)
+    and (has_firsts_covered(was) or all_edits(was, sheet, holds_seconds_back))
+}
+
 // Most changes add nothing to a sheet, and this spares each of their proofs a long search.
 pub proof fn adding_nothing_keeps_rules(was: Sheet, sheet: Sheet) {
   claim if sheet.adds_nothing(was) {
     all_edits(was, sheet, keeps_claims) and all_edits(was, sheet, holds_seconds_back)
   }
+
+  claim if sheet.adds_only_open(was) { is_plain_change(was, sheet) }
+}
+
+pub proof fn claiming_keeps_rules(was: Sheet, sheet: Sheet, spot: Spot, volunteer_id: Text) {
+  require was.request(spot) is some(asked)
+    and asked.volunteer_id is none
+    and (asked.round is :first or was.seconds_are_open())
+  require sheet.edits_only(spot, was, (a, b) => b == Request { ..a, volunteer_id })
+  claim is_plain_change(was, sheet)
+
+  prove has_firsts_covered(was) == was.seconds_are_open()
+  prove every i, slot in sheet.slots {
+    every at, request in slot.line {
+      request_of(was.slots[i], request.farmer_id) == was.slots[i].line[at]
+    }
+  }
+}
+
+pub proof fn filling_keeps_rules(was: Sheet, sheet: Sheet, now: Moment) {
+  require is_filling(sheet, was, now)
+  claim only_swaps(was, sheet, now) and leaves_seconds_till_last(was, sheet)
+
+  prove has_firsts_covered(sheet) == sheet.seconds_are_open()
+  prove every i, slot in sheet.slots {
+    replaces_only_by_swap(was.slots[i], slot, now)
+      and covers_seconds_last(was.slots[i], slot, has_firsts_covered(sheet))
+  } by {
+    filled_slot_keeps_rules(was.slots[i], slot, has_firsts_covered(sheet), now)
+  }
+}
+
+proof fn filled_slot_keeps_rules(was: Slot, slot: Slot, are_firsts_covered: Bool, now: Moment) {
+  require fills_slot(slot, was, are_firsts_covered, now)
+  claim replaces_only_by_swap(was, slot, now)
+  claim covers_seconds_last(was, slot, are_firsts_covered)
 }
 
 pub fn is_own_writing(db: State, was: Slot, slot: Slot, user_id: Str, now: Moment) -> Bool {

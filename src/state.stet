@@ -133,10 +133,21 @@ pub State is saved_state.Stored {
 
     tx.guard_rule("only a manager writes for someone else", is_manager or is_own_writing)
 
+    // Most changes add no name to a sheet, which settles the next two rules.
+    prove every id: Text {
+      before.sheets.row(id) is not some(was)
+        or sheets.row(id) is not some(sheet)
+        or not (sheet.adds_nothing(was) or sheet.adds_only_open(was))
+        or sheet_rules.is_plain_change(was, sheet)
+    } by {
+      if before.sheets.row(id) is some(was) and sheets.row(id) is some(sheet) {
+        sheet_rules.adding_nothing_keeps_rules(was, sheet)
+      }
+    }
+
     keeps_claims = sheets.all_changes(before.sheets, (_, was, sheet) => {
       all_edits(was, sheet, sheet_rules.keeps_claims)
-        or (is_manager
-          and all_edits(was, sheet, (a, b) => sheet_rules.replaces_only_by_swap(a, b, tx.now)))
+        or (is_manager and sheet_rules.only_swaps(was, sheet, tx.now))
     })
 
     kept_claims = tx.keeps_rule("only a swap replaces one name with another", keeps_claims)
@@ -144,11 +155,9 @@ pub State is saved_state.Stored {
 
     // A manager's plan may cover the last first break and then second ones, all in one change.
     seconds_wait = sheets.all_changes(before.sheets, (_, was, sheet) => {
-      ends_covered = sheet is some(edited) and sheet_rules.has_firsts_covered(edited)
       (was is some(old_sheet) and sheet_rules.has_firsts_covered(old_sheet))
         or all_edits(was, sheet, sheet_rules.holds_seconds_back)
-        or (is_manager
-          and all_edits(was, sheet, (a, b) => sheet_rules.covers_seconds_last(a, b, ends_covered)))
+        or (is_manager and sheet_rules.leaves_seconds_till_last(was, sheet))
     })
 
     kept_seconds = tx.keeps_rule("second breaks wait for every first one", seconds_wait)

@@ -1,4 +1,6 @@
 // Covers all that can be covered on a sheet, one break at a time, as a manager would by hand.
+part filling_spec
+
 import extra/text_order
 import ./person { Person }
 import ./refusal { Refusal }
@@ -30,9 +32,22 @@ fn ids_where(people: [(Text, Person)], fits: fn(Person) -> Bool) -> Set<Text> {
 
 // `may_move` lets it move the first breaks that can't be covered where they are.
 pub fn fill(edit sheet: Sheet, roster: Roster, may_move: Bool, now: Moment) {
+  claim succeeds == (now < old sheet.closes_at())
+  claim is_filling(sheet, old sheet, now) and has_same_breaks(sheet, old sheet)
+  claim if succeeds { is_finished(sheet, roster, may_move, now) }
+  claim if is_finished(old sheet, roster, may_move, now) { identical(sheet, old sheet) }
+
+  // Doing nothing would meet some of those, so this says that it leaves no work undone.
+  claim if succeeds { has_nothing_to_claim(sheet, roster, now) }
+
   if now >= sheet.closes_at() { fail Refusal.sheet_closed }
   while next_step(sheet, roster, may_move, now) is some(step) {
+    invariant is_filling(sheet, old sheet, now) and has_same_breaks(sheet, old sheet)
+    invariant if is_finished(old sheet, roster, may_move, now) { identical(sheet, old sheet) }
+
+    spec was = sheet
     take_step(edit sheet, step, roster, now) catch _ { panic("the step was just found") }
+    proof filling_adds_up(old sheet, was, sheet, now)
   }
 }
 
@@ -42,13 +57,26 @@ pub fn fill(edit sheet: Sheet, roster: Roster, may_move: Bool, now: Moment) {
 data Step { spot: Spot, to: Int }
 
 fn next_step(sheet: Sheet, roster: Roster, may_move: Bool, now: Moment) -> Step? {
+  claim if result is some(step) {
+    step.is_sound(sheet, now)
+  } else {
+    has_nothing_to_claim(sheet, roster, now)
+  }
+
   if sheet.seconds_are_open() { return next_in_place(sheet, :second, roster, now) }
   if next_in_place(sheet, :first, roster, now) is some(step) { return step }
   if may_move { next_move(sheet, roster, now) } else { none }
 }
 
 fn next_in_place(sheet: Sheet, round: Round, roster: Roster, now: Moment) -> Step? {
+  claim if result is some(step) { step.is_sound(sheet, now) }
+  claim if result is none {
+    every slot in sheet.slots { is_stuck(slot, round, roster, now) }
+  }
+
   for index, slot in sheet.slots {
+    invariant every i in 0..index { is_stuck(sheet.slots[i], round, roster, now) }
+
     if slot.period.has_begun(now) { continue }
     positions = waiting(slot, round)
     if positions.is_empty() { continue }
@@ -65,6 +93,8 @@ fn next_in_place(sheet: Sheet, round: Round, roster: Roster, now: Moment) -> Ste
 }
 
 fn next_move(sheet: Sheet, roster: Roster, now: Moment) -> Step? {
+  claim if result is some(step) { step.is_sound(sheet, now) }
+
   for_watching = List.filled_by(sheet.slots.size, index => index).filter(index => {
     not sheet.slots[index].period.has_begun(now) and sheet.slots[index].free_places() > 0
   })
@@ -89,6 +119,13 @@ fn next_move(sheet: Sheet, roster: Roster, now: Moment) -> Step? {
 
 // Returns the positions of the uncovered requests, selling before watching, and then by the line.
 fn waiting(slot: Slot, round: Round) -> List<Int> {
+  claim every at: Int {
+    result.has(at)
+      == (0 <= at < slot.line.size
+        and slot.line[at].round == round
+        and slot.line[at].volunteer_id is none)
+  }
+
   List
     .filled_by(slot.line.size, at => at)
     .filter(at => slot.line[at].round == round and not slot.line[at].is_covered())
@@ -105,28 +142,58 @@ fn has_seller(slot: Slot, roster: Roster) -> Bool {
 // ## Who covers it
 
 fn take_step(edit sheet: Sheet, step: Step, roster: Roster, now: Moment) {
+  proved require step.is_sound(sheet, now)
+  claim if succeeds {
+    is_filling(sheet, old sheet, now) and has_same_breaks(sheet, old sheet)
+  }
+
   if step.to != step.spot.slot { sheet.move(step.spot, step.to, now) }
-  spot = Spot { ..step.spot, slot: step.to }
-  need = sheet.request_at(spot).need
-  id = pick(sheet, spot.slot, need, roster) else free_seller(edit sheet, spot.slot, roster, now)
-  sheet.cover(spot, Volunteer { id, handles_money: roster.cleared.has(id) }, now)
+  spec moved = sheet
+  prove is_filling(moved, old sheet, now)
+  staff(edit sheet, Spot { ..step.spot, slot: step.to }, roster, now)
+  proof filling_adds_up(old sheet, moved, sheet, now)
 }
 
-// Sends someone from the tent to relieve the last cleared volunteer in line who is only watching,
-// and returns the one who is relieved.
-fn free_seller(edit sheet: Sheet, index: Int, roster: Roster, now: Moment) -> Text {
-  slot = sheet.slots[index]
+fn staff(edit sheet: Sheet, spot: Spot, roster: Roster, now: Moment) {
+  proved require 0 <= spot.slot < sheet.slots.size and now < sheet.slots[spot.slot].period.starts_at
+  claim if succeeds {
+    is_filling(sheet, old sheet, now) and has_same_breaks(sheet, old sheet)
+  }
+
+  need = sheet.request_at(spot).need
+  if pick(sheet, spot.slot, need, roster) is some(id) {
+    sheet.cover(spot, Volunteer { id, handles_money: roster.cleared.has(id) }, now)
+  } else {
+    if need is :watch { panic("someone is always at the tent") }
+    swap(edit sheet, spot, roster, now)
+  }
+}
+
+// Someone from the tent takes over a table, which frees a cleared volunteer to sell at `spot`.
+fn swap(edit sheet: Sheet, spot: Spot, roster: Roster, now: Moment) {
+  proved require sheet.request(spot)?.need == :sell
+  claim if succeeds {
+    is_filling(sheet, old sheet, now) and has_same_breaks(sheet, old sheet)
+  }
+
+  watched = last_watched(sheet.slots[spot.slot], roster) else panic("the slot has a seller")
+  seller_id = watched.volunteer_id else panic("it's covered")
+  relief_id = pick(sheet, spot.slot, :watch, roster) else panic("someone is always at the tent")
+  sheet.hand_over(Spot { ..spot, farmer_id: watched.farmer_id }, relief_id, now)
+  sheet.cover(spot, Volunteer { id: seller_id, handles_money: true }, now)
+}
+
+// Returns the last break in line that a cleared volunteer is only watching.
+fn last_watched(slot: Slot, roster: Roster) -> Request? {
+  claim if result is some(request) { slot.line.has(request) }
+
   watched = List.filled_by(slot.line.size, at => at).filter(at => {
     slot.line[at].need is :watch
       and slot.line[at].volunteer_id is some(id)
       and roster.cleared.has(id)
   })
 
-  last = slot.line[watched.max_by(at => slot.turn(at)) else panic("the slot has a seller")]
-  seller_id = last.volunteer_id else panic("it's covered")
-  relief_id = pick(sheet, index, :watch, roster) else panic("someone is always at the tent")
-  sheet.hand_over(Spot { slot: index, farmer_id: last.farmer_id }, relief_id, now)
-  seller_id
+  slot.line[try watched.max_by(at => slot.turn(at))]
 }
 
 // Chooses someone from the tent, and keeps those who are cleared for selling if it can.

@@ -296,6 +296,13 @@ pub fn Sheet.hand_over(edit self, spot: Spot, volunteer_id: Str, now: Moment) {
 
   at = @position_of(spot)
   @slots[spot.slot].hand_over(at, volunteer_id, now)
+  prove @slots[spot.slot].line[at].farmer_id == spot.farmer_id
+  prove every i, slot in @slots {
+    every j, request in slot.line {
+      (i == spot.slot and j == at) or lists_volunteer(@readers, request)
+    }
+  }
+
   add_reader(edit @readers, spot.farmer_id, volunteer_id)
 }
 
