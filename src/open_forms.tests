@@ -77,3 +77,16 @@ test "saving a person doesn't undo another change to them" with scenarios, test_
     expect not val.reads().volunteers[0].handles_money
   })
 }
+
+test "saving a plan doesn't undo a claim, or save a plan that wasn't shown"
+    with scenarios, test_tabs {
+  play(() => {
+    Market { meg, fay, gus, zoe, .. } = open_market()
+    (hers, _) = (fay.asks(0), gus.asks(1))
+    tab = meg.client.open_tab("/")
+    tab.click("Fill the sheet")
+    save_after(tab, "Save the plan", () => zoe.covers(hers))
+    expect tab.is_visible("The sheet has changed. Look at the new plan.")
+    expect meg.lines() == ["0 Fay Zoe", "1 Gus open"]
+  })
+}

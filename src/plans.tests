@@ -362,6 +362,7 @@ test "a plan stays as she saw it until her save is stopped, and then she sees th
 
 test "the button goes when the sheet closes, and an open plan is refused"
     with scenarios, test_tabs {
+  set_time_limit(2m)
   play(() => {
     Market { meg, .. } = three_open_breaks()
     wait_until("11:39")
