@@ -1,12 +1,12 @@
 # Stall Break Cover Sheet
 
-A market day roster, drawn as the ruled sheet on a manager's clipboard. Farmers who work alone ask for a short break, volunteers put their names against the requests, and one always stays at the information tent. NOTES.md has the rules, and the questions that are still open.
+A market day roster, drawn as the ruled sheet on a manager's clipboard. Farmers who work alone ask for a short break, volunteers put their names against the requests, and one always stays at the information tent. NOTES.md has the rules.
 
     ADMIN_EMAIL=you@example.com ADMIN_PASSWORD=… stet run --watch
 
 Open http://127.0.0.1:8081, sign in as that manager, and add a market day or load the sample market. To try it as a farmer or a volunteer, create an account in another browser, with the code that the server prints, and let it in under People. The server starts without those settings too, but then there's nobody to let people in. `stet run --watch` and the tests need Node 22.15 or later.
 
-Managers can write on the sheet for people who have no phone, and print it. Any manager can demote or disable another. A manager who puts herself on duty and covers a stall can read its note, as any volunteer who covers it can.
+Managers can write on the sheet for people who have no phone, and print it. "Fill the sheet" shows a manager a plan that covers what it can, with moves and swaps, which she can save or drop. Any manager can demote or disable another. A manager who puts herself on duty and covers a stall can read its note, as any volunteer who covers it can.
 
 Under her note, a farmer sees who could have read it. That list has two limits. Removing the market day clears it, along with the sheet and the note, and any manager can do that. It also shows people by the names that they have now, which a manager can change.
 
@@ -20,30 +20,33 @@ Run `stet prove --thorough`, and then `stet test --thorough --scripts`.
 | A slot has one place fewer than it has volunteers | A sheet takes a request exactly when its slot has room and hasn't ended, she isn't in it already, and she may have another break. Room is a free place, or for a first break on a full sheet, a second break's place in a slot that hasn't begun. It joins the back of the line and isn't on standby, and the server saves the slot and the need that she asked for | |
 | A covered second break gives way to a first | After a request is added to a slot that hasn't begun, a volunteer leaves it, or a cancellation makes a second break there a first, no first break there is on standby while a second is covered. Those that give way are the last covered ones in line, keep their slot, and are no more than are needed | That no other change puts a first break behind a covered second is checked on every change |
 | A first break loses nothing when another farmer asks or moves | After the server saves either, every other farmer's first break is as it was, and none is newly on standby | |
-| Of two claims, exactly one gets the request | A sheet accepts every fair claim and no other, and changes no other request. The next claim is then refused. No mutation replaces one volunteer with another | That changes take turns is up to Stet's store, and races are tested |
+| Of two claims, exactly one gets the request | A sheet accepts every fair claim and no other, and changes no other request. The next claim is then refused. No mutation replaces one volunteer with another, except by a manager's swap: before the slot begins, someone who was watching is crossed out, and takes a selling break there that had nobody | That changes take turns is up to Stet's store, and races are tested |
 | A withdrawal keeps the request's place | The server reopens that request where it stands, and changes no other. It isn't then on standby, unless it's a second break and a first one in its slot needs cover. While a request is on standby, so is every uncovered one behind it. First breaks go before second ones. Anyone but a manager can only withdraw their own name, and only until the break ends | If a former farmer's request would be left uncovered, it's canceled. It's then proved that no current farmer's request changes but the one withdrawn from. That hers goes, and that the line keeps its order, is only tested |
 | A farmer has one first break, and two breaks at most | It's true of every sheet. The one that she asks for first is her first, and if she cancels that, the other takes over | |
-| Second breaks wait for every first one | No mutation adds, moves or covers a second break on a sheet that has an uncovered first one | That only farmers' requests hold them up is checked on every change |
+| Second breaks wait for every first one | No mutation adds or moves a second break on a sheet that has an uncovered first one. None gives cover to an uncovered one then, unless it's a manager's, and leaves every first break covered | That only farmers' requests hold them up is checked on every change |
+| Filling does no harm | Once a plan is saved, every covered break is still covered in its slot, and in a slot that has begun, everyone is at the stall that they were at. An uncovered second break has been given cover only if every first one has it. Every farmer has the breaks that she had, and a closed sheet isn't filled | That only a manager can see a plan, and that looking at one opens no note, are only tested |
+| What's saved is the plan that she saw | A save that succeeds makes each change that the page sent, with that slot, need, volunteer, old slot and old volunteer, and changes no other request or sheet. One that fails changes nothing. A plan with the same box, at the same moment, then has no changes | That the page shows the changes that it sends, and that a plan which is still good isn't refused, are only tested |
+| A plan leaves nothing that could be claimed | In the slots that haven't begun, it leaves no break that someone at the tent could claim, going by the list of cleared volunteers that it's given | Making that list, which break goes first, who covers it, where it moves to, that every possible move and swap is made, and the reasons for the rest, are only tested |
 | Moving, changing and canceling | Exactly when a sheet allows each, what it does to her request, and that it changes nobody else's, unless that's a second break giving way. Nothing is canceled once the sheet has closed. After a change to selling, whoever is still on it is cleared in the roster | A second break that becomes her first can still put someone on standby, as NOTES.md says. That nothing else takes a request off a closed sheet is checked on every change |
-| Only cleared volunteers sell | The server accepts a claim on a selling request only if the roster has the volunteer as cleared. In every mutation, only a manager clears people or lets them in | That nobody uncleared is left selling after a request or the roster changes is checked on every change |
+| Only cleared volunteers sell | The server accepts a claim on a selling request only if the roster has the volunteer as cleared. In every mutation, only a manager clears people or lets them in | That nobody uncleared is left selling after a plan is saved, or a request or the roster changes, is checked on every change |
 | A note is seen only by its farmer and whoever is covering | Asking for a note gives that farmer's text for that day to her, and to a volunteer whose break for her hasn't ended, if they may see the sheet. Nobody else gets it, and no other code can open it. For anyone else, it changes no reply or refusal from reading, copying or saving a note | That the other routes don't tell whether there's a note is only tested, by comparing all that's sent with one and without. "Copy last time's note" gives one of her own, but that it's the latest is only tested. Timing isn't covered |
-| A farmer can tell who could have read her note | Anyone else who is given her note is on her list. A claim adds its volunteer to the end, unless they're there already, and no other edit of a sheet changes a list. Asking for a list gives the user their own, and no other code can ask a sheet for one | That no route swaps a sheet for a fresh one, that nothing sent to others depends on her list, and that an older sheet's lists start with its crossed-out names too, are only tested |
+| A farmer can tell who could have read her note | Anyone else who is given her note is on her list. A claim or a swap adds the break's new volunteer to the end, unless they're there already, and no other edit of a sheet changes a list. Filling writes its names by those two. Asking for a list gives the user their own, and no other code can ask a sheet for one | That no route swaps a sheet for a fresh one, that nothing sent to others depends on her list, and that an older sheet's lists start with its crossed-out names too, are only tested |
 | Only a farmer writes her note | It's true of every mutation, apart from one that adds or removes the note's sheet | |
 | Adding someone replaces nobody | Inviting someone, or adding them on paper, changes no sheet and nobody who was listed | |
 | Only a manager writes on a sheet for someone else | Nothing | It's checked on every change. It allows for a break that reopens to keep the tent staffed or gives way, and for a former farmer's request going when its volunteer comes off, after which any other of hers is her first |
 
 A rule that's checked on every change is tested as the server runs, and a change that breaks it isn't saved. The proofs take the word of Stet's store and sign-in, and say nothing of a call that panics.
 
-That the server lets a valid write through to the sheet is only tested. src/whole_day.tests draws whole market days, with selling, clearances, full sheets and changes to the roster, and compares what's accepted and what the sheet shows with a plain model. It also sends four writes at once, and expects what some order of them would give.
+That the server lets a valid write through to the sheet is only tested. src/whole_day.tests draws whole market days, with selling, clearances, full sheets, filling and changes to the roster, and compares what's accepted and what the sheet and its plans show with a plain model. It also sends four writes at once, and expects what some order of them would give. test/large_plan.py needs Python 3.9 or later, and checks that the built server shows and saves a plan for 143 slots and 300 farmers in under two seconds each.
 
 Everything else is only tested too, including who is shown a sheet, which breaks someone loses when they leave the roster, time zones, and all that the page shows.
 
 ## The code
-- src/model/ has the rules of a sheet, as plain values. Start at slot.stet, and then sheet.stet. sheet_promises.stet has what people can count on, sheet_spec.stet the words that the claims use, and sheet_upgrade.stet reads older sheets.
+- src/model/ has the rules of a sheet, as plain values. Start at slot.stet, and then sheet.stet. sheet_promises.stet has what people can count on, sheet_spec.stet the words that the claims use, and sheet_upgrade.stet reads older sheets. filling.stet fills a sheet, filling_spec.stet says what that may do, and plan.stet lists what it changed.
 - src/state.stet has the tables and what every change is checked for, and src/access.stet says who may do what. Most other files in src/ export what the page calls.
 - site/src/ is the page, and its main screen is in sheet_screens.stet.
 
-The page uses Stet's look, icons, dialogs, menus and toasts, and extra/data_table for People and Market days. The sheet itself isn't a data table, since it's a paper form with a blank line in every slot, and sorting or filtering it would hide who is ahead in line.
+The page uses Stet's look, icons, dialogs, menus and toasts, and extra/data_table for People, Market days and a plan. The sheet itself isn't a data table, since it's a paper form with a blank line in every slot, and sorting or filtering it would hide who is ahead in line.
 
 ## Putting it online
 For a hosting service, run `stet release --verify --target x86_64-linux-gnu` and then `stet deploy docker`, which adds a Dockerfile and out/backup. Ship everything in out/, and give it these settings. `stet doc DEPLOY BACKUPS` has the rest.
