@@ -1,12 +1,12 @@
 # Notes
 
 ## Open questions
-There are none.
+- The ticket for keeping a volunteer doesn't say what happens if he's at another stall in the new slot, or if the same save changes the break to selling and he isn't cleared. Rules 1 and 6 forbid keeping him, and rule 23 forbids moving without him, so both are refused, in the words that a claim would get. Should those two name him, as the ticket's own refusals do?
 
 ## Rules that always hold
 ### Who may see and do what
 - A **visitor** can join and sign in. A **newcomer** sees nothing of the market until a manager lets them in.
-- A **farmer** sees the sheets. She asks for, changes and cancels her own breaks, and writes her own note.
+- A **farmer** sees the sheets. She asks for, changes and cancels her own breaks, and writes her own note. Keeping her volunteer when she moves a break is the only way that she puts a volunteer's name in a slot.
 - A **volunteer** sees the sheets. They set their own shift, put their own name against a request, and withdraw it.
 - A **manager** sees the sheets, adds and removes market days, lets people in, and clears volunteers to handle money. They can write on a sheet for any farmer or volunteer, under the same rules. They alone can see a plan to fill a sheet, or save one. They can't read or write a farmer's note for her.
 - Only managers see email addresses.
@@ -34,6 +34,8 @@ There are none.
 20. Filling gives cover to an uncovered second break only if it leaves every first break covered.
 21. What's saved is exactly the plan that the manager saw, and filling again at once, with the same box, finds nothing to do.
 22. Looking at a plan changes nothing, and opens no note to anyone.
+23. A move that keeps its volunteer leaves the break at its new time with the same volunteer, or changes nothing.
+24. Only the volunteer who is on that very break when the move is saved can be kept.
 
 ## Other rules that a user would notice
 - A market day has slots of 10, 15, 20 or 30 minutes, and minutes left over at closing aren't offered. Its times are in the time zone of the device that added it.
@@ -49,7 +51,7 @@ There are none.
 - If a slot has more requests than places, the uncovered ones at the back of its line go on standby. They can't be claimed until there's room.
 - When a first break would land on standby in a slot that hasn't begun, the covered second break that's last in line there gives way. Its volunteer is crossed out, and it goes on standby in the same slot. Only as many give way as are needed, whatever the first break needs, and nobody is signed up automatically. The warning before a shift is cut short counts them too.
 - A farmer can ask for selling when nobody on duty is cleared for it, but she's warned.
-- Moving a break takes its volunteer off it. So does changing it to selling, if they aren't cleared.
+- Moving a break takes its volunteer off it, unless they're kept. So does changing it to selling where it is, if they aren't cleared.
 - Once a covered break has begun, it can't be changed or canceled. Once it has ended, only a manager can take the volunteer's name off, as when nobody came.
 - The name of a volunteer who has come off a request stays on that request, crossed out.
 - A farmer has one note for each market day. A volunteer can read it from when they claim her break until it ends or they come off it.
@@ -65,6 +67,17 @@ There are none.
 - Someone whom a manager adds with no email is on paper only. They can't sign in, so they have no note.
 - An address belongs to one person. Adding someone at one that's already invited is refused, and the invited person's menu sends a new link.
 - The sample market is on the coming Saturday. Removing its day removes its made-up people too.
+
+### Keeping a volunteer
+- When a covered break is given another time, by its farmer or a manager, the form shows a box such as "Keep Wes", which starts ticked. Only while it's unticked does the form warn that he'll come off, or that nobody who handles money is free.
+- With the box ticked, the break moves with him on it, in one change, and joins its new line as any moved break does. He isn't crossed out or asked, and can withdraw afterwards. He can read her note until the break ends at its new time, and her list doesn't change.
+- Whatever would refuse the move without him refuses it first. After that, it's the first of these that fits, and the form stays open:
+  1. He's no longer on the break: "That name has already come off the break."
+  2. The new slot has begun: "That slot has begun, so Wes can't be kept."
+  3. His shift doesn't include it: "Wes isn't on duty then."
+  4. He's at another stall then: "Nobody can be at two stalls at once."
+  5. It's being changed to selling, and he isn't cleared: "That break needs someone who is cleared to handle money."
+- The box follows the sheet while the form is open, so it names whoever is on the break, and goes if nobody is. Once unticked, it stays so until she ticks it or closes the form. A save keeps only the volunteer whom the box named when she pressed it.
 
 ### Filling the sheet
 - Until a sheet closes, a manager has a "Fill the sheet" button. It shows a plan, which she can save or drop. Its box, "Move first breaks that can't be covered where they are", starts ticked. On a closed sheet, a plan or a save is refused with "That sheet has closed."
