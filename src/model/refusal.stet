@@ -2,6 +2,7 @@
 // messages don't say "you".
 pub table Refusal | message: Str {
   no_such_slot    | "That slot isn't on this sheet."
+  slot_begun      | "That slot has begun."
   slot_ended      | "That slot has already ended."
   slot_full       | "That slot has no break left. One volunteer always stays at the tent."
   already_in_slot | "That stall already has a break in that slot."

@@ -115,6 +115,59 @@ test "a move takes the volunteer off, unless it's refused" {
   expect sheet.request_at(spot(2, "fay")).volunteer_id is none
 }
 
+test "a volunteer who is kept isn't crossed out, and those who were stay so" {
+  var sheet = staffed_sheet()
+  book(edit sheet, 0, "fay", "wes")
+  sheet.withdraw(spot(0, "fay"), "wes")
+  sheet.cover(spot(0, "fay"), cleared("val"), early)
+  sheet.ask(spot(2, "gus"), :watch, early)
+  (hers, his) = (sheet.request_at(spot(0, "fay")), sheet.request_at(spot(2, "gus")))
+  sheet.move(spot(0, "fay"), 2, early, kept_id: "val")
+  expect sheet.slots[0].line.is_empty() and sheet.slots[2].line == [his, hers]
+  expect hers.crossed_out == ["wes"] and sheet.readers_of("fay") == ["wes", "val"]
+}
+
+test "keeping a volunteer is refused by the first reason that fits, and changes nothing" {
+  var sheet = staffed_sheet()
+  sheet.set_shift("wes", Shift { from: 2, until: 4 }, early)
+  book(edit sheet, 3, "fay", "wes")
+  book(edit sheet, 0, "gus", "val")
+  book(edit sheet, 2, "hal", "wes")
+  (before, begun) = (copy sheet, sheet.slots[1].period.starts_at)
+  (to, now, kept_id, refusal) = each<(Int, Moment, Text, Refusal)>(
+    (4, early, "zoe", :no_such_slot),
+    (0, begun, "zoe", :slot_ended),
+    (0, early, "zoe", :slot_full),
+    (0, early, "wes", :slot_full),
+    (3, early, "wes", :already_in_slot),
+    (1, begun, "zoe", :not_covering),
+    (1, begun, "wes", :slot_begun),
+    (1, begun - 1ms, "wes", :off_duty),
+    (2, early, "wes", :busy),
+  )
+  expect sheet.change(spot(3, "fay"), to, each(:watch, :sell), false, now, kept_id: kept_id) fails e
+    and e == refusal
+  expect sheet == before
+}
+
+test "a break that's changed to selling as it moves can only keep someone who is cleared" {
+  var sheet = staffed_sheet()
+  book(edit sheet, 0, "fay", "val")
+  (before, hers) = (copy sheet, spot(0, "fay"))
+  expect sheet.change(hers, 1, :sell, false, early, kept_id: "val") fails Refusal.not_cleared
+  expect sheet == before
+  sheet.change(hers, 1, :sell, true, early, kept_id: "val")
+  expect sheet.request_at(spot(1, "fay")) == Request { ..before.request_at(hers), need: :sell }
+}
+
+test "the volunteer from her other break can't be kept, and nor can anyone on an open one" {
+  var sheet = staffed_sheet()
+  book(edit sheet, 0, "fay", "val")
+  sheet.ask(spot(1, "fay"), :watch, early)
+  if each(false, true) { sheet.cover(spot(1, "fay"), cleared("wes"), early) }
+  expect sheet.move(spot(1, "fay"), 2, early, kept_id: "val") fails Refusal.not_covering
+}
+
 test "a second break can't be moved while they're closed, and is the first if that's canceled" {
   var sheet = staffed_sheet()
   book(edit sheet, 0, "fay", "val")
@@ -146,6 +199,7 @@ type Step =
   | cover(Index, Farmer, Helper)
   | withdraw(Index, Farmer, Helper)
   | change(Index, Farmer, Index, Need)
+  | keep(Index, Farmer, Index, Need)
   | cancel(Index, Farmer)
   | shift(Helper, Index, Index)
   | go_home(Helper)
@@ -173,6 +227,12 @@ fn MarketDay.take_step(edit self, step: Step) {
       hers = spot(slot, farmer.name)
       handles_money = @sheet.request_at(hers).volunteer_id is some(id) and @sellers.has(id)
       @sheet.change(hers, to, need, handles_money, @now)
+    }
+    :keep(slot, farmer, to, need) => {
+      hers = spot(slot, farmer.name)
+      id = @sheet.request_at(hers).volunteer_id else return
+      @sheet.change(hers, to, need, @sellers.has(id), @now, kept_id: id)
+      expect @sheet.request_at(spot(to, farmer.name)).volunteer_id == id
     }
     :cancel(slot, farmer) => @sheet.cancel(spot(slot, farmer.name), @now)
     :shift(helper, from, last) =>

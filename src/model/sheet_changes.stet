@@ -8,8 +8,26 @@ pub fn Sheet.is_settled(self, spot: Spot, now: Moment) -> Bool {
   request.is_covered() and @slots[spot.slot].period.has_begun(now)
 }
 
-// The request joins the back of the other slot's line, and needs covering afresh.
-pub fn Sheet.move(edit self, spot: Spot, to: Int, now: Moment) {
+// `kept_id` names the volunteer to take along, so that a screen that's behind can't keep the one
+// who replaced them. Whatever would refuse the move without them comes first.
+fn Sheet.move_refusal(self, spot: Spot, to: Int, now: Moment, kept_id: Text?) -> Refusal? {
+  request = @request_at(spot) catch refusal { return refusal }
+  if @is_settled(spot, now) { return :already_begun }
+  if request.round is :second and not @seconds_are_open() { return :seconds_closed }
+  slot = @slots.get(to) else return :no_such_slot
+  may_displace = request.round is :first and @may_displace(spot.farmer_id, now)
+  if slot.add_refusal(spot.farmer_id, now, may_displace: may_displace) is some(refusal) {
+    return refusal
+  }
+
+  id = kept_id else return none
+  if request.volunteer_id != id { return :not_covering }
+  slot.keep_refusal(id, now)
+}
+
+// The request joins the back of the other slot's line. Unless its volunteer is kept, it needs
+// covering afresh.
+pub fn Sheet.move(edit self, spot: Spot, to: Int, now: Moment, kept_id: Text? = none) {
   spec moved = (old self).request(spot)
   claim succeeds
     == ((old self).may_change(spot, now)
@@ -30,13 +48,11 @@ pub fn Sheet.move(edit self, spot: Spot, to: Int, now: Moment) {
 
   claim @keeps_firsts(spot.farmer_id, old self)
 
+  if @move_refusal(spot, to, now, kept_id) is some(refusal) { fail refusal }
   at = @position_of(spot)
   var request = @request_at(spot)
-  if @is_settled(spot, now) { fail Refusal.already_begun }
-  if request.round is :second and not @seconds_are_open() { fail Refusal.seconds_closed }
-  if not (0 <= to < @slots.size) { fail Refusal.no_such_slot }
   may_displace = request.round is :first and @may_displace(spot.farmer_id, now)
-  request.reopen()
+  if kept_id is none { request.reopen() }
   @slots[to].add(request, now, may_displace: may_displace)
   @slots[spot.slot].remove(at)
   prove every i, was in old @slots {
@@ -75,7 +91,15 @@ pub fn Sheet.set_need(edit self, spot: Spot, need: Need, handles_money: Bool, no
   @slots[spot.slot].set_need(at, need)
 }
 
-pub fn Sheet.change(edit self, spot: Spot, to: Int, need: Need, handles_money: Bool, now: Moment) {
+pub fn Sheet.change(
+  edit self,
+  spot: Spot,
+  to: Int,
+  need: Need,
+  handles_money: Bool,
+  now: Moment,
+  kept_id: Text? = none,
+) {
   spec may_stay = to == spot.slot and (old @slots).get(to) is some(own) and now < own.period.ends_at
   spec may_move = (old self).has_room_to_move(spot, to, now)
     and ((old self).request(spot)?.round == :first or old @seconds_are_open())
@@ -109,7 +133,11 @@ pub fn Sheet.change(edit self, spot: Spot, to: Int, need: Need, handles_money: B
   claim @adds_only_open(old self)
   claim to == spot.slot or @keeps_firsts(spot.farmer_id, old self)
 
-  if to != spot.slot { @move(spot, to, now) }
+  if kept_id is not none and need is :sell and not handles_money {
+    fail @move_refusal(spot, to, now, kept_id) else Refusal.not_cleared
+  }
+
+  if to != spot.slot or kept_id is not none { @move(spot, to, now, kept_id: kept_id) }
   prove to == spot.slot
     or every request in @slots[spot.slot].line { request.farmer_id != spot.farmer_id }
   @set_need(Spot { ..spot, slot: to }, need, handles_money, now)

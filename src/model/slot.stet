@@ -74,8 +74,17 @@ pub fn Slot.add_refusal(self, farmer_id: Str, now: Moment, may_displace: Bool = 
   none
 }
 
+// Returns why this volunteer can't come along with a break that moves here.
+pub fn Slot.keep_refusal(self, volunteer_id: Str, now: Moment) -> Refusal? {
+  if @period.has_begun(now) { return :slot_begun }
+  if not @crew.has(volunteer_id) { return :off_duty }
+  if @find_volunteer(volunteer_id) is not none { return :busy }
+  none
+}
+
+// A request that has a volunteer brings them along.
 pub fn Slot.add(edit self, request: Request, now: Moment, may_displace: Bool = false) {
-  require not request.is_covered(), request.round is :first or not may_displace
+  require not may_displace or (request.round is :first and not request.is_covered())
   claim succeeds == (old self).has_room_for(request.farmer_id, now, may_displace)
   claim if fails { identical(self, old self) } else { @has_added(request, old self, now) }
   claim @keeps_firsts(request.farmer_id, old self)
@@ -97,6 +106,7 @@ pub fn Slot.add(edit self, request: Request, now: Moment, may_displace: Bool = f
     fail refusal
   }
 
+  if request.volunteer_id is some(id) and @keep_refusal(id, now) is some(refusal) { fail refusal }
   _ = @moved_up.swap_remove(request.farmer_id)  // She may have been in this line before.
   @line.push(request)
   @give_way(now)
