@@ -97,17 +97,25 @@ pub fn request_as_seen(db: State, user: User, seen: Seen<Terms>) -> Request {
   request
 }
 
-// Saves a change to a sheet, or else tells the user why the sheet refused it.
-pub fn write_on(edit db: State, user: User, id: Str, write: fn(edit Sheet) fails Refusal) {
+// Saves a change to a sheet, or else tells the user why the sheet refused it. `kept_name` is the
+// volunteer whom a move would take along.
+pub fn write_on(
+  edit db: State,
+  user: User,
+  id: Str,
+  write: fn(edit Sheet) fails Refusal,
+  kept_name: Text? = none,
+) {
   var edited = sheet(db, user, id)
   spec was = edited
-  write(edit edited) catch refusal { fail explain(refusal) }
+  write(edit edited) catch refusal { fail explain(refusal, kept_name: kept_name) }
   proof sheet_rules.adding_nothing_keeps_rules(was, edited)
   db.sheets.put(id, edited)
 }
 
-pub fn explain(refusal: Refusal) -> CallError {
-  calls.invalid(refusal.message).with_code(refusal.name)
+pub fn explain(refusal: Refusal, kept_name: Text? = none) -> CallError {
+  message = kept_name.map(name => refusal.about_keeping(name)) else refusal.message
+  calls.invalid(message).with_code(refusal.name)
 }
 
 // ## Notes

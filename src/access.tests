@@ -92,10 +92,12 @@ fn set_up_users(name: Str) -> Customer {
   volunteer.client.send(Server.covering.end_shift(sheet_id, volunteer.id))
   volunteer.sets_shift(volunteer.id, none, Shift { from: 0, until: 2 })
   _ = farmer.client.send(Server.notes.save(sheet_id, Edit.of("", "The cash box of {name}")))
+  farmer.cancels(farmer.asks(1))  // so that the test has a farmer's request to copy
   fill_last_slot(Member { ..meg, sheet_id }, name)
   terms = farmer.asks(0)
   farmer.changes(terms, 0, :watch)
   volunteer.covers(terms)
+  _ = farmer.keeps(volunteer, farmer.keeps(volunteer, terms, 1), 0)
   volunteer.takes_off(volunteer, terms)
 
   // The manager who leaves is covering a stall, and so could read its note.

@@ -21,6 +21,7 @@ export mutation ask(user: User, edit db: State, now: Now, sheet_id: Text, spot: 
   access.write_on(edit db, user, sheet_id, sheet => sheet.ask(spot, need, now))
 }
 
+// `kept_id` is the volunteer who is to move with the break, if one is.
 export mutation change(
   user: User,
   edit db: State,
@@ -28,6 +29,7 @@ export mutation change(
   seen: Seen<Terms>,
   slot: Int,
   need: Need,
+  kept_id: Text?,
 ) {
   // The proofs of `State.rules` rely on these.
   claim db.sheets.differs_only_at(old db.sheets, seen.value.sheet_id)
@@ -57,9 +59,13 @@ export mutation change(
   access.check_writes_as(db, user, spot.farmer_id, :farmer)
   request = access.request_as_seen(db, user, seen)
   handles_money = request.volunteer_id is some(id) and db.handles_money(id)
-  access.write_on(edit db, user, sheet_id, sheet => {
-    sheet.change(spot, slot, need, handles_money, now)
-  })
+  access.write_on(
+    edit db,
+    user,
+    sheet_id,
+    sheet => sheet.change(spot, slot, need, handles_money, now, kept_id: kept_id),
+    kept_name: kept_id.map(id => db.name_of(id)),
+  )
 }
 
 export mutation cancel(user: User, edit db: State, now: Now, seen: Seen<Terms>) {

@@ -62,7 +62,7 @@ test "only a manager writes for another farmer, and a volunteer can't be one" wi
     hers = Terms { sheet_id: fay.sheet_id, spot: Spot { slot: 0, farmer_id: fay.id }, need: :watch }
     writes = [
       Server.breaks.ask(hers.sheet_id, hers.spot, :watch),
-      Server.breaks.change(Seen.of(hers), 0, :watch),
+      Server.breaks.change(Seen.of(hers), 0, :watch, none),
       Server.breaks.cancel(Seen.of(hers)),
     ]
     for write in writes {

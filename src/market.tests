@@ -88,7 +88,19 @@ pub fn Member.takes_off(self, volunteer: Member, terms: Terms) {
 }
 
 pub fn Member.changes(self, terms: Terms, slot: Int, need: Need) {
-  @client.send(Server.breaks.change(Seen.of(terms), slot, need))
+  @client.send(Server.breaks.change(Seen.of(terms), slot, need, none))
+}
+
+// Moves a break with its volunteer, and returns it as it then is.
+pub fn Member.keeps(
+  self,
+  volunteer: Member,
+  terms: Terms,
+  slot: Int,
+  need: Need = :watch,
+) -> Terms {
+  @client.send(Server.breaks.change(Seen.of(terms), slot, need, volunteer.id))
+  Terms { ..terms, spot: Spot { ..terms.spot, slot }, need }
 }
 
 pub fn Member.cancels(self, terms: Terms) { @client.send(Server.breaks.cancel(Seen.of(terms))) }

@@ -167,18 +167,39 @@ proof fn filled_slot_keeps_rules(was: Slot, slot: Slot, are_firsts_covered: Bool
   claim covers_seconds_last(was, slot, are_firsts_covered)
 }
 
-pub fn is_own_writing(db: State, was: Slot, slot: Slot, user_id: Str, now: Moment) -> Bool {
+pub fn is_own_writing(
+  db: State,
+  old_sheet: Sheet,
+  was: Slot,
+  slot: Slot,
+  user_id: Str,
+  now: Moment,
+) -> Bool {
   was.crew.filter(id => id != user_id) == slot.crew.filter(id => id != user_id)
     and keeps_what_others_asked(db, was, slot, user_id)
     and slot.line.all(request => {
       holder = request_of(was, request.farmer_id)?.volunteer_id
       if request.volunteer_id == holder { return true }
-      if request.volunteer_id is some(id) { return id == user_id }
+      if request.volunteer_id is some(id) {
+        return id == user_id
+          or (request.farmer_id == user_id and brings_volunteer(old_sheet, slot, request, now))
+      }
+
       holder == user_id
         or request.farmer_id == user_id
         or empties_tent(was, slot, user_id)
         or (request.round is :second and crowds_out_seconds(was, slot, user_id, now))
     })
+}
+
+// The same break had the same volunteer before, and neither its old slot nor this one has begun.
+fn brings_volunteer(old_sheet: Sheet, slot: Slot, request: Request, now: Moment) -> Bool {
+  now < slot.period.starts_at and old_sheet.slots.any(from => {
+    earlier = request_of(from, request.farmer_id) else return false
+    now < from.period.starts_at
+      and earlier.round == request.round
+      and earlier.volunteer_id == request.volunteer_id
+  })
 }
 
 fn empties_tent(was: Slot, slot: Slot, user_id: Str) -> Bool {

@@ -122,12 +122,12 @@ pub State is saved_state.Stored {
     tx.guard_rule("no two market days overlap", are_apart)
 
     is_own_writing = sheets.all_changes(before.sheets, (_, was, sheet) => {
-      was is not none
+      was is some(old_sheet)
         and sheet is not none
         and all_edits(
           was,
           sheet,
-          (a, b) => sheet_rules.is_own_writing(after, a, b, tx.user_id, tx.now),
+          (a, b) => sheet_rules.is_own_writing(after, old_sheet, a, b, tx.user_id, tx.now),
         )
     })
 

@@ -71,6 +71,51 @@ test "only a manager writes for someone else" {
   expect broken_rule(market(), "wes", db => db.sheets.remove("sat")) == rule
 }
 
+test "a farmer may bring the volunteer who was on her break to a new slot, and nobody else" {
+  rule = "only a manager writes for someone else"
+  moving = broken_by(each("fay", "meg"), it => it.move(spot(0, "fay"), 2, early, kept_id: "val"))
+  expect moving is none
+  expect broken_by(each("gus", "val"), it => it.move(spot(0, "fay"), 2, early, kept_id: "val"))
+    == rule
+  (farmer_id, from, volunteer_id) = each(("fay", 0, "wes"), ("gus", 1, "val"))
+  choosing = broken_by(farmer_id, sheet => {
+    sheet.change(spot(from, farmer_id), 2, :watch, false, early)
+    sheet.cover(spot(2, farmer_id), cleared(volunteer_id), early)
+  })
+
+  expect choosing == rule
+}
+
+test "a farmer can't bring a volunteer to her other break, or once either slot has begun" {
+  rule = "only a manager writes for someone else"
+  var before = market()
+  _ = before.sheets.update("sat", sheet => {
+    sheet.cover(spot(1, "gus"), cleared("val"), early)
+    sheet.ask(spot(3, "fay"), :watch, early)
+  })
+
+  copying = broken_rule(before, "fay", db => {
+    _ = db.sheets.update("sat", sheet => {
+      sheet.move(spot(3, "fay"), 2, early)
+      sheet.cover(spot(2, "fay"), cleared("val"), early)
+    })
+  })
+
+  expect copying == rule
+  _ = before.sheets.update("sat", sheet => sheet.move(spot(0, "fay"), 2, early, kept_id: "val"))
+  (farmer_id, from, to, begun) = each(("fay", 2, 0, 0), ("gus", 1, 3, 1))
+  late = broken_rule(
+    before,
+    farmer_id,
+    db => {
+      _ = db.sheets.update("sat", it => it.move(spot(from, farmer_id), to, early, kept_id: "val"))
+    },
+    now: staffed_sheet().slots[begun].period.starts_at,
+  )
+
+  expect late == rule
+}
+
 fn broken_once_fay_has_left(user_id: Str, write: fn(edit Sheet) fails Refusal) -> Text? {
   var before = market()
   before.people.put("fay", Person { name: "Fay", kind: :off_roster })

@@ -19,3 +19,12 @@ pub table Refusal | message: Str {
   already_begun   | "That break has already begun."
   sheet_closed    | "That sheet has closed."
 }
+
+// A move that would keep a volunteer is refused in words that name them.
+pub fn Refusal.about_keeping(self, name: Str) -> Text {
+  match self {
+    :slot_begun => "That slot has begun, so {name} can't be kept."
+    :off_duty => "{name} isn't on duty then."
+    else => @message
+  }
+}

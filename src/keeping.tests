@@ -1,0 +1,145 @@
+// Moving a break with its volunteer still on it.
+import calls { Edit, Seen }
+import sim
+import tasks
+import server/scenarios
+import ./breaks
+import ./covering
+import ./main { play }
+import ./market { Market, Member, open_market, wait_until }
+import ./model/note { NoteText }
+import ./model/request { Need }
+import ./model/sheet { Spot }
+import ./notes
+import ./people
+import ./profile { Profile }
+import ./sheets { Terms }
+
+const secret: NoteText = "The cash box is under the blue cooler."
+
+fn book(farmer: Member, slot: Int, volunteer: Member, need: Need = :watch) -> Terms {
+  terms = farmer.asks(slot, need: need)
+  volunteer.covers(terms)
+  terms
+}
+
+fn crossed_out(reader: Member) -> List<Text> {
+  reader.reads().slots.flat_map(slot => slot.lines).flat_map(line => line.crossed_out)
+}
+
+fn write_note(farmer: Member) {
+  _ = farmer.client.send(Server.notes.save(farmer.sheet_id, Edit.of("", secret)))
+}
+
+fn can_read_note(reader: Member, farmer: Member) -> Bool {
+  reader.client.send(Server.notes.read(farmer.sheet_id, farmer.id)) == secret
+}
+
+test "a break moves with its volunteer, who can read her note until it ends" with scenarios {
+  play(() => {
+    Market { fay, gus, wes, zoe, .. } = open_market()
+    write_note(fay)
+    _ = book(gus, 0, zoe)
+    _ = fay.keeps(wes, book(fay, 1, wes), 2)
+    expect fay.lines() == ["0 Gus Zoe", "2 Fay Wes"] and crossed_out(fay).is_empty()
+    expect fay.reads().slots[1].free_places == 2
+    _ = gus.asks(4)
+    expect fay.client.send(Server.notes.readers(fay.sheet_id)) == ["Wes"]
+    wait_until("10:45")
+    expect can_read_note(wes, fay)
+    wait_until("11:00")
+    expect not can_read_note(wes, fay)
+  })
+}
+
+test "a volunteer who was kept can withdraw as usual" with scenarios {
+  play(() => {
+    Market { fay, wes, .. } = open_market()
+    wes.takes_off(wes, fay.keeps(wes, book(fay, 1, wes), 2))
+    expect fay.lines() == ["2 Fay open"] and crossed_out(fay) == ["Wes"]
+  })
+}
+
+test "a volunteer can only be kept in a slot that hasn't begun" with scenarios {
+  play(() => {
+    Market { fay, wes, .. } = open_market()
+    hers = book(fay, 3, wes)
+    wait_until("10:25")
+    expect fay.keeps(wes, hers, 1) fails e
+      and e.message == "That slot has begun, so Wes can't be kept."
+    moved = fay.keeps(wes, hers, 2)
+    wait_until("10:45")
+    expect fay.keeps(wes, moved, 4) fails e and e.message == "That break has already begun."
+    expect fay.lines() == ["2 Fay Wes"]
+  })
+}
+
+test "a volunteer isn't kept off duty, at two stalls, or to sell uncleared" with scenarios {
+  play(() => {
+    Market { fay, gus, wes, .. } = open_market()
+    wes.works(0, 3)
+    (hers, _) = (book(fay, 1, wes), book(gus, 2, wes))
+    expect fay.keeps(wes, hers, 3) fails e and e.message == "Wes isn't on duty then."
+    expect fay.keeps(wes, hers, 2) fails e and e.message == "Nobody can be at two stalls at once."
+    expect fay.keeps(wes, hers, 0, need: :sell) fails e
+      and e.message == "That break needs someone who is cleared to handle money."
+    expect fay.lines() == ["1 Fay Wes", "2 Gus Wes"]
+  })
+}
+
+test "a manager keeps the seller for a farmer on paper, and nobody else can" with scenarios {
+  play(() => {
+    Market { meg, gus, val, .. } = open_market()
+    farmer_id = meg.client.send(Server.people.add_on_paper(Profile { name: "Hal", kind: :farmer }))
+    his = Terms { sheet_id: meg.sheet_id, spot: Spot { slot: 0, farmer_id }, need: :sell }
+    meg.client.send(Server.breaks.ask(his.sheet_id, his.spot, :sell))
+    val.covers(his)
+    moved = meg.keeps(val, his, 4, need: :sell)
+    for other in [gus, val] {
+      expect other.keeps(val, moved, 5, need: :sell) fails e and e.kind is :forbidden
+    }
+
+    expect meg.lines() == ["4 Hal Val"] and meg.reads().slots[4].lines[0].terms.need is :sell
+  })
+}
+
+test "a move and a withdrawal that race never leave her moved without him" (_seed: sim.Seed)
+    with scenarios {
+  play(() => {
+    Market { fay, wes, .. } = open_market()
+    hers = book(fay, 1, wes)
+    replies = simulate(only: [], () => tasks.map_index(2, i => {
+      if i == 0 {
+        return fay.client.post_call(Server.breaks.change(Seen.of(hers), 2, :watch, wes.id))
+      }
+
+      wes.client.post_call(Server.covering.withdraw(wes.sheet_id, hers.spot, wes.id))
+    }))
+
+    is_too_late = replies[0].contains("That name has already come off the break.")
+    expect replies[1].contains("That request has been moved or canceled.") != is_too_late
+    expect fay.lines() == [if is_too_late { "1 Fay open" } else { "2 Fay Wes" }]
+  })
+}
+
+test "a break that moves with its volunteer is last in its new line" with scenarios {
+  play(() => {
+    Market { fay, gus, val, wes, zoe, .. } = open_market()
+    (hers, _) = (book(fay, 1, wes), book(gus, 2, zoe))
+    _ = fay.keeps(wes, hers, 2)
+    expect fay.reads().slots[2].at_tent == ["Val"]
+    val.goes_home()
+    expect fay.lines() == ["2 Gus Zoe", "2 Fay standby"]
+  })
+}
+
+test "a second break moves with its volunteer, but only while they're open" with scenarios {
+  play(() => {
+    Market { fay, gus, wes, .. } = open_market()
+    _ = book(fay, 0, wes)
+    second = fay.keeps(wes, book(fay, 3, wes), 4)
+    _ = gus.asks(1)
+    expect fay.keeps(wes, second, 5) fails e and e.code == "seconds_closed"
+    expect fay.lines() == ["0 Fay Wes", "1 Gus open", "4 Fay Wes"]
+  })
+}
