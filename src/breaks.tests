@@ -149,6 +149,8 @@ test "a farmer is warned of what a move costs, makes it, and then cancels"
     tab.click("Change 10:00 am")
     expect tab.is_disabled(css(".times button", text: "11:40 am")) and tab.count(css(".alert")) == 0
     tab.click("11:00 am")
+    expect tab.count(css(".alert")) == 0
+    tab.click("Keep Val")
     expect tab.has_text(css(".alert"), "Val will come off it")
     expect tab.has_text(css(".alert"), "Nobody who handles money is free then")
     tab.click("Put it on the sheet")
@@ -160,7 +162,7 @@ test "a farmer is warned of what a move costs, makes it, and then cancels"
   })
 }
 
-test "a farmer is warned of a volunteer who signs up while she's moving" with scenarios, test_tabs {
+test "a farmer is told of a volunteer who signs up while she's moving" with scenarios, test_tabs {
   play(() => {
     Market { fay, val, .. } = open_market()
     hers = fay.asks(0)
@@ -168,7 +170,10 @@ test "a farmer is warned of a volunteer who signs up while she's moving" with sc
     tab.click("Change 10:00 am")
     tab.click("11:00 am")
     val.covers(hers)
-    expect becomes_true(15s, () => tab.has_text(css("dialog"), "Val will come off it"))
+    expect becomes_true(15s, () => tab.is_visible("Keep Val"))
+    expect tab.is_checked("Keep Val")
+    tab.click("Keep Val")
+    expect tab.has_text(css("dialog"), "Val will come off it")
   })
 }
 

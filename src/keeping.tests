@@ -2,7 +2,8 @@
 import calls { Edit, Seen }
 import sim
 import tasks
-import server/scenarios
+import test_tabs { BrowserTab, css }
+import server/scenarios { becomes_true, wait }
 import ./breaks
 import ./covering
 import ./main { play }
@@ -141,5 +142,125 @@ test "a second break moves with its volunteer, but only while they're open" with
     _ = gus.asks(1)
     expect fay.keeps(wes, second, 5) fails e and e.code == "seconds_closed"
     expect fay.lines() == ["0 Fay Wes", "1 Gus open", "4 Fay Wes"]
+  })
+}
+
+// ## Through the page
+
+fn start_moving(farmer: Member, from: Str, to: Str) -> BrowserTab {
+  tab = farmer.client.open_tab("/")
+  tab.click("Change {from}")
+  tab.click(to)
+  tab
+}
+
+fn has_box(tab: BrowserTab) -> Bool { tab.count(css("dialog input[type=checkbox]")) > 0 }
+
+test "the box starts ticked, with no warning, and saves the move with him"
+    with scenarios, test_tabs {
+  play(() => {
+    Market { fay, wes, .. } = open_market()
+    _ = book(fay, 1, wes)
+    tab = start_moving(fay, "10:20 am", "10:40 am")
+    expect tab.is_checked("Keep Wes") and tab.count(css("dialog .alert")) == 0
+    tab.click("Put it on the sheet")
+    expect tab.texts(css(".ticket > :not(div)"))
+      == ["10:40–11:00 am", "Watch the table", "Wes is covering for you."]
+    expect tab.count(css("dialog")) == 0
+  })
+}
+
+test "with the box unticked, she's warned, and he comes off" with scenarios, test_tabs {
+  play(() => {
+    Market { fay, gus, wes, zoe, .. } = open_market()
+    write_note(fay)
+    _ = (book(gus, 0, zoe), book(fay, 1, wes))
+    tab = start_moving(fay, "10:20 am", "10:40 am")
+    tab.click("Keep Wes")
+    expect tab.texts(css("dialog .alert"))
+      == ["Wes will come off it, and it will need covering again."]
+    tab.click("Put it on the sheet")
+    expect fay.lines() == ["0 Gus Zoe", "2 Fay open"] and crossed_out(fay) == ["Wes"]
+    expect not can_read_note(wes, fay)
+    expect gus.asks(4) fails e and e.code == "seconds_closed"
+
+    tab.click("Change 10:40 am")
+    tab.click("11:00 am")
+    expect not has_box(tab)
+  })
+}
+
+test "there's no box for a break that stays where it is" with scenarios, test_tabs {
+  play(() => {
+    Market { gus, zoe, .. } = open_market()
+    _ = book(gus, 0, zoe)
+    tab = gus.client.open_tab("/")
+    tab.click("Change 10:00 am")
+    if each(false, true) {
+      for time in ["10:40 am", "10:00 am"] { tab.click(time) }
+    }
+
+    tab.click("Keep selling")
+    expect not has_box(tab)
+    expect tab.texts(css("dialog .alert"))
+      == ["Zoe will come off it unless they're cleared to handle money."]
+    tab.click("Put it on the sheet")
+    expect gus.lines() == ["0 Gus open"]
+  })
+}
+
+test "after a refusal, she can untick the box or pick another time" with scenarios, test_tabs {
+  play(() => {
+    Market { fay, wes, .. } = open_market()
+    wes.works(0, 3)
+    _ = book(fay, 1, wes)
+    tab = start_moving(fay, "10:20 am", "11:00 am")
+    tab.click("Put it on the sheet")
+    expect tab.has_text(css("dialog"), "Wes isn't on duty then.") and fay.lines() == ["1 Fay Wes"]
+    (button, line) = each(("Keep Wes", "3 Fay open"), ("10:40 am", "2 Fay Wes"))
+    tab.click(button)
+    tab.click("Put it on the sheet")
+    expect fay.lines() == [line] and tab.count(css("dialog")) == 0
+  })
+}
+
+test "a manager has the same box" with scenarios, test_tabs {
+  play(() => {
+    Market { meg, fay, val, .. } = open_market()
+    _ = book(fay, 0, val, need: :sell)
+    tab = meg.client.open_tab("/")
+    tab.click("Manage Fay's stall at 10:00 am")
+    tab.click("Change the request")
+    tab.click("11:20 am")
+    expect tab.is_checked("Keep Val")
+    tab.click("Put it on the sheet")
+    expect meg.lines() == ["4 Fay Val"]
+  })
+}
+
+test "the box goes if he withdraws while the form is open" with scenarios, test_tabs {
+  play(() => {
+    Market { fay, wes, .. } = open_market()
+    hers = book(fay, 1, wes)
+    tab = start_moving(fay, "10:20 am", "10:40 am")
+    wes.takes_off(wes, hers)
+    expect becomes_true(15s, () => not has_box(tab))
+    tab.click("Put it on the sheet")
+    expect fay.lines() == ["2 Fay open"]
+  })
+}
+
+test "a save that's overtaken keeps neither him nor his replacement" with scenarios, test_tabs {
+  play(() => {
+    Market { fay, wes, zoe, .. } = open_market()
+    hers = book(fay, 1, wes)
+    tab = start_moving(fay, "10:20 am", "10:40 am")
+    tab.set_network(:late_request(2s))
+    tab.click("Put it on the sheet")
+    wes.takes_off(wes, hers)
+    zoe.covers(hers)
+    wait(20s)
+    expect tab.has_text(css("dialog"), "That name has already come off the break.")
+    expect fay.lines() == ["1 Fay Zoe"] and tab.is_checked("Keep Zoe")
   })
 }

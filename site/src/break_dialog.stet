@@ -30,13 +30,18 @@ pub view BreakDialog(sheet: SheetView, my_id: Text, booking: Booking, on.close) 
     "Ask for a break"
   }
 
-  // A volunteer may claim the request while the form is open, and the warning has to say so.
+  // A volunteer may claim the request while the form is open, and the form has to say so.
   live latest = all_lines(sheet).first_where(line => booking.line?.terms == line.terms)
 
   var farmer_id: Text = booking.line?.terms.spot.farmer_id
     else if @askers.any(farmer => farmer.id == my_id) { my_id } else { "" }
   var slot = booking.slot
   var need = booking.line?.terms.need else Need.watch
+  var wants_to_keep = true
+
+  live is_moving = @slot is not none and @slot != booking.line?.terms.spot.slot
+  live keepable = if @is_moving { @latest?.volunteer } else { none }
+  live kept_id = if @wants_to_keep { @keepable?.id } else { none }
 
   // These slots are full, but would make room for this request.
   live giving_way = sheet.farmers
@@ -47,7 +52,7 @@ pub view BreakDialog(sheet: SheetView, my_id: Text, booking: Booking, on.close) 
     index = @slot else fail calls.invalid("Pick a time.")
     if booking.line is some(line) {
       // allow(unchecked-edit): The booking keeps the line as it was when the form opened.
-      await Server.breaks.change(Seen.of(line.terms), index, @need, none)
+      await Server.breaks.change(Seen.of(line.terms), index, @need, @kept_id)
     } else {
       await Server.breaks.ask(sheet.day.id, Spot { slot: index, farmer_id: @farmer_id }, @need)
     }
@@ -79,6 +84,12 @@ pub view BreakDialog(sheet: SheetView, my_id: Text, booking: Booking, on.close) 
         own={booking.line?.terms.spot.slot}
         chosen={edit @slot}
       />
+      if @keepable is some(volunteer) {
+        <label>
+          <input type="checkbox" checked={edit @wants_to_keep}/>
+          <span>"Keep {volunteer.name}"</span>
+        </label>
+      }
       <fieldset>
         <legend>"What should the volunteer do?"</legend>
         for choice in Need.all {
@@ -92,7 +103,9 @@ pub view BreakDialog(sheet: SheetView, my_id: Text, booking: Booking, on.close) 
       if @slot is some(index) and @giving_way.has(index) {
         <p class="alert warning">"The sheet is full, so a second break will go on standby."</p>
       }
-      if @slot is some(index) and warning(sheet.slots[index], @need, @latest) is some(text) {
+      if @kept_id is none
+          and @slot is some(index)
+          and warning(sheet.slots[index], @need, @latest) is some(text) {
         <p class="alert warning">{text}</p>
       }
       <footer>
