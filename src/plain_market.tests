@@ -18,6 +18,7 @@ pub data Planned { wish: Wish, volunteer: Who, old_slot: Int, old_volunteer: Who
 pub type Step =
   | ask(Wish)
   | change(Wish, slot: Int, need: Need)
+  | keep(Wish, Who, slot: Int, need: Need)
   | cancel(Wish)
   | cover(Wish, Who)
   | withdraw(Wish, Who)
@@ -45,6 +46,7 @@ pub fn PlainMarket.take_step(edit self, step: Step) -> Bool {
   is_allowed = match step {
     :ask(wish) => @ask(wish)
     :change(wish, slot, need) => @change(wish, Wish { ..wish, slot, need })
+    :keep(wish, who, slot, need) => @keep(wish, who, Wish { ..wish, slot, need })
     :cancel(wish) => @kind_of(wish.farmer) != :off_roster and @cancel(wish)
     :cover(wish, who) => @cover(wish, who)
     :withdraw(wish, who) => @withdraw(wish, who)
@@ -148,6 +150,16 @@ fn PlainMarket.change(edit self, wish: Wish, wanted: Wish) -> Bool {
     @breaks.push(Break { wish: wanted, is_second })
   }
 
+  true
+}
+
+fn PlainMarket.keep(edit self, wish: Wish, who: Who, wanted: Wish) -> Bool {
+  at = @find(wish) else return false
+  if @breaks[at].volunteer != who or wanted.slot <= @under_way { return false }
+  if not @at_tent(wanted.slot).has(who) { return false }
+  if wanted.need is :sell and not @cleared.has(who) { return false }
+  if not @change(wish, wanted) { return false }
+  @breaks[@breaks.size - 1].volunteer = who
   true
 }
 
@@ -340,7 +352,7 @@ pub fn PlainMarket.draw_step(self) -> Step {
   fresh = Wish { slot: draw_slot(), farmer: @draw_person(:farmer), need: sim.one_of(Need.all) }
   booked = sim.one_of(@breaks + [Break { wish: fresh, is_second: false }])
   who = @draw_person(:volunteer)
-  match Sim.below(25) {
+  match Sim.below(28) {
     0..=4 => :ask(fresh)
     5..=12 => :cover(booked.wish, who)
     13 => :change(booked.wish, fresh.slot, fresh.need)
@@ -351,6 +363,11 @@ pub fn PlainMarket.draw_step(self) -> Step {
     19 => :shift(who, @shift_of(who), Sim.below(slot_count), draw_slot() + 1)
     20 => :go_home(who)
     21 => @draw_fill()
+    22..=24 => {
+      covered = sim.one_of(@breaks.filter(it => it.volunteer is not none) + [booked])
+      kept = if Sim.below(6) == 0 { who } else { covered.volunteer else who }
+      :keep(covered.wish, kept, fresh.slot, sim.one_of([covered.wish.need, fresh.need]))
+    }
     else => :set_cleared(who, Sim.below(3) > 0)
   }
 }

@@ -59,6 +59,9 @@ fn RealMarket.send(self, step: Step) {
   match step {
     :ask(wish) => { _ = @member(wish.farmer).asks(wish.slot, wish.need) }
     :change(wish, slot, need) => @member(wish.farmer).changes(@terms(wish), slot, need)
+    :keep(wish, who, slot, need) => {
+      _ = @member(wish.farmer).keeps(@member(who), @terms(wish), slot, need: need)
+    }
     :cancel(wish) => @member(wish.farmer).cancels(@terms(wish))
     :cover(wish, who) => @member(who).covers(@terms(wish))
     :withdraw(wish, who) => @member(who).takes_off(@member(who), @terms(wish))
