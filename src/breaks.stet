@@ -4,6 +4,7 @@ import server/backend { Now, User }
 import ./access
 import ./model/request { Need }
 import ./model/sheet { Spot }
+import ./sheet_rules
 import ./sheets { Terms }
 import ./state { State }
 
@@ -36,7 +37,27 @@ export mutation change(
   claim if succeeds {
     (old db).sheets.row(seen.value.sheet_id) is some(before)
       and db.sheets.row(seen.value.sheet_id) is some(saved)
-      and saved.adds_only_open(before)
+      and sheet_rules.is_plain_change(before, saved)
+      and (kept_id is not none or saved.adds_only_open(before))
+  }
+
+  // She keeps the volunteer who was on that break, at its new time, or nothing changes.
+  claim if fails { identical(db, old db) }
+  claim if succeeds and kept_id is not none {
+    (old db).sheets.row(seen.value.sheet_id) is some(before)
+      and db.sheets.row(seen.value.sheet_id) is some(saved)
+      and before.request(seen.value.spot)?.volunteer_id == kept_id
+      and saved.has_carried(seen.value.spot, slot, need, before)
+  }
+
+  // Keeping someone never sends them to a slot that has begun, or holds up anyone's second break,
+  // or changes who could have read a note.
+  claim if succeeds and kept_id is not none {
+    (old db).sheets.row(seen.value.sheet_id) is some(before)
+      and db.sheets.row(seen.value.sheet_id) is some(saved)
+      and now < saved.slots[slot].period.starts_at
+      and (saved.seconds_are_open() or not before.seconds_are_open())
+      and every id: Text { saved.readers_of(id) == before.readers_of(id) }
   }
 
   claim if succeeds and slot != seen.value.spot.slot {
@@ -63,7 +84,13 @@ export mutation change(
     edit db,
     user,
     sheet_id,
-    sheet => sheet.change(spot, slot, need, handles_money, now, kept_id: kept_id),
+    sheet => {
+      spec was = sheet
+      sheet.change(spot, slot, need, handles_money, now, kept_id: kept_id)
+      proof if kept_id is not none {
+        sheet_rules.carrying_keeps_rules(was, sheet, spot, slot, need)
+      }
+    },
     kept_name: kept_id.map(id => db.name_of(id)),
   )
 }

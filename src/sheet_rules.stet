@@ -1,7 +1,7 @@
 // What `State.rules` asks of the sheets. These look at the result of a change, whatever made it, so
 // they don't call the methods that make changes, whose mistakes they would share.
 import ./model/filling { fills_slot, is_filling }
-import ./model/request { Request }
+import ./model/request { Need, Request }
 import ./model/sheet { Sheet, Spot }
 import ./model/slot { Slot }
 import ./state { State }
@@ -144,6 +144,20 @@ pub proof fn claiming_keeps_rules(was: Sheet, sheet: Sheet, spot: Spot, voluntee
   prove every i, slot in sheet.slots {
     every at, request in slot.line {
       request_of(was.slots[i], request.farmer_id) == was.slots[i].line[at]
+    }
+  }
+}
+
+pub proof fn carrying_keeps_rules(was: Sheet, sheet: Sheet, spot: Spot, to: Int, need: Need) {
+  require sheet.has_carried(spot, to, need, was)
+  require was.request(spot)?.round == :first or was.seconds_are_open()
+  claim is_plain_change(was, sheet)
+
+  prove has_firsts_covered(was) == was.seconds_are_open()
+  prove every i, slot in sheet.slots {
+    every request in slot.line {
+      is_moved = i == to and request.farmer_id == spot.farmer_id
+      request_of(was.slots[i], request.farmer_id) == if is_moved { none } else { request }
     }
   }
 }

@@ -32,7 +32,8 @@ pub fn Sheet.move(edit self, spot: Spot, to: Int, now: Moment, kept_id: Text? = 
   claim succeeds
     == ((old self).may_change(spot, now)
       and (old self).has_room_to_move(spot, to, now)
-      and (moved?.round == :first or old @seconds_are_open()))
+      and (moved?.round == :first or old @seconds_are_open())
+      and (kept_id is not some(id) or (old self).may_keep(spot, to, id, now)))
   claim if fails { identical(self, old self) }
   claim if succeeds { @has_dropped(spot, old self) }
   claim if succeeds {
@@ -42,7 +43,7 @@ pub fn Sheet.move(edit self, spot: Spot, to: Int, now: Moment, kept_id: Text? = 
   claim if succeeds {
     moved is some(was)
       and @slots[to].line.last() is some(last)
-      and last.is_reopened(was)
+      and (if kept_id is none { last.is_reopened(was) } else { last == was })
       and @slots[to].has_added(last, old @slots[to], now)
   }
 
@@ -80,7 +81,7 @@ pub fn Sheet.set_need(edit self, spot: Spot, need: Need, handles_money: Bool, no
     })
   }
 
-  claim if (old self).request(spot)?.volunteer_id is none {
+  claim if (old self).request(spot)?.volunteer_id is none or need is :watch or handles_money {
     every i, was in old @slots { @slots[i].keeps_order(was) }
   }
 
@@ -103,7 +104,15 @@ pub fn Sheet.change(
   spec may_stay = to == spot.slot and (old @slots).get(to) is some(own) and now < own.period.ends_at
   spec may_move = (old self).has_room_to_move(spot, to, now)
     and ((old self).request(spot)?.round == :first or old @seconds_are_open())
-  claim succeeds == ((old self).may_change(spot, now) and (may_stay or may_move))
+  spec is_allowed = if kept_id is some(id) {
+    may_move and (old self).may_keep(spot, to, id, now) and (need is :watch or handles_money)
+  } else {
+    may_stay or may_move
+  }
+
+  claim succeeds == ((old self).may_change(spot, now) and is_allowed)
+  claim if fails { identical(self, old self) }
+  claim if succeeds and kept_id is not none { @has_carried(spot, to, need, old self) }
 
   // Nobody else's request changes, unless it gives way in a full slot that she has moved to.
   claim every i, slot in old @slots {
@@ -118,8 +127,9 @@ pub fn Sheet.change(
     }
   }
 
-  // Her volunteer stays just if the break doesn't move, and they may still take it.
-  spec keeps_volunteer = to == spot.slot and (need is :watch or handles_money)
+  // Her volunteer stays just if they're kept or the break doesn't move, and they may still take it.
+  spec keeps_volunteer =
+    (kept_id is not none or to == spot.slot) and (need is :watch or handles_money)
   claim if succeeds {
     @request(Spot { ..spot, slot: to })?.volunteer_id
       == if keeps_volunteer { (old self).request(spot)?.volunteer_id } else { none }
@@ -130,7 +140,7 @@ pub fn Sheet.change(
     every request in @slots[spot.slot].line { request.farmer_id != spot.farmer_id }
   }
 
-  claim @adds_only_open(old self)
+  claim kept_id is not none or @adds_only_open(old self)
   claim to == spot.slot or @keeps_firsts(spot.farmer_id, old self)
 
   if kept_id is not none and need is :sell and not handles_money {

@@ -40,6 +40,13 @@ spec fn Sheet.has_room_to_move(self, spot: Spot, to: Int, now: Moment) -> Bool {
   @has_room_for(Spot { ..spot, slot: to }, now, is_stranded)
 }
 
+// They're on this very break, and are free to go with it.
+spec fn Sheet.may_keep(self, spot: Spot, to: Int, volunteer_id: Str, now: Moment) -> Bool {
+  @request(spot)?.volunteer_id == volunteer_id
+    and @slots.get(to) is some(slot)
+    and slot.may_keep(volunteer_id, now)
+}
+
 pub spec fn Sheet.is_fair_claim(self, spot: Spot, volunteer: Volunteer, now: Moment) -> Bool {
   at = @position(spot) else return false
   slot = @slots[spot.slot]
@@ -85,6 +92,18 @@ spec fn Sheet.has_dropped(self, spot: Spot, before: Sheet) -> Bool {
   at = before.position(spot) else return false
   line = before.slots[spot.slot].line
   @slots.get(spot.slot) is some(slot) and slot.line == line[..at] + line[at + 1..]
+}
+
+// The request at `spot` is now last in the slot `to`. Apart from its need it's as it was, with the
+// same volunteer and the same names crossed out, and no other request has changed.
+pub spec fn Sheet.has_carried(self, spot: Spot, to: Int, need: Need, before: Sheet) -> Bool {
+  was = before.request(spot) else return false
+  @slots.size == before.slots.size
+    and 0 <= to < @slots.size
+    and to != spot.slot
+    and @has_dropped(spot, before)
+    and @slots[to].line == before.slots[to].line + [Request { ..was, need }]
+    and every i, slot in before.slots { i == spot.slot or i == to or @slots[i].line == slot.line }
 }
 
 // The request was in this slot, and hasn't since been claimed or made a second break.

@@ -74,6 +74,12 @@ pub fn Slot.add_refusal(self, farmer_id: Str, now: Moment, may_displace: Bool = 
   none
 }
 
+pub spec fn Slot.may_keep(self, volunteer_id: Str, now: Moment) -> Bool {
+  now < @period.starts_at
+    and @crew.has(volunteer_id)
+    and every other in @line { other.volunteer_id != volunteer_id }
+}
+
 // Returns why this volunteer can't come along with a break that moves here.
 pub fn Slot.keep_refusal(self, volunteer_id: Str, now: Moment) -> Refusal? {
   if @period.has_begun(now) { return :slot_begun }
@@ -85,7 +91,9 @@ pub fn Slot.keep_refusal(self, volunteer_id: Str, now: Moment) -> Refusal? {
 // A request that has a volunteer brings them along.
 pub fn Slot.add(edit self, request: Request, now: Moment, may_displace: Bool = false) {
   require not may_displace or (request.round is :first and not request.is_covered())
-  claim succeeds == (old self).has_room_for(request.farmer_id, now, may_displace)
+  claim succeeds
+    == ((old self).has_room_for(request.farmer_id, now, may_displace)
+      and (request.volunteer_id is not some(id) or (old self).may_keep(id, now)))
   claim if fails { identical(self, old self) } else { @has_added(request, old self, now) }
   claim @keeps_firsts(request.farmer_id, old self)
   claim every at in 0..@line.size {
@@ -112,10 +120,11 @@ pub fn Slot.add(edit self, request: Request, now: Moment, may_displace: Bool = f
   @give_way(now)
 }
 
-// The request is at the back of the line, with a place. Nobody has given way if one was free.
+// The request is at the back of the line, with a volunteer or a place for one. Nobody has given way
+// if a place was free.
 pub spec fn Slot.has_added(self, request: Request, was: Slot, now: Moment) -> Bool {
   @has_line(was.line + [request], now)
-    and @has_place(was.line.size)
+    and (request.volunteer_id is not none or @has_place(was.line.size))
     and @puts_firsts_first(now)
     and (@line == was.line + [request] or was.line.size + 1 >= was.crew.size)
 }
