@@ -1,5 +1,5 @@
 #!/usr/bin/env python3
-# Times the built server's plans for a sheet of 143 slots, 40 volunteers and 300 farmers.
+# Times the built server's plans and moves on a sheet of 143 slots, 40 volunteers and 300 farmers.
 import collections, datetime, http.client, json, os, subprocess, sys, time, uuid
 
 SLOTS, VOLUNTEERS, FARMERS = 143, 40, int(os.environ.get("FARMERS", 300))
@@ -69,6 +69,23 @@ def fill(sheet_id):
     return plan, collections.Counter(it["volunteer"]["id"] for it in lines if it.get("volunteer"))
 
 
+# Moves a covered break to the last slot with its volunteer, and back without them.
+def move(sheet_id):
+    slots = call("sheets/one", id=sheet_id)["slots"]
+    busy = [it["volunteer"] for it in slots[-1]["lines"]]
+    waiting = [it["farmer"] for it in slots[-1]["lines"]]
+    line = next(
+        it for slot in slots for it in slot["lines"]
+        if it["volunteer"] not in busy and it["farmer"] not in waiting
+    )
+    for to, kept in [(SLOTS - 1, line["volunteer"]), (line["terms"]["spot"]["slot"], None)]:
+        box = {"kept_id": kept["id"]} if kept else {}
+        timed("breaks/change", seen=line["terms"], slot=to, need=line["terms"]["need"], **box)
+        moved = call("sheets/one", id=sheet_id)["slots"][to]["lines"][-1]
+        assert moved["farmer"] == line["farmer"] and moved.get("volunteer") == kept
+        line = moved
+
+
 def main():
     sign_in()
     volunteers, farmers = add_people("volunteer", VOLUNTEERS), add_people("farmer", FARMERS)
@@ -81,6 +98,7 @@ def main():
     assert len(plan["changes"]) == FARMERS and plan["gaps"] == []
     assert len(stalls) == VOLUNTEERS and sum(stalls.values()) == FARMERS
     assert max(stalls.values()) - min(stalls.values()) <= 1
+    move(sheet_id)
 
     # This is slower. The first slots are packed with selling breaks that nobody can take, and each
     # is tried again before every move of a watching break, from the last slots, which have no crew.
