@@ -8,6 +8,8 @@ Open http://127.0.0.1:8081, sign in as that manager, and add a market day or loa
 
 Managers can write on the sheet for people who have no phone, and print it. "Fill the sheet" shows a manager a plan that covers what it can, with moves and swaps, which she can save or drop. Any manager can demote or disable another. A manager who puts herself on duty and covers a stall can read its note, as any volunteer who covers it can.
 
+A farmer who moves a covered break can take her volunteer along, by leaving "Keep Wes" ticked. He isn't asked or told, so he learns of it from the sheet.
+
 Under her note, a farmer sees who could have read it. That list has two limits. Removing the market day clears it, along with the sheet and the note, and any manager can do that. It also shows people by the names that they have now, which a manager can change.
 
 ## What's proved and what's tested
@@ -28,16 +30,17 @@ Run `stet prove --thorough`, and then `stet test --thorough --scripts`.
 | What's saved is the plan that she saw | A save that succeeds makes each change that the page sent, with that slot, need, volunteer, old slot and old volunteer, and changes no other request or sheet. One that fails changes nothing. A plan with the same box, at the same moment, then has no changes | That the page shows the changes that it sends, and that a plan which is still good isn't refused, are only tested |
 | A plan leaves nothing that could be claimed | In the slots that haven't begun, it leaves no break that someone at the tent could claim, going by the list of cleared volunteers that it's given | Making that list, which break goes first, who covers it, where it moves to, that every possible move and swap is made, and the reasons for the rest, are only tested |
 | Moving, changing and canceling | Exactly when a sheet allows each, what it does to her request, and that it changes nobody else's, unless that's a second break giving way. Nothing is canceled once the sheet has closed. After a change to selling, whoever is still on it is cleared in the roster | A second break that becomes her first can still put someone on standby, as NOTES.md says. That nothing else takes a request off a closed sheet is checked on every change |
+| A move keeps its volunteer, or changes nothing | A save that keeps someone succeeds only if they were on that very break. It's then last in its new slot, which hadn't begun, with the same volunteer and the same names crossed out. No other request, list or sheet changes, and second breaks stay open if they were. A save that fails changes nothing. A sheet allows it exactly when it would allow the move, and that volunteer is on the break, is on duty and free in a new slot that hasn't begun, and is cleared if it's to be selling | Which refusal is given, and that the page sends the volunteer whom its box names, are only tested |
 | Only cleared volunteers sell | The server accepts a claim on a selling request only if the roster has the volunteer as cleared. In every mutation, only a manager clears people or lets them in | That nobody uncleared is left selling after a plan is saved, or a request or the roster changes, is checked on every change |
 | A note is seen only by its farmer and whoever is covering | Asking for a note gives that farmer's text for that day to her, and to a volunteer whose break for her hasn't ended, if they may see the sheet. Nobody else gets it, and no other code can open it. For anyone else, it changes no reply or refusal from reading, copying or saving a note | That the other routes don't tell whether there's a note is only tested, by comparing all that's sent with one and without. "Copy last time's note" gives one of her own, but that it's the latest is only tested. Timing isn't covered |
 | A farmer can tell who could have read her note | Anyone else who is given her note is on her list. A claim or a swap adds the break's new volunteer to the end, unless they're there already, and no other edit of a sheet changes a list. Filling writes its names by those two. Asking for a list gives the user their own, and no other code can ask a sheet for one | That no route swaps a sheet for a fresh one, that nothing sent to others depends on her list, and that an older sheet's lists start with its crossed-out names too, are only tested |
 | Only a farmer writes her note | It's true of every mutation, apart from one that adds or removes the note's sheet | |
 | Adding someone replaces nobody | Inviting someone, or adding them on paper, changes no sheet and nobody who was listed | |
-| Only a manager writes on a sheet for someone else | Nothing | It's checked on every change. It allows for a break that reopens to keep the tent staffed or gives way, and for a former farmer's request going when its volunteer comes off, after which any other of hers is her first |
+| Only a manager writes on a sheet for someone else | Nothing | It's checked on every change. It allows for a volunteer whom a farmer keeps on her own break as she moves it, for a break that reopens to keep the tent staffed or gives way, and for a former farmer's request going when its volunteer comes off, after which any other of hers is her first |
 
 A rule that's checked on every change is tested as the server runs, and a change that breaks it isn't saved. The proofs take the word of Stet's store and sign-in, and say nothing of a call that panics.
 
-That the server lets a valid write through to the sheet is only tested. src/whole_day.tests draws whole market days, with selling, clearances, full sheets, filling and changes to the roster, and compares what's accepted and what the sheet and its plans show with a plain model. It also sends four writes at once, and expects what some order of them would give. test/large_plan.py needs Python 3.9 or later, and checks that the built server shows and saves a plan for 143 slots and 300 farmers in under two seconds each.
+That the server lets a valid write through to the sheet is only tested. src/whole_day.tests draws whole market days, with selling, clearances, full sheets, kept volunteers, filling and changes to the roster, and compares what's accepted and what the sheet and its plans show with a plain model. It also sends four writes at once, and expects what some order of them would give. test/large_plan.py needs Python 3.9 or later, and checks that the built server shows and saves a plan for 143 slots and 300 farmers, and moves a break on that sheet, in under two seconds each.
 
 Everything else is only tested too, including who is shown a sheet, which breaks someone loses when they leave the roster, time zones, and all that the page shows.
 
