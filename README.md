@@ -15,32 +15,37 @@ Under her note, a farmer sees who could have read it. That list has two limits. 
 ## What's proved and what's tested
 Run `stet prove --thorough`, and then `stet test --thorough --scripts`.
 
+Each slot has a *line* of requests. One is *on standby* if no volunteer is left for it, after the tent, the covered breaks and those ahead of it. A rule that's *checked on every change* isn't proved, but the running server won't save a change that breaks it.
+
+These gaps apply to the whole table:
+- **The order of a line is only partly proved.** First breaks go before second ones, and a new request joins the back of its kind. Beyond that, the proofs take the order from the code, so who is "last in line" is only tested. REVIEWS.md has a case where it's wrong.
+- **Most proofs are of a sheet's own rules.** Unless a row says what the server does or saves, it's only tested that the server gives the sheet the right person, slot and time. That it lets every valid write through is only tested too.
+- The proofs take the word of Stet's store and sign-in, and say nothing of a call that panics.
+
 | Rule | What's proved | Where the proof stops |
 |-|-|-|
 | Nobody is at two stalls at once | On every sheet, each slot ends after it starts, no two overlap, and a volunteer has one stall at most in each | That two sheets don't overlap is checked on every change. Finding the sheets that would is only tested |
 | One volunteer stays at the tent | In every slot, whoever is covering is on duty, and if anyone is on duty, someone is at the tent. A volunteer who leaves a slot reopens just their own break, or the last in line if they were alone at the tent, and any second breaks that then give way | |
-| A slot has one place fewer than it has volunteers | A sheet takes a request exactly when its slot has room and hasn't ended, she isn't in it already, and she may have another break. Room is a free place, or for a first break on a full sheet, a second break's place in a slot that hasn't begun. It joins the back of the line and isn't on standby, and the server saves the slot and the need that she asked for | |
-| A covered second break gives way to a first | After a request is added to a slot that hasn't begun, a volunteer leaves it, or a cancellation makes a second break there a first, no first break there is on standby while a second is covered. Those that give way are the last covered ones in line, keep their slot, and are no more than are needed | That no other change puts a first break behind a covered second is checked on every change |
+| A slot has one place fewer than it has volunteers | A sheet takes a farmer's request exactly when she may have another break, and the slot has room, hasn't ended and has no other break of hers. Room is a free place. On a full sheet, a first break may also take a second one's place, in a slot that hasn't begun. A new request isn't on standby, and the server saves the slot and the need that she asked for | |
+| A covered second break gives way to a first | In a slot that hasn't begun, no first break is left on standby while a second is covered. That's proved for three changes: a request joins the slot, a volunteer leaves it, or a cancellation makes a second break there a first. Those that give way are the last covered ones in line, keep their slot, and are no more than are needed | That no other change puts a first break behind a covered second is checked on every change |
 | A first break loses nothing when another farmer asks or moves | After the server saves either, every other farmer's first break is as it was, and none is newly on standby | |
-| Of two claims, exactly one gets the request | A sheet accepts every fair claim and no other, and changes no other request. The next claim is then refused. No mutation replaces one volunteer with another, except by a manager's swap: before the slot begins, someone who was watching is crossed out, and takes a selling break there that had nobody | That changes take turns is up to Stet's store, and races are tested |
-| A withdrawal keeps the request's place | The server reopens that request where it stands, and changes no other. It isn't then on standby, unless it's a second break and a first one in its slot needs cover. While a request is on standby, so is every uncovered one behind it. First breaks go before second ones. Anyone but a manager can only withdraw their own name, and only until the break ends | If a former farmer's request would be left uncovered, it's canceled. It's then proved that no current farmer's request changes but the one withdrawn from. That hers goes, and that the line keeps its order, is only tested |
+| Of two claims, exactly one gets the request | A sheet accepts a claim exactly when the break is open and hasn't ended, and the volunteer is on duty, free, and cleared if it's for selling. A break isn't open while it's on standby, or waiting for first breaks. A claim changes no other request, and the next claim is refused. Only a manager's swap replaces one volunteer with another: before the slot begins, someone who was watching is crossed out, and takes a selling break there that had nobody | That changes take turns is up to Stet's store, and races are tested |
+| A withdrawal keeps the request's place | The server reopens that request where it stands, and changes no other. A sheet doesn't then put it on standby, unless it's a second break and a first one in its slot needs cover. While a request is on standby, so is every uncovered one behind it. Anyone but a manager can only withdraw their own name, and only until the break ends | A former farmer's request is canceled when it loses its volunteer. That's only tested, as is the order of the line afterwards. Even then, it's proved that no current farmer's request changes, apart from the one withdrawn from |
 | A farmer has one first break, and two breaks at most | It's true of every sheet. The one that she asks for first is her first, and if she cancels that, the other takes over | |
-| Second breaks wait for every first one | No mutation adds or moves a second break on a sheet that has an uncovered first one. None gives cover to an uncovered one then, unless it's a manager's, and leaves every first break covered | That only farmers' requests hold them up is checked on every change |
+| Second breaks wait for every first one | While a sheet has an uncovered first break, the server adds or moves no second break. Nor does it cover an uncovered second one, unless the same change is a manager's, and covers every first break too | That only farmers' requests hold them up is checked on every change |
 | Filling does no harm | Once a plan is saved, every covered break is still covered in its slot, and in a slot that has begun, everyone is at the stall that they were at. An uncovered second break has been given cover only if every first one has it. Every farmer has the breaks that she had, and a closed sheet isn't filled | That only a manager can see a plan, and that looking at one opens no note, are only tested |
-| What's saved is the plan that she saw | A save that succeeds makes each change that the page sent, with that slot, need, volunteer, old slot and old volunteer, and changes no other request or sheet. One that fails changes nothing. A plan with the same box, at the same moment, then has no changes | That the page shows the changes that it sends, and that a plan which is still good isn't refused, are only tested |
+| What's saved is the plan that she saw | A save that succeeds makes each change that the page sent, with that slot, need, volunteer, old slot and old volunteer, and changes no other request or sheet. One that fails changes nothing. Filling again at once, with the same box, finds nothing to do | That the page shows the changes that it sends, that saving changes nobody's shift, and that a plan which is still good isn't refused, are only tested |
 | A plan leaves nothing that could be claimed | In the slots that haven't begun, it leaves no break that someone at the tent could claim, going by the list of cleared volunteers that it's given | Making that list, which break goes first, who covers it, where it moves to, that every possible move and swap is made, and the reasons for the rest, are only tested |
-| Moving, changing and canceling | Exactly when a sheet allows each, what it does to her request, and that it changes nobody else's, unless that's a second break giving way. Nothing is canceled once the sheet has closed. After a change to selling, whoever is still on it is cleared in the roster | A second break that becomes her first can still put someone on standby, as NOTES.md says. That nothing else takes a request off a closed sheet is checked on every change |
-| A move keeps its volunteer, or changes nothing | A save that keeps someone succeeds only if they were on that very break. It's then last in its new slot, which hadn't begun, with the same volunteer and the same names crossed out. No other request, list or sheet changes, and second breaks stay open if they were. A save that fails changes nothing. A sheet allows it exactly when it would allow the move, and that volunteer is on the break, is on duty and free in a new slot that hasn't begun, and is cleared if it's to be selling | Which refusal is given, and that the page sends the volunteer whom its box names, are only tested |
-| Only cleared volunteers sell | The server accepts a claim on a selling request only if the roster has the volunteer as cleared. In every mutation, only a manager clears people or lets them in | That nobody uncleared is left selling after a plan is saved, or a request or the roster changes, is checked on every change |
-| A note is seen only by its farmer and whoever is covering | Asking for a note gives that farmer's text for that day to her, and to a volunteer whose break for her hasn't ended, if they may see the sheet. Nobody else gets it, and no other code can open it. For anyone else, it changes no reply or refusal from reading, copying or saving a note | That the other routes don't tell whether there's a note is only tested, by comparing all that's sent with one and without. "Copy last time's note" gives one of her own, but that it's the latest is only tested. Timing isn't covered |
-| A farmer can tell who could have read her note | Anyone else who is given her note is on her list. A claim or a swap adds the break's new volunteer to the end, unless they're there already, and no other edit of a sheet changes a list. Filling writes its names by those two. Asking for a list gives the user their own, and no other code can ask a sheet for one | That no route swaps a sheet for a fresh one, that nothing sent to others depends on her list, and that an older sheet's lists start with its crossed-out names too, are only tested |
-| Only a farmer writes her note | It's true of every mutation, apart from one that adds or removes the note's sheet | |
+| Moving, changing and canceling | The proofs say exactly when a sheet allows each, and what it does to the farmer's request. Nobody else's changes, unless it's a second break that gives way. A break can't be canceled once the sheet has closed. After the server saves a change to selling, whoever is still on the break is cleared | Another farmer's break can still go on standby, when a cancellation makes a second break a first. A move that keeps nobody crosses out whoever is on the break, even someone whom the farmer hasn't yet seen there (REVIEWS.md). That nothing else takes a request off a closed sheet is checked on every change |
+| A move keeps its volunteer, or changes nothing | A save that keeps someone succeeds only if they were on that very break. The break is then in its new slot, which hadn't begun, with the same volunteer and the same names crossed out. No other request, list or sheet changes, and second breaks stay open if they were. A save that fails changes nothing. A sheet allows it exactly when it would allow the move, and that volunteer is on the break, is on duty and free in a new slot that hasn't begun, and is cleared if it's to be selling | Which refusal is given, and that the page sends the volunteer whom its box names, are only tested |
+| Only cleared volunteers sell | The server accepts a claim on a selling request only if the roster has the volunteer as cleared. Only a manager clears people or lets them in | That nobody uncleared is left selling after a plan is saved, or a request or the roster changes, is checked on every change |
+| A note is seen only by its farmer and whoever is covering | Asking for a note gives that farmer's text for that day to her, and to a volunteer whose break for her hasn't ended, if they may see the sheet. Nobody else gets it, and no other code can open it. Others can't tell that it exists by reading, copying or saving a note | That the other routes don't tell whether there's a note is only tested, by comparing all that's sent with one and without. "Copy last time's note" gives one of her own, but that it's the latest is only tested. Timing isn't covered |
+| A farmer can tell who could have read her note | Whoever is covering her, or is given her note, is on her list. A claim or a swap adds the break's new volunteer to the end, unless they're there already, and no other edit of a sheet changes a list. Asking for a list gives the user their own, and no other code can ask a sheet for one | That a plan adds only the volunteers whom it shows, that the server never replaces a sheet with a fresh one, that nothing sent to others depends on her list, and that an older sheet's lists start with its crossed-out names too, are only tested |
+| Only a farmer writes her note | It's true of every change that the server saves, apart from one that adds or removes the note's sheet | |
 | Adding someone replaces nobody | Inviting someone, or adding them on paper, changes no sheet and nobody who was listed | |
-| Only a manager writes on a sheet for someone else | Nothing | It's checked on every change. It allows for a volunteer whom a farmer keeps on her own break as she moves it, for a break that reopens to keep the tent staffed or gives way, and for a former farmer's request going when its volunteer comes off, after which any other of hers is her first |
+| Only a manager writes on a sheet for someone else | Nothing | It's checked on every change, with three exceptions. A farmer may keep her volunteer when she moves a break. Someone else's break may reopen, to keep the tent staffed or to give way. A former farmer's request may go when its volunteer comes off, which makes any other of hers her first |
 
-A rule that's checked on every change is tested as the server runs, and a change that breaks it isn't saved. The proofs take the word of Stet's store and sign-in, and say nothing of a call that panics.
-
-That the server lets a valid write through to the sheet is only tested. src/whole_day.tests draws whole market days, with selling, clearances, full sheets, kept volunteers, filling and changes to the roster, and compares what's accepted and what the sheet and its plans show with a plain model. It also sends four writes at once, and expects what some order of them would give. test/large_plan.py needs Python 3.9 or later, and checks that the built server shows and saves a plan for 143 slots and 300 farmers, and moves a break on that sheet, in under two seconds each.
+src/whole_day.tests draws whole market days, with selling, clearances, full sheets, kept volunteers, filling and changes to the roster, and compares what's accepted and what the sheet and its plans show with a plain model. It also sends four writes at once, and expects what some order of them would give. test/large_plan.py needs Python 3.9 or later, and checks that the built server shows and saves a plan for 143 slots and 300 farmers, and moves a break on that sheet, in under two seconds each.
 
 Everything else is only tested too, including who is shown a sheet, which breaks someone loses when they leave the roster, time zones, and all that the page shows.
 
