@@ -42,3 +42,41 @@ Each of these was seen, and may be what's wanted.
 - **Should "Could have read it" keep the names that people had then?** A manager who renames Wes to "Zoe" makes Fay's list say "Zoe", so a manager can disguise a reader, including herself.
 
 A name of 59 characters with no space runs off the edge of the "Keep" box on a phone. The form still works.
+
+## 2027-01-08, a second look, of 5f17f91
+Two more bugs were found, both in the shift form. The code hasn't changed since the review above, so its bugs and questions still stand.
+
+### What was tried
+- **In Chromium, against the built server:** printing, a plan of 1,100 changes, double clicks on lists that shift, Back after signing out, an invitation's link, and devices in other time zones and languages. Also typing a note as the network drops, the session ends or the first screen changes to another sheet.
+- **Accounts:** two managers demoting each other at once, 200 times. Also joining at an invited address, the link of an invitation that was disabled, and repeating another person's call with its key.
+- **Saved data:** upgrading from three earlier releases with a form still open, a journal that was cut short or damaged, a missing or linked folder, a second server on the same data, and 260 sheets of 30 breaks each. Nothing was lost without warning, and no call that was timed took over 60 ms.
+- **In scenes:** 40 random days of 400 steps, on two back-to-back sheets, from before opening until both had closed. People changed jobs or were disabled, and the sample came and went. No step broke a rule that's checked on every change, and each note went only to those who may read it. Also the shift form, overtaken before its first edit, after it, and during its save.
+- **Not tried:** `out/backup`, since `stet deploy docker` needs a tool that wasn't installed.
+
+The cases use the same market as above, without Ned.
+
+### Bug 3: saving a shift puts a volunteer who has just gone home back on duty, with no warning
+1. Meg presses Shift beside Wes. The form shows 10:00 am to 12:00 pm.
+2. Before she changes anything, Wes presses "Go off duty" on his own phone. Her form still shows 10:00 am to 12:00 pm, and has no message. All that changes in it is that its "Go off duty" button goes.
+3. She sets Until to 11:40 am, and presses "Save the shift".
+
+**Right answer:** the save is stopped and says so, and Wes stays off duty. NOTES.md says that of a shift that someone else changes while its form is being filled in. It's what happens if she sets Until just before he goes.
+
+**What it did:** it saved, and Wes was on duty from 10:00 to 11:40. Each of those slots offered a break too many, and "Fill the sheet" then put him on Fay's stall.
+
+It also happens if she saves with no edit, or if the form is Wes's and it's Meg who takes him off duty. At 10:45 it happens too, though From then changes to 10:40 am.
+
+### Bug 4: the shift form gives a slot's number in place of a time
+At 10:45, Meg opens Wes's shift and sets Until to 11:40 am. Wes then goes off duty, and she saves.
+
+**Right answer:** the save is stopped, and she's told that Until has changed to "10:40 am". That's how it names a time that's still to come.
+
+**What it did:** it stopped the save, but said "This changed to “2” while you were editing.", beside "Keep mine" and "Use theirs". Nothing says that he has gone home.
+
+### For the owner to decide
+Each of these was seen, and may be what's wanted.
+- **Should someone on paper be able to get an account?** Adding them again with an email, under the same name, makes a second person with no warning. With Wes on duty both ways, a plan put "Wes" at two stalls at 10:20.
+- **Should "Take back the invitation" ask first?** It's the only way to withdraw a mistyped address. With one press, it took Ivy off the roster and removed her break, which Wes was covering. Disabling an account asks first, and NOTES.md doesn't mention this.
+- **Should the "Handles money" switch ask first?** One press takes Val off her selling breaks, and switching it back doesn't put her back.
+- **Should a second break keep the only seller from a first one?** Val sells for Fay's second break at 11:00, and Gus then asks for his first, for selling at 11:00. Nobody can claim his, and a plan that may not move it leaves it uncovered.
+- **Should the sample market take over everyone's first screen?** If the next real market is on Sunday, loading the sample gives Fay its Saturday sheet, with "Ask for a break". Only the title and date say that it isn't hers.
