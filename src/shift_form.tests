@@ -1,0 +1,92 @@
+// A shift form that's open while the shift changes, or the day goes by.
+import test_tabs { BrowserTab, css }
+import server/scenarios { wait }
+import ./covering
+import ./main { play }
+import ./market { Market, Member, open_market, wait_until }
+import ./model/sheet { Shift }
+
+const gone = "Wes has gone off duty."
+
+fn open_form(writer: Member, wes: Member) -> BrowserTab {
+  tab = writer.client.open_tab("/")
+  tab.click(if writer.id == wes.id { "Change your shift" } else { "Set Wes's shift" })
+  tab
+}
+
+fn errors(tab: BrowserTab) -> List<Text> { tab.texts(css("dialog :is(.form-error, .field-error)")) }
+
+fn slots_on_duty(wes: Member) -> List<Int> {
+  wes.reads().slots.filter(slot => slot.at_tent.has("Wes")).map(slot => slot.index)
+}
+
+// ## Going off duty
+
+type Editing = before | afterwards | not_at_all
+
+test "a save is stopped once if he has gone off duty since the form was opened"
+    with scenarios, test_tabs {
+  set_time_limit(2m)
+  play(() => {
+    Market { meg, wes, .. } = open_market()
+    (writer, other, ended) = each((meg, wes, 0), (meg, wes, 2), (wes, meg, 0))
+    if ended > 0 { wait_until("10:45") }
+    (tab, editing) = (open_form(writer, wes), each(Editing.before, :afterwards, :not_at_all))
+    if editing is :before { tab.type("Until", "11:40 am") }
+    other.client.send(Server.covering.end_shift(wes.sheet_id, wes.id))
+    wait(20s)
+    if editing is :afterwards { tab.type("Until", "11:40 am") }
+    tab.click("Save the shift")
+    expect errors(tab) == [gone]
+    expect meg.reads().slots[ended..]
+      .all(it => it.free_places == 1 and it.at_tent == ["Val", "Zoe"])
+
+    tab.click("Save the shift")
+    expect slots_on_duty(wes) == List.filled_by(if editing is :not_at_all { 6 } else { 5 }, i => i)
+  })
+}
+
+test "so is one that's on its way when he goes" with scenarios, test_tabs {
+  play(() => {
+    Market { meg, wes, .. } = open_market()
+    tab = open_form(meg, wes)
+    tab.type("Until", "11:40 am")
+    tab.set_network(:late_request(2s))
+    tab.click("Save the shift")
+    wes.goes_home()
+    wait(20s)
+    expect errors(tab) == [gone] and slots_on_duty(wes).is_empty()
+    tab.click("Save the shift")
+    expect slots_on_duty(wes) == [0, 1, 2, 3, 4]
+  })
+}
+
+test "so is one from a screen that never saw him come and go" with scenarios, test_tabs {
+  play(() => {
+    Market { meg, wes, .. } = open_market()
+    wes.goes_home()
+    tab = open_form(meg, wes)
+    tab.set_network(:offline)
+    wes.works(0, 6)
+    wes.goes_home()
+    tab.set_network(:ok)
+    tab.click("Save the shift")
+    expect errors(tab) == [gone] and slots_on_duty(wes).is_empty()
+    tab.click("Save the shift")
+    expect slots_on_duty(wes) == [0, 1, 2, 3, 4, 5]
+  })
+}
+
+test "a form that's opened after he has left puts him back at once" with scenarios, test_tabs {
+  play(() => {
+    Market { meg, wes, .. } = open_market()
+    tab = open_form(meg, wes)
+    wes.goes_home()
+    wait(20s)
+    tab.click("Close")
+    tab.click("Set Wes's shift")
+    tab.type("Until", "11:40 am")
+    tab.click("Save the shift")
+    expect wes.reads().volunteers[0].shift == Shift { from: 0, until: 5 }
+  })
+}
