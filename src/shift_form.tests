@@ -1,4 +1,5 @@
 // A shift form that's open while the shift changes, or the day goes by.
+import sim
 import test_tabs { BrowserTab, css }
 import server/scenarios { wait }
 import ./covering
@@ -88,5 +89,94 @@ test "a form that's opened after he has left puts him back at once" with scenari
     tab.type("Until", "11:40 am")
     tab.click("Save the shift")
     expect wes.reads().volunteers[0].shift == Shift { from: 0, until: 5 }
+  })
+}
+
+// ## Drawn mornings
+
+// Meg keeps a form open for Wes. `has_left` says that he has gone off duty since she opened it, or
+// was last told so.
+data Morning { wes: Member, tab: BrowserTab, was_on_duty: Bool = true, has_left: Bool = false }
+
+fn is_on_duty(wes: Member) -> Bool {
+  wes.reads().slots.any(slot => slot.phase is not :ended and slot.at_tent.has("Wes"))
+}
+
+fn Morning.look(edit self) {
+  is_on = is_on_duty(@wes)
+  @has_left = not is_on and (@has_left or @was_on_duty)
+  @was_on_duty = is_on
+}
+
+fn Morning.change_shift(edit self) {
+  ended = @wes.reads().slots.count(slot => slot.phase is :ended)
+  until = ended + 1 + Sim.below(6 - ended)
+  if Sim.below(2) == 0 { @wes.goes_home() } else { @wes.works(Sim.below(until), until) }
+  @look()
+}
+
+fn Morning.edit_form(self) {
+  (field, choices) = sim.one_of([("From", "div:first-child"), ("Until", "div:last-child")])
+  @tab.type(field, sim.one_of(@tab.texts(css(".pair > {choices} option:not([disabled])"))))
+}
+
+fn Morning.save(edit self, is_overtaken: Bool) {
+  had_left = @has_left
+  @tab.set_network(:late_request(2s), optional: true)
+  @tab.click("Save the shift")
+  if had_left {
+    expect errors(@tab) == [gone]
+  } else if is_overtaken {
+    for _ in 0..2 { @change_shift() }
+  }
+
+  wait(5s)
+  @tab.set_network(:ok)
+  if @has_left { expect not is_on_duty(@wes) }
+  if errors(@tab).has(gone) {
+    expect @has_left
+    @has_left = false
+  }
+
+  if @tab.count(css("dialog")) == 0 {
+    @tab.click("Set Wes's shift")
+    (@was_on_duty, @has_left) = (is_on_duty(@wes), false)
+  }
+}
+
+fn Morning.take_step(edit self) {
+  match Sim.below(8) {
+    0 | 1 => @change_shift()
+    2 => {
+      @tab.set_network(:offline)
+      for _ in 0..2 { @change_shift() }
+      @tab.set_network(:ok)
+    }
+    3 | 4 => @edit_form()
+    5 | 6 => @save(Sim.below(2) == 0)
+    else => {
+      answer = sim.one_of(["Keep mine", "Use theirs"])
+      if @tab.count(css("dialog button", text: answer)) == 1 { @tab.click(answer) }
+    }
+  }
+
+  wait(5s)
+}
+
+test "whatever happens under an open form, it never puts him back without saying that he left" (
+  _seed: sim.Seed,
+) with scenarios, test_tabs {
+  set_time_limit(2m)
+  play(() => {
+    Market { meg, wes, .. } = open_market()
+    wait_until("10:19")
+    var morning = Morning { wes, tab: open_form(meg, wes) }
+    for _ in 0..4 { morning.take_step() }
+
+    // The first slot ends, and his shift may end with it.
+    wait_until("10:21")
+    morning.look()
+    for _ in 0..4 { morning.take_step() }
+    morning.save(false)
   })
 }
