@@ -36,6 +36,7 @@
 22. Looking at a plan changes nothing, and opens no note to anyone.
 23. A move that keeps its volunteer leaves the break at its new time with the same volunteer, or changes nothing.
 24. Only the volunteer who is on that very break when the move is saved can be kept.
+25. A form that was open when a volunteer went off duty never puts him back without first saying that he left.
 
 ## Other rules that a user would notice
 - A market day has slots of 10, 15, 20 or 30 minutes, and minutes left over at closing aren't offered. Its times are in the time zone of the device that added it.
@@ -61,6 +62,7 @@
 - A change of shift leaves the slots that have ended as they were.
 - A volunteer who loses their clearance comes off their selling breaks that haven't ended. Someone who stops being a volunteer comes off duty, and someone who stops being a farmer loses her breaks, apart from one that has begun, which she keeps for as long as it's covered. Disabling an account does the same. None of that touches a sheet that has closed.
 - A volunteer has one shift on a sheet, with no gaps in what's still to come.
+- If a volunteer has gone off duty since his shift form was opened, its save is stopped with "Wes has gone off duty.", whether or not it was edited. The form keeps its times, and saving again puts him back on duty. A shift that has run out counts as going off duty. If he's on duty again by the time of the save, it's like any other change to his shift.
 - If someone else changes a shift, a break, a note or a person while its form is being filled in, the save is stopped and says so.
 - The first screen shows the sheet that's open or is next, or else the last one. A slot that nobody asked for drops off the sheet once it has ended.
 - Nobody is mailed or texted about a break. An open screen follows the sheet as it changes.

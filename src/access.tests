@@ -90,7 +90,7 @@ fn set_up_users(name: Str) -> Customer {
   all_day = Shift { from: 0, until: 3 }
   for member in [at_tent, volunteer] { member.sets_shift(member.id, none, all_day) }
   volunteer.client.send(Server.covering.end_shift(sheet_id, volunteer.id))
-  volunteer.sets_shift(volunteer.id, none, Shift { from: 0, until: 2 })
+  volunteer.sets_shift(volunteer.id, none, Shift { from: 0, until: 2 }, absence: 1)
   _ = farmer.client.send(Server.notes.save(sheet_id, Edit.of("", "The cash box of {name}")))
   farmer.cancels(farmer.asks(1))  // so that the test has a farmer's request to copy
   fill_last_slot(Member { ..meg, sheet_id }, name)
@@ -106,7 +106,7 @@ fn set_up_users(name: Str) -> Customer {
   expect leaver.send(Server.notes.read(sheet_id, farmer.id)) is not none
 
   Customer {
-    people: [farmer.client, volunteer.client],
+    people: [farmer.client, volunteer.client, at_tent.client],
     staff: [copy manager],
     staff_only: [
       "/_calls/people/* /_calls/plans/* /_calls/sample/*",

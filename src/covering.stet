@@ -1,6 +1,7 @@
 // What volunteers write on a sheet, or a manager writes for them.
 import calls { Edit, Seen }
 import server/backend { Now, User }
+import ../share/absences
 import ./access
 import ./model/refusal { Refusal }
 import ./model/request { Request, Volunteer }
@@ -11,19 +12,23 @@ import ./sheet_rules
 import ./sheets { Terms }
 import ./state { State }
 
+// A draft follows the saved shift, so `change` can't tell what the form began with.
 export mutation set_shift(
   user: User,
   edit db: State,
   now: Now,
   sheet_id: Text,
   volunteer_id: Text,
+  known_absence: Int?,
   change: Edit<Shift?>,
 ) -> Shift? {
   claim db.adds_to_no_sheet(old db)
 
   access.check_writes_as(db, user, volunteer_id, :volunteer)
-  saved = access.sheet(db, user, sheet_id).latest_shift(volunteer_id)
-  shift = change.over(saved) else fail calls.invalid(Refusal.empty_shift.message)
+  saved = access.sheet(db, user, sheet_id)
+  absences.check_known(db.name_of(volunteer_id), saved.absence(volunteer_id, now), known_absence)
+  shift = change.over(saved.latest_shift(volunteer_id))
+    else fail calls.invalid(Refusal.empty_shift.message)
   access.write_on(edit db, user, sheet_id, sheet => sheet.set_shift(volunteer_id, shift, now))
   people.cancel_for_former_farmers(edit db, now, sheet_id)
   access.sheet(db, user, sheet_id).latest_shift(volunteer_id)

@@ -10,7 +10,7 @@ import ./model/sheet { Shift, Spot }
 import ./people { id_of }
 import ./plans { PlanView }
 import ./profile { Profile }
-import ./sheets { SheetView, Terms }
+import ./sheets { SheetView, Terms, VolunteerView }
 import ./covering
 import ./breaks
 
@@ -62,13 +62,18 @@ pub fn Member.makes(self, other: Member, kind: Kind) {
 
 pub fn Member.reads(self) -> SheetView { @client.send(Server.sheets.one(@sheet_id)) }
 
-pub fn Member.works(self, from: Int, until: Int) {
-  was = @reads().volunteers.first_where(it => it.id == @id)?.shift
-  @sets_shift(@id, was, Shift { from, until })
+pub fn Member.as_volunteer(self) -> VolunteerView? {
+  @reads().volunteers.first_where(it => it.id == @id)
 }
 
-pub fn Member.sets_shift(self, volunteer_id: Str, was: Shift?, shift: Shift) {
-  _ = @client.send(Server.covering.set_shift(@sheet_id, volunteer_id, Edit.of(was, some(shift))))
+pub fn Member.works(self, from: Int, until: Int) {
+  own = @as_volunteer()
+  @sets_shift(@id, own?.shift, Shift { from, until }, absence: own?.absence)
+}
+
+pub fn Member.sets_shift(self, volunteer_id: Str, was: Shift?, shift: Shift, absence: Int? = 0) {
+  change = Edit.of(was, some(shift))
+  _ = @client.send(Server.covering.set_shift(@sheet_id, volunteer_id, absence, change))
 }
 
 pub fn Member.goes_home(self) { @client.send(Server.covering.end_shift(@sheet_id, @id)) }

@@ -46,6 +46,7 @@ fn Reading.volunteer_view(self, db: State, id: Str) -> VolunteerView {
     name: db.name_of(id),
     handles_money: db.handles_money(id),
     shift: @sheet.latest_shift(id),
+    absence: @sheet.absence(id, @now),
     needed_in,
   }
 }

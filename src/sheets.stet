@@ -69,6 +69,7 @@ pub data VolunteerView {
   name: Text,
   handles_money: Bool,
   shift: Shift?,         // their latest stretch on duty
+  absence: Int?,         // which spell off duty they're in, if they are
   needed_in: List<Int>,  // the slot of each break that would lose its cover if they left
 }
 

@@ -65,8 +65,10 @@ fn RealMarket.send(self, step: Step) {
     :cancel(wish) => @member(wish.farmer).cancels(@terms(wish))
     :cover(wish, who) => @member(who).covers(@terms(wish))
     :withdraw(wish, who) => @member(who).takes_off(@member(who), @terms(wish))
-    :shift(who, was, from, until) =>
-      @member(who).sets_shift(@member(who).id, was, Shift { from, until })
+    :shift(who, was, from, until) => {
+      absence = @member(who).as_volunteer()?.absence
+      @member(who).sets_shift(@member(who).id, was, Shift { from, until }, absence: absence)
+    }
     :go_home(who) =>
       @member(who).client.send(Server.covering.end_shift(@meg.sheet_id, @member(who).id))
     :set_cleared(who, is_cleared) =>

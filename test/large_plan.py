@@ -53,7 +53,8 @@ def add_sheet(days_ahead, volunteers):
 
 
 def set_shift(sheet_id, id, was, now):
-    call("covering/set_shift", sheet_id=sheet_id, volunteer_id=id, change={"was": was, "now": now})
+    form = {"known_absence": None if was else 0, "change": {"was": was, "now": now}}
+    call("covering/set_shift", sheet_id=sheet_id, volunteer_id=id, **form)
 
 
 def ask(sheet_id, slot, farmer_id, need):

@@ -2,6 +2,7 @@
 import editing { Draft }
 import locale
 import widgets/dialog
+import ../../share/absences
 import ../../share/wording { span_text, time_text }
 import ../../src/covering
 import ../../src/model/sheet { Shift }
@@ -12,8 +13,10 @@ pub fn shift_text(sheet: SheetView, shift: Shift) -> Text {
 }
 
 pub view ShiftDialog(sheet: SheetView, volunteer: VolunteerView, on.close) {
+  var known_absence = volunteer.absence
+  var stopped_shift: Shift? = none  // what the form held when it said that they had left
   var draft = Draft.of(volunteer.shift).preset((edit new) => {
-    if unfinished_shift(sheet, volunteer) is none { new.set(rest_of_day(sheet)) }
+    if volunteer.absence is not none { new.set(@stopped_shift else rest_of_day(sheet)) }
   })
 
   live shift = @draft.value() else rest_of_day(sheet)
@@ -22,6 +25,13 @@ pub view ShiftDialog(sheet: SheetView, volunteer: VolunteerView, on.close) {
   live starts = sheet.slots.filter(slot => slot.phase is not :ended or slot.index == @shift.from)
   live ends = sheet.slots.filter(slot => slot.phase is not :ended or slot.index + 1 == @shift.until)
   live dropped = volunteer.needed_in.filter(index => not (@shift.from <= index < @shift.until))
+
+  // This asks the server, since the sheet on the screen may be older than the refusal.
+  fn note_absence() {
+    latest = await Server.sheets.one(sheet.day.id)
+    @known_absence = latest.volunteers.first_where(it => it.id == volunteer.id)?.absence
+    @stopped_shift = @shift
+  }
 
   fn go_off_duty() {
     if not volunteer.needed_in.is_empty() {
@@ -39,7 +49,19 @@ pub view ShiftDialog(sheet: SheetView, volunteer: VolunteerView, on.close) {
       edits={edit @draft}
       key={volunteer.id}
       on.submit={
-        await Server.covering.set_shift(sheet.day.id, volunteer.id, form)
+        {
+          absences.check_known(volunteer.name, volunteer.absence, @known_absence)
+          await Server.covering.set_shift(sheet.day.id, volunteer.id, @known_absence, form)
+        } catch refusal {
+          // They've now been told, so the draft starts afresh, and the next press saves it.
+          if refusal.code == absences.gone_code {
+            await note_absence()
+            form.reset()
+          }
+
+          fail refusal
+        }
+
         on.close()
       }
     >
@@ -70,7 +92,7 @@ pub view ShiftDialog(sheet: SheetView, volunteer: VolunteerView, on.close) {
         <p class="alert warning">{reopening_text(sheet, @dropped)}</p>
       }
       <footer>
-        if unfinished_shift(sheet, volunteer) is not none {
+        if volunteer.absence is none {
           <button type="button" class="ghost" on.click={await go_off_duty()}>"Go off duty"</button>
         }
         <button type="button" on.click={on.close()}>"Close"</button>
@@ -78,11 +100,6 @@ pub view ShiftDialog(sheet: SheetView, volunteer: VolunteerView, on.close) {
       </footer>
     </form>
   </dialog.Dialog>
-}
-
-fn unfinished_shift(sheet: SheetView, volunteer: VolunteerView) -> Shift? {
-  shift = try volunteer.shift
-  if sheet.slots[shift.until - 1].phase is :ended { none } else { shift }
 }
 
 fn rest_of_day(sheet: SheetView) -> Shift {

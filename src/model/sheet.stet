@@ -21,6 +21,9 @@ pub type Sheet {
 
   // By farmer, everyone who has been put against a break of hers, and so could have read her note.
   readers: Map<Text, List<Text>> = Map(),
+
+  // By volunteer, how many times their shift has been set. It tells one absence from the next.
+  shifts_set: Map<Text, Int> = Map(),
 }
   claim @slots.size > 0
   // Each slot ends after it starts, and the next starts there.
@@ -213,6 +216,8 @@ pub fn Sheet.set_shift(edit self, volunteer_id: Str, shift: Shift, now: Moment) 
     is_on_duty = shift.from <= index < shift.until
     if is_on_duty { slot.join(volunteer_id) } else { slot.leave(volunteer_id, now) }
   }
+
+  @shifts_set.get_or_insert(volunteer_id, 0) += 1
 }
 
 pub fn Sheet.end_shift(edit self, volunteer_id: Str, now: Moment) {
@@ -234,6 +239,12 @@ pub fn Sheet.latest_shift(self, volunteer_id: Str) -> Shift? {
   last = try @slots.find_last_where(slot => slot.crew.has(volunteer_id))
   last_off = @slots[..last].find_last_where(slot => not slot.crew.has(volunteer_id))
   Shift { from: if last_off is some(index) { index + 1 } else { 0 }, until: last + 1 }
+}
+
+// Each spell off duty has its own number. This is none while any of their shift is still to come.
+pub fn Sheet.absence(self, volunteer_id: Str, now: Moment) -> Int? {
+  is_on_duty = @slots.any(slot => slot.crew.has(volunteer_id) and not slot.period.has_ended(now))
+  if is_on_duty { none } else { @shifts_set.get(volunteer_id) else 0 }
 }
 
 pub fn Sheet.cover_refusal(self, spot: Spot, volunteer: Volunteer, now: Moment) -> Refusal? {

@@ -88,7 +88,8 @@ test "a sheet from before lists were kept starts each with the names on her requ
   book(edit sheet, 0, "gus", "zoe")
   book(edit sheet, 2, "fay", "val")
   upgraded = Sheet.upgrade(SheetV1 { title: sheet.title, date: sheet.date, slots: sheet.slots })
-  expect upgraded.readers_of("fay") == ["wes", "val"] and upgraded == sheet
+  expect upgraded.readers_of("fay") == ["wes", "val"]
+    and upgraded == Sheet { ..sheet, shifts_set: Map() }
 }
 
 // ## Changes
