@@ -22,7 +22,8 @@ export mutation ask(user: User, edit db: State, now: Now, sheet_id: Text, spot: 
   access.write_on(edit db, user, sheet_id, sheet => sheet.ask(spot, need, now))
 }
 
-// `kept_id` is the volunteer who is to move with the break, if one is.
+// `shown_id` is the volunteer whom the form had on the break, and `kept_id` is the one who is to
+// move with it, if there is one.
 export mutation change(
   user: User,
   edit db: State,
@@ -30,6 +31,7 @@ export mutation change(
   seen: Seen<Terms>,
   slot: Int,
   need: Need,
+  shown_id: Text?,
   kept_id: Text?,
 ) {
   // The proofs of `State.rules` rely on these.
@@ -39,6 +41,15 @@ export mutation change(
       and db.sheets.row(seen.value.sheet_id) is some(saved)
       and sheet_rules.is_plain_change(before, saved)
       and (kept_id is not none or saved.adds_only_open(before))
+  }
+
+  // Whoever was on the break is still on it, unless the form had shown them there.
+  claim if succeeds {
+    (old db).sheets.row(seen.value.sheet_id) is some(before)
+      and db.sheets.row(seen.value.sheet_id) is some(saved)
+      and (before.request(seen.value.spot)?.volunteer_id is not some(holder_id)
+        or shown_id == holder_id
+        or saved.request(Spot { ..seen.value.spot, slot })?.volunteer_id == holder_id)
   }
 
   // She keeps the volunteer who was on that break, at its new time, or nothing changes.

@@ -40,7 +40,7 @@ test "changing a break to selling keeps its volunteer only if they're cleared" w
     (hers, his) = (fay.asks(0), gus.asks(0))
     wes.covers(hers)
     val.covers(his)
-    fay.changes(hers, 0, :sell)
+    fay.changes(hers, 0, :sell, shown: wes)
     gus.changes(his, 0, :sell)
     expect fay.lines() == ["0 Fay open", "0 Gus Val"]
   })
@@ -62,7 +62,7 @@ test "only a manager writes for another farmer, and a volunteer can't be one" wi
     hers = Terms { sheet_id: fay.sheet_id, spot: Spot { slot: 0, farmer_id: fay.id }, need: :watch }
     writes = [
       Server.breaks.ask(hers.sheet_id, hers.spot, :watch),
-      Server.breaks.change(Seen.of(hers), 0, :watch, none),
+      Server.breaks.change(Seen.of(hers), 0, :watch, none, none),
       Server.breaks.cancel(Seen.of(hers)),
     ]
     for write in writes {

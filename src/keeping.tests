@@ -111,7 +111,7 @@ test "a move and a withdrawal that race never leave her moved without him" (_see
     hers = book(fay, 1, wes)
     replies = simulate(only: [], () => tasks.map_index(2, i => {
       if i == 0 {
-        return fay.client.post_call(Server.breaks.change(Seen.of(hers), 2, :watch, wes.id))
+        return fay.client.post_call(Server.breaks.change(Seen.of(hers), 2, :watch, wes.id, wes.id))
       }
 
       wes.client.post_call(Server.covering.withdraw(wes.sheet_id, hers.spot, wes.id))

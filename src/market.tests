@@ -92,8 +92,8 @@ pub fn Member.takes_off(self, volunteer: Member, terms: Terms) {
   @client.send(Server.covering.withdraw(@sheet_id, terms.spot, volunteer.id))
 }
 
-pub fn Member.changes(self, terms: Terms, slot: Int, need: Need) {
-  @client.send(Server.breaks.change(Seen.of(terms), slot, need, none))
+pub fn Member.changes(self, terms: Terms, slot: Int, need: Need, shown: Member? = none) {
+  @client.send(Server.breaks.change(Seen.of(terms), slot, need, shown?.id, none))
 }
 
 // Moves a break with its volunteer, and returns it as it then is.
@@ -104,7 +104,7 @@ pub fn Member.keeps(
   slot: Int,
   need: Need = :watch,
 ) -> Terms {
-  @client.send(Server.breaks.change(Seen.of(terms), slot, need, volunteer.id))
+  @client.send(Server.breaks.change(Seen.of(terms), slot, need, volunteer.id, volunteer.id))
   Terms { ..terms, spot: Spot { ..terms.spot, slot }, need }
 }
 

@@ -17,7 +17,7 @@ pub data Planned { wish: Wish, volunteer: Who, old_slot: Int, old_volunteer: Who
 
 pub type Step =
   | ask(Wish)
-  | change(Wish, slot: Int, need: Need)
+  | change(Wish, shown: Who?, slot: Int, need: Need)
   | keep(Wish, Who, slot: Int, need: Need)
   | cancel(Wish)
   | cover(Wish, Who)
@@ -45,7 +45,7 @@ pub data PlainMarket {
 pub fn PlainMarket.take_step(edit self, step: Step) -> Bool {
   is_allowed = match step {
     :ask(wish) => @ask(wish)
-    :change(wish, slot, need) => @change(wish, Wish { ..wish, slot, need })
+    :change(wish, shown, slot, need) => @change_as_shown(wish, shown, Wish { ..wish, slot, need })
     :keep(wish, who, slot, need) => @keep(wish, who, Wish { ..wish, slot, need })
     :cancel(wish) => @kind_of(wish.farmer) != :off_roster and @cancel(wish)
     :cover(wish, who) => @cover(wish, who)
@@ -66,6 +66,8 @@ pub fn PlainMarket.take_step(edit self, step: Step) -> Bool {
 fn PlainMarket.kind_of(self, who: Who) -> Kind { @kinds[Int(who)] }
 pub fn PlainMarket.farmers(self) -> List<Who> { Who.all.filter(who => @kind_of(who) == :farmer) }
 fn PlainMarket.find(self, wish: Wish) -> Int? { @breaks.find_where(it => it.wish == wish) }
+
+fn PlainMarket.volunteer_on(self, wish: Wish) -> Who? { @breaks[try @find(wish)].volunteer }
 
 pub fn PlainMarket.line(self, slot: Int) -> List<Break> {
   @breaks.filter(it => it.wish.slot == slot)
@@ -150,6 +152,19 @@ fn PlainMarket.change(edit self, wish: Wish, wanted: Wish) -> Bool {
     @breaks.push(Break { wish: wanted, is_second })
   }
 
+  true
+}
+
+// The only volunteer who may come off the break is the one whom her form had there.
+fn PlainMarket.change_as_shown(edit self, wish: Wish, shown: Who?, wanted: Wish) -> Bool {
+  var changed = copy self
+  if not changed.change(wish, wanted) { return false }
+  holder = @volunteer_on(wish)
+  if holder is not none and holder != shown and changed.volunteer_on(wanted) is none {
+    return false
+  }
+
+  @breaks = changed.breaks
   true
 }
 
@@ -352,11 +367,12 @@ pub fn PlainMarket.draw_step(self) -> Step {
   fresh = Wish { slot: draw_slot(), farmer: @draw_person(:farmer), need: sim.one_of(Need.all) }
   booked = sim.one_of(@breaks + [Break { wish: fresh, is_second: false }])
   who = @draw_person(:volunteer)
+  shown = sim.one_of([booked.volunteer, booked.volunteer, none, some(who)])
   match Sim.below(28) {
     0..=4 => :ask(fresh)
     5..=12 => :cover(booked.wish, who)
-    13 => :change(booked.wish, fresh.slot, fresh.need)
-    14 => :change(booked.wish, booked.wish.slot, fresh.need)
+    13 => :change(booked.wish, shown, fresh.slot, fresh.need)
+    14 => :change(booked.wish, shown, booked.wish.slot, fresh.need)
     15 => :cancel(booked.wish)
     16 => :withdraw(booked.wish, sim.one_of([who, booked.volunteer else who]))
     17 | 18 => :shift(who, @shift_of(who), 0, slot_count)
@@ -382,18 +398,23 @@ pub fn PlainMarket.draw_fill(self) -> Step {
 pub fn PlainMarket.draw_first_break(self) -> Step {
   wish = Wish { slot: draw_slot(), farmer: @draw_person(:farmer), need: sim.one_of(Need.all) }
   first = @breaks.first_where(it => it.wish.farmer == wish.farmer and not it.is_second)
-  if first is some(hers) { :change(hers.wish, wish.slot, wish.need) } else { :ask(wish) }
+  if first is some(hers) {
+    :change(hers.wish, hers.volunteer, wish.slot, wish.need)
+  } else {
+    :ask(wish)
+  }
 }
 
 // Someone who is cleared is often sent to watch, and a selling break then joins that slot.
 pub fn PlainMarket.draw_tangle(self) -> List<Step> {
-  :change(hers, slot, _) = @draw_first_break() else return [@draw_first_break(), @draw_step()]
+  :change(hers, shown, slot, _) =
+    @draw_first_break() else return [@draw_first_break(), @draw_step()]
   if Sim.below(2) == 0 { return [@draw_step(), @draw_step(), @draw_step()] }
   watched = Wish { ..hers, slot, need: :watch }
   selling = match @draw_first_break() {
-    :change(wish, _, _) => Step.change(wish, slot, :sell)
+    :change(wish, holder, _, _) => Step.change(wish, holder, slot, :sell)
     else => :ask(Wish { slot, farmer: @draw_person(:farmer), need: :sell })
   }
 
-  [:change(hers, slot, :watch), :cover(watched, sim.one_of(@cleared + [Who.val])), selling]
+  [:change(hers, shown, slot, :watch), :cover(watched, sim.one_of(@cleared + [Who.val])), selling]
 }

@@ -58,7 +58,8 @@ fn RealMarket.plan_terms(self, may_move: Bool, lines: [Planned]) -> PlanTerms {
 fn RealMarket.send(self, step: Step) {
   match step {
     :ask(wish) => { _ = @member(wish.farmer).asks(wish.slot, wish.need) }
-    :change(wish, slot, need) => @member(wish.farmer).changes(@terms(wish), slot, need)
+    :change(wish, shown, slot, need) =>
+      @member(wish.farmer).changes(@terms(wish), slot, need, shown: shown.map(who => @member(who)))
     :keep(wish, who, slot, need) => {
       _ = @member(wish.farmer).keeps(@member(who), @terms(wish), slot, need: need)
     }

@@ -80,7 +80,7 @@ def move(sheet_id):
         if it["volunteer"] not in busy and it["farmer"] not in waiting
     )
     for to, kept in [(SLOTS - 1, line["volunteer"]), (line["terms"]["spot"]["slot"], None)]:
-        box = {"kept_id": kept["id"]} if kept else {}
+        box = {"shown_id": line["volunteer"]["id"]} | ({"kept_id": kept["id"]} if kept else {})
         timed("breaks/change", seen=line["terms"], slot=to, need=line["terms"]["need"], **box)
         moved = call("sheets/one", id=sheet_id)["slots"][to]["lines"][-1]
         assert moved["farmer"] == line["farmer"] and moved.get("volunteer") == kept

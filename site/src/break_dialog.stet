@@ -52,7 +52,13 @@ pub view BreakDialog(sheet: SheetView, my_id: Text, booking: Booking, on.close) 
     index = @slot else fail calls.invalid("Pick a time.")
     if booking.line is some(line) {
       // allow(unchecked-edit): The booking keeps the line as it was when the form opened.
-      await Server.breaks.change(Seen.of(line.terms), index, @need, @kept_id)
+      await Server.breaks.change(
+        Seen.of(line.terms),
+        index,
+        @need,
+        @latest?.volunteer?.id,
+        @kept_id,
+      )
     } else {
       await Server.breaks.ask(sheet.day.id, Spot { slot: index, farmer_id: @farmer_id }, @need)
     }
