@@ -37,6 +37,7 @@
 23. A move that keeps its volunteer leaves the break at its new time with the same volunteer, or changes nothing.
 24. Only the volunteer who is on that very break when the move is saved can be kept.
 25. A form that was open when a volunteer went off duty never puts him back without first saying that he left.
+26. Changing a break never takes off it a volunteer whom the form hadn't shown there.
 
 ## Other rules that a user would notice
 - A market day has slots of 10, 15, 20 or 30 minutes, and minutes left over at closing aren't offered. Its times are in the time zone of the device that added it.
@@ -53,6 +54,7 @@
 - When a first break would land on standby in a slot that hasn't begun, the covered second break that's last in line there gives way. Its volunteer is crossed out, and it goes on standby in the same slot. Only as many give way as are needed, whatever the first break needs, and nobody is signed up automatically. The warning before a shift is cut short counts them too.
 - A farmer can ask for selling when nobody on duty is cleared for it, but she's warned.
 - Moving a break takes its volunteer off it, unless they're kept. So does changing it to selling where it is, if they aren't cleared.
+- A change that would take off anyone but the volunteer whom the form had on that break when it was saved changes nothing, and says "Wes has just signed up for this break." That holds for a manager too, and any other refusal comes first. The form stays open, and shows the break as it now is.
 - Once a covered break has begun, it can't be changed or canceled. Once it has ended, only a manager can take the volunteer's name off, as when nobody came.
 - The name of a volunteer who has come off a request stays on that request, crossed out.
 - A farmer has one note for each market day. A volunteer can read it from when they claim her break until it ends or they come off it.

@@ -97,24 +97,24 @@ pub fn request_as_seen(db: State, user: User, seen: Seen<Terms>) -> Request {
   request
 }
 
-// Saves a change to a sheet, or else tells the user why the sheet refused it. `kept_name` is the
-// volunteer whom a move would take along.
+// Saves a change to a sheet, or else tells the user why the sheet refused it. `volunteer_name` is
+// whoever is on a break that's being changed.
 pub fn write_on(
   edit db: State,
   user: User,
   id: Str,
   write: fn(edit Sheet) fails Refusal,
-  kept_name: Text? = none,
+  volunteer_name: Text? = none,
 ) {
   var edited = sheet(db, user, id)
   spec was = edited
-  write(edit edited) catch refusal { fail explain(refusal, kept_name: kept_name) }
+  write(edit edited) catch refusal { fail explain(refusal, volunteer_name: volunteer_name) }
   proof sheet_rules.adding_nothing_keeps_rules(was, edited)
   db.sheets.put(id, edited)
 }
 
-pub fn explain(refusal: Refusal, kept_name: Text? = none) -> CallError {
-  message = kept_name.map(name => refusal.about_keeping(name)) else refusal.message
+pub fn explain(refusal: Refusal, volunteer_name: Text? = none) -> CallError {
+  message = volunteer_name.map(name => refusal.naming(name)) else refusal.message
   calls.invalid(message).with_code(refusal.name)
 }
 

@@ -11,6 +11,7 @@ import ./model/person { Kind }
 import ./model/sheet { Shift, Spot }
 import ./people { id_of, invited }
 import ./profile { Profile }
+import ./sheets { Terms }
 import ./breaks
 import ./notes
 import ./sample
@@ -95,7 +96,8 @@ fn set_up_users(name: Str) -> Customer {
   farmer.cancels(farmer.asks(1))  // so that the test has a farmer's request to copy
   fill_last_slot(Member { ..meg, sheet_id }, name)
   terms = farmer.asks(0)
-  farmer.changes(terms, 0, :watch)
+  farmer.changes(terms, 0, :sell)
+  farmer.changes(Terms { ..terms, need: :sell }, 0, :watch)
   volunteer.covers(terms)
   _ = farmer.keeps(volunteer, farmer.keeps(volunteer, terms, 1), 0)
   volunteer.takes_off(volunteer, terms)

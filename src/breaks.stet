@@ -2,6 +2,7 @@
 import calls { Seen }
 import server/backend { Now, User }
 import ./access
+import ./model/refusal { Refusal }
 import ./model/request { Need }
 import ./model/sheet { Spot }
 import ./sheet_rules
@@ -101,8 +102,12 @@ export mutation change(
       proof if kept_id is not none {
         sheet_rules.carrying_keeps_rules(was, sheet, spot, slot, need)
       }
+
+      // This is last, since the sheet's own refusals come first.
+      takes_off = request.is_covered() and not sheet.request_at(Spot { ..spot, slot }).is_covered()
+      if takes_off and request.volunteer_id != shown_id { fail Refusal.just_signed_up }
     },
-    kept_name: kept_id.map(id => db.name_of(id)),
+    volunteer_name: request.volunteer_id.map(id => db.name_of(id)),
   )
 }
 

@@ -67,7 +67,7 @@ test "a volunteer loses the note however they stop covering" with scenarios {
       :withdrawal => val.takes_off(val, hers)
       :off_duty => val.works(1, 6)
       :uncleared => meg.client.send(Server.people.set_cleared(val.id, false))
-      :moved => fay.changes(hers, 1, :sell)
+      :moved => fay.changes(hers, 1, :sell, shown: val)
       :canceled => fay.cancels(hers)
       :time_up => wait(80m)
     }

@@ -16,15 +16,17 @@ pub table Refusal | message: Str {
   seconds_closed  | "Second breaks open once every farmer who asked has a first one covered."
   empty_shift     | "A shift has to end after it starts, within the market's hours."
   not_covering    | "That name has already come off the break."
+  just_signed_up  | "Someone has just signed up for this break."
   already_begun   | "That break has already begun."
   sheet_closed    | "That sheet has closed."
 }
 
-// A move that would keep a volunteer is refused in words that name them.
-pub fn Refusal.about_keeping(self, name: Str) -> Text {
+// A change to a covered break is refused in words that name its volunteer.
+pub fn Refusal.naming(self, name: Str) -> Text {
   match self {
     :slot_begun => "That slot has begun, so {name} can't be kept."
     :off_duty => "{name} isn't on duty then."
+    :just_signed_up => "{name} has just signed up for this break."
     else => @message
   }
 }
