@@ -7,6 +7,7 @@ import ./breaks
 import ./main { play }
 import ./market { Market, Member, open_market, wait_until }
 import ./model/sheet { Spot }
+import ./sheets { Terms }
 
 fn crossed_out(reader: Member, slot: Int) -> List<Text> {
   reader.reads().slots[slot].lines.flat_map(line => line.crossed_out)
@@ -78,6 +79,67 @@ test "a volunteer is warned of a second break that would give way" with scenario
     expect fay.client.open_tab("/").is_visible(
       "On standby, since first breaks go before second ones. Wait, or pick another time."
     )
+  })
+}
+
+// ## A second break that becomes a first
+
+data Queue { hal: Member, his_first: Terms, his_second: Terms, fays: Terms }
+
+// Val covers everyone's first break, and Fay's is at 11:00. Gus and then Hal have second breaks
+// there. Gus's is on standby, so when Wes withdraws from Hal's, it goes to the front of those.
+fn queue_at_eleven(market: Market) -> Queue {
+  Market { meg, fay, gus, val, wes, .. } = market
+  (hal, ned) = (meg.lets_in("Hal", :farmer), meg.lets_in("Ned", :volunteer))
+  ned.works(0, 6)
+  (gus_first, his_first, fays) = (gus.asks(0), hal.asks(1), fay.asks(3))
+  for first in [gus_first, his_first, fays] { val.covers(first) }
+  (_, his_second) = (gus.asks(3), hal.asks(3))
+  wes.covers(his_second)
+  ned.goes_home()
+  wes.takes_off(wes, his_second)
+  Queue { hal, his_first, his_second, fays }
+}
+
+test "a second break that becomes a first loses its cover before an earlier first does"
+    with scenarios {
+  play(() => {
+    market = open_market()
+    Market { meg, wes, zoe, .. } = market
+    Queue { hal, his_first, his_second, .. } = queue_at_eleven(market)
+    wes.covers(his_second)
+    hal.cancels(his_first)
+    zoe.works(0, 3)
+    expect meg.lines() == ["0 Gus Val", "3 Fay Val", "3 Gus standby", "3 Hal standby"]
+    expect meg.reads().slots[3].at_tent == ["Wes"]
+  })
+}
+
+test "a second break that becomes a first doesn't take an earlier first's place" with scenarios {
+  play(() => {
+    market = open_market()
+    Market { meg, val, wes, .. } = market
+    Queue { hal, his_first, fays, .. } = queue_at_eleven(market)
+    val.works(0, 3)
+    hal.cancels(his_first)
+    expect meg.lines() == ["0 Gus Val", "3 Fay open", "3 Gus standby", "3 Hal standby"]
+    wes.covers(fays)
+  })
+}
+
+test "once it's a first, it keeps its place through a withdrawal, and when another break is canceled"
+    with scenarios {
+  play(() => {
+    market = open_market()
+    Market { meg, val, wes, .. } = market
+    Queue { hal, his_first, his_second, .. } = queue_at_eleven(market)
+    wes.covers(his_second)
+    hal.cancels(his_first)
+    spare = hal.asks(5)
+    val.works(0, 3)
+    wes.takes_off(wes, his_second)
+    hal.cancels(spare)
+    expect meg.lines() == ["0 Gus Val", "3 Fay standby", "3 Gus standby", "3 Hal open"]
   })
 }
 
