@@ -28,7 +28,8 @@ pub type Step =
   | set_kind(Who, Kind)
   | fill(may_move: Bool, seen: List<Planned>)
 
-// Each time that a break is put at the front of its line, it gets a `turn` below all the others.
+// Each time that a break is put at the front of its line, it gets a `turn` below all the others. A
+// second break gives that up when it becomes a first.
 pub data Break { wish: Wish, is_second: Bool, volunteer: Who? = none, turn: Int = 0 }
 
 pub data PlainMarket {
@@ -183,7 +184,9 @@ fn PlainMarket.cancel(edit self, wish: Wish) -> Bool {
   if @has_begun(@breaks[at]) or @under_way >= slot_count { return false }
   _ = @breaks.remove(at)
   for edit other in @breaks {
-    if other.wish.farmer == wish.farmer { other.is_second = false }
+    if other.wish.farmer == wish.farmer and other.is_second {
+      (other.is_second, other.turn) = (false, 0)
+    }
   }
 
   true

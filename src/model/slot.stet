@@ -34,6 +34,7 @@ pub type Slot {
   // If anyone is on duty, someone is left at the information tent.
   claim @crew.size == 0 or @line.count(request => request.volunteer_id is not none) < @crew.size
   claim every method { @period == old @period }
+  claim every method { @orders_new_firsts(old self) }
   claim every method except [add, reopen] { identical(@moved_up, old @moved_up) }
 
 pub Slot is store.Row
@@ -195,6 +196,18 @@ pub spec fn Slot.goes_before(self, a: Int, b: Int) -> Bool {
 
   if @line[a].round != @line[b].round { return @line[a].round is :first }
   if @precedence(a) == @precedence(b) { a < b } else { @precedence(a) > @precedence(b) }
+}
+
+// A second break that has just become a first passes no first break that was asked for before it.
+// Only one that a withdrawal has put at the front passes it in turn.
+spec fn Slot.orders_new_firsts(self, was: Slot) -> Bool {
+  every at, request in @line {
+    if request.round is :first and was.has_break(request.farmer_id, :second) {
+      every i, other in @line {
+        other.round is :second or @goes_before(i, at) == (i < at or @precedence(i) > 0)
+      }
+    }
+  }
 }
 
 // Each position in the line is as far ahead as it was, and is covered if it was.
