@@ -38,6 +38,7 @@
 24. Only the volunteer who is on that very break when the move is saved can be kept.
 25. A form that was open when a volunteer went off duty never puts him back without first saying that he left.
 26. Changing a break never takes off it a volunteer whom the form hadn't shown there.
+27. A break's place among the first breaks owes nothing to a withdrawal from when it was a second. A line that an earlier release saved may keep its order.
 
 ## Other rules that a user would notice
 - A market day has slots of 10, 15, 20 or 30 minutes, and minutes left over at closing aren't offered. Its times are in the time zone of the device that added it.
@@ -46,7 +47,7 @@
 - A slot that's under way can still be asked for and claimed.
 - A sheet is full while no slot that's still to begin has a free place. A first break may then be asked for in any such slot that has fewer first breaks than places, and one that's missed or on standby may be moved there. The page offers those slots to her, or to a manager writing for her, and warns that a second break will go on standby.
 - A sheet isn't full for a farmer even if its only free place is in the slot of her own second break. So her missed first break can't move there, or take another's place. She can cancel it, which makes her second her first.
-- A farmer's first break is the one that she asked for first, even if her second is earlier in the day. If she cancels the first, the second becomes her first, and goes by when it was asked for. That can put a later first break on standby.
+- A farmer's first break is the one that she asked for first, even if her second is earlier in the day. If she cancels the first, the second becomes her first, and goes by when it was asked for, even if a withdrawal had put it at the front of the second breaks. That can put a later first break on standby.
 - Any uncovered first break holds up second ones, even if it was missed, or if its farmer has already had her second. A missed one does so until she or a manager moves or cancels it. Meanwhile no second break can be asked for, moved or claimed, and those that are covered stay covered unless they have to give way.
 - A slot's line has first breaks ahead of second ones, each in the order that they were asked for. A request that would go on standby when its volunteer comes off it goes to the front of the first breaks, or of the second ones. That doesn't apply if they go off duty, since the slot then loses a place.
 - A volunteer may leave even if that would empty the tent. The covered break that's last in that slot's line then reopens, which frees its volunteer for the tent.

@@ -35,7 +35,7 @@ pub type Slot {
   claim @crew.size == 0 or @line.count(request => request.volunteer_id is not none) < @crew.size
   claim every method { @period == old @period }
   claim every method { @orders_new_firsts(old self) }
-  claim every method except [add, reopen] { identical(@moved_up, old @moved_up) }
+  claim every method except [add, reopen, make_first] { identical(@moved_up, old @moved_up) }
 
 pub Slot is store.Row
 
@@ -178,8 +178,15 @@ pub spec fn Slot.is_promoted(self, farmer_id: Str, was: Slot) -> Bool {
 
 pub fn Slot.make_first(edit self, farmer_id: Str) {
   claim @is_promoted(farmer_id, old self)
+  claim every at, was in old @line {
+    (was.farmer_id == farmer_id and was.round is :second)
+      or @precedence(at) == (old self).precedence(at)
+  }
 
-  if @find_farmer(farmer_id) is some(at) { @line[at].round = :first }
+  at = @find_farmer(farmer_id) else return
+  if @line[at].round is :first { return }
+  @line[at].round = :first
+  _ = @moved_up.swap_remove(farmer_id)  // That only put her ahead of other second breaks.
 }
 
 // ## Covering
