@@ -2,12 +2,14 @@ import calls { Seen }
 import test_tabs { BrowserTab, css }
 import server/scenarios { TestClient, anonymous, becomes_true, checkpoint, wait }
 import ./account { joined, mailed_code, signed_in }
+import ./breaks
 import ./covering
 import ./main { play }
-import ./market { Market, open_market }
-import ./model/sheet { Shift }
+import ./market { Market, Member, open_market }
+import ./model/sheet { Shift, Spot }
 import ./people
 import ./reset
+import ./sheets { Terms }
 
 // Returns someone whom the manager has invited, and their account's id.
 pub fn invited(name: Str, role: Role = :member) -> (TestClient, Text) {
@@ -160,5 +162,44 @@ test "a manager sends a new link to someone whose invitation has expired"
     office.click("Send a new link")
     anonymous().send(Server.reset.set_password(mailed_code("ann", since), "a-password"))
     expect signed_in("ann").send(Server.account.me()).profile == ann
+  })
+}
+
+fn id_named(meg: Member, name: Str) -> Text {
+  meg.client.send(Server.people.list()).first_where(it => it.profile.name == name)?.id
+    else panic("they're listed")
+}
+
+// Meg invites Ivy, and writes her in at 10:20.
+fn write_in_ivy(meg: Member) -> Terms {
+  meg.client.send(Server.people.invite(Profile { name: "Ivy", kind: :farmer }, "ivy@example.com"))
+  spot = Spot { slot: 1, farmer_id: id_named(meg, "Ivy") }
+  meg.client.send(Server.breaks.ask(meg.sheet_id, spot, :watch))
+  Terms { sheet_id: meg.sheet_id, spot, need: :watch }
+}
+
+test "a manager is asked before an invitation is taken back" with scenarios, test_tabs {
+  play(() => {
+    Market { meg, wes, .. } = open_market()
+    since = checkpoint()
+    wes.covers(write_in_ivy(meg))
+    accepting = Server.reset.set_password(mailed_code("ivy", since), "a-password")
+    office = meg.client.open_tab("/people")
+    office.click("More for Ivy")
+    office.click("Take back the invitation")
+    expect meg.lines() == ["1 Ivy Wes"]
+    expect office.has_text(
+      css("dialog"),
+      "taken off the roster and any breaks that are still to come",
+    )
+    if each(false, true) {
+      office.click("Take it back")
+      expect meg.reads().farmers.size == 2 and meg.reads().slots[1].free_places == 2
+      expect anonymous().send(accepting) fails e and e.kind is :invalid
+    } else {
+      office.click("Cancel")
+      expect meg.lines() == ["1 Ivy Wes"]
+      anonymous().send(accepting)
+    }
   })
 }
