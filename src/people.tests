@@ -1,5 +1,5 @@
 import calls { Seen }
-import test_tabs { BrowserTab, css }
+import test_tabs { BrowserTab, css, role }
 import server/scenarios { TestClient, anonymous, becomes_true, checkpoint, wait }
 import ./account { joined, mailed_code, signed_in }
 import ./breaks
@@ -201,5 +201,28 @@ test "a manager is asked before an invitation is taken back" with scenarios, tes
       expect meg.lines() == ["1 Ivy Wes"]
       anonymous().send(accepting)
     }
+  })
+}
+
+// This finds each menu's items by itself, so it covers any that are added later.
+test "nothing in a person's menu changes the sheet at one press" with scenarios, test_tabs {
+  set_time_limit(2m)
+  play(() => {
+    Market { meg, fay, wes, .. } = open_market()
+    meg.client.send(
+      Server.people.invite(Profile { name: "Ann", kind: :volunteer }, "ann@example.com")
+    )
+    ann_id = id_named(meg, "Ann")
+    meg.sets_shift(ann_id, none, Shift { from: 0, until: 6 })
+    meg.client.send(Server.covering.cover(Seen.of(fay.asks(0)), ann_id))
+    wes.covers(write_in_ivy(meg))
+
+    (before, office) = (meg.reads(), meg.client.open_tab("/people"))
+    menu = "More for {each("Ann", "Fay", "Ivy", "Wes")}"
+    office.click(menu)
+    items = office.texts(role(:menuitem))
+    expect items.has("Edit")
+    office.click(items[each(0..items.size)])
+    expect meg.reads() == before
   })
 }
