@@ -63,7 +63,7 @@
 - Her list shows today's names, as the sheet does. So a manager who has read a note can rename herself, though she stays on the list.
 - On a closed sheet, a missed break says only "Nobody covered this."
 - A change of shift leaves the slots that have ended as they were.
-- A volunteer who loses their clearance comes off their selling breaks that haven't ended. Someone who stops being a volunteer comes off duty, and someone who stops being a farmer loses her breaks, apart from one that has begun, which she keeps for as long as it's covered. Disabling an account does the same. None of that touches a sheet that has closed.
+- A volunteer who loses their clearance comes off their selling breaks that haven't ended. Someone who stops being a volunteer comes off duty, and someone who stops being a farmer loses her breaks, apart from one that has begun, which she keeps for as long as it's covered. Disabling an account or taking back an invitation does the same, and each asks first. None of that touches a sheet that has closed.
 - A volunteer has one shift on a sheet, with no gaps in what's still to come.
 - If a volunteer has gone off duty since his shift form was opened, its save is stopped with "Wes has gone off duty.", whether or not it was edited. The form keeps its times, and saving again puts him back on duty. A shift that has run out counts as going off duty. If he's on duty again by the time of the save, it's like any other change to his shift.
 - If someone else changes a shift, a break, a note or a person while its form is being filled in, the save is stopped and says so.

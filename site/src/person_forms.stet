@@ -46,7 +46,7 @@ view AccountItems(id: Text, profile: Profile, account: Account) {
     <MenuItem on.click={await invite(profile, account.email)}>"Send a new link"</MenuItem>
   }
   if account.is_invited {
-    <MenuItem on.click={await Server.people.withdraw(id)}>"Take back the invitation"</MenuItem>
+    <MenuItem on.click={take_back(id, profile.name)}>"Take back the invitation"</MenuItem>
   }
 }
 
@@ -75,6 +75,21 @@ action disable(id: Text, name: Text) {
     is_destructive: true,
   ) {
     await Server.people.set_disabled(id, true)
+  }
+}
+
+action take_back(id: Text, name: Text) {
+  overlap if running
+
+  detail =
+    "Their link will end. They'll be taken off the roster and any breaks that are still to come."
+  if await dialog.confirm(
+    "Take back {name}'s invitation?",
+    detail: detail,
+    accept: "Take it back",
+    is_destructive: true,
+  ) {
+    await Server.people.withdraw(id)
   }
 }
 
