@@ -92,6 +92,40 @@ test "a form that's opened after he has left puts him back at once" with scenari
   })
 }
 
+// ## Naming times
+
+// Gives what the form says that each field was changed to.
+fn named_times(tab: BrowserTab) -> List<Text> {
+  errors(tab).filter_map(error => error.cut_text("“").1?.cut_text("”").0)
+}
+
+test "a form whose volunteer has gone home names no slot's number" with scenarios, test_tabs {
+  play(() => {
+    Market { meg, wes, .. } = open_market()
+    wait_until("10:45")
+    tab = open_form(meg, wes)
+    tab.type("Until", "11:40 am")
+    wes.goes_home()
+    wait(20s)
+    tab.click("Save the shift")
+    expect errors(tab) == [gone] and slots_on_duty(wes) == [0, 1]
+  })
+}
+
+test "a start that has passed is named by the clock" with scenarios, test_tabs {
+  play(() => {
+    Market { meg, wes, .. } = open_market()
+    wait_until("10:45")
+    wes.works(3, 6)
+    tab = open_form(meg, wes)
+    tab.type("From", "11:20 am")
+    wes.works(2, 6)  // This joins up with what he worked earlier.
+    wait(20s)
+    tab.click("Save the shift")
+    expect named_times(tab) == ["10:00 am"]
+  })
+}
+
 // ## Drawn mornings
 
 // Meg keeps a form open for Wes. `has_left` says that he has gone off duty since she opened it, or
