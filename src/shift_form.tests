@@ -126,6 +126,41 @@ test "a start that has passed is named by the clock" with scenarios, test_tabs {
   })
 }
 
+const clock: List<Text> = [
+  "10:00 am", "10:20 am", "10:40 am", "11:00 am", "11:20 am", "11:40 am", "12:00 pm",
+]
+
+test "whatever a shift is changed to, the form names it by the clock, then and once it has passed"
+    with scenarios, test_tabs {
+  set_time_limit(2m)
+  play(() => {
+    Market { meg, wes, .. } = open_market()
+    wes.works(each(0, 5), 6)
+    wait_until("10:39")
+    wes.works(3, 5)
+    (tab, field) = (open_form(meg, wes), each("From", "Until"))
+    tab.type(field, if field == "From" { "11:20 am" } else { "12:00 pm" })
+    (from, until) = each((1, 2), (1, 4), (2, 4))
+    wes.works(from, until)
+    saved = wes.as_volunteer()?.shift else panic("he's on duty")
+    theirs = clock[if field == "From" { saved.from } else { saved.until }]
+    wait(5s)
+    if each(true, false) {
+      tab.click("Save the shift")
+      expect named_times(tab) == [theirs]
+    }
+
+    wait_until("10:41")
+    expect named_times(tab).all(time => time == theirs)
+    tab.click("Save the shift")
+    if until == 2 { expect errors(tab) == [gone] } else { expect named_times(tab) == [theirs] }
+
+    // A time that has passed can be named, but isn't offered unless the form holds it.
+    offered = tab.texts(css("dialog option:not([disabled], :checked)"))
+    expect offered.all(time => clock[2..].has(time))
+  })
+}
+
 // ## Drawn mornings
 
 // Meg keeps a form open for Wes. `has_left` says that he has gone off duty since she opened it, or
@@ -195,6 +230,7 @@ fn Morning.take_step(edit self) {
   }
 
   wait(5s)
+  expect named_times(@tab).all(time => clock.has(time))
 }
 
 test "whatever happens under an open form, it never puts him back without saying that he left" (
