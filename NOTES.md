@@ -66,7 +66,7 @@
 - A volunteer who loses their clearance comes off their selling breaks that haven't ended. Someone who stops being a volunteer comes off duty, and someone who stops being a farmer loses her breaks, apart from one that has begun, which she keeps for as long as it's covered. Disabling an account or taking back an invitation does the same, and each asks first. None of that touches a sheet that has closed.
 - A volunteer has one shift on a sheet, with no gaps in what's still to come.
 - If a volunteer has gone off duty since his shift form was opened, its save is stopped with "Wes has gone off duty.", whether or not it was edited. The form keeps its times, and saving again puts him back on duty. A shift that has run out counts as going off duty. If he's on duty again by the time of the save, it's like any other change to his shift.
-- If someone else changes a shift, a break, a note or a person while its form is being filled in, the save is stopped and says so.
+- If someone else changes a shift, a break, a note or a person while its form is being filled in, the save is stopped and says so. The shift form names any time by the clock, even if its slot has ended.
 - The first screen shows the sheet that's open or is next, or else the last one. A slot that nobody asked for drops off the sheet once it has ended.
 - Nobody is mailed or texted about a break. An open screen follows the sheet as it changes.
 - Someone whom a manager adds with no email is on paper only. They can't sign in, so they have no note.

@@ -1,12 +1,13 @@
 // The form that puts a volunteer on duty, or takes them off.
 import editing { Draft }
 import locale
+import time { TimeOfDay }
 import widgets/dialog
 import ../../share/absences
 import ../../share/wording { span_text, time_text }
 import ../../src/covering
 import ../../src/model/sheet { Shift }
-import ../../src/sheets { SheetView, VolunteerView }
+import ../../src/sheets { Phase, SheetView, VolunteerView }
 
 pub fn shift_text(sheet: SheetView, shift: Shift) -> Text {
   span_text(sheet.slots[shift.from].from, sheet.slots[shift.until - 1].until)
@@ -20,10 +21,6 @@ pub view ShiftDialog(sheet: SheetView, volunteer: VolunteerView, on.close) {
   })
 
   live shift = @draft.value() else rest_of_day(sheet)
-
-  // A shift that has begun can keep its start, though that slot has ended.
-  live starts = sheet.slots.filter(slot => slot.phase is not :ended or slot.index == @shift.from)
-  live ends = sheet.slots.filter(slot => slot.phase is not :ended or slot.index + 1 == @shift.until)
   live dropped = volunteer.needed_in.filter(index => not (@shift.from <= index < @shift.until))
 
   // This asks the server, since the sheet on the screen may be older than the refusal.
@@ -71,8 +68,14 @@ pub view ShiftDialog(sheet: SheetView, volunteer: VolunteerView, on.close) {
           <label>
             "From"
             <select value={edit @draft.from}>
-              for slot in @starts {
-                <option value={slot.index}>{time_text(slot.from)}</option>
+              for slot in sheet.slots {
+                <TimeOption
+                  value={slot.index}
+                  time={slot.from}
+                  phase={slot.phase}
+                  chosen={@shift.from}
+                  saved={volunteer.shift?.from}
+                />
               }
             </select>
           </label>
@@ -81,8 +84,14 @@ pub view ShiftDialog(sheet: SheetView, volunteer: VolunteerView, on.close) {
           <label>
             "Until"
             <select value={edit @draft.until}>
-              for slot in @ends {
-                <option value={slot.index + 1}>{time_text(slot.until)}</option>
+              for slot in sheet.slots {
+                <TimeOption
+                  value={slot.index + 1}
+                  time={slot.until}
+                  phase={slot.phase}
+                  chosen={@shift.until}
+                  saved={volunteer.shift?.until}
+                />
               }
             </select>
           </label>
@@ -100,6 +109,18 @@ pub view ShiftDialog(sheet: SheetView, volunteer: VolunteerView, on.close) {
       </footer>
     </form>
   </dialog.Dialog>
+}
+
+// A shift that has begun can keep its start, though that slot has ended. The saved time needs an
+// option even if it can't be picked, since that's how the form names someone else's change.
+view TimeOption(value: Int, time: TimeOfDay, phase: Phase, chosen: Int, saved: Int?) {
+  live is_offered = phase is not :ended or value == chosen
+
+  if @is_offered or saved == value {
+    <option value={value} hidden={not @is_offered} disabled={not @is_offered}>
+      {time_text(time)}
+    </option>
+  }
 }
 
 fn rest_of_day(sheet: SheetView) -> Shift {
