@@ -1,7 +1,7 @@
 # Notes
 
 ## Open questions
-- The ticket for keeping a volunteer doesn't say what happens if he's at another stall in the new slot, or if the same save changes the break to selling and he isn't cleared. Rules 1 and 6 forbid keeping him, and rule 23 forbids moving without him, so both are refused, in the words that a claim would get. Should those two name him, as the ticket's own refusals do?
+- The ticket doesn't say whether a shift that simply runs out under an open form counts as going off duty. It does here, so extending it takes a second press, since he may have left. Is that wanted?
 
 ## Rules that always hold
 ### Who may see and do what
@@ -80,8 +80,8 @@
   1. He's no longer on the break: "That name has already come off the break."
   2. The new slot has begun: "That slot has begun, so Wes can't be kept."
   3. His shift doesn't include it: "Wes isn't on duty then."
-  4. He's at another stall then: "Nobody can be at two stalls at once."
-  5. It's being changed to selling, and he isn't cleared: "That break needs someone who is cleared to handle money."
+  4. He's at another stall then: "Wes is at another stall then."
+  5. It's being changed to selling, and he isn't cleared: "Wes isn't cleared to handle money."
 - The box follows the sheet while the form is open, so it names whoever is on the break, and goes if nobody is. Once unticked, it stays so until she ticks it or closes the form. A save keeps only the volunteer whom the box named when she pressed it.
 
 ### Filling the sheet

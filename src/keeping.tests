@@ -81,10 +81,24 @@ test "a volunteer isn't kept off duty, at two stalls, or to sell uncleared" with
     wes.works(0, 3)
     (hers, _) = (book(fay, 1, wes), book(gus, 2, wes))
     expect fay.keeps(wes, hers, 3) fails e and e.message == "Wes isn't on duty then."
-    expect fay.keeps(wes, hers, 2) fails e and e.message == "Nobody can be at two stalls at once."
+    expect fay.keeps(wes, hers, 2) fails e and e.message == "Wes is at another stall then."
     expect fay.keeps(wes, hers, 0, need: :sell) fails e
-      and e.message == "That break needs someone who is cleared to handle money."
+      and e.message == "Wes isn't cleared to handle money."
     expect fay.lines() == ["1 Fay Wes", "2 Gus Wes"]
+  })
+}
+
+test "a kept move's refusals name him, in their order, and a claim's don't" with scenarios {
+  play(() => {
+    Market { meg, fay, gus, wes, .. } = open_market()
+    (hers, _) = (book(fay, 1, wes), book(gus, 2, wes))
+    expect fay.keeps(wes, hers, 2, need: each(:watch, :sell)) fails e
+      and e.message == "Wes is at another stall then."
+    expect fay.keeps(wes, hers, 3, need: :sell) fails e
+      and e.message == "Wes isn't cleared to handle money."
+    expect fay.lines() == ["1 Fay Wes", "2 Gus Wes"]
+    expect wes.covers(meg.lets_in("Hal", :farmer).asks(2)) fails e
+      and e.message == "Nobody can be at two stalls at once."
   })
 }
 

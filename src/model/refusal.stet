@@ -26,6 +26,8 @@ pub fn Refusal.naming(self, name: Str) -> Text {
   match self {
     :slot_begun => "That slot has begun, so {name} can't be kept."
     :off_duty => "{name} isn't on duty then."
+    :busy => "{name} is at another stall then."
+    :not_cleared => "{name} isn't cleared to handle money."
     :just_signed_up => "{name} has just signed up for this break."
     else => @message
   }
