@@ -8,6 +8,8 @@ Open http://127.0.0.1:8081, sign in as that manager, and add a market day or loa
 
 Managers can write on the sheet for people who have no phone, and print it. "Fill the sheet" shows a manager a plan that covers what it can, with moves and swaps, which she can save or drop. Any manager can demote or disable another. A manager who puts herself on duty and covers a stall can read its note, as any volunteer who covers it can.
 
+Someone on paper who is added again with an email is a second person, so take the paper one off the roster. Otherwise both can be on duty, and a plan can put one name at two stalls.
+
 A farmer who moves a covered break can take her volunteer along, by leaving "Keep Wes" ticked. He isn't asked or told, so he learns of it from the sheet.
 
 Under her note, a farmer sees who could have read it. That list has two limits. Removing the market day clears it, along with the sheet and the note, and any manager can do that. It also shows people by the names that they have now, which a manager can change.
@@ -36,7 +38,7 @@ These gaps apply to the whole table:
 | Filling does no harm | Once a plan is saved, every covered break is still covered in its slot, and in a slot that has begun, everyone is at the stall that they were at. An uncovered second break has been given cover only if every first one has it. Every farmer has the breaks that she had, and a closed sheet isn't filled | That only a manager can see a plan, and that looking at one opens no note, are only tested |
 | What's saved is the plan that she saw | A save that succeeds makes each change that the page sent, with that slot, need, volunteer, old slot and old volunteer, and changes no other request or sheet. One that fails changes nothing. Filling again at once, with the same box, finds nothing to do | That the page shows the changes that it sends, that saving changes nobody's shift, and that a plan which is still good isn't refused, are only tested |
 | A plan leaves nothing that could be claimed | In the slots that haven't begun, it leaves no break that someone at the tent could claim, going by the list of cleared volunteers that it's given | Making that list, which break goes first, who covers it, where it moves to, that every possible move and swap is made, and the reasons for the rest, are only tested |
-| Moving, changing and canceling | The proofs say exactly when a sheet allows each, and what it does to the farmer's request. Nobody else's changes, unless it's a second break that gives way. A break can't be canceled once the sheet has closed. After the server saves a change to selling, whoever is still on the break is cleared. A change that the server saves takes nobody off the break but the volunteer whom the page said that it was showing there | Another farmer's break can still go on standby, when a cancellation makes a second break a first. The server keeps an unseen volunteer by checking each change before it's saved. That the page sends the one whom it shows is only tested. That nothing else takes a request off a closed sheet is checked on every change |
+| Moving, changing and canceling | The proofs say exactly when a sheet allows each, and what it does to the farmer's request. Nobody else's changes, unless it's a second break that gives way. A break can't be canceled once the sheet has closed. After the server saves a change to selling, whoever is still on the break is cleared. A change that the server saves takes nobody off the break but the volunteer whom the page said that it was showing there | Another farmer's break can still go on standby, when a cancellation makes a second break a first. A volunteer whom she hadn't seen is safe because the server checks for one on every call. That the page sends the one whom it shows, and that a change which takes nobody off isn't refused, are only tested. That nothing else takes a request off a closed sheet is checked on every change |
 | A move keeps its volunteer, or changes nothing | A save that keeps someone succeeds only if they were on that very break. The break is then in its new slot, which hadn't begun, with the same volunteer and the same names crossed out. No other request, list or sheet changes, and second breaks stay open if they were. A save that fails changes nothing. A sheet allows it exactly when it would allow the move, and that volunteer is on the break, is on duty and free in a new slot that hasn't begun, and is cleared if it's to be selling | Which refusal is given, and that the page sends the volunteer whom its box names, are only tested |
 | Only cleared volunteers sell | The server accepts a claim on a selling request only if the roster has the volunteer as cleared. Only a manager clears people or lets them in | That nobody uncleared is left selling after a plan is saved, or a request or the roster changes, is checked on every change |
 | A note is seen only by its farmer and whoever is covering | Asking for a note gives that farmer's text for that day to her, and to a volunteer whose break for her hasn't ended, if they may see the sheet. Nobody else gets it, and no other code can open it. Others can't tell that it exists by reading, copying or saving a note | That the other routes don't tell whether there's a note is only tested, by comparing all that's sent with one and without. "Copy last time's note" gives one of her own, but that it's the latest is only tested. Timing isn't covered |
@@ -46,6 +48,8 @@ These gaps apply to the whole table:
 | Only a manager writes on a sheet for someone else | Nothing | It's checked on every change, with three exceptions. A farmer may keep her volunteer when she moves a break. Someone else's break may reopen, to keep the tent staffed or to give way. A former farmer's request may go when its volunteer comes off, which makes any other of hers her first |
 
 src/whole_day.tests draws whole market days, with selling, clearances, full sheets, kept volunteers, filling and changes to the roster, and compares what's accepted and what the sheet and its plans show with a plain model. It also sends four writes at once, and expects what some order of them would give. test/large_plan.py needs Python 3.9 or later, and checks that the built server shows and saves a plan for 143 slots and 300 farmers, and moves a break on that sheet, in under two seconds each.
+
+src/shift_form.tests draws mornings on which a volunteer comes and goes under an open shift form. That the form never puts him back without saying that he left is only tested.
 
 Everything else is only tested too, including who is shown a sheet, which breaks someone loses when they leave the roster, time zones, and all that the page shows.
 

@@ -1,5 +1,7 @@
 # Reviews
 
+Bugs 1 to 4 below have been fixed, and "Take back the invitation" now asks first. On the other questions, the owner has kept what the program did.
+
 ## 2027-01-08, of f7577cd
 Two bugs were found. Neither loses data or shows a note to the wrong person.
 
