@@ -20,7 +20,7 @@ Run `stet prove --thorough`, and then `stet test --thorough --scripts`.
 Each slot has a *line* of requests. One is *on standby* if no volunteer is left for it, after the tent, the covered breaks and those ahead of it. A rule that's *checked on every change* isn't proved, but the running server won't save a change that breaks it.
 
 These gaps apply to the whole table:
-- **The order of a line is only partly proved.** First breaks go before second ones, a new request joins the back of its kind, and a second break that becomes a first passes no first break that was asked for before it. Beyond that, the proofs take the order from the code, so who is "last in line" is only tested.
+- **The order of a line is only partly proved.** First breaks go before second ones, a new request joins the back of its kind, and in becoming a first, a second break passes no first break that was asked for before it. Beyond that, the proofs take the order from the code, so who is "last in line" is only tested.
 - **Most proofs are of a sheet's own rules.** Unless a row says what the server does or saves, it's only tested that the server gives the sheet the right person, slot and time. That it lets every valid write through is only tested too.
 - The proofs take the word of Stet's store and sign-in, and say nothing of a call that panics.
 
