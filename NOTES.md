@@ -1,8 +1,5 @@
 # Notes
 
-## Open questions
-- The ticket doesn't say whether a shift that simply runs out under an open form counts as going off duty. It does here, so extending it takes a second press, since he may have left. Is that wanted?
-
 ## Rules that always hold
 ### Who may see and do what
 - A **visitor** can join and sign in. A **newcomer** sees nothing of the market until a manager lets them in.
@@ -55,7 +52,7 @@
 - When a first break would land on standby in a slot that hasn't begun, the covered second break that's last in line there gives way. Its volunteer is crossed out, and it goes on standby in the same slot. Only as many give way as are needed, whatever the first break needs, and nobody is signed up automatically. The warning before a shift is cut short counts them too.
 - A farmer can ask for selling when nobody on duty is cleared for it, but she's warned.
 - Moving a break takes its volunteer off it, unless they're kept. So does changing it to selling where it is, if they aren't cleared.
-- A change that would take off anyone but the volunteer whom the form had on that break when it was saved changes nothing, and says "Wes has just signed up for this break." That holds for a manager too, and any other refusal comes first. The form stays open, and shows the break as it now is.
+- A change that would take off anyone but the volunteer whom the form had on that break when it was saved changes nothing, and says "Wes has just signed up for this break." That holds for a manager too, and any other refusal comes first. The form stays open, and shows the break as it now is. Canceling a break isn't stopped in that way.
 - Once a covered break has begun, it can't be changed or canceled. Once it has ended, only a manager can take the volunteer's name off, as when nobody came.
 - The name of a volunteer who has come off a request stays on that request, crossed out.
 - A farmer has one note for each market day. A volunteer can read it from when they claim her break until it ends or they come off it.
