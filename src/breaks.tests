@@ -190,6 +190,35 @@ test "a farmer is told if her slot fills while she's deciding" with scenarios, t
   })
 }
 
+test "a farmer is offered no break until a second volunteer comes on duty"
+    with scenarios, test_tabs {
+  play(() => {
+    Market { fay, wes, zoe, .. } = open_market()
+    for volunteer in [wes, zoe] { volunteer.goes_home() }
+    tab = fay.client.open_tab("/")
+    var rooms = List.filled(6, Text("Nobody to spare"))
+    expect tab.texts(css(".room")) == rooms and not tab.is_visible("Ask for a break")
+    expect tab.is_visible("No break is free just now. More open up as volunteers come on duty.")
+
+    wes.works(2, 3)
+    rooms[2] = "1 break free"
+    expect becomes_true(15s, () => tab.texts(css(".room")) == rooms)
+    expect tab.is_visible("Ask for a break")
+  })
+}
+
+test "when a volunteer leaves, the farmer who asked last is told that she's on standby"
+    with scenarios, test_tabs {
+  play(() => {
+    Market { fay, gus, zoe, .. } = open_market()
+    _ = (fay.asks(1), gus.asks(1))
+    zoe.goes_home()
+    expect fay.client.open_tab("/").texts(css(".ticket p")) == ["Waiting for a volunteer."]
+    expect gus.client.open_tab("/").texts(css(".ticket p"))
+      == ["On standby, since too few volunteers are on duty then. Wait, or pick another time."]
+  })
+}
+
 test "a request is made once, whatever the network does" with scenarios, test_tabs {
   play(() => {
     Market { fay, .. } = open_market()

@@ -297,6 +297,21 @@ test "the last volunteer at the tent is warned before going home" with scenarios
   })
 }
 
+test "a volunteer who is covering is asked before going off duty, and can stay"
+    with scenarios, test_tabs {
+  play(() => {
+    Market { fay, wes, .. } = open_market()
+    wes.covers(fay.asks(1))
+    tab = wes.client.open_tab("/")
+    tab.click("Change your shift")
+    tab.click("Go off duty")
+    expect tab.is_visible("Go off duty?")
+    expect tab.is_visible("A break will lose its cover at 10:20 am.")
+    tab.click("Cancel")
+    expect fay.lines() == ["1 Fay Wes"] and fay.reads().slots.all(slot => slot.on_duty == 3)
+  })
+}
+
 test "a shift form that was left open doesn't put a volunteer back on duty"
     with scenarios, test_tabs {
   play(() => {

@@ -131,6 +131,29 @@ test "a manager invites someone, makes them a manager, and disables them"
   })
 }
 
+test "a volunteer who is disabled and comes back has no clearance, shift or stall"
+    with scenarios, test_tabs {
+  play(() => {
+    Market { meg, fay, val, .. } = open_market()
+    val.covers(fay.asks(1, :sell))
+    office = meg.client.open_tab("/people")
+    for button in ["More for Val", "Disable account", "Disable", "More for Val", "Enable account"] {
+      office.click(button)
+    }
+
+    expect fay.lines() == ["1 Fay open"]
+    returned = Member { ..val, client: signed_in("Val") }
+    expect returned.client.open_tab("/").is_visible("You aren't on the roster")
+
+    office.click("More for Val")
+    office.click("Edit")
+    office.type("What they do", "Volunteer")
+    office.click("Save")
+    expect returned.as_volunteer() is some(her) and not her.handles_money and her.shift is none
+    expect fay.lines() == ["1 Fay open"]
+  })
+}
+
 test "adding someone at an address that's already invited doesn't replace that person"
     with scenarios, test_tabs {
   play(() => {

@@ -169,3 +169,35 @@ test "a manager runs a break for people who have no phone" with scenarios, test_
     expect meg.reads().slots[0].at_tent == ["Val", "Wes"]
   })
 }
+
+test "a manager's menu says when nobody is free to sell" with scenarios, test_tabs {
+  play(() => {
+    Market { meg, fay, gus, val, .. } = open_market()
+    val.covers(fay.asks(1))
+    _ = gus.asks(1, :sell)
+    (tab, nobody) = (meg.client.open_tab("/"), "Nobody who handles money is free")
+    tab.click("Manage Gus's stall at 10:20 am")
+    expect tab.texts(css("[role=menuitem]")) == [nobody, "Change the request", "Cancel the request"]
+    expect tab.is_disabled(nobody)
+  })
+}
+
+test "a sheet that has closed shows what was asked for, and tells each person their day"
+    with scenarios, test_tabs {
+  play(() => {
+    Market { meg, fay, gus, wes, .. } = open_market()
+    ned = meg.lets_in("Ned", :volunteer)
+    wes.covers(fay.asks(0))
+    wait_until("12:01")
+    told = [
+      (fay, "Wes covered for you."),
+      (gus, "You didn't ask for one."),
+      (ned, "You weren't on duty."),
+    ]
+    for (reader, news) in told {
+      tab = reader.client.open_tab("/")
+      expect tab.is_visible("This market is over.") and tab.texts(css(".slot h2")) == ["10:00 am"]
+      expect tab.is_visible(news)
+    }
+  })
+}

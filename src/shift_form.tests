@@ -78,6 +78,22 @@ test "so is one from a screen that never saw him come and go" with scenarios, te
   })
 }
 
+test "a shift that runs out under an open form takes a second press to extend"
+    with scenarios, test_tabs {
+  play(() => {
+    Market { wes, .. } = open_market()
+    wes.works(0, 1)
+    wait_until("10:19")
+    tab = open_form(wes, wes)
+    tab.type("Until", "11:00 am")
+    wait_until("10:21")
+    tab.click("Save the shift")
+    expect errors(tab) == [gone] and slots_on_duty(wes) == [0]
+    tab.click("Save the shift")
+    expect slots_on_duty(wes) == [0, 1, 2] and tab.is_visible("10:00–11:00 am")
+  })
+}
+
 test "a form that's opened after he has left puts him back at once" with scenarios, test_tabs {
   play(() => {
     Market { meg, wes, .. } = open_market()

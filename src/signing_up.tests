@@ -1,6 +1,6 @@
-// Changing a break just as a volunteer signs up for it.
+// Changing or canceling a break just as a volunteer signs up for it.
 import test_tabs { BrowserTab, css }
-import server/scenarios { wait }
+import server/scenarios { becomes_true, wait }
 import ./main { play }
 import ./market { Market, Member, open_market }
 
@@ -105,5 +105,19 @@ test "a move that would be refused anyway gives that reason" with scenarios, tes
     })
 
     expect errors(tab) == ["That slot has no break left. One volunteer always stays at the tent."]
+  })
+}
+
+test "a cancellation isn't stopped if he signs up while she's being asked"
+    with scenarios, test_tabs {
+  play(() => {
+    Market { fay, wes, .. } = open_market()
+    (hers, tab) = (fay.asks(1), fay.client.open_tab("/"))
+    tab.click("Cancel 10:20 am")
+    wes.covers(hers)
+    wait(each(0s, 20s))
+    tab.click("Cancel the break")
+    expect fay.lines().is_empty() and tab.texts(css(".room"))[1] == "2 breaks free"
+    expect becomes_true(15s, () => tab.is_visible("Could have read it: Wes"))
   })
 }
