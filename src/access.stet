@@ -97,25 +97,17 @@ pub fn request_as_seen(db: State, user: User, seen: Seen<Terms>) -> Request {
   request
 }
 
-// Saves a change to a sheet, or else tells the user why the sheet refused it. `volunteer_name` is
-// whoever is on a break that's being changed.
-pub fn write_on(
-  edit db: State,
-  user: User,
-  id: Str,
-  write: fn(edit Sheet) fails Refusal,
-  volunteer_name: Text? = none,
-) {
+// Saves a change to a sheet, or else tells the user why the sheet refused it.
+pub fn write_on(edit db: State, user: User, id: Str, write: fn(edit Sheet) fails Refusal) {
   var edited = sheet(db, user, id)
   spec was = edited
-  write(edit edited) catch refusal { fail explain(refusal, volunteer_name: volunteer_name) }
+  write(edit edited) catch refusal { fail explain(refusal) }
   proof sheet_rules.adding_nothing_keeps_rules(was, edited)
   db.sheets.put(id, edited)
 }
 
-pub fn explain(refusal: Refusal, volunteer_name: Text? = none) -> CallError {
-  message = volunteer_name.map(name => refusal.naming(name)) else refusal.message
-  calls.invalid(message).with_code(refusal.name)
+pub fn explain(refusal: Refusal) -> CallError {
+  calls.invalid(refusal.message).with_code(refusal.name)
 }
 
 // ## Notes

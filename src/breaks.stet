@@ -1,10 +1,10 @@
 // What farmers write on a sheet, or a manager writes for them.
-import calls { Seen }
+import calls { CallError, Seen }
 import server/backend { Now, User }
 import ./access
 import ./model/refusal { Refusal }
 import ./model/request { Need }
-import ./model/sheet { Spot }
+import ./model/sheet { Amendment, Spot }
 import ./sheet_rules
 import ./sheets { Terms }
 import ./state { State }
@@ -92,23 +92,25 @@ export mutation change(
   access.check_writes_as(db, user, spot.farmer_id, :farmer)
   request = access.request_as_seen(db, user, seen)
   handles_money = request.volunteer_id is some(id) and db.handles_money(id)
-  access.write_on(
-    edit db,
-    user,
-    sheet_id,
-    sheet => {
-      spec was = sheet
-      sheet.change(spot, slot, need, handles_money, now, kept_id: kept_id)
-      proof if kept_id is not none {
-        sheet_rules.carrying_keeps_rules(was, sheet, spot, slot, need)
-      }
+  wanted = Amendment { slot, need, shown_id, kept_id }
+  var sheet = access.sheet(db, user, sheet_id)
+  spec was = sheet
+  sheet.change(spot, wanted, handles_money, now) catch refusal {
+    fail explain_naming(db, refusal, request.volunteer_id)
+  }
 
-      // This is last, since the sheet's own refusals come first.
-      takes_off = request.is_covered() and not sheet.request_at(Spot { ..spot, slot }).is_covered()
-      if takes_off and request.volunteer_id != shown_id { fail Refusal.just_signed_up }
-    },
-    volunteer_name: request.volunteer_id.map(id => db.name_of(id)),
-  )
+  proof sheet_rules.adding_nothing_keeps_rules(was, sheet)
+  proof if kept_id is not none {
+    sheet_rules.carrying_keeps_rules(was, sheet, spot, slot, need)
+  }
+
+  db.sheets.put(sheet_id, sheet)
+}
+
+// A change to a covered break is refused in words that name its volunteer.
+fn explain_naming(db: State, refusal: Refusal, volunteer_id: Text?) -> CallError {
+  id = volunteer_id else return access.explain(refusal)
+  CallError { ..access.explain(refusal), message: refusal.naming(db.name_of(id)) }
 }
 
 export mutation cancel(user: User, edit db: State, now: Now, seen: Seen<Terms>) {

@@ -3,7 +3,7 @@
 import ./model/hours { hours }
 import ./model/refusal { Refusal }
 import ./model/request { Need }
-import ./model/sheet { Shift, cleared, spot, staffed_sheet }
+import ./model/sheet { Amendment, Shift, cleared, spot, staffed_sheet }
 
 const early = Moment.epoch()
 
@@ -79,7 +79,8 @@ test "a farmer may bring the volunteer who was on her break to a new slot, and n
     == rule
   (farmer_id, from, volunteer_id) = each(("fay", 0, "wes"), ("gus", 1, "val"))
   choosing = broken_by(farmer_id, sheet => {
-    sheet.change(spot(from, farmer_id), 2, :watch, false, early)
+    wanted = Amendment { slot: 2, need: :watch, shown_id: "val" }
+    sheet.change(spot(from, farmer_id), wanted, false, early)
     sheet.cover(spot(2, farmer_id), cleared(volunteer_id), early)
   })
 

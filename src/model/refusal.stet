@@ -21,7 +21,7 @@ pub table Refusal | message: Str {
   sheet_closed    | "That sheet has closed."
 }
 
-// A change to a covered break is refused in words that name its volunteer.
+// Gives the message for a change to a break that this volunteer is covering.
 pub fn Refusal.naming(self, name: Str) -> Text {
   match self {
     :slot_begun => "That slot has begun, so {name} can't be kept."

@@ -146,8 +146,8 @@ test "keeping a volunteer is refused by the first reason that fits, and changes 
     (1, begun - 1ms, "wes", :off_duty),
     (2, early, "wes", :busy),
   )
-  expect sheet.change(spot(3, "fay"), to, each(:watch, :sell), false, now, kept_id: kept_id) fails e
-    and e == refusal
+  wanted = Amendment { slot: to, need: each(:watch, :sell), kept_id }
+  expect sheet.change(spot(3, "fay"), wanted, false, now) fails e and e == refusal
   expect sheet == before
 }
 
@@ -155,10 +155,27 @@ test "a break that's changed to selling as it moves can only keep someone who is
   var sheet = staffed_sheet()
   book(edit sheet, 0, "fay", "val")
   (before, hers) = (copy sheet, spot(0, "fay"))
-  expect sheet.change(hers, 1, :sell, false, early, kept_id: "val") fails Refusal.not_cleared
+  wanted = Amendment { slot: 1, need: :sell, kept_id: "val" }
+  expect sheet.change(hers, wanted, false, early) fails Refusal.not_cleared
   expect sheet == before
-  sheet.change(hers, 1, :sell, true, early, kept_id: "val")
+  sheet.change(hers, wanted, true, early)
   expect sheet.request_at(spot(1, "fay")) == Request { ..before.request_at(hers), need: :sell }
+}
+
+test "a change takes off only a volunteer who was shown, and any other refusal comes first" {
+  var sheet = staffed_sheet()
+  book(edit sheet, 0, "fay", "wes")
+  for id in ["gus", "hal"] { sheet.ask(spot(1, id), :watch, early) }
+  (before, hers) = (copy sheet, spot(0, "fay"))
+  (slot, need, refusal) = each<(Int, Need, Refusal)>(
+    (2, :watch, :just_signed_up),
+    (0, :sell, :just_signed_up),
+    (1, :watch, :slot_full),
+  )
+  wanted = Amendment { slot, need, shown_id: each<Text?>(none, "zoe") }
+  expect sheet.change(hers, wanted, false, early) fails e and e == refusal
+  expect sheet.change(hers, wanted, false, sheet.opens_at()) fails Refusal.already_begun
+  expect sheet == before
 }
 
 test "the volunteer from her other break can't be kept, and nor can anyone on an open one" {
@@ -226,13 +243,14 @@ fn MarketDay.take_step(edit self, step: Step) {
     :withdraw(slot, farmer, helper) => @sheet.withdraw(spot(slot, farmer.name), helper.name)
     :change(slot, farmer, to, need) => {
       hers = spot(slot, farmer.name)
-      handles_money = @sheet.request_at(hers).volunteer_id is some(id) and @sellers.has(id)
-      @sheet.change(hers, to, need, handles_money, @now)
+      shown_id = @sheet.request_at(hers).volunteer_id
+      handles_money = shown_id is some(id) and @sellers.has(id)
+      @sheet.change(hers, Amendment { slot: to, need, shown_id }, handles_money, @now)
     }
     :keep(slot, farmer, to, need) => {
       hers = spot(slot, farmer.name)
       id = @sheet.request_at(hers).volunteer_id else return
-      @sheet.change(hers, to, need, @sellers.has(id), @now, kept_id: id)
+      @sheet.change(hers, Amendment { slot: to, need, kept_id: id }, @sellers.has(id), @now)
       expect @sheet.request_at(spot(to, farmer.name)).volunteer_id == id
     }
     :cancel(slot, farmer) => @sheet.cancel(spot(slot, farmer.name), @now)

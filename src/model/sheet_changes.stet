@@ -8,21 +8,29 @@ pub fn Sheet.is_settled(self, spot: Spot, now: Moment) -> Bool {
   request.is_covered() and @slots[spot.slot].period.has_begun(now)
 }
 
+// A move that the sheet allows. `request` is as it will be in its new line.
+data Move { request: Request, may_displace: Bool }
+
 // `kept_id` names the volunteer to take along, so that a screen that's behind can't keep the one
 // who replaced them. Whatever would refuse the move without them comes first.
-fn Sheet.move_refusal(self, spot: Spot, to: Int, now: Moment, kept_id: Text?) -> Refusal? {
-  request = @request_at(spot) catch refusal { return refusal }
-  if @is_settled(spot, now) { return :already_begun }
-  if request.round is :second and not @seconds_are_open() { return :seconds_closed }
-  slot = @slots.get(to) else return :no_such_slot
+fn Sheet.check_move(self, spot: Spot, to: Int, now: Moment, kept_id: Text?) -> Move {
+  var request = @request_at(spot)
+  if @is_settled(spot, now) { fail Refusal.already_begun }
+  if request.round is :second and not @seconds_are_open() { fail Refusal.seconds_closed }
+  slot = @slots.get(to) else fail Refusal.no_such_slot
   may_displace = request.round is :first and @may_displace(spot.farmer_id, now)
   if slot.add_refusal(spot.farmer_id, now, may_displace: may_displace) is some(refusal) {
-    return refusal
+    fail refusal
   }
 
-  id = kept_id else return none
-  if request.volunteer_id != id { return :not_covering }
-  slot.keep_refusal(id, now)
+  if kept_id is some(id) {
+    if request.volunteer_id != id { fail Refusal.not_covering }
+    if slot.keep_refusal(id, now) is some(refusal) { fail refusal }
+  } else {
+    request.reopen()
+  }
+
+  Move { request, may_displace }
 }
 
 // The request joins the back of the other slot's line. Unless its volunteer is kept, it needs
@@ -49,11 +57,8 @@ pub fn Sheet.move(edit self, spot: Spot, to: Int, now: Moment, kept_id: Text? = 
 
   claim @keeps_firsts(spot.farmer_id, old self)
 
-  if @move_refusal(spot, to, now, kept_id) is some(refusal) { fail refusal }
+  Move { request, may_displace } = @check_move(spot, to, now, kept_id)
   at = @position_of(spot)
-  var request = @request_at(spot)
-  may_displace = request.round is :first and @may_displace(spot.farmer_id, now)
-  if kept_id is none { request.reopen() }
   @slots[to].add(request, now, may_displace: may_displace)
   @slots[spot.slot].remove(at)
   prove every i, was in old @slots {
@@ -64,6 +69,12 @@ pub fn Sheet.move(edit self, spot: Spot, to: Int, now: Moment, kept_id: Text? = 
       }
     }
   }
+}
+
+fn Sheet.check_set_need(self, spot: Spot, now: Moment) {
+  _ = @position_of(spot)
+  if @is_settled(spot, now) { fail Refusal.already_begun }
+  if @slots[spot.slot].period.has_ended(now) { fail Refusal.slot_ended }
 }
 
 // `handles_money` is about whoever is covering the request now.
@@ -85,69 +96,69 @@ pub fn Sheet.set_need(edit self, spot: Spot, need: Need, handles_money: Bool, no
     every i, was in old @slots { @slots[i].keeps_order(was) }
   }
 
+  @check_set_need(spot, now)
   at = @position_of(spot)
-  if @is_settled(spot, now) { fail Refusal.already_begun }
-  if @slots[spot.slot].period.has_ended(now) { fail Refusal.slot_ended }
   if need is :sell and not handles_money { @slots[spot.slot].reopen(at) }
   @slots[spot.slot].set_need(at, need)
 }
 
-pub fn Sheet.change(
-  edit self,
-  spot: Spot,
-  to: Int,
+// What a break is to be changed to.
+pub data Amendment {
+  slot: Int,
   need: Need,
-  handles_money: Bool,
-  now: Moment,
-  kept_id: Text? = none,
-) {
-  spec may_stay = to == spot.slot and (old @slots).get(to) is some(own) and now < own.period.ends_at
-  spec may_move = (old self).has_room_to_move(spot, to, now)
-    and ((old self).request(spot)?.round == :first or old @seconds_are_open())
-  spec is_allowed = if kept_id is some(id) {
-    may_move and (old self).may_keep(spot, to, id, now) and (need is :watch or handles_money)
+  shown_id: Text? = none,  // the volunteer whom the form had on the break
+  kept_id: Text? = none,   // the one who is to move with it
+}
+
+// Whatever would refuse the change on a break that had no volunteer comes first.
+fn Sheet.check_change(self, spot: Spot, wanted: Amendment, handles_money: Bool, now: Moment) {
+  claim succeeds == @may_amend(spot, wanted, handles_money, now)
+
+  is_moving = wanted.slot != spot.slot or wanted.kept_id is not none
+  if is_moving {
+    _ = @check_move(spot, wanted.slot, now, wanted.kept_id)
   } else {
-    may_stay or may_move
+    @check_set_need(spot, now)
   }
 
-  claim succeeds == ((old self).may_change(spot, now) and is_allowed)
+  volunteer_id = @request_at(spot).volunteer_id else return
+  may_take_it = wanted.need is :watch or handles_money
+  if wanted.kept_id is not none and not may_take_it { fail Refusal.not_cleared }
+  comes_off = wanted.kept_id is none and (is_moving or not may_take_it)
+  if comes_off and volunteer_id != wanted.shown_id { fail Refusal.just_signed_up }
+}
+
+// `handles_money` is about whoever is covering the request now.
+pub fn Sheet.change(edit self, spot: Spot, wanted: Amendment, handles_money: Bool, now: Moment) {
+  claim succeeds == (old self).may_amend(spot, wanted, handles_money, now)
   claim if fails { identical(self, old self) }
-  claim if succeeds and kept_id is not none { @has_carried(spot, to, need, old self) }
 
-  // Nobody else's request changes, unless it gives way in a full slot that she has moved to.
-  claim every i, slot in old @slots {
-    every at, was in slot.line {
-      was.farmer_id == spot.farmer_id
-        or @slots[i].line.has(was)
-        or (i == to
-          and to != spot.slot
-          and slot.line.size + 1 >= slot.crew.size
-          and at < @slots[i].line.size
-          and @slots[i].has_given_way(at, was, now))
-    }
-  }
-
-  // Her volunteer stays just if they're kept or the break doesn't move, and they may still take it.
-  spec keeps_volunteer =
-    (kept_id is not none or to == spot.slot) and (need is :watch or handles_money)
+  // Her request is as she wanted it, and has left its old slot if it moved.
+  spec target = Spot { ..spot, slot: wanted.slot }
+  spec volunteer_id = (old self).request(spot)?.volunteer_id
+  claim if succeeds { @request(target)?.need == wanted.need }
   claim if succeeds {
-    @request(Spot { ..spot, slot: to })?.volunteer_id
-      == if keeps_volunteer { (old self).request(spot)?.volunteer_id } else { none }
+    @request(target)?.volunteer_id
+      == if keeps_volunteer(spot, wanted, handles_money) { volunteer_id } else { none }
   }
 
-  claim if succeeds { @request(Spot { ..spot, slot: to })?.need == need }
-  claim if succeeds and to != spot.slot {
+  claim if succeeds and wanted.slot != spot.slot {
     every request in @slots[spot.slot].line { request.farmer_id != spot.farmer_id }
   }
 
-  claim kept_id is not none or @adds_only_open(old self)
-  claim to == spot.slot or @keeps_firsts(spot.farmer_id, old self)
-
-  if kept_id is not none and need is :sell and not handles_money {
-    fail @move_refusal(spot, to, now, kept_id) else Refusal.not_cleared
+  // Only keeping a volunteer puts a name in a slot.
+  claim wanted.kept_id is not none or @adds_only_open(old self)
+  claim if succeeds and wanted.kept_id is not none {
+    @has_carried(spot, wanted.slot, wanted.need, old self)
   }
 
-  if to != spot.slot or kept_id is not none { @move(spot, to, now, kept_id: kept_id) }
+  // It costs other farmers nothing, unless a second break gives way.
+  claim @only_displaces(spot, wanted.slot, old self, now)
+  claim wanted.slot == spot.slot or @keeps_firsts(spot.farmer_id, old self)
+
+  @check_change(spot, wanted, handles_money, now)
+  Amendment { slot: to, need, kept_id, .. } = wanted
+  if to != spot.slot { @move(spot, to, now, kept_id: kept_id) }
   prove to == spot.slot
     or every request in @slots[spot.slot].line { request.farmer_id != spot.farmer_id }
   @set_need(Spot { ..spot, slot: to }, need, handles_money, now)

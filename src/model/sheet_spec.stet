@@ -47,6 +47,37 @@ spec fn Sheet.may_keep(self, spot: Spot, to: Int, volunteer_id: Str, now: Moment
     and slot.may_keep(volunteer_id, now)
 }
 
+// Her volunteer stays just if they're kept or the break doesn't move, and they may still take it.
+spec fn keeps_volunteer(spot: Spot, wanted: Amendment, handles_money: Bool) -> Bool {
+  (wanted.kept_id is not none or wanted.slot == spot.slot)
+    and (wanted.need is :watch or handles_money)
+}
+
+// The break may stay in its slot or move to the new one, along with any volunteer who is kept. One
+// who comes off it is the one whom the form had shown.
+spec fn Sheet.may_amend(
+  self,
+  spot: Spot,
+  wanted: Amendment,
+  handles_money: Bool,
+  now: Moment,
+) -> Bool {
+  to = wanted.slot
+  may_stay = to == spot.slot and @slots.get(to) is some(own) and now < own.period.ends_at
+  may_move =
+    @has_room_to_move(spot, to, now) and (@request(spot)?.round == :first or @seconds_are_open())
+  is_allowed = if wanted.kept_id is some(id) {
+    may_move and @may_keep(spot, to, id, now) and (wanted.need is :watch or handles_money)
+  } else {
+    may_stay or may_move
+  }
+
+  takes_off_nobody_unseen = keeps_volunteer(spot, wanted, handles_money)
+    or @request(spot)?.volunteer_id is not some(id)
+    or wanted.shown_id == id
+  @may_change(spot, now) and is_allowed and takes_off_nobody_unseen
+}
+
 pub spec fn Sheet.is_fair_claim(self, spot: Spot, volunteer: Volunteer, now: Moment) -> Bool {
   at = @position(spot) else return false
   slot = @slots[spot.slot]
@@ -136,6 +167,21 @@ spec fn Sheet.keeps_others(self, farmer_id: Str, before: Sheet) -> Bool {
   @slots.size == before.slots.size and every i, was in before.slots {
     every request in was.line {
       request.farmer_id == farmer_id or @slots[i].line.has(request)
+    }
+  }
+}
+
+// Nobody else's request has changed, unless it gave way in the full slot that she has moved to.
+spec fn Sheet.only_displaces(self, spot: Spot, to: Int, before: Sheet, now: Moment) -> Bool {
+  @slots.size == before.slots.size and every i, slot in before.slots {
+    every at, was in slot.line {
+      was.farmer_id == spot.farmer_id
+        or @slots[i].line.has(was)
+        or (i == to
+          and to != spot.slot
+          and slot.line.size + 1 >= slot.crew.size
+          and at < @slots[i].line.size
+          and @slots[i].has_given_way(at, was, now))
     }
   }
 }
