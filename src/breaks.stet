@@ -4,7 +4,7 @@ import server/backend { Now, User }
 import ./access
 import ./model/refusal { Refusal }
 import ./model/request { Need }
-import ./model/sheet { Amendment, Spot }
+import ./model/sheet { Amendment, Sheet, Spot }
 import ./sheet_rules
 import ./sheets { Terms }
 import ./state { State }
@@ -12,11 +12,11 @@ import ./state { State }
 export mutation ask(user: User, edit db: State, now: Now, sheet_id: Text, spot: Spot, need: Need) {
   claim db.sheets.differs_only_at(old db.sheets, sheet_id)
   claim if succeeds {
-    (old db).sheets.row(sheet_id) is some(before)
-      and db.sheets.row(sheet_id) is some(saved)
-      and saved.adds_only_open(before)
-      and saved.keeps_firsts(spot.farmer_id, before)
-      and saved.request(spot)?.need == need
+    db.edits_sheet(old db, sheet_id, (was, saved) => {
+      saved.adds_only_open(was)
+        and saved.keeps_firsts(spot.farmer_id, was)
+        and saved.request(spot)?.need == need
+    })
   }
 
   access.check_writes_as(db, user, spot.farmer_id, :farmer)
@@ -35,57 +35,21 @@ export mutation change(
   shown_id: Text?,
   kept_id: Text?,
 ) {
-  // The proofs of `State.rules` rely on these.
+  spec from = seen.value.spot
+  spec to = Spot { ..from, slot }
   claim db.sheets.differs_only_at(old db.sheets, seen.value.sheet_id)
-  claim if succeeds {
-    (old db).sheets.row(seen.value.sheet_id) is some(before)
-      and db.sheets.row(seen.value.sheet_id) is some(saved)
-      and sheet_rules.is_plain_change(before, saved)
-      and (kept_id is not none or saved.adds_only_open(before))
-  }
-
-  // Whoever was on the break is still on it, unless the form had shown them there.
-  claim if succeeds {
-    (old db).sheets.row(seen.value.sheet_id) is some(before)
-      and db.sheets.row(seen.value.sheet_id) is some(saved)
-      and (before.request(seen.value.spot)?.volunteer_id is not some(holder_id)
-        or shown_id == holder_id
-        or saved.request(Spot { ..seen.value.spot, slot })?.volunteer_id == holder_id)
-  }
-
-  // She keeps the volunteer who was on that break, at its new time, or nothing changes.
   claim if fails { identical(db, old db) }
-  claim if succeeds and kept_id is not none {
-    (old db).sheets.row(seen.value.sheet_id) is some(before)
-      and db.sheets.row(seen.value.sheet_id) is some(saved)
-      and before.request(seen.value.spot)?.volunteer_id == kept_id
-      and saved.has_carried(seen.value.spot, slot, need, before)
-  }
 
-  // Keeping someone never sends them to a slot that has begun, or holds up anyone's second break,
-  // or changes who could have read a note.
-  claim if succeeds and kept_id is not none {
-    (old db).sheets.row(seen.value.sheet_id) is some(before)
-      and db.sheets.row(seen.value.sheet_id) is some(saved)
-      and now < saved.slots[slot].period.starts_at
-      and (saved.seconds_are_open() or not before.seconds_are_open())
-      and every id: Text { saved.readers_of(id) == before.readers_of(id) }
-  }
-
-  claim if succeeds and slot != seen.value.spot.slot {
-    (old db).sheets.row(seen.value.sheet_id) is some(before)
-      and db.sheets.row(seen.value.sheet_id) is some(saved)
-      and saved.keeps_firsts(seen.value.spot.farmer_id, before)
-  }
-
-  // It's saved as she asked, and it's the roster that says whether her volunteer may sell.
+  // The last of these is for the proofs of `State.rules`.
   claim if succeeds {
-    db.sheets.row(seen.value.sheet_id) is some(saved)
-      and saved.request(Spot { ..seen.value.spot, slot }) is some(changed)
-      and changed.need == need
-      and (need is :watch
-        or changed.volunteer_id is not some(seller_id)
-        or db.people.row(seller_id)?.is_cleared == true)
+    db.edits_sheet(old db, seen.value.sheet_id, (was, saved) => {
+      is_saved_as_asked(db, saved, to, need)
+        and spares_whoever_was_not_shown(was, saved, from, to, shown_id)
+        and (kept_id is not some(id) or takes_volunteer_along(was, saved, from, to, need, id, now))
+        and (kept_id is not none or saved.adds_only_open(was))
+        and (to == from or saved.keeps_firsts(from.farmer_id, was))
+        and sheet_rules.is_plain_change(was, saved)
+    })
   }
 
   Terms { sheet_id, spot, .. } = seen.value
@@ -118,4 +82,46 @@ export mutation cancel(user: User, edit db: State, now: Now, seen: Seen<Terms>) 
   access.check_writes_for(db, user, spot.farmer_id)
   _ = access.request_as_seen(db, user, seen)
   access.write_on(edit db, user, sheet_id, sheet => sheet.cancel(spot, now))
+}
+
+// ## What a change promises
+
+// It's the roster that says whether her volunteer may sell.
+spec fn is_saved_as_asked(db: State, saved: Sheet, to: Spot, need: Need) -> Bool {
+  saved.request(to) is some(changed)
+    and changed.need == need
+    and (need is :watch
+      or changed.volunteer_id is not some(seller_id)
+      or db.people.row(seller_id)?.is_cleared == true)
+}
+
+// Whoever was on the break is still on it, unless the form had shown them there.
+spec fn spares_whoever_was_not_shown(
+  was: Sheet,
+  saved: Sheet,
+  from: Spot,
+  to: Spot,
+  shown_id: Text?,
+) -> Bool {
+  was.request(from)?.volunteer_id is not some(id)
+    or shown_id == id
+    or saved.request(to)?.volunteer_id == id
+}
+
+// They were on that very break, and are with it at its new time. That never sends them to a slot
+// that has begun, or holds up anyone's second break, or changes who could have read a note.
+spec fn takes_volunteer_along(
+  was: Sheet,
+  saved: Sheet,
+  from: Spot,
+  to: Spot,
+  need: Need,
+  kept_id: Text,
+  now: Moment,
+) -> Bool {
+  was.request(from)?.volunteer_id == kept_id
+    and saved.has_carried(from, to.slot, need, was)
+    and now < saved.slots[to.slot].period.starts_at
+    and (saved.seconds_are_open() or not was.seconds_are_open())
+    and every id: Text { saved.readers_of(id) == was.readers_of(id) }
 }

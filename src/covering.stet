@@ -5,7 +5,7 @@ import ../share/absences
 import ./access
 import ./model/refusal { Refusal }
 import ./model/request { Request, Volunteer }
-import ./model/sheet { Shift, Spot }
+import ./model/sheet { Sheet, Shift, Spot }
 import ./people
 import ./roles { Role }
 import ./sheet_rules
@@ -50,29 +50,21 @@ export mutation end_shift(
 
 // Changes take effect one at a time, so of two claims, the later finds the request covered.
 export mutation cover(user: User, edit db: State, now: Now, seen: Seen<Terms>, volunteer_id: Text) {
-  // The name is saved, and it's the roster that says who may sell, whatever the page sent.
-  spec is_cleared = (old db).people.row(volunteer_id)?.is_cleared == true
   claim db.sheets.differs_only_at(old db.sheets, seen.value.sheet_id)
-  claim if succeeds {
-    (old db).sheets.row(seen.value.sheet_id) is some(before)
-      and before.is_fair_claim(
-        seen.value.spot,
-        Volunteer { id: volunteer_id, handles_money: is_cleared },
-        now,
-      )
-      and db.sheets.row(seen.value.sheet_id) is some(saved)
-      and saved.edits_only(
-        seen.value.spot,
-        before,
-        (was, request) => request == Request { ..was, volunteer_id },
-      )
+
+  // The name is saved, and it's the roster that says who may sell, whatever the page sent. The
+  // last line is for the proofs of `State.rules`.
+  spec as_listed = Volunteer {
+    id: volunteer_id,
+    handles_money: (old db).people.row(volunteer_id)?.is_cleared == true,
   }
 
-  // The proofs of `State.rules` rely on this.
   claim if succeeds {
-    (old db).sheets.row(seen.value.sheet_id) is some(before)
-      and db.sheets.row(seen.value.sheet_id) is some(saved)
-      and sheet_rules.is_plain_change(before, saved)
+    db.edits_sheet(old db, seen.value.sheet_id, (was, saved) => {
+      was.is_fair_claim(seen.value.spot, as_listed, now)
+        and saved.edits_only(seen.value.spot, was, (a, b) => b == Request { ..a, volunteer_id })
+        and sheet_rules.is_plain_change(was, saved)
+    })
   }
 
   Terms { sheet_id, spot, .. } = seen.value
@@ -97,36 +89,18 @@ export mutation withdraw(
   claim db.adds_to_no_sheet(old db)
   claim db.sheets.differs_only_at(old db.sheets, sheet_id)
   claim if succeeds {
-    (old db).sheets.row(sheet_id) is some(before)
-      and before.request(spot)?.volunteer_id == volunteer_id
-      and db.sheets.row(sheet_id) is some(saved)
-      and (saved.edits_only(spot, before, (was, request) => request.is_reopened(was))
-        or (old db).people.row(spot.farmer_id)?.kind != :farmer
-        or (old db).has_former_farmer_waiting(before))
-  }
-
-  // Even if a former farmer's request goes, no current farmer's changes but the one at `spot`.
-  claim if succeeds {
-    (old db).sheets.row(sheet_id) is some(before)
-      and db.sheets.row(sheet_id) is some(saved)
-      and every i, slot in before.slots {
-        every was in slot.line {
-          if (old db).is_farmer(was.farmer_id) {
-            if i == spot.slot and was.farmer_id == spot.farmer_id {
-              any request in saved.slots[i].line { request.is_reopened(was) }
-            } else {
-              saved.slots[i].line.has(was)
-            }
-          }
-        }
-      }
+    db.edits_sheet(old db, sheet_id, (was, saved) => {
+      was.request(spot)?.volunteer_id == volunteer_id
+        and only_reopens(old db, was, saved, spot)
+        and spares_current_farmers(old db, was, saved, spot)
+    })
   }
 
   // Anyone but a manager can only take off their own name, and only until the break ends.
   claim if succeeds and user.role < Role.manager.rank() {
     volunteer_id == user.id
-      and (old db).sheets.row(sheet_id) is some(before)
-      and now < before.slots[spot.slot].period.ends_at
+      and (old db).sheets.row(sheet_id) is some(was)
+      and now < was.slots[spot.slot].period.ends_at
   }
 
   if access.sheet(db, user, sheet_id).slots.get(spot.slot) is some(slot)
@@ -136,4 +110,28 @@ export mutation withdraw(
 
   access.write_on(edit db, user, sheet_id, sheet => sheet.withdraw(spot, volunteer_id))
   people.cancel_for_former_farmers(edit db, now, sheet_id)
+}
+
+// ## What a withdrawal promises
+
+// The request reopens where it stands and no other changes, unless a former farmer's is to go.
+spec fn only_reopens(db: State, was: Sheet, saved: Sheet, spot: Spot) -> Bool {
+  saved.edits_only(spot, was, (earlier, request) => request.is_reopened(earlier))
+    or not db.is_farmer(spot.farmer_id)
+    or db.has_former_farmer_waiting(was)
+}
+
+// Even if a former farmer's request goes, no current farmer's changes but the one at `spot`.
+spec fn spares_current_farmers(db: State, was: Sheet, saved: Sheet, spot: Spot) -> Bool {
+  saved.slots.size == was.slots.size and every i, slot in was.slots {
+    every earlier in slot.line {
+      if db.is_farmer(earlier.farmer_id) {
+        if i == spot.slot and earlier.farmer_id == spot.farmer_id {
+          any request in saved.slots[i].line { request.is_reopened(earlier) }
+        } else {
+          saved.slots[i].line.has(earlier)
+        }
+      }
+    }
+  }
 }

@@ -176,11 +176,11 @@ fn take_off_sheet(edit sheet: Sheet, now: Moment, id: Str, person: Person) {
 // this follows each change that can take a volunteer off one.
 pub fn cancel_for_former_farmers(edit db: State, now: Moment, sheet_id: Str) {
   claim db.sheets.differs_only_at(old db.sheets, sheet_id)
-  claim (old db).sheets.row(sheet_id) is some(was)
-    and db.sheets.row(sheet_id) is some(saved)
-    and saved.adds_nothing(was)
-    and (old db).keeps_farmers_requests(saved, was)
-    and (identical(saved, was) or (old db).has_former_farmer_waiting(was))
+  claim db.edits_sheet(old db, sheet_id, (was, saved) => {
+    saved.adds_nothing(was)
+      and (old db).keeps_farmers_requests(saved, was)
+      and (identical(saved, was) or (old db).has_former_farmer_waiting(was))
+  })
 
   var sheet = db.sheets.get(sheet_id) else panic("the sheet has just been changed")
   if now >= sheet.closes_at() { return }

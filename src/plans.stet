@@ -55,21 +55,20 @@ export query preview(
 export mutation save(staff: Staff, edit db: State, now: Now, seen: Seen<PlanTerms>) {
   claim db.sheets.differs_only_at(old db.sheets, seen.value.sheet_id)
   claim if fails { identical(db, old db) }
+  claim if succeeds {
+    db.edits_sheet(old db, seen.value.sheet_id, (was, saved) => {
+      now < was.closes_at()
+        and is_filling(saved, was, now)
+        and has_same_breaks(saved, was)
+        and are_changes(seen.value.changes, was, saved)
+    })
+  }
 
   // The proofs of `State.rules` rely on this.
   claim if succeeds {
-    (before, saved) = ((old db).sheets.row(seen.value.sheet_id), db.sheets.row(seen.value.sheet_id))
-    sheet_rules.only_swaps(before, saved, now)
-      and sheet_rules.leaves_seconds_till_last(before, saved)
-  }
-
-  claim if succeeds {
-    (old db).sheets.row(seen.value.sheet_id) is some(before)
-      and db.sheets.row(seen.value.sheet_id) is some(saved)
-      and now < before.closes_at()
-      and is_filling(saved, before, now)
-      and has_same_breaks(saved, before)
-      and are_changes(seen.value.changes, before, saved)
+    db.edits_sheet(old db, seen.value.sheet_id, (was, saved) => {
+      sheet_rules.only_swaps(was, saved, now) and sheet_rules.leaves_seconds_till_last(was, saved)
+    })
   }
 
   PlanTerms { sheet_id, may_move, .. } = seen.value

@@ -41,6 +41,16 @@ pub fn State.count_open_during(self, from: Moment, until: Moment) -> Int {
   @sheets_after(from).count(((_, sheet)) => sheet.opens_at() < until)
 }
 
+// Both states have this sheet, and `is_edit` holds of it as it was and as it's now saved.
+pub spec fn State.edits_sheet(
+  self,
+  before: State,
+  id: Text,
+  is_edit: fn(Sheet, Sheet) -> Bool,
+) -> Bool {
+  before.sheets.row(id) is some(was) and @sheets.row(id) is some(saved) and is_edit(was, saved)
+}
+
 pub spec fn State.adds_to_no_sheet(self, before: State) -> Bool {
   every id: Text {
     if @sheets.row(id) is some(sheet) {
