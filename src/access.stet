@@ -102,7 +102,7 @@ pub fn write_on(edit db: State, user: User, id: Str, write: fn(edit Sheet) fails
   var edited = sheet(db, user, id)
   spec was = edited
   write(edit edited) catch refusal { fail explain(refusal) }
-  proof sheet_rules.adding_nothing_keeps_rules(was, edited)
+  proof sheet_rules.writing_no_name_keeps_rules(was, edited)
   db.sheets.put(id, edited)
 }
 

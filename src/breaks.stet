@@ -63,7 +63,7 @@ export mutation change(
     fail explain_naming(db, refusal, request.volunteer_id)
   }
 
-  proof sheet_rules.adding_nothing_keeps_rules(was, sheet)
+  proof sheet_rules.writing_no_name_keeps_rules(was, sheet)
   proof if kept_id is not none {
     sheet_rules.carrying_keeps_rules(was, sheet, spot, slot, need)
   }
@@ -78,6 +78,8 @@ fn explain_naming(db: State, refusal: Refusal, volunteer_id: Text?) -> CallError
 }
 
 export mutation cancel(user: User, edit db: State, now: Now, seen: Seen<Terms>) {
+  claim db.adds_to_no_sheet(old db)
+
   Terms { sheet_id, spot, .. } = seen.value
   access.check_writes_for(db, user, spot.farmer_id)
   _ = access.request_as_seen(db, user, seen)

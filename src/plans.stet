@@ -67,7 +67,7 @@ export mutation save(staff: Staff, edit db: State, now: Now, seen: Seen<PlanTerm
   // The proofs of `State.rules` rely on this.
   claim if succeeds {
     db.edits_sheet(old db, seen.value.sheet_id, (was, saved) => {
-      sheet_rules.only_swaps(was, saved, now) and sheet_rules.leaves_seconds_till_last(was, saved)
+      sheet_rules.is_managers_change(was, saved, now)
     })
   }
 

@@ -1,106 +1,32 @@
-// What `State.rules` asks of the sheets. These look at the result of a change, whatever made it, so
-// they don't call the methods that make changes, whose mistakes they would share.
+// What `State.rules` asks of the sheets, with a section for each rule and its exceptions. These
+// look at the result of a change, whatever made it, so they don't call the methods that make
+// changes, whose mistakes they would share.
+part sheet_rules_proofs
+
 import ./model/filling { fills_slot, is_filling }
 import ./model/request { Need, Request }
 import ./model/sheet { Sheet, Spot }
 import ./model/slot { Slot }
 import ./state { State }
 
-// Whoever is still to go on duty is a volunteer, and whoever is still to sell is cleared.
-pub fn fits_roster(db: State, sheet: Sheet, now: Moment) -> Bool {
-  sheet.slots.all(slot => now >= slot.period.ends_at or slot_fits_roster(db, slot))
-}
-
-fn slot_fits_roster(db: State, slot: Slot) -> Bool {
-  sellers = slot.line.filter(it => it.need is :sell).filter_map(it => it.volunteer_id)
-  slot.crew.all(id => db.people.get(id)?.kind == :volunteer)
-    and sellers.all(id => db.people.get(id)?.is_cleared == true)
-}
-
-// Until a sheet closes, every uncovered request on it is a farmer's.
-pub fn only_farmers_wait(db: State, sheet: Sheet, now: Moment) -> Bool {
-  now >= sheet.closes_at() or sheet.slots.all(slot => {
-    slot.line.all(it => it.volunteer_id is not none or db.people.get(it.farmer_id)?.kind == :farmer)
+// Tests each sheet that has been edited, as it was and as it is, but none that's added or removed.
+fn all_edits(before: State, after: State, rule: fn(Sheet, Sheet) -> Bool) -> Bool {
+  after.sheets.all_changes(before.sheets, (_, was, sheet) => {
+    was is not some(old_sheet) or sheet is not some(new_sheet) or rule(old_sheet, new_sheet)
   })
 }
 
-// Tests each slot of a sheet that has been edited, as it was and as it is.
-pub fn all_edits(was: Sheet?, sheet: Sheet?, rule: fn(Slot, Slot) -> Bool) -> Bool {
-  old_sheet = was else return true
-  new_sheet = sheet else return true
-  old_sheet.slots.size == new_sheet.slots.size
-    and every index, slot in new_sheet.slots { rule(old_sheet.slots[index], slot) }
+fn all_slots(was: Sheet, sheet: Sheet, rule: fn(Slot, Slot) -> Bool) -> Bool {
+  was.slots.size == sheet.slots.size
+    and every index, slot in sheet.slots { rule(was.slots[index], slot) }
 }
 
 fn request_of(slot: Slot, farmer_id: Str) -> Request? {
   slot.line.first_where(request => request.farmer_id == farmer_id)
 }
 
-pub fn keeps_claims(was: Slot, slot: Slot) -> Bool {
-  slot.line.all(request => {
-    holder = request_of(was, request.farmer_id)?.volunteer_id
-    holder is none or request.volunteer_id is none or request.volunteer_id == holder
-  })
-}
-
-pub fn only_swaps(was: Sheet?, sheet: Sheet?, now: Moment) -> Bool {
-  all_edits(was, sheet, (a, b) => replaces_only_by_swap(a, b, now))
-}
-
-// Whoever has been replaced was watching, in a slot that hasn't begun, and has moved over to a
-// selling break that had nobody.
-fn replaces_only_by_swap(was: Slot, slot: Slot, now: Moment) -> Bool {
-  slot.line.all(request => {
-    holder = request_of(was, request.farmer_id)?.volunteer_id else return true
-    request.volunteer_id is none
-      or request.volunteer_id == holder
-      or (now < slot.period.starts_at
-        and request.need is :watch
-        and request.crossed_out.has(holder)
-        and has_begun_selling(was, slot, holder))
-  })
-}
-
-fn has_begun_selling(was: Slot, slot: Slot, volunteer_id: Str) -> Bool {
-  slot.line.any(request => {
-    request.need is :sell
-      and request.volunteer_id == volunteer_id
-      and request_of(was, request.farmer_id)?.volunteer_id is none
-  })
-}
-
 fn as_asked(request: Request) -> Request {
   Request { ..request, volunteer_id: none, crossed_out: [] }
-}
-
-pub fn keeps_requests(was: Slot, slot: Slot) -> Bool {
-  was.line.map(as_asked) == slot.line.map(as_asked)
-}
-
-pub fn has_firsts_covered(sheet: Sheet) -> Bool {
-  sheet.slots.all(slot => slot.line.all(it => it.round is :second or it.volunteer_id is not none))
-}
-
-// No second break has been added to the slot, or claimed.
-pub fn holds_seconds_back(was: Slot, slot: Slot) -> Bool {
-  slot.line.filter(request => request.round is :second).all(request => {
-    earlier = request_of(was, request.farmer_id) else return false
-    request.volunteer_id is none or request.volunteer_id == earlier.volunteer_id
-  })
-}
-
-pub fn leaves_seconds_till_last(was: Sheet?, sheet: Sheet?) -> Bool {
-  are_firsts_covered = sheet is some(edited) and has_firsts_covered(edited)
-  all_edits(was, sheet, (a, b) => covers_seconds_last(a, b, are_firsts_covered))
-}
-
-// No second break has been added to the slot. One that had nobody has only been given someone if
-// every first break on the sheet is now covered.
-fn covers_seconds_last(was: Slot, slot: Slot, are_firsts_covered: Bool) -> Bool {
-  slot.line.filter(request => request.round is :second).all(request => {
-    earlier = request_of(was, request.farmer_id) else return false
-    request.volunteer_id is none or earlier.volunteer_id is not none or are_firsts_covered
-  })
 }
 
 // These are left after first breaks and covered second ones. Each that's lacking puts a first break
@@ -110,78 +36,29 @@ fn spare_places(slot: Slot) -> Int {
     - slot.line.count(it => it.round is :first or it.volunteer_id is not none)
 }
 
-// An earlier release may have saved first breaks behind a covered second, but no more may join
-// them.
-pub fn puts_firsts_first(was: Slot, slot: Slot, now: Moment) -> Bool {
-  now >= slot.period.starts_at
-    or spare_places(slot) >= min(0, spare_places(was))
-    or slot.line.all(it => it.round is :first or it.volunteer_id is none)
+// ## No two market days overlap
+
+// Otherwise a volunteer could be booked on two sheets at once.
+pub fn days_are_apart(before: State, after: State) -> Bool {
+  after.sheets.all_new_values(
+    before.sheets,
+    sheet => (sheet.opens_at(), sheet.closes_at()),
+    ((from, until)) => after.count_open_during(from, until) == 1,
+  )
 }
 
-// The change keeps the rules about claims and second breaks, without what's allowed for filling.
-pub spec fn is_plain_change(was: Sheet, sheet: Sheet) -> Bool {
-  all_edits(was, sheet, keeps_claims)
-    and (has_firsts_covered(was) or all_edits(was, sheet, holds_seconds_back))
+// ## Only a manager writes for someone else
+
+// This is for anyone but a manager, so they can't add or remove a sheet either.
+pub fn writes_only_own(before: State, after: State, user_id: Str, now: Moment) -> Bool {
+  after.sheets.all_changes(before.sheets, (_, was, sheet) => {
+    old_sheet = was else return false
+    new_sheet = sheet else return false
+    all_slots(old_sheet, new_sheet, (a, b) => is_own_writing(after, old_sheet, a, b, user_id, now))
+  })
 }
 
-// Most changes add nothing to a sheet, and this spares each of their proofs a long search.
-pub proof fn adding_nothing_keeps_rules(was: Sheet, sheet: Sheet) {
-  claim if sheet.adds_nothing(was) {
-    all_edits(was, sheet, keeps_claims) and all_edits(was, sheet, holds_seconds_back)
-  }
-
-  claim if sheet.adds_only_open(was) { is_plain_change(was, sheet) }
-}
-
-pub proof fn claiming_keeps_rules(was: Sheet, sheet: Sheet, spot: Spot, volunteer_id: Text) {
-  require was.request(spot) is some(asked)
-    and asked.volunteer_id is none
-    and (asked.round is :first or was.seconds_are_open())
-  require sheet.edits_only(spot, was, (a, b) => b == Request { ..a, volunteer_id })
-  claim is_plain_change(was, sheet)
-
-  prove has_firsts_covered(was) == was.seconds_are_open()
-  prove every i, slot in sheet.slots {
-    every at, request in slot.line {
-      request_of(was.slots[i], request.farmer_id) == was.slots[i].line[at]
-    }
-  }
-}
-
-pub proof fn carrying_keeps_rules(was: Sheet, sheet: Sheet, spot: Spot, to: Int, need: Need) {
-  require sheet.has_carried(spot, to, need, was)
-  require was.request(spot)?.round == :first or was.seconds_are_open()
-  claim is_plain_change(was, sheet)
-
-  prove has_firsts_covered(was) == was.seconds_are_open()
-  prove every i, slot in sheet.slots {
-    every request in slot.line {
-      is_moved = i == to and request.farmer_id == spot.farmer_id
-      request_of(was.slots[i], request.farmer_id) == if is_moved { none } else { request }
-    }
-  }
-}
-
-pub proof fn filling_keeps_rules(was: Sheet, sheet: Sheet, now: Moment) {
-  require is_filling(sheet, was, now)
-  claim only_swaps(was, sheet, now) and leaves_seconds_till_last(was, sheet)
-
-  prove has_firsts_covered(sheet) == sheet.seconds_are_open()
-  prove every i, slot in sheet.slots {
-    replaces_only_by_swap(was.slots[i], slot, now)
-      and covers_seconds_last(was.slots[i], slot, has_firsts_covered(sheet))
-  } by {
-    filled_slot_keeps_rules(was.slots[i], slot, has_firsts_covered(sheet), now)
-  }
-}
-
-proof fn filled_slot_keeps_rules(was: Slot, slot: Slot, are_firsts_covered: Bool, now: Moment) {
-  require fills_slot(slot, was, are_firsts_covered, now)
-  claim replaces_only_by_swap(was, slot, now)
-  claim covers_seconds_last(was, slot, are_firsts_covered)
-}
-
-pub fn is_own_writing(
+fn is_own_writing(
   db: State,
   old_sheet: Sheet,
   was: Slot,
@@ -248,4 +125,142 @@ fn keeps_what_others_asked(db: State, was: Slot, slot: Slot, user_id: Str) -> Bo
 fn loses_volunteer(was: Slot, slot: Slot, request: Request, user_id: Str) -> Bool {
   holder = request.volunteer_id else return not request.crossed_out.is_empty()
   holder == user_id or empties_tent(was, slot, user_id)
+}
+
+// ## Only a swap replaces one name with another
+
+pub fn only_swaps_replace(before: State, after: State, is_manager: Bool, now: Moment) -> Bool {
+  all_edits(before, after, (was, sheet) => keeps_names(was, sheet, is_manager, now))
+}
+
+fn keeps_names(was: Sheet, sheet: Sheet, is_manager: Bool, now: Moment) -> Bool {
+  all_slots(was, sheet, (a, b) => slot_keeps_names(a, b, is_manager, now))
+}
+
+// A request keeps its volunteer or loses them, unless a manager's plan makes a swap.
+fn slot_keeps_names(was: Slot, slot: Slot, is_manager: Bool, now: Moment) -> Bool {
+  slot.line.all(request => {
+    holder = request_of(was, request.farmer_id)?.volunteer_id else return true
+    request.volunteer_id is none
+      or request.volunteer_id == holder
+      or (is_manager and is_swap(was, slot, request, holder, now))
+  })
+}
+
+// Whoever has been replaced was watching, in a slot that hasn't begun, and has moved over to a
+// selling break that had nobody.
+fn is_swap(was: Slot, slot: Slot, request: Request, replaced_id: Str, now: Moment) -> Bool {
+  now < slot.period.starts_at
+    and request.need is :watch
+    and request.crossed_out.has(replaced_id)
+    and slot.line.any(other => {
+      other.need is :sell
+        and other.volunteer_id == replaced_id
+        and request_of(was, other.farmer_id)?.volunteer_id is none
+    })
+}
+
+// ## Second breaks wait for every first one
+
+pub fn seconds_wait(before: State, after: State, is_manager: Bool) -> Bool {
+  all_edits(before, after, (was, sheet) => holds_seconds_back(was, sheet, is_manager))
+}
+
+fn holds_seconds_back(was: Sheet, sheet: Sheet, is_manager: Bool) -> Bool {
+  if has_firsts_covered(was) { return true }
+  are_firsts_covered = has_firsts_covered(sheet)
+  all_slots(was, sheet, (a, b) => slot_holds_seconds_back(a, b, is_manager, are_firsts_covered))
+}
+
+// No second break has been added to the slot, or given a volunteer. But a manager's plan may swap
+// one that was covered, and may cover the last first break and then second ones, all in one change.
+fn slot_holds_seconds_back(
+  was: Slot,
+  slot: Slot,
+  is_manager: Bool,
+  are_firsts_covered: Bool,
+) -> Bool {
+  slot.line.filter(request => request.round is :second).all(request => {
+    earlier = request_of(was, request.farmer_id) else return false
+    request.volunteer_id is none
+      or request.volunteer_id == earlier.volunteer_id
+      or (is_manager and (earlier.volunteer_id is not none or are_firsts_covered))
+  })
+}
+
+fn has_firsts_covered(sheet: Sheet) -> Bool {
+  sheet.slots.all(slot => slot.line.all(it => it.round is :second or it.volunteer_id is not none))
+}
+
+// ## A covered second break gives way to a first
+
+pub fn seconds_give_way(before: State, after: State, now: Moment) -> Bool {
+  all_edits(before, after, (was, sheet) => {
+    all_slots(was, sheet, (a, b) => puts_firsts_first(a, b, now))
+  })
+}
+
+// An earlier release may have saved first breaks behind a covered second, but no more may join
+// them.
+fn puts_firsts_first(was: Slot, slot: Slot, now: Moment) -> Bool {
+  now >= slot.period.starts_at
+    or spare_places(slot) >= min(0, spare_places(was))
+    or slot.line.all(it => it.round is :first or it.volunteer_id is none)
+}
+
+// ## A closed sheet keeps its requests
+
+// Only the names against them can change, as when a manager takes off someone who never came.
+pub fn closed_sheets_keep_requests(before: State, after: State, now: Moment) -> Bool {
+  all_edits(before, after, (was, sheet) => {
+    now < was.closes_at()
+      or all_slots(was, sheet, (a, b) => a.line.map(as_asked) == b.line.map(as_asked))
+  })
+}
+
+// ## Only volunteers cover, and only cleared ones sell
+
+// This can be broken by editing a sheet, or by editing a person.
+pub fn sheets_fit_roster(before: State, after: State, now: Moment) -> Bool {
+  sheets_fit = after.sheets.all_changes(before.sheets, (_, _, sheet) => {
+    sheet is not some(edited) or fits_roster(after, edited, now)
+  })
+
+  sheets_fit and after.people.all_old_rows(before.people, _ => {
+    after.sheets_after(now).all(((_, sheet)) => fits_roster(after, sheet, now))
+  })
+}
+
+// Whoever is still to go on duty is a volunteer, and whoever is still to sell is cleared.
+fn fits_roster(db: State, sheet: Sheet, now: Moment) -> Bool {
+  sheet.slots.all(slot => now >= slot.period.ends_at or slot_fits_roster(db, slot))
+}
+
+fn slot_fits_roster(db: State, slot: Slot) -> Bool {
+  sellers = slot.line.filter(it => it.need is :sell).filter_map(it => it.volunteer_id)
+  slot.crew.all(id => db.people.get(id)?.kind == :volunteer)
+    and sellers.all(id => db.people.get(id)?.is_cleared == true)
+}
+
+// ## Only farmers wait for cover
+
+// This too can be broken by editing a sheet or a person. An earlier release may have saved a sheet
+// that breaks it, which has to stay usable.
+pub fn only_farmers_wait(before: State, after: State, now: Moment) -> Bool {
+  sheets_have_farmers = after.sheets.all_changes(before.sheets, (_, was, sheet) => {
+    sheet is not some(edited)
+      or waiting_are_farmers(after, edited, now)
+      or (was is some(old_sheet) and not waiting_are_farmers(before, old_sheet, now))
+  })
+
+  sheets_have_farmers and after.people.all_old_rows(before.people, _ => {
+    after.sheets_after(now).all(((_, sheet)) => waiting_are_farmers(after, sheet, now))
+  })
+}
+
+// Until a sheet closes, every uncovered request on it is a farmer's.
+fn waiting_are_farmers(db: State, sheet: Sheet, now: Moment) -> Bool {
+  now >= sheet.closes_at() or sheet.slots.all(slot => {
+    slot.line.all(it => it.volunteer_id is not none or db.people.get(it.farmer_id)?.kind == :farmer)
+  })
 }

@@ -7,7 +7,7 @@ import ./model/note { Note }
 import ./model/person { Person }
 import ./model/sheet { Sheet }
 import ./roles { Role }
-import ./sheet_rules { all_edits, only_farmers_wait }
+import ./sheet_rules
 
 pub data SheetIndexes { closing: store.Index<Moment> }
 
@@ -104,111 +104,65 @@ pub State is saved_state.Stored {
   // This runs after every change, and if a rule is broken, nothing is saved. A rule that's followed
   // by `proved require` is also proved for every mutation.
   fn rules(before: State, after: State, edit tx: saved_state.Tx) {
-    State { people, sheets, notes } = after
-    is_manager = roles.is_manager(tx.role)
+    // A new table won't compile until it's listed here.
+    State { people: _, sheets: _, notes: _ } = after
+    (user_id, now, is_manager) = (tx.user_id, tx.now, roles.is_manager(tx.role))
+    proof sheet_rules.sheets_with_no_new_name_keep_rules(before, after)
 
-    is_just_joining = people.all_changes(before.people, (id, was, person) => {
-      id == tx.user_id and was is none and person?.kind == :newcomer and person?.is_cleared == false
-    })
-
-    kept_roster =
-      tx.keeps_rule("only a manager lets people in or clears them", is_manager or is_just_joining)
+    kept_roster = tx.keeps_rule(
+      "only a manager lets people in or clears them",
+      is_manager or is_just_joining(before, after, user_id),
+    )
     proved require kept_roster
 
-    // A sheet's notes go when it does, and the sample's come with it.
-    is_own_note = notes.all_changes(before.notes, ((sheet_id, farmer_id), _, _) => {
-      farmer_id == tx.user_id or sheets.has(sheet_id) != before.sheets.has(sheet_id)
-    })
-
-    kept_notes = tx.keeps_rule("only a farmer writes her note", is_own_note)
+    kept_notes =
+      tx.keeps_rule("only a farmer writes her note", writes_own_notes(before, after, user_id))
     proved require kept_notes
 
-    // Otherwise a volunteer could be booked on two sheets at once.
-    are_apart = sheets.all_new_values(
-      before.sheets,
-      sheet => (sheet.opens_at(), sheet.closes_at()),
-      ((from, until)) => after.count_open_during(from, until) == 1,
+    tx.guard_rule("no two market days overlap", sheet_rules.days_are_apart(before, after))
+    tx.guard_rule(
+      "only a manager writes for someone else",
+      is_manager or sheet_rules.writes_only_own(before, after, user_id, now),
     )
-    tx.guard_rule("no two market days overlap", are_apart)
 
-    is_own_writing = sheets.all_changes(before.sheets, (_, was, sheet) => {
-      was is some(old_sheet)
-        and sheet is not none
-        and all_edits(
-          was,
-          sheet,
-          (a, b) => sheet_rules.is_own_writing(after, old_sheet, a, b, tx.user_id, tx.now),
-        )
-    })
+    kept_names = tx.keeps_rule(
+      "only a swap replaces one name with another",
+      sheet_rules.only_swaps_replace(before, after, is_manager, now),
+    )
+    proved require kept_names
 
-    tx.guard_rule("only a manager writes for someone else", is_manager or is_own_writing)
-
-    // Most changes add no name to a sheet, which settles the next two rules.
-    prove every id: Text {
-      before.sheets.row(id) is not some(was)
-        or sheets.row(id) is not some(sheet)
-        or not (sheet.adds_nothing(was) or sheet.adds_only_open(was))
-        or sheet_rules.is_plain_change(was, sheet)
-    } by {
-      if before.sheets.row(id) is some(was) and sheets.row(id) is some(sheet) {
-        sheet_rules.adding_nothing_keeps_rules(was, sheet)
-      }
-    }
-
-    keeps_claims = sheets.all_changes(before.sheets, (_, was, sheet) => {
-      all_edits(was, sheet, sheet_rules.keeps_claims)
-        or (is_manager and sheet_rules.only_swaps(was, sheet, tx.now))
-    })
-
-    kept_claims = tx.keeps_rule("only a swap replaces one name with another", keeps_claims)
-    proved require kept_claims
-
-    // A manager's plan may cover the last first break and then second ones, all in one change.
-    seconds_wait = sheets.all_changes(before.sheets, (_, was, sheet) => {
-      (was is some(old_sheet) and sheet_rules.has_firsts_covered(old_sheet))
-        or all_edits(was, sheet, sheet_rules.holds_seconds_back)
-        or (is_manager and sheet_rules.leaves_seconds_till_last(was, sheet))
-    })
-
-    kept_seconds = tx.keeps_rule("second breaks wait for every first one", seconds_wait)
+    kept_seconds = tx.keeps_rule(
+      "second breaks wait for every first one",
+      sheet_rules.seconds_wait(before, after, is_manager),
+    )
     proved require kept_seconds
 
-    seconds_give_way = sheets.all_changes(before.sheets, (_, was, sheet) => {
-      all_edits(was, sheet, (a, b) => sheet_rules.puts_firsts_first(a, b, tx.now))
-    })
-
-    tx.guard_rule("a covered second break gives way to a first", seconds_give_way)
-
-    keeps_record = sheets.all_changes(before.sheets, (_, was, sheet) => {
-      (was is some(old_sheet) and tx.now < old_sheet.closes_at())
-        or all_edits(was, sheet, sheet_rules.keeps_requests)
-    })
-
-    tx.guard_rule("a closed sheet keeps its requests", keeps_record)
-
-    // This can be broken by editing a sheet, or by editing a person.
-    sheets_fit = sheets.all_changes(before.sheets, (_, _, sheet) => {
-      sheet is not some(edited) or sheet_rules.fits_roster(after, edited, tx.now)
-    })
-
-    people_fit = people.all_old_rows(before.people, _ => {
-      after.sheets_after(tx.now).all(((_, sheet)) => sheet_rules.fits_roster(after, sheet, tx.now))
-    })
-
-    tx.guard_rule("only volunteers cover, and only cleared ones sell", sheets_fit and people_fit)
-
-    // So can this. An earlier release may have saved a sheet that breaks it, which has to stay
-    // usable.
-    sheets_have_farmers = sheets.all_changes(before.sheets, (_, was, sheet) => {
-      sheet is not some(edited)
-        or only_farmers_wait(after, edited, tx.now)
-        or (was is some(old_sheet) and not only_farmers_wait(before, old_sheet, tx.now))
-    })
-
-    people_are_farmers = people.all_old_rows(before.people, _ => {
-      after.sheets_after(tx.now).all(((_, sheet)) => only_farmers_wait(after, sheet, tx.now))
-    })
-
-    tx.guard_rule("only farmers wait for cover", sheets_have_farmers and people_are_farmers)
+    tx.guard_rule(
+      "a covered second break gives way to a first",
+      sheet_rules.seconds_give_way(before, after, now),
+    )
+    tx.guard_rule(
+      "a closed sheet keeps its requests",
+      sheet_rules.closed_sheets_keep_requests(before, after, now),
+    )
+    tx.guard_rule(
+      "only volunteers cover, and only cleared ones sell",
+      sheet_rules.sheets_fit_roster(before, after, now),
+    )
+    tx.guard_rule("only farmers wait for cover", sheet_rules.only_farmers_wait(before, after, now))
   }
+}
+
+// The roster's only change is that the user has joined it, as a newcomer who isn't cleared.
+fn is_just_joining(before: State, after: State, user_id: Str) -> Bool {
+  after.people.all_changes(before.people, (id, was, person) => {
+    id == user_id and was is none and person?.kind == :newcomer and person?.is_cleared == false
+  })
+}
+
+// A sheet's notes go when it does, and the sample's come with it.
+fn writes_own_notes(before: State, after: State, user_id: Str) -> Bool {
+  after.notes.all_changes(before.notes, ((sheet_id, farmer_id), _, _) => {
+    farmer_id == user_id or after.sheets.has(sheet_id) != before.sheets.has(sheet_id)
+  })
 }
