@@ -92,7 +92,7 @@ fn set_up_users(name: Str) -> Customer {
   for member in [at_tent, volunteer] { member.sets_shift(member.id, none, all_day) }
   volunteer.client.send(Server.covering.end_shift(sheet_id, volunteer.id))
   volunteer.sets_shift(volunteer.id, none, Shift { from: 0, until: 2 }, absence: 1)
-  _ = farmer.client.send(Server.notes.save(sheet_id, Edit.of("", "The cash box of {name}")))
+  farmer.writes_note("The cash box of {name}")
   farmer.cancels(farmer.asks(1))  // so that the test has a farmer's request to copy
   fill_last_slot(Member { ..meg, sheet_id }, name)
   terms = farmer.asks(0)

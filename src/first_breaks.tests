@@ -9,10 +9,6 @@ import ./market { Market, Member, open_market, wait_until }
 import ./model/sheet { Spot }
 import ./sheets { Terms }
 
-fn crossed_out(reader: Member, slot: Int) -> List<Text> {
-  reader.reads().slots[slot].lines.flat_map(line => line.crossed_out)
-}
-
 // ## Giving way
 
 // Wes covers Fay's first break at 10:00 and her second at 11:00, and Gus has asked for 11:00.
@@ -28,7 +24,7 @@ test "a covered second break gives way when a volunteer leaves" with scenarios {
     Market { meg, zoe, .. } = market_sharing_eleven()
     if each(true, false) { zoe.works(0, 3) } else { meg.makes(zoe, :off_roster) }
     expect meg.lines() == ["0 Fay Wes", "3 Fay standby", "3 Gus open"]
-    expect crossed_out(meg, 3) == ["Wes"]
+    expect meg.crossed_out() == ["3 Wes"]
   })
 }
 
@@ -166,7 +162,7 @@ test "a farmer who finds the sheet full gets a second break's place" with scenar
     expect gus.asks(0) fails e and e.code == "slot_full"
     his = gus.asks(1)
     expect meg.lines() == ["0 Fay Wes", "1 Fay standby", "1 Gus open"]
-    expect crossed_out(meg, 1) == ["Wes"]
+    expect meg.crossed_out() == ["1 Wes"]
     wes.covers(his)
     hal = meg.lets_in("Hal", :farmer)
     for slot in 0..3 { expect hal.asks(slot) fails e and e.code == "slot_full" }

@@ -6,17 +6,14 @@ import test_tabs { BrowserTab, css }
 import server/scenarios { becomes_true, wait }
 import ./breaks
 import ./covering
+import ./forms { open_break_form, save_overtaken }
 import ./main { play }
-import ./market { Market, Member, open_market, wait_until }
-import ./model/note { NoteText }
+import ./market { Market, Member, open_market, secret, wait_until }
 import ./model/request { Need }
 import ./model/sheet { Spot }
-import ./notes
 import ./people
 import ./profile { Profile }
 import ./sheets { Terms }
-
-const secret: NoteText = "The cash box is under the blue cooler."
 
 fn book(farmer: Member, slot: Int, volunteer: Member, need: Need = :watch) -> Terms {
   terms = farmer.asks(slot, need: need)
@@ -24,32 +21,20 @@ fn book(farmer: Member, slot: Int, volunteer: Member, need: Need = :watch) -> Te
   terms
 }
 
-fn crossed_out(reader: Member) -> List<Text> {
-  reader.reads().slots.flat_map(slot => slot.lines).flat_map(line => line.crossed_out)
-}
-
-fn write_note(farmer: Member) {
-  _ = farmer.client.send(Server.notes.save(farmer.sheet_id, Edit.of("", secret)))
-}
-
-fn can_read_note(reader: Member, farmer: Member) -> Bool {
-  reader.client.send(Server.notes.read(farmer.sheet_id, farmer.id)) == secret
-}
-
 test "a break moves with its volunteer, who can read her note until it ends" with scenarios {
   play(() => {
     Market { fay, gus, wes, zoe, .. } = open_market()
-    write_note(fay)
+    fay.writes_note(secret)
     _ = book(gus, 0, zoe)
     _ = fay.keeps(wes, book(fay, 1, wes), 2)
-    expect fay.lines() == ["0 Gus Zoe", "2 Fay Wes"] and crossed_out(fay).is_empty()
+    expect fay.lines() == ["0 Gus Zoe", "2 Fay Wes"] and fay.crossed_out().is_empty()
     expect fay.reads().slots[1].free_places == 2
     _ = gus.asks(4)
-    expect fay.client.send(Server.notes.readers(fay.sheet_id)) == ["Wes"]
+    expect fay.note_readers() == ["Wes"]
     wait_until("10:45")
-    expect can_read_note(wes, fay)
+    expect fay.note_as_read_by(wes) == secret
     wait_until("11:00")
-    expect not can_read_note(wes, fay)
+    expect fay.note_as_read_by(wes) is none
   })
 }
 
@@ -57,7 +42,7 @@ test "a volunteer who was kept can withdraw as usual" with scenarios {
   play(() => {
     Market { fay, wes, .. } = open_market()
     wes.takes_off(wes, fay.keeps(wes, book(fay, 1, wes), 2))
-    expect fay.lines() == ["2 Fay open"] and crossed_out(fay) == ["Wes"]
+    expect fay.lines() == ["2 Fay open"] and fay.crossed_out() == ["2 Wes"]
   })
 }
 
@@ -161,13 +146,6 @@ test "a second break moves with its volunteer, but only while they're open" with
 
 // ## Through the page
 
-fn start_moving(farmer: Member, from: Str, to: Str) -> BrowserTab {
-  tab = farmer.client.open_tab("/")
-  tab.click("Change {from}")
-  tab.click(to)
-  tab
-}
-
 fn has_box(tab: BrowserTab) -> Bool { tab.count(css("dialog input[type=checkbox]")) > 0 }
 
 test "the box starts ticked, with no warning, and saves the move with him"
@@ -175,7 +153,8 @@ test "the box starts ticked, with no warning, and saves the move with him"
   play(() => {
     Market { fay, wes, .. } = open_market()
     _ = book(fay, 1, wes)
-    tab = start_moving(fay, "10:20 am", "10:40 am")
+    tab = open_break_form(fay, fay, "10:20 am")
+    tab.click("10:40 am")
     expect tab.is_checked("Keep Wes") and tab.count(css("dialog .alert")) == 0
     tab.click("Put it on the sheet")
     expect tab.texts(css(".ticket > :not(div)"))
@@ -187,15 +166,16 @@ test "the box starts ticked, with no warning, and saves the move with him"
 test "with the box unticked, she's warned, and he comes off" with scenarios, test_tabs {
   play(() => {
     Market { fay, gus, wes, zoe, .. } = open_market()
-    write_note(fay)
+    fay.writes_note(secret)
     _ = (book(gus, 0, zoe), book(fay, 1, wes))
-    tab = start_moving(fay, "10:20 am", "10:40 am")
+    tab = open_break_form(fay, fay, "10:20 am")
+    tab.click("10:40 am")
     tab.click("Keep Wes")
     expect tab.texts(css("dialog .alert"))
       == ["Wes will come off it, and it will need covering again."]
     tab.click("Put it on the sheet")
-    expect fay.lines() == ["0 Gus Zoe", "2 Fay open"] and crossed_out(fay) == ["Wes"]
-    expect not can_read_note(wes, fay)
+    expect fay.lines() == ["0 Gus Zoe", "2 Fay open"] and fay.crossed_out() == ["2 Wes"]
+    expect fay.note_as_read_by(wes) is none
     expect gus.asks(4) fails e and e.code == "seconds_closed"
 
     tab.click("Change 10:40 am")
@@ -228,7 +208,8 @@ test "after a refusal, she can untick the box or pick another time" with scenari
     Market { fay, wes, .. } = open_market()
     wes.works(0, 3)
     _ = book(fay, 1, wes)
-    tab = start_moving(fay, "10:20 am", "11:00 am")
+    tab = open_break_form(fay, fay, "10:20 am")
+    tab.click("11:00 am")
     tab.click("Put it on the sheet")
     expect tab.has_text(css("dialog"), "Wes isn't on duty then.") and fay.lines() == ["1 Fay Wes"]
     (button, line) = each(("Keep Wes", "3 Fay open"), ("10:40 am", "2 Fay Wes"))
@@ -242,9 +223,7 @@ test "a manager has the same box" with scenarios, test_tabs {
   play(() => {
     Market { meg, fay, val, .. } = open_market()
     _ = book(fay, 0, val, need: :sell)
-    tab = meg.client.open_tab("/")
-    tab.click("Manage Fay's stall at 10:00 am")
-    tab.click("Change the request")
+    tab = open_break_form(meg, fay, "10:00 am")
     tab.click("11:20 am")
     expect tab.is_checked("Keep Val")
     tab.click("Put it on the sheet")
@@ -256,7 +235,8 @@ test "the box goes if he withdraws while the form is open" with scenarios, test_
   play(() => {
     Market { fay, wes, .. } = open_market()
     hers = book(fay, 1, wes)
-    tab = start_moving(fay, "10:20 am", "10:40 am")
+    tab = open_break_form(fay, fay, "10:20 am")
+    tab.click("10:40 am")
     wes.takes_off(wes, hers)
     expect becomes_true(15s, () => not has_box(tab))
     tab.click("Put it on the sheet")
@@ -268,11 +248,13 @@ test "a save that's overtaken keeps neither him nor his replacement" with scenar
   play(() => {
     Market { fay, wes, zoe, .. } = open_market()
     hers = book(fay, 1, wes)
-    tab = start_moving(fay, "10:20 am", "10:40 am")
-    tab.set_network(:late_request(2s))
-    tab.click("Put it on the sheet")
-    wes.takes_off(wes, hers)
-    zoe.covers(hers)
+    tab = open_break_form(fay, fay, "10:20 am")
+    tab.click("10:40 am")
+    save_overtaken(tab, "Put it on the sheet", () => {
+      wes.takes_off(wes, hers)
+      zoe.covers(hers)
+    })
+
     wait(20s)
     expect tab.has_text(css("dialog"), "That name has already come off the break.")
     expect fay.lines() == ["1 Fay Zoe"] and tab.is_checked("Keep Zoe")

@@ -4,9 +4,11 @@ import time
 import server/scenarios { TestClient, wait }
 import ./account { joined, signed_in }
 import ./days { add_day }
+import ./model/note { NoteText }
 import ./model/person { Kind }
 import ./model/request { Need }
 import ./model/sheet { Shift, Spot }
+import ./notes
 import ./people { id_of }
 import ./plans { PlanView }
 import ./profile { Profile }
@@ -122,3 +124,26 @@ pub fn Member.lines(self) -> List<Text> {
     "{line.terms.spot.slot} {line.farmer} {line.volunteer?.name else line.status.name}"
   })
 }
+
+// Gives the slot and the name of each volunteer who is crossed out, as in "3 Wes".
+pub fn Member.crossed_out(self) -> List<Text> {
+  @reads().slots.flat_map(slot => slot.lines).flat_map(line => {
+    line.crossed_out.map(name => "{line.terms.spot.slot} {name}")
+  })
+}
+
+// ## Notes
+
+pub const secret: NoteText = "The cash box is under the blue cooler."
+
+// She mustn't have written one on this sheet yet.
+pub fn Member.writes_note(self, text: NoteText) {
+  _ = @client.send(Server.notes.save(@sheet_id, Edit.of("", text)))
+}
+
+pub fn Member.note_as_read_by(self, reader: Member) -> NoteText? {
+  reader.client.send(Server.notes.read(@sheet_id, @id))
+}
+
+// Gives the names of those who could have read her note.
+pub fn Member.note_readers(self) -> List<Text> { @client.send(Server.notes.readers(@sheet_id)) }

@@ -5,34 +5,24 @@ import server/two_worlds
 import ./account { joined }
 import ./days { add_day }
 import ./main { play }
-import ./market { Market, Member, open_market }
+import ./market { Market, Member, open_market, secret }
 import ./people
 import ./profile { Profile }
 import ./reset { resets_password }
 import ./breaks
 import ./covering
 
-const secret: NoteText = "The cash box is under the blue cooler."
-
-fn write(farmer: Member, text: NoteText) {
-  _ = farmer.client.send(Server.notes.save(farmer.sheet_id, Edit.of("", text)))
-}
-
-fn note_of(farmer: Member, reader: Member) -> NoteText? {
-  reader.client.send(Server.notes.read(farmer.sheet_id, farmer.id))
-}
-
 test "a note is read by its farmer and her volunteer, and not even by the manager" with scenarios {
   play(() => {
     Market { meg, fay, gus, val, wes, zoe } = open_market()
-    write(fay, secret)
+    fay.writes_note(secret)
     hers = fay.asks(0)
-    expect note_of(fay, val) is none
+    expect fay.note_as_read_by(val) is none
     val.covers(hers)
     wes.covers(gus.asks(0))
-    for reader in [fay, val] { expect note_of(fay, reader) == secret }
-    for reader in [meg, gus, wes, zoe] { expect note_of(fay, reader) is none }
-    expect write(val, secret) fails e and e.kind is :forbidden
+    for reader in [fay, val] { expect fay.note_as_read_by(reader) == secret }
+    for reader in [meg, gus, wes, zoe] { expect fay.note_as_read_by(reader) is none }
+    expect val.writes_note(secret) fails e and e.kind is :forbidden
   })
 }
 
@@ -47,11 +37,11 @@ test "a volunteer who covers several breaks gets the note that goes with each" w
       (Member { ..fay, sheet_id }, "Eggs are $8."),
     ]
     for slot, (farmer, text) in written {
-      write(farmer, text)
+      farmer.writes_note(text)
       val.covers(farmer.asks(slot))
     }
 
-    for (farmer, text) in written { expect note_of(farmer, val) == text }
+    for (farmer, text) in written { expect farmer.note_as_read_by(val) == text }
   })
 }
 
@@ -60,7 +50,7 @@ type Ending = withdrawal | off_duty | uncleared | moved | canceled | time_up
 test "a volunteer loses the note however they stop covering" with scenarios {
   play(() => {
     Market { meg, fay, val, .. } = open_market()
-    write(fay, secret)
+    fay.writes_note(secret)
     hers = fay.asks(0, :sell)
     val.covers(hers)
     match Ending.all[each(0..Ending.all.size)] {
@@ -72,7 +62,7 @@ test "a volunteer loses the note however they stop covering" with scenarios {
       :time_up => wait(80m)
     }
 
-    expect note_of(fay, val) is none and note_of(fay, fay) == secret
+    expect fay.note_as_read_by(val) is none and fay.note_as_read_by(fay) == secret
   })
 }
 
@@ -108,27 +98,23 @@ test "a note belongs to one sheet, and goes when that does" with scenarios {
   play(() => {
     Market { meg, fay, val, .. } = open_market()
     next_week = Member { ..fay, sheet_id: add_day(meg.client, "2027-03-08", "10:00", "12:00") }
-    write(fay, "Eggs are $7.")
-    write(next_week, secret)
+    fay.writes_note("Eggs are $7.")
+    next_week.writes_note(secret)
     val.covers(fay.asks(0))
-    expect note_of(next_week, val) is none
+    expect next_week.note_as_read_by(val) is none
     meg.client.send(Server.days.remove(Seen.of(meg.reads().day)))
-    expect stored_rows("notes").size == 1 and note_of(next_week, fay) == secret
+    expect stored_rows("notes").size == 1 and next_week.note_as_read_by(fay) == secret
   })
 }
 
 // ## Who could have read it
 
-fn list_of(farmer: Member) -> List<Text> {
-  farmer.client.send(Server.notes.readers(farmer.sheet_id))
-}
-
 test "a manager who covers a break, cancels it and asks again stays on the list" with scenarios {
   play(() => {
     Market { meg, fay, gus, val, wes, zoe } = open_market()
     hers = fay.asks(4)
-    write(fay, secret)
-    expect list_of(fay).is_empty()
+    fay.writes_note(secret)
+    expect fay.note_readers().is_empty()
     for _ in 0..2 {
       wes.covers(hers)
       wes.takes_off(wes, hers)
@@ -144,12 +130,12 @@ test "a manager who covers a break, cancels it and asks again stays on the list"
     meg.covers(hers)
     meg.cancels(hers)
     meg.client.send(Server.breaks.ask(meg.sheet_id, hers.spot, :watch))
-    expect list_of(fay) == ["Wes", "Meg"]
-    for other in [meg, gus, val, wes, zoe] { expect list_of(other).is_empty() }
+    expect fay.note_readers() == ["Wes", "Meg"]
+    for other in [meg, gus, val, wes, zoe] { expect other.note_readers().is_empty() }
     meg.makes(wes, :off_roster)
     kill()
     start([])
-    expect list_of(fay) == ["Wes", "Meg"]
+    expect fay.note_readers() == ["Wes", "Meg"]
   })
 }
 
@@ -161,9 +147,9 @@ test "a list covers both of her breaks on one sheet, though she has no note" wit
     expect wes.covers(second) fails e and e.code == "not_cleared"
     val.covers(second)
     wes.covers(gus.asks(0))
-    expect list_of(fay) == ["Zoe", "Val"] and list_of(gus) == ["Wes"]
+    expect fay.note_readers() == ["Zoe", "Val"] and gus.note_readers() == ["Wes"]
     next_week = Member { ..fay, sheet_id: add_day(meg.client, "2027-03-08", "10:00", "12:00") }
-    expect list_of(next_week).is_empty()
+    expect next_week.note_readers().is_empty()
   })
 }
 
@@ -171,7 +157,7 @@ test "nothing that anyone else is sent depends on her list" with scenarios {
   set_time_limit(5m)
   two_worlds.run(play, worlds => {
     Market { meg, fay, gus, val, wes, .. } = open_market()
-    write(fay, secret)
+    fay.writes_note(secret)
     hers = fay.asks(0)
     outsiders = [gus.client, val.client, meg.client]
     _ = worlds.secretly(
@@ -182,7 +168,7 @@ test "nothing that anyone else is sent depends on her list" with scenarios {
 
     // Only her list now tells that Wes was on it.
     fay.cancels(hers)
-    _ = list_of(fay)
+    _ = fay.note_readers()
     reset_passwords(outsiders)
   })
 }
@@ -213,7 +199,7 @@ test "only the farmer's screen says who could have read her note" with scenarios
   play(() => {
     Market { meg, fay, gus, val, wes, .. } = open_market()
     hers = fay.asks(4)
-    if each(true, false) { write(fay, secret) }
+    if each(true, false) { fay.writes_note(secret) }
     tab = fay.client.open_tab("/")
     expect not tab.screen().contains("Could have read it")
     wes.covers(hers)
@@ -230,14 +216,15 @@ test "only the farmer's screen says who could have read her note" with scenarios
 test "a farmer copies her own note from the last market" with scenarios, test_tabs {
   play(() => {
     Market { meg, fay, gus, .. } = open_market()
-    write(Member { ..fay, sheet_id: add_day(meg.client, "2027-03-04", "10:00", "12:00") }, secret)
-    write(fay, "This one is from the market before that.")
+    last_time = Member { ..fay, sheet_id: add_day(meg.client, "2027-03-04", "10:00", "12:00") }
+    last_time.writes_note(secret)
+    fay.writes_note("This one is from the market before that.")
     next_id = add_day(meg.client, "2027-03-08", "10:00", "12:00")
     expect gus.client.send(Server.notes.from_last_time(next_id)) is none
     tab = fay.client.open_tab("/sheets/{next_id}")
     tab.click("Write a note")
     tab.click("Copy last time's note")
     tab.click("Save the note")
-    expect note_of(Member { ..fay, sheet_id: next_id }, fay) == secret
+    expect Member { ..fay, sheet_id: next_id }.note_as_read_by(fay) == secret
   })
 }

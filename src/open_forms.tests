@@ -4,17 +4,15 @@ import calls { Edit }
 import test_tabs { BrowserTab }
 import server/scenarios { wait }
 import ./covering
+import ./forms { save_overtaken }
 import ./main { play }
 import ./market { Market, open_market }
-import ./notes
 import ./people
 
 // Makes the other change before the save is pressed, or while it's on its way.
 fn save_after(tab: BrowserTab, button: Str, other_change: fn()) {
   if each(false, true) {
-    tab.set_network(:late_request(2s))
-    tab.click(button)
-    other_change()
+    save_overtaken(tab, button, other_change)
   } else {
     other_change()
     wait(20s)
@@ -58,11 +56,8 @@ test "saving a note doesn't undo another change to it" with scenarios, test_tabs
     tab = fay.client.open_tab("/")
     tab.click("Write a note")
     tab.type("Your note", "Eggs are $7.")
-    save_after(tab, "Save the note", () => {
-      _ = fay.client.send(Server.notes.save(fay.sheet_id, Edit.of("", "Eggs are $8.")))
-    })
-
-    expect fay.client.send(Server.notes.read(fay.sheet_id, fay.id)) == "Eggs are $8."
+    save_after(tab, "Save the note", () => fay.writes_note("Eggs are $8."))
+    expect fay.note_as_read_by(fay) == "Eggs are $8."
   })
 }
 

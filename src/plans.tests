@@ -5,9 +5,8 @@ import test_tabs { css }
 import server/scenarios { wait }
 import ../share/wording { time_text }
 import ./main { play }
-import ./market { Market, Member, open_market, wait_until }
+import ./market { Market, Member, open_market, secret, wait_until }
 import ./covering
-import ./notes
 import ./people
 import ./profile { Profile }
 import ./account
@@ -21,20 +20,6 @@ fn PlanView.written(self) -> List<Text> {
   })
 
   changes + @gaps.map(row => "{time_text(row.time)} {row.stall} {row.need.name}: {row.reason.name}")
-}
-
-const secret = "The cash box is under the cooler."
-
-fn write_note(farmer: Member) {
-  _ = farmer.client.send(Server.notes.save(farmer.sheet_id, Edit.of("", secret)))
-}
-
-fn may_read(reader: Member, farmer: Member) -> Bool {
-  reader.client.send(Server.notes.read(farmer.sheet_id, farmer.id)) == secret
-}
-
-fn readers_of(farmer: Member) -> List<Text> {
-  farmer.client.send(Server.notes.readers(farmer.sheet_id))
 }
 
 // Fay asks for 10:00, Gus for selling then, and Hal for 10:20.
@@ -51,14 +36,14 @@ fn three_open_breaks() -> Market {
 test "looking at a plan changes nothing, and only a manager may" with scenarios {
   play(() => {
     Market { meg, fay, val, wes, .. } = three_open_breaks()
-    write_note(fay)
+    fay.writes_note(secret)
     expect meg.plans().written() == [
       "10:00 am Gus's stall sell: Val",
       "10:00 am Fay's stall watch: Wes",
       "10:20 am Hal's stall watch: Zoe",
     ]
     expect meg.lines() == ["0 Fay open", "0 Gus open", "1 Hal open"]
-    expect not may_read(wes, fay) and readers_of(fay).is_empty()
+    expect fay.note_as_read_by(wes) is none and fay.note_readers().is_empty()
     for other in [fay, val] { expect other.plans() fails e and e.kind is :forbidden }
   })
 }
@@ -121,12 +106,12 @@ const has_changed = "The sheet has changed. Look at the new plan."
 test "a manager saves a plan, and then there's nothing more to cover" with scenarios {
   play(() => {
     Market { meg, fay, val, wes, .. } = three_open_breaks()
-    write_note(fay)
+    fay.writes_note(secret)
     shown = meg.plans()
     for other in [fay, val] { expect other.saves(shown) fails e and e.kind is :forbidden }
     meg.saves(shown)
     expect meg.lines() == ["0 Fay Wes", "0 Gus Val", "1 Hal Zoe"]
-    expect may_read(wes, fay) and readers_of(fay) == ["Wes"]
+    expect fay.note_as_read_by(wes) == secret and fay.note_readers() == ["Wes"]
     expect meg.plans().written().is_empty()
     expect meg.saves(meg.plans()) fails e and e.message == "Nothing more can be covered."
     expect meg.saves(shown) fails e and e.message == has_changed
@@ -140,16 +125,18 @@ test "a manager saves a plan, and then there's nothing more to cover" with scena
 test "a swap crosses out the old name, and passes the note to the new one" with scenarios {
   play(() => {
     Market { meg, fay, gus, val, wes, .. } = open_market()
-    write_note(fay)
+    fay.writes_note(secret)
     val.covers(fay.asks(1))
     _ = gus.asks(1, need: :sell)
     shown = meg.plans()
-    expect may_read(val, fay) and not may_read(wes, fay) and readers_of(fay) == ["Val"]
+    expect fay.note_as_read_by(val) == secret and fay.note_as_read_by(wes) is none
+    expect fay.note_readers() == ["Val"]
     meg.saves(shown)
     expect meg.lines() == ["1 Fay Wes", "1 Gus Val"]
     slot = meg.reads().slots[1]
     expect slot.lines[0].crossed_out == ["Val"] and slot.at_tent == ["Zoe"]
-    expect may_read(wes, fay) and not may_read(val, fay) and readers_of(fay) == ["Val", "Wes"]
+    expect fay.note_as_read_by(wes) == secret and fay.note_as_read_by(val) is none
+    expect fay.note_readers() == ["Val", "Wes"]
   })
 }
 
@@ -220,7 +207,7 @@ test "an edit that leaves the changes the same doesn't stop a save" with scenari
     val.works(0, 1)
     shown = meg.plans()
     match each(Harmless.note, :stall_name, :line_order, :new_gap) {
-      :note => write_note(fay)
+      :note => fay.writes_note(secret)
       :stall_name => {
         was = gus.client.send(Server.account.me()).profile
         named = Profile { ..was, stall: "Apples" }

@@ -3,6 +3,7 @@ import sim
 import test_tabs { BrowserTab, css }
 import server/scenarios { wait }
 import ./covering
+import ./forms { errors, save_overtaken }
 import ./main { play }
 import ./market { Market, Member, open_market, wait_until }
 import ./model/sheet { Shift }
@@ -14,8 +15,6 @@ fn open_form(writer: Member, wes: Member) -> BrowserTab {
   tab.click(if writer.id == wes.id { "Change your shift" } else { "Set Wes's shift" })
   tab
 }
-
-fn errors(tab: BrowserTab) -> List<Text> { tab.texts(css("dialog :is(.form-error, .field-error)")) }
 
 fn slots_on_duty(wes: Member) -> List<Int> {
   wes.reads().slots.filter(slot => slot.at_tent.has("Wes")).map(slot => slot.index)
@@ -52,9 +51,7 @@ test "so is one that's on its way when he goes" with scenarios, test_tabs {
     Market { meg, wes, .. } = open_market()
     tab = open_form(meg, wes)
     tab.type("Until", "11:40 am")
-    tab.set_network(:late_request(2s))
-    tab.click("Save the shift")
-    wes.goes_home()
+    save_overtaken(tab, "Save the shift", () => wes.goes_home())
     wait(20s)
     expect errors(tab) == [gone] and slots_on_duty(wes).is_empty()
     tab.click("Save the shift")

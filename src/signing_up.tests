@@ -1,47 +1,27 @@
 // Changing or canceling a break just as a volunteer signs up for it.
 import test_tabs { BrowserTab, css }
 import server/scenarios { becomes_true, wait }
+import ./forms { errors, open_break_form, save_overtaken }
 import ./main { play }
 import ./market { Market, Member, open_market }
 
 const save = "Put it on the sheet"
-
-fn open_form(writer: Member, fay: Member) -> BrowserTab {
-  tab = writer.client.open_tab("/")
-  if writer.id == fay.id {
-    tab.click("Change 10:20 am")
-  } else {
-    tab.click("Manage Fay's stall at 10:20 am")
-    tab.click("Change the request")
-  }
-
-  tab
-}
-
-fn save_overtaken(tab: BrowserTab, other_change: fn()) {
-  tab.set_network(:late_request(2s))
-  tab.click(save)
-  other_change()
-  wait(3s)
-}
-
-fn errors(tab: BrowserTab) -> List<Text> { tab.texts(css("dialog .form-error")) }
 
 test "a move is stopped if he signs up on its way, and she can then keep him"
     with scenarios, test_tabs {
   play(() => {
     Market { meg, fay, wes, .. } = open_market()
     hers = fay.asks(1)
-    tab = open_form(each(fay, meg), fay)
+    tab = open_break_form(each(fay, meg), fay, "10:20 am")
     tab.click("10:40 am")
-    save_overtaken(tab, () => if each(true, false) {
+    save_overtaken(tab, save, () => if each(true, false) {
       wes.covers(hers)
     } else {
       meg.saves(meg.plans())
     })
 
     expect errors(tab) == ["Wes has just signed up for this break."]
-    expect fay.lines() == ["1 Fay Wes"] and fay.reads().slots[1].lines[0].crossed_out.is_empty()
+    expect fay.lines() == ["1 Fay Wes"] and fay.crossed_out().is_empty()
     expect tab.is_checked("Keep Wes")
     tab.click(save)
     expect fay.lines() == ["2 Fay Wes"]
@@ -53,10 +33,10 @@ test "a move that drops one volunteer doesn't drop his replacement" with scenari
     Market { fay, wes, zoe, .. } = open_market()
     hers = fay.asks(1)
     wes.covers(hers)
-    (tab, is_replaced) = (open_form(fay, fay), each(true, false))
+    (tab, is_replaced) = (open_break_form(fay, fay, "10:20 am"), each(true, false))
     tab.click("10:40 am")
     tab.click("Keep Wes")
-    save_overtaken(tab, () => {
+    save_overtaken(tab, save, () => {
       wes.takes_off(wes, hers)
       if is_replaced { zoe.covers(hers) }
     })
@@ -78,10 +58,10 @@ test "a change to selling is stopped only if whoever signs up can't sell"
   play(() => {
     Market { fay, val, wes, .. } = open_market()
     hers = fay.asks(1)
-    tab = open_form(fay, fay)
+    tab = open_break_form(fay, fay, "10:20 am")
     tab.click("Keep selling")
     is_cleared = each(false, true)
-    save_overtaken(tab, () => if is_cleared { val.covers(hers) } else { wes.covers(hers) })
+    save_overtaken(tab, save, () => if is_cleared { val.covers(hers) } else { wes.covers(hers) })
     need = fay.reads().slots[1].lines[0].terms.need
     if is_cleared {
       expect fay.lines() == ["1 Fay Val"] and need is :sell and tab.count(css("dialog")) == 0
@@ -97,9 +77,9 @@ test "a move that would be refused anyway gives that reason" with scenarios, tes
     Market { fay, gus, wes, zoe, .. } = open_market()
     zoe.works(0, 2)
     hers = fay.asks(1)
-    tab = open_form(fay, fay)
+    tab = open_break_form(fay, fay, "10:20 am")
     tab.click("10:40 am")
-    save_overtaken(tab, () => {
+    save_overtaken(tab, save, () => {
       wes.covers(hers)
       _ = gus.asks(2)
     })
