@@ -1,11 +1,9 @@
 // These tests break each rule in `State.rules` on purpose. The mutations never do, so nothing else
 // would notice if a rule were weakened or removed.
-import ./model/hours { hours }
+import ./model/hours { early, hours }
 import ./model/refusal { Refusal }
 import ./model/request { Need }
 import ./model/sheet { Amendment, Shift, cleared, spot, staffed_sheet }
-
-const early = Moment.epoch()
 
 // Returns the rule that stops `user_id` from making this edit, or none. Meg is the manager.
 fn broken_rule(
@@ -56,8 +54,18 @@ fn market() -> State {
   db
 }
 
-fn broken_by(user_id: Str, write: fn(edit Sheet) fails Refusal) -> Text? {
-  broken_rule(market(), user_id, db => { _ = db.sheets.update("sat", sheet => write(edit sheet)) })
+fn State.write(edit self, write: fn(edit Sheet) fails Refusal) {
+  _ = @sheets.update("sat", sheet => write(edit sheet))
+}
+
+// Returns the rule that stops `user_id` from writing this on the market's sheet, or none.
+fn broken_by(
+  user_id: Str,
+  write: fn(edit Sheet) fails Refusal,
+  before: State = market(),
+  now: Moment = early,
+) -> Text? {
+  broken_rule(before, user_id, db => db.write(write), now: now)
 }
 
 test "only a manager writes for someone else" {
@@ -90,27 +98,23 @@ test "a farmer may bring the volunteer who was on her break to a new slot, and n
 test "a farmer can't bring a volunteer to her other break, or once either slot has begun" {
   rule = "only a manager writes for someone else"
   var before = market()
-  _ = before.sheets.update("sat", sheet => {
+  before.write(sheet => {
     sheet.cover(spot(1, "gus"), cleared("val"), early)
     sheet.ask(spot(3, "fay"), :watch, early)
   })
 
-  copying = broken_rule(before, "fay", db => {
-    _ = db.sheets.update("sat", sheet => {
-      sheet.move(spot(3, "fay"), 2, early)
-      sheet.cover(spot(2, "fay"), cleared("val"), early)
-    })
-  })
+  copying = broken_by("fay", sheet => {
+    sheet.move(spot(3, "fay"), 2, early)
+    sheet.cover(spot(2, "fay"), cleared("val"), early)
+  }, before: before)
 
   expect copying == rule
-  _ = before.sheets.update("sat", sheet => sheet.move(spot(0, "fay"), 2, early, kept_id: "val"))
+  before.write(sheet => sheet.move(spot(0, "fay"), 2, early, kept_id: "val"))
   (farmer_id, from, to, begun) = each(("fay", 2, 0, 0), ("gus", 1, 3, 1))
-  late = broken_rule(
-    before,
+  late = broken_by(
     farmer_id,
-    db => {
-      _ = db.sheets.update("sat", it => it.move(spot(from, farmer_id), to, early, kept_id: "val"))
-    },
+    it => it.move(spot(from, farmer_id), to, early, kept_id: "val"),
+    before: before,
     now: staffed_sheet().slots[begun].period.starts_at,
   )
 
@@ -120,7 +124,7 @@ test "a farmer can't bring a volunteer to her other break, or once either slot h
 fn broken_once_fay_has_left(user_id: Str, write: fn(edit Sheet) fails Refusal) -> Text? {
   var before = market()
   before.people.put("fay", Person { name: "Fay", kind: :off_roster })
-  broken_rule(before, user_id, db => { _ = db.sheets.update("sat", sheet => write(edit sheet)) })
+  broken_by(user_id, write, before: before)
 }
 
 test "a former farmer's request may go with its volunteer, and nothing else is excused" {
@@ -146,12 +150,9 @@ test "a former farmer's request may go late, if an earlier release took its volu
     before.people.put(id, Person { name: "Someone", kind: :off_roster })
   }
 
-  _ = before.sheets.update("sat", sheet => sheet.withdraw(spot(0, "fay"), "val"))
+  before.write(sheet => sheet.withdraw(spot(0, "fay"), "val"))
   gone = each(spot(0, "fay"), spot(1, "gus"))
-  rule = broken_rule(before, "wes", db => {
-    _ = db.sheets.update("sat", sheet => sheet.cancel(gone, early))
-  })
-
+  rule = broken_by("wes", it => it.cancel(gone, early), before: before)
   expect rule == if gone.slot == 0 { none } else { "only a manager writes for someone else" }
 }
 
@@ -168,7 +169,7 @@ test "a claim never replaces another" {
 // Val is watching Hal's table, in the same slot as Gus's selling break, which is open.
 fn tangled_market() -> State {
   var db = market()
-  _ = db.sheets.update("sat", sheet => {
+  db.write(sheet => {
     sheet.ask(spot(1, "hal"), :watch, early)
     sheet.cover(spot(1, "hal"), cleared("val"), early)
   })
@@ -185,13 +186,11 @@ test "a name is only replaced if its volunteer moves over to sell, before the sl
     (:watch, true, early, rule),
     (:sell, true, begun, rule),
   )
-  broken = broken_rule(tangled_market(), "meg", db => {
-    _ = db.sheets.update("sat", sheet => {
-      sheet.set_need(spot(1, "gus"), need, false, early)
-      sheet.hand_over(spot(1, "hal"), "wes", early)
-      if moves_over { sheet.cover(spot(1, "gus"), cleared("val"), early) }
-    })
-  }, now: now)
+  broken = broken_by("meg", sheet => {
+    sheet.set_need(spot(1, "gus"), need, false, early)
+    sheet.hand_over(spot(1, "hal"), "wes", early)
+    if moves_over { sheet.cover(spot(1, "gus"), cleared("val"), early) }
+  }, before: tangled_market(), now: now)
 
   expect broken == expected
 }
@@ -206,43 +205,37 @@ test "second breaks wait for every first one" {
   expect rule == "second breaks wait for every first one"
 }
 
-test "a second break isn't claimed or moved while a first one waits" {
-  var before = market()
-  _ = before.sheets.update("sat", sheet => {
+// Fay has asked for a second break, which has to wait, since Gus's first has reopened.
+fn waiting_market() -> State {
+  var db = market()
+  db.write(sheet => {
     sheet.cover(spot(1, "gus"), cleared("val"), early)
     sheet.ask(spot(3, "fay"), :watch, early)
     sheet.withdraw(spot(1, "gus"), "val")
   })
 
+  db
+}
+
+test "a second break isn't claimed or moved while a first one waits" {
   is_moved = each(false, true)
-  rule = broken_rule(before, "meg", db => {
-    _ = db.sheets.update("sat", sheet => {
-      sheet.cover(spot(1, "gus"), cleared("val"), early)
-      hers = spot(3, "fay")
-      if is_moved { sheet.move(hers, 2, early) } else { sheet.cover(hers, cleared("val"), early) }
-      sheet.withdraw(spot(1, "gus"), "val")
-    })
-  })
+  rule = broken_by("meg", sheet => {
+    sheet.cover(spot(1, "gus"), cleared("val"), early)
+    hers = spot(3, "fay")
+    if is_moved { sheet.move(hers, 2, early) } else { sheet.cover(hers, cleared("val"), early) }
+    sheet.withdraw(spot(1, "gus"), "val")
+  }, before: waiting_market())
 
   expect rule == "second breaks wait for every first one"
 }
 
 test "a manager may cover the last first break and a second one at once, but not add one" {
-  var before = market()
-  _ = before.sheets.update("sat", sheet => {
-    sheet.cover(spot(1, "gus"), cleared("val"), early)
-    sheet.ask(spot(3, "fay"), :watch, early)
-    sheet.withdraw(spot(1, "gus"), "val")
-  })
-
   (user_id, is_moved) = each(("meg", false), ("meg", true), ("val", false))
-  rule = broken_rule(before, user_id, db => {
-    _ = db.sheets.update("sat", sheet => {
-      sheet.cover(spot(1, "gus"), cleared("val"), early)
-      hers = spot(3, "fay")
-      if is_moved { sheet.move(hers, 2, early) } else { sheet.cover(hers, cleared("val"), early) }
-    })
-  })
+  rule = broken_by(user_id, sheet => {
+    sheet.cover(spot(1, "gus"), cleared("val"), early)
+    hers = spot(3, "fay")
+    if is_moved { sheet.move(hers, 2, early) } else { sheet.cover(hers, cleared("val"), early) }
+  }, before: waiting_market())
 
   is_allowed = user_id == "meg" and not is_moved
   expect rule == if is_allowed { none } else { "second breaks wait for every first one" }
@@ -251,7 +244,7 @@ test "a manager may cover the last first break and a second one at once, but not
 // Wes is covering Fay's second break, in the same slot as Gus's first, which is open.
 fn crowded_market() -> State {
   var db = market()
-  _ = db.sheets.update("sat", sheet => {
+  db.write(sheet => {
     sheet.cover(spot(1, "gus"), cleared("val"), early)
     sheet.ask(spot(1, "fay"), :watch, early)
     sheet.cover(spot(1, "fay"), cleared("wes"), early)
@@ -269,17 +262,16 @@ test "a covered second break gives way to a first, but only before its slot begi
     (early, begun, "a covered second break gives way to a first"),
     (begun, early, "only a manager writes for someone else"),
   )
-  rule = broken_rule(crowded_market(), "zoe", db => {
-    _ = db.sheets.update("sat", sheet => sheet.end_shift("zoe", as_if))
-  }, now: now)
-
+  rule = broken_by("zoe", it => it.end_shift("zoe", as_if), before: crowded_market(), now: now)
   expect rule == expected
 }
 
 test "a second break can't be made to give way while there's a place for it" {
-  rule = broken_rule(crowded_market(), each("gus", "zoe"), db => {
-    _ = db.sheets.update("sat", sheet => sheet.withdraw(spot(1, "fay"), "wes"))
-  })
+  rule = broken_by(
+    each("gus", "zoe"),
+    it => it.withdraw(spot(1, "fay"), "wes"),
+    before: crowded_market(),
+  )
 
   expect rule == "only a manager writes for someone else"
 }
@@ -287,15 +279,9 @@ test "a second break can't be made to give way while there's a place for it" {
 test "a closed sheet keeps its requests" {
   closing = staffed_sheet().closes_at()
   now = closing - each(0s, 1ms)
-  canceling = broken_rule(market(), each("gus", "meg"), db => {
-    _ = db.sheets.update("sat", sheet => sheet.cancel(spot(1, "gus"), early))
-  }, now: now)
-
+  canceling = broken_by(each("gus", "meg"), it => it.cancel(spot(1, "gus"), early), now: now)
   expect canceling == if now == closing { "a closed sheet keeps its requests" } else { none }
-  correcting = broken_rule(market(), "meg", db => {
-    _ = db.sheets.update("sat", sheet => sheet.withdraw(spot(0, "fay"), "val"))
-  }, now: now)
-
+  correcting = broken_by("meg", it => it.withdraw(spot(0, "fay"), "val"), now: now)
   expect correcting is none
 }
 
@@ -320,10 +306,7 @@ test "only farmers wait for cover" {
   // A sheet that already breaks the rule can still be written on.
   var before = market()
   before.people.put("gus", gone)
-  asking = broken_rule(before, "hal", db => {
-    _ = db.sheets.update("sat", sheet => sheet.ask(spot(2, "hal"), :watch, early))
-  })
-
+  asking = broken_by("hal", it => it.ask(spot(2, "hal"), :watch, early), before: before)
   expect asking is none
 }
 

@@ -1,7 +1,5 @@
-import ./hours { hours }
-import ./sheet { Shift, cleared, spot }
-
-const early = Moment.epoch()
+import ./hours { early, hours }
+import ./sheet { Shift, ask, book, cleared, spot }
 
 // Each volunteer's id is their name, and those whose names end in "$" are cleared.
 pub fn roster_of(names: [Str]) -> Roster {
@@ -17,11 +15,6 @@ pub fn sheet_for(roster: Roster) -> Sheet {
   var sheet = Sheet("Mill Street Market", hours("2027-03-06", "10:00", "12:00"))
   for id in roster.volunteers { sheet.set_shift(id, Shift { from: 0, until: 6 }, early) }
   sheet
-}
-
-pub fn ask(edit sheet: Sheet, slot: Int, farmer_id: Str, need: Need = :watch, by_id: Str? = none) {
-  sheet.ask(spot(slot, farmer_id), need, early)
-  if by_id is some(id) { sheet.cover(spot(slot, farmer_id), cleared(id), early) }
 }
 
 pub fn start_of(sheet: Sheet, slot: Int) -> Moment { sheet.slots[slot].period.starts_at }
@@ -57,7 +50,7 @@ test "selling goes before watching, which goes to someone who isn't cleared if i
 test "the fewest stalls go first, counting ended ones and the plan so far" {
   roster = roster_of(["val", "wes", "zoe"])
   var sheet = sheet_for(roster)
-  ask(edit sheet, 0, "fay", by_id: "val")
+  book(edit sheet, 0, "fay", "val")
   for (slot, farmer_id) in [(4, "gus"), (3, "hal"), (2, "ida")] { ask(edit sheet, slot, farmer_id) }
   expect filled(sheet, roster, now: start_of(sheet, 1))
     == ["0 fay val", "2 ida wes", "3 hal zoe", "4 gus val"]
@@ -75,7 +68,7 @@ test "a request that a withdrawal put at the front of its line is helped first" 
   roster = roster_of(["ann", "val", "wes"])
   var sheet = sheet_for(roster)
   ask(edit sheet, 0, "fay")
-  ask(edit sheet, 0, "gus", by_id: "wes")
+  book(edit sheet, 0, "gus", "wes")
   sheet.end_shift("ann", early)
   sheet.withdraw(spot(0, "gus"), "wes")
   sheet.set_shift("ann", Shift { from: 0, until: 6 }, early)
@@ -85,7 +78,7 @@ test "a request that a withdrawal put at the front of its line is helped first" 
 test "second breaks are covered just if the plan covers every first one" {
   roster = roster_of(["val", "wes"])
   var sheet = sheet_for(roster)
-  ask(edit sheet, 0, "fay", by_id: "val")
+  book(edit sheet, 0, "fay", "val")
   ask(edit sheet, 1, "fay")
   need = each(Need.watch, :sell)
   ask(edit sheet, 2, "gus", need: need)
@@ -113,7 +106,7 @@ test "a break moves to the nearest slot where it can be covered, and the earlier
   expect filled(sheet, roster, now: start_of(sheet, 1)) == ["2 fay val$", "3 gus val$"]
 
   // The slots on each side have a free place, but nobody who could sell.
-  ask(edit sheet, 1, "hal", need: :sell, by_id: "val$")
+  book(edit sheet, 1, "hal", "val$", need: :sell)
   ask(edit sheet, 3, "ida", need: :sell)
   expect filled(sheet, roster) == ["0 gus val$", "1 hal val$", "2 fay val$", "3 ida val$"]
 }
@@ -121,7 +114,7 @@ test "a break moves to the nearest slot where it can be covered, and the earlier
 test "a missed break passes over a full slot, and the slot of her second break" {
   roster = roster_of(["val", "wes", "zoe"])
   var sheet = sheet_for(roster)
-  ask(edit sheet, 0, "fay", by_id: "val")
+  book(edit sheet, 0, "fay", "val")
   ask(edit sheet, 3, "fay")
   sheet.withdraw(spot(0, "fay"), "val")
   for farmer_id in ["gus", "hal"] { ask(edit sheet, 2, farmer_id) }
@@ -143,7 +136,7 @@ test "a place that one move frees goes to an earlier break that had nowhere to g
   roster = roster_of(["val$", "wes", "zoe"])
   var sheet = sheet_for(roster)
   ask(edit sheet, 3, "gus", need: :sell)
-  ask(edit sheet, 0, "fay", by_id: "wes")
+  book(edit sheet, 0, "fay", "wes")
   sheet.cover(spot(3, "gus"), cleared("val$"), early)
   ask(edit sheet, 5, "fay")
   sheet.withdraw(spot(0, "fay"), "wes")
@@ -166,10 +159,10 @@ test "a former farmer's request isn't moved" {
 test "of several cleared volunteers who are watching, the last in line moves over" {
   roster = roster_of(["ann$", "val$", "wes", "yan", "zoe"])
   var sheet = sheet_for(roster)
-  ask(edit sheet, 0, "fay", by_id: "wes")
+  book(edit sheet, 0, "fay", "wes")
   is_second = each(false, true)
-  ask(edit sheet, 1, if is_second { "fay" } else { "ida" }, by_id: "val$")
-  ask(edit sheet, 1, "gus", by_id: "ann$")
+  book(edit sheet, 1, if is_second { "fay" } else { "ida" }, "val$")
+  book(edit sheet, 1, "gus", "ann$")
   ask(edit sheet, 1, "hal", need: :sell)
 
   // A second break is behind a first one, though it was asked for earlier.
@@ -184,7 +177,7 @@ test "of several cleared volunteers who are watching, the last in line moves ove
 test "nobody is swapped while someone cleared is at the tent" {
   roster = roster_of(["ann$", "val$", "wes"])
   var sheet = sheet_for(roster)
-  ask(edit sheet, 1, "fay", by_id: "ann$")
+  book(edit sheet, 1, "fay", "ann$")
   ask(edit sheet, 1, "gus", need: :sell)
   expect filled(sheet, roster) == ["1 fay ann$", "1 gus val$"]
 }
@@ -192,8 +185,8 @@ test "nobody is swapped while someone cleared is at the tent" {
 test "a moved break and a second break can each be given a swap" {
   roster = roster_of(["val$", "wes", "zoe"])
   var sheet = sheet_for(roster)
-  ask(edit sheet, 2, "fay", by_id: "val$")
-  ask(edit sheet, 4, "hal", by_id: "val$")
+  book(edit sheet, 2, "fay", "val$")
+  book(edit sheet, 4, "hal", "val$")
   ask(edit sheet, 4, "fay", need: :sell)
   ask(edit sheet, 0, "gus", need: :sell)
   expect filled(sheet, roster, now: start_of(sheet, 1))
@@ -205,7 +198,7 @@ test "a swapped break keeps its place in line, with the old name crossed out" {
   var sheet = sheet_for(roster)
   ask(edit sheet, 1, "gus", need: :sell)
   ask(edit sheet, 1, "hal")
-  ask(edit sheet, 1, "fay", by_id: "val$")
+  book(edit sheet, 1, "fay", "val$")
   sheet.end_shift("ann", early)
   fill(edit sheet, roster, false, early)
   expect sheet.request_at(spot(1, "fay")).crossed_out == ["val$"]

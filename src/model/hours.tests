@@ -1,5 +1,8 @@
 pub fn clock(text: Str) -> TimeOfDay { TimeOfDay.parse(text) else panic("not a time") }
 
+// This is before any test's market opens.
+pub const early = Moment.epoch()
+
 pub fn hours(date: Str, opens: Str, closes: Str, zone_name: Str = "UTC") -> Hours {
   Hours {
     date: Date.parse(date) else panic("not a date"),

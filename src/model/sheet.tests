@@ -1,6 +1,4 @@
-import ./hours { hours }
-
-const early = Moment.epoch()
+import ./hours { early, hours }
 
 // There are four slots, and Val, Wes and Zoe are on duty for all of them.
 pub fn staffed_sheet() -> Sheet {
@@ -12,8 +10,12 @@ pub fn staffed_sheet() -> Sheet {
 pub fn spot(slot: Int, farmer_id: Str) -> Spot { Spot { slot, farmer_id } }
 pub fn cleared(id: Str) -> Volunteer { Volunteer { id, handles_money: true } }
 
-fn book(edit sheet: Sheet, slot: Int, farmer_id: Str, volunteer_id: Str, need: Need = :watch) {
+pub fn ask(edit sheet: Sheet, slot: Int, farmer_id: Str, need: Need = :watch) {
   sheet.ask(spot(slot, farmer_id), need, early)
+}
+
+pub fn book(edit sheet: Sheet, slot: Int, farmer_id: Str, volunteer_id: Str, need: Need = :watch) {
+  ask(edit sheet, slot, farmer_id, need: need)
   sheet.cover(spot(slot, farmer_id), cleared(volunteer_id), early)
 }
 

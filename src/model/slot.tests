@@ -1,7 +1,5 @@
-import ./hours { hours }
+import ./hours { early, hours }
 import ./request { Need, Round }
-
-const early = Moment.epoch()
 
 fn slot_with(crew: [Str]) -> Slot {
   var slot = Slot(hours("2027-03-06", "08:00", "08:20").periods()[0])
