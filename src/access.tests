@@ -5,7 +5,7 @@ import server/two_worlds
 import ./account { joined, signed_in }
 import ./days { add_day }
 import ./main { play }
-import ./market { Member }
+import ./market { Member, after_first_shift }
 import ./model/hours { hours }
 import ./model/person { Kind }
 import ./model/sheet { Shift, Spot }
@@ -91,7 +91,8 @@ fn set_up_users(name: Str) -> Customer {
   all_day = Shift { from: 0, until: 3 }
   for member in [at_tent, volunteer] { member.sets_shift(member.id, none, all_day) }
   volunteer.client.send(Server.covering.end_shift(sheet_id, volunteer.id))
-  volunteer.sets_shift(volunteer.id, none, Shift { from: 0, until: 2 }, absence: 1)
+  shorter = Shift { from: 0, until: 2 }
+  volunteer.sets_shift(volunteer.id, none, shorter, known_absence: after_first_shift)
   farmer.writes_note("The cash box of {name}")
   farmer.cancels(farmer.asks(1))  // so that the test has a farmer's request to copy
   fill_last_slot(Member { ..meg, sheet_id }, name)

@@ -1,7 +1,7 @@
 // What volunteers write on a sheet, or a manager writes for them.
 import calls { Edit, Seen }
 import server/backend { Now, User }
-import ../share/absences
+import ../share/absences { Absence }
 import ./access
 import ./model/refusal { Refusal }
 import ./model/request { Request, Volunteer }
@@ -12,21 +12,24 @@ import ./sheet_rules
 import ./sheets { Terms }
 import ./state { State }
 
-// A draft follows the saved shift, so `change` can't tell what the form began with.
+// `known_absence` is the spell off duty that the form knows the volunteer to be in, if any. The
+// save is refused if they've begun another. `change` can't show that, since a draft follows the
+// saved shift, and a shift that has run out isn't changed at all.
 export mutation set_shift(
   user: User,
   edit db: State,
   now: Now,
   sheet_id: Text,
   volunteer_id: Text,
-  known_absence: Int?,
+  known_absence: Absence?,
   change: Edit<Shift?>,
 ) -> Shift? {
   claim db.adds_to_no_sheet(old db)
 
   access.check_writes_as(db, user, volunteer_id, :volunteer)
   saved = access.sheet(db, user, sheet_id)
-  absences.check_known(db.name_of(volunteer_id), saved.absence(volunteer_id, now), known_absence)
+  (name, absence) = (db.name_of(volunteer_id), saved.absence(volunteer_id, now))
+  if absences.gone_refusal(name, absence, known_absence) is some(refusal) { fail refusal }
   shift = change.over(saved.latest_shift(volunteer_id))
     else fail calls.invalid(Refusal.empty_shift.message)
   access.write_on(edit db, user, sheet_id, sheet => sheet.set_shift(volunteer_id, shift, now))

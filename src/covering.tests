@@ -312,7 +312,7 @@ test "a volunteer who is covering is asked before going off duty, and can stay"
   })
 }
 
-test "a shift form that was left open doesn't put a volunteer back on duty"
+test "a shift form that was left open doesn't undo a volunteer's earlier finish"
     with scenarios, test_tabs {
   play(() => {
     Market { meg, val, .. } = open_market()

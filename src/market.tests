@@ -2,6 +2,7 @@
 import calls { Edit, Seen }
 import time
 import server/scenarios { TestClient, wait }
+import ../share/absences { Absence }
 import ./account { joined, signed_in }
 import ./days { add_day }
 import ./model/note { NoteText }
@@ -68,14 +69,25 @@ pub fn Member.as_volunteer(self) -> VolunteerView? {
   @reads().volunteers.first_where(it => it.id == @id)
 }
 
+// Sets their own shift, from a form that they've just opened.
 pub fn Member.works(self, from: Int, until: Int) {
   own = @as_volunteer()
-  @sets_shift(@id, own?.shift, Shift { from, until }, absence: own?.absence)
+  @sets_shift(@id, own?.shift, Shift { from, until }, known_absence: own?.absence)
 }
 
-pub fn Member.sets_shift(self, volunteer_id: Str, was: Shift?, shift: Shift, absence: Int? = 0) {
+// These are the absences of a volunteer whose shift has never been set, and has been set once.
+const before_first_shift = Absence(0)
+pub const after_first_shift = Absence(1)
+
+pub fn Member.sets_shift(
+  self,
+  volunteer_id: Str,
+  was: Shift?,
+  shift: Shift,
+  known_absence: Absence? = before_first_shift,
+) {
   change = Edit.of(was, some(shift))
-  _ = @client.send(Server.covering.set_shift(@sheet_id, volunteer_id, absence, change))
+  _ = @client.send(Server.covering.set_shift(@sheet_id, volunteer_id, known_absence, change))
 }
 
 pub fn Member.goes_home(self) { @client.send(Server.covering.end_shift(@sheet_id, @id)) }

@@ -1,6 +1,7 @@
 // A sheet as one person sees it. The page offers only what this says that they may do.
 import time { TimeOfDay }
 import server/backend { Now, User }
+import ../share/absences { Absence }
 import ./access
 import ./days { Day }
 import ./model/request { Need, Round }
@@ -69,7 +70,7 @@ pub data VolunteerView {
   name: Text,
   handles_money: Bool,
   shift: Shift?,         // their latest stretch on duty
-  absence: Int?,         // which spell off duty they're in, if they are
+  absence: Absence?,     // none while they're on duty
   needed_in: List<Int>,  // the slot of each break that would lose its cover if they left
 }
 

@@ -67,8 +67,8 @@ fn RealMarket.send(self, step: Step) {
     :cover(wish, who) => @member(who).covers(@terms(wish))
     :withdraw(wish, who) => @member(who).takes_off(@member(who), @terms(wish))
     :shift(who, was, from, until) => {
-      absence = @member(who).as_volunteer()?.absence
-      @member(who).sets_shift(@member(who).id, was, Shift { from, until }, absence: absence)
+      (member, absence) = (@member(who), @member(who).as_volunteer()?.absence)
+      member.sets_shift(member.id, was, Shift { from, until }, known_absence: absence)
     }
     :go_home(who) =>
       @member(who).client.send(Server.covering.end_shift(@meg.sheet_id, @member(who).id))

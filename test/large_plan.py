@@ -3,6 +3,7 @@
 import collections, datetime, http.client, json, os, subprocess, sys, time, uuid
 
 SLOTS, VOLUNTEERS, FARMERS = 143, 40, int(os.environ.get("FARMERS", 300))
+BEFORE_FIRST_SHIFT = 0  # the absence of a volunteer who has never been on duty
 EMAIL, PASSWORD = "meg@example.com", "a long made-up password"
 connection = http.client.HTTPConnection("127.0.0.1", int(os.environ["PORT"]), timeout=60)
 headers = {"Content-Type": "application/json", "Origin": os.environ["URL"]}
@@ -53,7 +54,8 @@ def add_sheet(days_ahead, volunteers):
 
 
 def set_shift(sheet_id, id, was, now):
-    form = {"known_absence": None if was else 0, "change": {"was": was, "now": now}}
+    known_absence = None if was else BEFORE_FIRST_SHIFT
+    form = {"known_absence": known_absence, "change": {"was": was, "now": now}}
     call("covering/set_shift", sheet_id=sheet_id, volunteer_id=id, **form)
 
 

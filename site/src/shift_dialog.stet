@@ -1,4 +1,5 @@
 // The form that puts a volunteer on duty, or takes them off.
+import calls { CallError, Edit }
 import editing { Draft }
 import locale
 import time { TimeOfDay }
@@ -14,8 +15,8 @@ pub fn shift_text(sheet: SheetView, shift: Shift) -> Text {
 }
 
 pub view ShiftDialog(sheet: SheetView, volunteer: VolunteerView, on.close) {
-  var known_absence = volunteer.absence
-  var stopped_shift: Shift? = none  // what the form held when it said that they had left
+  var known_absence = volunteer.absence  // share/absences.stet says what this is for.
+  var stopped_shift: Shift? = none       // what the form held when it said that they had left
   var draft = Draft.of(volunteer.shift).preset((edit new) => {
     if volunteer.absence is not none { new.set(@stopped_shift else rest_of_day(sheet)) }
   })
@@ -23,7 +24,23 @@ pub view ShiftDialog(sheet: SheetView, volunteer: VolunteerView, on.close) {
   live shift = @draft.value() else rest_of_day(sheet)
   live dropped = volunteer.needed_in.filter(index => not (@shift.from <= index < @shift.until))
 
-  // This asks the server, since the sheet on the screen may be older than the refusal.
+  // The server checks this too. But the page has to before it reads the draft, since one that has
+  // been overtaken would be stopped in other words.
+  live gone_on_screen = absences.gone_refusal(volunteer.name, volunteer.absence, @known_absence)
+
+  // Returns the server's refusal if it's that they've gone off duty, and fails with any other.
+  fn save(change: Edit<Shift?>) -> CallError? {
+    (sheet_id, known) = (sheet.day.id, @known_absence)
+    _ = await Server.covering.set_shift(sheet_id, volunteer.id, known, change) catch refusal {
+      if absences.is_gone_refusal(refusal) { return refusal }
+      fail refusal
+    }
+
+    none
+  }
+
+  // Lets the next press put them back, with the times that the form has now. This asks the server,
+  // since the sheet on the screen may be older than the refusal.
   fn note_absence() {
     latest = await Server.sheets.one(sheet.day.id)
     @known_absence = latest.volunteers.first_where(it => it.id == volunteer.id)?.absence
@@ -46,16 +63,10 @@ pub view ShiftDialog(sheet: SheetView, volunteer: VolunteerView, on.close) {
       edits={edit @draft}
       key={volunteer.id}
       on.submit={
-        {
-          absences.check_known(volunteer.name, volunteer.absence, @known_absence)
-          await Server.covering.set_shift(sheet.day.id, volunteer.id, @known_absence, form)
-        } catch refusal {
-          // They've now been told, so the draft starts afresh, and the next press saves it.
-          if refusal.code == absences.gone_code {
-            await note_absence()
-            form.reset()
-          }
-
+        gone = @gone_on_screen else await save(form)
+        if gone is some(refusal) {
+          await note_absence()
+          form.reset()
           fail refusal
         }
 

@@ -6,6 +6,7 @@ part sheet_upgrade
 
 import time { Date }
 import server/store
+import ../../share/absences { Absence }
 import ./hours { Hours }
 import ./refusal { Refusal }
 import ./request { Need, Request, Round, Volunteer }
@@ -22,7 +23,7 @@ pub type Sheet {
   // By farmer, everyone who has been put against a break of hers, and so could have read her note.
   readers: Map<Text, List<Text>> = Map(),
 
-  // By volunteer, how many times their shift has been set. It tells one absence from the next.
+  // By volunteer, how many times their shift has been set. Only `absence` reads it.
   shifts_set: Map<Text, Int> = Map(),
 }
   claim @slots.size > 0
@@ -241,10 +242,11 @@ pub fn Sheet.latest_shift(self, volunteer_id: Str) -> Shift? {
   Shift { from: if last_off is some(index) { index + 1 } else { 0 }, until: last + 1 }
 }
 
-// Each spell off duty has its own number. This is none while any of their shift is still to come.
-pub fn Sheet.absence(self, volunteer_id: Str, now: Moment) -> Int? {
+// A volunteer is off duty once none of their shift is left, whether they went home or it ran out.
+// They can only come back by having it set, so that count tells one absence from the next.
+pub fn Sheet.absence(self, volunteer_id: Str, now: Moment) -> Absence? {
   is_on_duty = @slots.any(slot => slot.crew.has(volunteer_id) and not slot.period.has_ended(now))
-  if is_on_duty { none } else { @shifts_set.get(volunteer_id) else 0 }
+  if is_on_duty { none } else { Absence(@shifts_set.get(volunteer_id) else 0) }
 }
 
 pub fn Sheet.cover_refusal(self, spot: Spot, volunteer: Volunteer, now: Moment) -> Refusal? {

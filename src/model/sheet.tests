@@ -73,6 +73,19 @@ test "a change of shift reopens the breaks outside it, and leaves the past alone
   expect sheet.set_shift("ned", Shift { from: 0, until: 1 }, now) fails Refusal.slot_ended
 }
 
+test "each absence differs from the last, whether a volunteer goes home or their shift runs out" {
+  var sheet = staffed_sheet()
+  expect sheet.absence("wes", early) is none and sheet.absence("ned", early) is not none
+  sheet.end_shift("wes", early)
+  gone_home = sheet.absence("wes", early)
+  expect gone_home is not none and sheet.absence("wes", sheet.closes_at()) == gone_home
+
+  sheet.set_shift("wes", Shift { from: 0, until: 1 }, early)
+  end = sheet.slots[0].period.ends_at
+  expect sheet.absence("wes", end - 1ms) is none
+  expect sheet.absence("wes", end) is some(run_out) and gone_home != run_out
+}
+
 test "a slot or a shift that isn't on the sheet is refused" {
   var sheet = staffed_sheet()
   outside = each(-1, 4, Int.max_value())
