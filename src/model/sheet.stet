@@ -159,7 +159,6 @@ pub fn Sheet.ask(edit self, spot: Spot, need: Need, now: Moment) {
     any request in slot.line { request.farmer_id == spot.farmer_id }
   }
 
-  claim if has_asked and not old @seconds_are_open() { fails }
   claim succeeds
     == ((old self).has_room_for(spot, now, not has_asked)
       and not has_break(old @slots, spot.farmer_id, :second)
@@ -258,13 +257,6 @@ pub fn Sheet.cover_refusal(self, spot: Spot, volunteer: Volunteer, now: Moment) 
 }
 
 pub fn Sheet.cover(edit self, spot: Spot, volunteer: Volunteer, now: Moment) {
-  // While any first break needs cover, only a first break can be claimed.
-  claim if succeeds and not old @seconds_are_open() {
-    (old @slots).get(spot.slot) is some(slot) and any request in slot.line {
-      request.farmer_id == spot.farmer_id and request.round is :first
-    }
-  }
-
   claim succeeds == (old self).is_fair_claim(spot, volunteer, now)
   claim if fails { identical(self, old self) }
   claim if succeeds {

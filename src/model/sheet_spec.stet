@@ -78,6 +78,7 @@ spec fn Sheet.may_amend(
   @may_change(spot, now) and is_allowed and takes_off_nobody_unseen
 }
 
+// While any first break needs cover, only a first break can be claimed.
 pub spec fn Sheet.is_fair_claim(self, spot: Spot, volunteer: Volunteer, now: Moment) -> Bool {
   at = @position(spot) else return false
   slot = @slots[spot.slot]

@@ -288,21 +288,11 @@ pub fn Slot.cover_refusal(self, at: Int, volunteer: Volunteer, now: Moment) -> R
 
 pub fn Slot.cover(edit self, at: Int, volunteer: Volunteer, now: Moment) {
   require 0 <= at < @line.size
-  spec asked = old @line[at]
-  claim if asked.volunteer_id is not none { fails }
-  claim if asked.need is :sell and not volunteer.handles_money { fails }
-  claim if now >= @period.ends_at { fails }
-
-  // Refusing everyone would meet those, so this says that a fair claim gets the request.
-  spec is_free = (old @crew).has(volunteer.id)
-    and every other in old @line { other.volunteer_id != volunteer.id }
-  spec is_open =
-    not asked.is_covered() and now < old @period.ends_at and old @line.size < old @crew.size
-  claim if is_free and is_open and (asked.need is :watch or volunteer.handles_money) { succeeds }
-  claim if fails { identical(self, old self) } else { @line[at].volunteer_id == volunteer.id }
   claim succeeds == (old self).is_fair_claim(at, volunteer, now)
+  claim if fails { identical(self, old self) }
 
   // It writes one name, and nothing else.
+  spec asked = old @line[at]
   claim identical(@crew, old @crew)
   claim if succeeds {
     @line == (old @line).with_item_at(at, Request { ..asked, volunteer_id: volunteer.id })
@@ -477,13 +467,8 @@ pub spec fn Slot.is_left_by(self, volunteer_id: Str, was: Slot, now: Moment) -> 
 }
 
 pub fn Slot.leave(edit self, volunteer_id: Str, now: Moment) {
-  claim not @crew.has(volunteer_id)
-
-  // No farmer loses her place in line because a volunteer has left.
-  claim @line.size == old @line.size
-  claim every i, request in old @line { @line[i].farmer_id == request.farmer_id }
-
-  // Just the break that can't do without them reopens, and any that then have to give way.
+  // Just the break that can't do without them reopens, and any that then have to give way. No
+  // farmer loses her place in line.
   claim @is_left_by(volunteer_id, old self, now)
 
   if not @crew.has(volunteer_id) { return }
