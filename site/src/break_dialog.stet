@@ -6,9 +6,9 @@ import ../../share/wording { time_text }
 import ../../src/breaks
 import ../../src/model/request { Need }
 import ../../src/model/sheet { Spot }
-import ../../src/sheets { Line, SheetView, SlotView, Terms }
-import ./clipboard { all_lines }
+import ../../src/sheets { Line, SheetView, SlotView }
 import ./request_line { need_label }
+import ./sheet_facts { all_lines, farmers_who_may_ask }
 
 // What the form starts from. `line` is the request that's being changed, as it was then.
 pub data Booking { slot: Int? = none, line: Line? = none }
@@ -23,7 +23,7 @@ table need_hint(need: Need) -> Str {
 }
 
 pub view BreakDialog(sheet: SheetView, my_id: Text, booking: Booking, on.close) {
-  live askers = sheet.farmers.filter(farmer => farmer.why_not_ask is none)
+  live askers = farmers_who_may_ask(sheet)
   live title = if booking.line is some(line) {
     "Change the break for {line.stall}"
   } else {
@@ -39,6 +39,7 @@ pub view BreakDialog(sheet: SheetView, my_id: Text, booking: Booking, on.close) 
   var need = booking.line?.terms.need else Need.watch
   var wants_to_keep = true
 
+  // A slot has been picked that the request isn't in yet, as is always so for a new one.
   live is_moving = @slot is not none and @slot != booking.line?.terms.spot.slot
   live keepable = if @is_moving { @latest?.volunteer } else { none }
   live kept_id = if @wants_to_keep { @keepable?.id } else { none }
@@ -111,7 +112,7 @@ pub view BreakDialog(sheet: SheetView, my_id: Text, booking: Booking, on.close) 
       }
       if @kept_id is none
           and @slot is some(index)
-          and warning(sheet.slots[index], @need, @latest) is some(text) {
+          and warning(sheet.slots[index], @need, @latest, @is_moving) is some(text) {
         <p class="alert warning">{text}</p>
       }
       <footer>
@@ -142,8 +143,7 @@ view TimePicker(slots: List<SlotView>, giving_way: List<Int>, own: Int?, edit ch
   </fieldset>
 }
 
-fn warning(slot: SlotView, need: Need, line: Line?) -> Text? {
-  is_moving = line?.terms.spot.slot != slot.index
+fn warning(slot: SlotView, need: Need, line: Line?, is_moving: Bool) -> Text? {
   wants_a_seller = need is :sell and (is_moving or line?.terms.need != :sell)
   var sentences = List<Text>()
   if line?.volunteer is some(volunteer) {
@@ -159,17 +159,4 @@ fn warning(slot: SlotView, need: Need, line: Line?) -> Text? {
   }
 
   if sentences.is_empty() { none } else { sentences.join(" ") }
-}
-
-pub action cancel_break(stall: Text, seen: Seen<Terms>) {
-  skip if running
-
-  is_sure = await dialog.confirm(
-    "Cancel this break for {stall}?",
-    detail: "Its place in the slot goes to whoever asks next.",
-    accept: "Cancel the break",
-    decline: "Keep it",
-    is_destructive: true,
-  )
-  if is_sure { await Server.breaks.cancel(seen) }
 }

@@ -5,14 +5,12 @@ import ../../share/wording { time_text }
 import ../../src/account { Me }
 import ../../src/sheets { Line, SheetView, SlotView }
 import ./break_dialog { Booking }
-import ./days_screen { hours_text }
 import ./line_actions { CoverButton, ManagerMenu }
 import ./request_line { RequestLine }
-
-pub fn all_lines(sheet: SheetView) -> List<Line> { sheet.slots.flat_map(slot => slot.lines) }
+import ./sheet_facts { all_lines, farmers_who_may_ask, hours_text }
 
 pub view Clipboard(sheet: SheetView, me: Me, on.book: Booking, on.fill) {
-  live askers = sheet.farmers.filter(farmer => farmer.why_not_ask is none)
+  live askers = farmers_who_may_ask(sheet)
 
   // Blank slots drop off as they end, which keeps the present near the top.
   live shown = sheet.slots.filter(slot => slot.phase is not :ended or not slot.lines.is_empty())

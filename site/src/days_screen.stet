@@ -4,11 +4,11 @@ import icons { Icon }
 import locale
 import extra/data_table
 import widgets/dialog
-import ../../share/wording { time_text }
 import ../../src/account
 import ../../src/days { Day }
 import ./day_form { AddDayButton, SampleButton }
 import ./layout { Shell }
+import ./sheet_facts { hours_text }
 
 view DaysScreen() at "/days" in Shell {
   live me = await Server.account.me()
@@ -47,10 +47,6 @@ view DaysScreen() at "/days" in Shell {
     </data_table.Table>
     if @table.page_count > 1 { <data_table.Footer table={@table}/> }
   </main>
-}
-
-pub fn hours_text(day: Day) -> Text {
-  "{time_text(day.opens)} to {time_text(day.closes)}, in {day.slot_minutes}-minute slots"
 }
 
 view RemoveButton(day: Day) {

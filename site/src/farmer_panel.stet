@@ -4,9 +4,10 @@ import icons { Icon }
 import ../../share/wording { span_text, time_text }
 import ../../src/sheets { FarmerView, Line, SheetView, SlotView }
 import ./break_dialog { Booking }
-import ./clipboard { all_lines }
+import ./line_actions
 import ./note_views { NoteCard }
 import ./request_line { NeedTag }
+import ./sheet_facts { all_lines }
 
 pub view FarmerPanel(sheet: SheetView, farmer: FarmerView, on.book: Booking) {
   live asked = all_lines(sheet).count(line => line.terms.spot.farmer_id == farmer.id)
@@ -51,7 +52,7 @@ view OwnBreak(slot: SlotView, line: Line, on.change) {
         <button
           class="small ghost"
           aria-label="Cancel {time_text(slot.from)}"
-          on.click={break_dialog.cancel_break(line.stall, @decision.seen)}
+          on.click={line_actions.cancel_break(line.stall, @decision.seen)}
         >
           "Cancel"
         </button>

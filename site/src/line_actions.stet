@@ -1,12 +1,13 @@
-// The buttons that put a name against a request, or take it off.
-import calls
+// What can be done to a request from its line: putting a name against it, taking one off, and
+// canceling it.
+import calls { Seen }
 import icons { Icon }
 import widgets/dialog
 import widgets/menus { Menu, MenuItem }
 import widgets/toasts
+import ../../src/breaks
 import ../../src/covering
-import ../../src/sheets { Line }
-import ./break_dialog
+import ../../src/sheets { Line, Terms }
 
 // `line_label` tells this line from the others, for a screen reader.
 pub view CoverButton(line: Line, line_label: Text, my_id: Text) {
@@ -46,9 +47,7 @@ pub view ManagerMenu(line: Line, line_label: Text, on.change) {
     }
     if line.may_change {
       <MenuItem on.click={on.change()}>"Change the request"</MenuItem>
-      <MenuItem on.click={break_dialog.cancel_break(line.stall, @decision.seen)}>
-        "Cancel the request"
-      </MenuItem>
+      <MenuItem on.click={cancel_break(line.stall, @decision.seen)}>"Cancel the request"</MenuItem>
     }
   </Menu>
 }
@@ -65,4 +64,17 @@ pub action withdraw(line: Line, volunteer_id: Text, question: Text) {
   ) {
     await Server.covering.withdraw(line.terms.sheet_id, line.terms.spot, volunteer_id)
   }
+}
+
+pub action cancel_break(stall: Text, seen: Seen<Terms>) {
+  skip if running
+
+  is_sure = await dialog.confirm(
+    "Cancel this break for {stall}?",
+    detail: "Its place in the slot goes to whoever asks next.",
+    accept: "Cancel the break",
+    decline: "Keep it",
+    is_destructive: true,
+  )
+  if is_sure { await Server.breaks.cancel(seen) }
 }

@@ -2,8 +2,8 @@
 import icons { Icon }
 import ../../src/people
 import ../../src/sheets { SheetView, VolunteerView }
-import ./clipboard { all_lines }
-import ./shift_dialog { ShiftDialog, shift_text }
+import ./sheet_facts { all_lines, shift_text }
+import ./shift_dialog { ShiftDialog }
 
 pub view ManagerPanel(sheet: SheetView) {
   <Newcomers/>
@@ -69,8 +69,8 @@ view VolunteerRow(sheet: SheetView, volunteer: VolunteerView) {
 
 // The farmer who most needs a break may be too busy to ask for one.
 view NotYetAsked(sheet: SheetView) {
-  live askers = all_lines(sheet).map(line => line.terms.spot.farmer_id)
-  live others = sheet.farmers.filter(farmer => not @askers.has(farmer.id))
+  live ids_on_sheet = all_lines(sheet).map(line => line.terms.spot.farmer_id)
+  live others = sheet.farmers.filter(farmer => not @ids_on_sheet.has(farmer.id))
 
   if not @others.is_empty() and not sheet.day.is_over {
     <section class="card stack">

@@ -5,14 +5,10 @@ import locale
 import time { TimeOfDay }
 import widgets/dialog
 import ../../share/absences
-import ../../share/wording { span_text, time_text }
+import ../../share/wording { time_text }
 import ../../src/covering
 import ../../src/model/sheet { Shift }
 import ../../src/sheets { Phase, SheetView, VolunteerView }
-
-pub fn shift_text(sheet: SheetView, shift: Shift) -> Text {
-  span_text(sheet.slots[shift.from].from, sheet.slots[shift.until - 1].until)
-}
 
 pub view ShiftDialog(sheet: SheetView, volunteer: VolunteerView, on.close) {
   var known_absence = volunteer.absence  // share/absences.stet says what this is for.

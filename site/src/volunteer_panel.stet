@@ -2,11 +2,11 @@
 import icons { Icon }
 import ../../share/wording { span_text, time_text }
 import ../../src/sheets { Line, SheetView, SlotView, VolunteerView }
-import ./clipboard { all_lines }
 import ./line_actions { CoverButton }
 import ./note_views { FarmersNote }
 import ./request_line { NeedTag, need_label }
-import ./shift_dialog { ShiftDialog, shift_text }
+import ./sheet_facts { all_lines, shift_text }
+import ./shift_dialog { ShiftDialog }
 
 pub view VolunteerPanel(sheet: SheetView, volunteer: VolunteerView) {
   <ShiftCard sheet={sheet} volunteer={volunteer}/>
