@@ -1,5 +1,5 @@
-// A plain model of one market day, written from NOTES.md. It shares none of the server's rules, and
-// keeps all of the day's breaks in one list.
+// A plain model of one market day, written from the documents. It shares none of the server's
+// rules, and keeps all of the day's breaks in one list.
 import sim
 import ./model/person { Kind }
 import ./model/request { Need }
