@@ -58,6 +58,7 @@ pub fn Sheet.move(edit self, spot: Spot, to: Int, now: Moment, kept_id: Text? = 
   claim @keeps_firsts(spot.farmer_id, old self)
 
   Move { request, may_displace } = @check_move(spot, to, now, kept_id)
+  prove lists_volunteer(@readers, request)
   at = @position_of(spot)
   @slots[to].add(request, now, may_displace: may_displace)
   @slots[spot.slot].remove(at)
@@ -159,6 +160,7 @@ pub fn Sheet.change(edit self, spot: Spot, wanted: Amendment, handles_money: Boo
   @check_change(spot, wanted, handles_money, now)
   Amendment { slot: to, need, kept_id, .. } = wanted
   if to != spot.slot { @move(spot, to, now, kept_id: kept_id) }
+  prove @only_displaces(spot, to, old self, now) and @keeps_firsts(spot.farmer_id, old self)
   prove to == spot.slot
     or every request in @slots[spot.slot].line { request.farmer_id != spot.farmer_id }
   @set_need(Spot { ..spot, slot: to }, need, handles_money, now)
